@@ -1,17 +1,97 @@
 // Chooses the measuring range that gives the finest reading without clipping, and learns the small
 // mismatches between ranges so that values join up smoothly.
+//
+// The package never touches the hardware or a clock. A range is named by its position in the list
+// that the selector was made with, and a time is a Duration since any moment that the caller likes.
 
 pub module
 
-import ./internal/ranges
+must only panic explicitly
 
-pub type SettlingTime = ranges.SettlingTime
+import ./internal/ranges as hardware { check_ranges }
+import ./internal/timeline { Switch, Timeline, is_in_force }
 
-pub type Count = ranges.Count
+pub type Range = hardware.Range
+pub type Scale = hardware.Scale
+pub type Zero = hardware.Zero
+pub type Count = hardware.Count
+pub type SettlingTime = hardware.SettlingTime
+pub type BadRanges = hardware.BadRanges
+pub type Refusal = timeline.Refusal
 
-pub type Zero = ranges.Zero
+// A reading that's both unsettled and at a limit is `settling`, since it doesn't even show that the
+// signal is out of range.
+pub type Status = valid | settling | clipped
 
-pub type Scale = ranges.Scale
+// The value is in common units. It only measures the signal if the status is `valid`.
+pub data Reading { value: F64, status: Status, range: Size }
 
-pub type Range = ranges.Range
-pub type BadRanges = ranges.BadRanges
+pub type Selector {
+  ranges: List<Range>,
+  timeline: Timeline,
+  // The range that the hardware should be switched to, or none if it should stay where it is. A
+  // new selector asks for the widest, since it knows nothing about the hardware or the signal.
+  pub readonly requested: Size?,
+}
+  claim @timeline.range_count == @ranges.size
+  claim if @requested is some(range) { range < @ranges.size }
+
+// The ranges go from the narrowest to the widest.
+pub fn Selector.new(take ranges: List<Range>) -> Selector fails BadRanges {
+  check_ranges(ranges)
+  Selector { timeline: Timeline.new(ranges.size), requested: ranges.size - 1, ranges }
+}
+
+// Reports that the hardware changed range, whether or not the selector asked for it. Call this
+// before passing in any reading that was taken after the change. Older readings may still follow.
+pub fn Selector.switched(edit self, range: Int, at: Duration) fails Refusal {
+  claim if succeeds {
+    @switches() == (old self).switches() + [Switch { range, at }]
+  }
+
+  claim if fails { identical(self, old self) }
+
+  @timeline.add_switch(range, at)
+  @requested = none
+}
+
+// Takes a raw reading and the time when it was taken. Readings have to come in order of time.
+pub fn Selector.read(edit self, raw: Int, at: Duration) -> Reading fails Refusal {
+  claim succeeds == (old @timeline.is_current(at) and any switch in @switches() { switch.at <= at })
+  claim if fails { identical(self, old self) }
+  claim @switches() == (old self).switches() and identical(@ranges, old @ranges)
+
+  // It's scaled by the range in force, and is valid exactly when it's settled and within limits.
+  claim if succeeds {
+    @timeline.in_force is some(switch)
+      and is_in_force(switch, @switches(), at)
+      and result.range == switch.range
+      and identical(
+        result.value,
+        (F64(raw) - @ranges[switch.range].zero) * @ranges[switch.range].scale,
+      )
+      and result.status
+        == status_by_rule(@ranges[switch.range], raw, at.micros() - switch.at.micros())
+  }
+
+  switch = @timeline.advance(at)
+  range = @ranges[switch.range]
+  status: Status = if not switch.has_settled(range.settling, at) {
+    :settling
+  } else if range.clips(raw) {
+    :clipped
+  } else {
+    :valid
+  }
+
+  Reading { value: range.nominal_value(raw), status, range: switch.range }
+}
+
+// The claims above are written in terms of these definitions, which are never compiled.
+
+spec fn Selector.switches(self) -> [Switch] { @timeline.history() }
+
+spec fn status_by_rule(range: Range, raw: Int, micros_since_switch: Int) -> Status {
+  if micros_since_switch <= 0 or micros_since_switch < range.settling.micros() { return :settling }
+  if range.low_limit < raw < range.high_limit { :valid } else { :clipped }
+}

@@ -1,0 +1,79 @@
+// These reach about 1,000, 10,000 and 100,000 units on each side of zero.
+fn decades() -> List<Range> {
+  [1.0, 10.0, 100.0].map(scale => Range {
+    scale,
+    low_limit: -1000,
+    high_limit: 1000,
+    settling: 5ms,
+  })
+}
+
+// Returns a selector that has had time to settle on a range by 0s.
+fn settled_on(range: Int, take ranges: List<Range> = decades()) -> Selector {
+  var selector = Selector.new(ranges)
+  selector.switched(range, -1s)
+  selector
+}
+
+test "a new selector asks for the widest range, and assumes nothing until it's told" {
+  var selector = Selector.new(decades())
+  expect selector.requested == 2
+  expect selector.read(7, 0s) fails :no_range_in_force
+  selector.switched(2, 1s)
+  expect selector.requested is none
+  expect selector.read(7, 999ms) fails :no_range_in_force
+  expect selector.read(7, 2s) == Reading { value: 700.0, status: :valid, range: 2 }
+}
+
+test "a reading at a limit is clipped" {
+  var selector = settled_on(1)
+  expect selector.read(each(Int.min_value(), -1000, 1000, Int.max_value()), 0s).status == :clipped
+  expect selector.read(each(-999, 999), 0s).status == :valid
+}
+
+test "readings are settling until the new range's time has passed" {
+  var ranges = decades()
+  ranges[0].settling = 20ms
+  var selector = settled_on(1, ranges)
+  selector.switched(0, 0s)
+  expect selector.read(each(7, 1000), 19_999us).status == :settling
+  expect selector.read(7, 20ms).status == :valid
+}
+
+test "a reading from the instant of a switch isn't trusted, even with no settling time" {
+  var selector = settled_on(1, decades().map(range => Range { ..range, settling: 0s }))
+  expect selector.read(7, 1s).status == :valid
+  selector.switched(0, 1s)
+  expect selector.read(7, 1s).status == :settling
+  expect selector.read(7, 1s + 1us).status == :valid
+}
+
+test "readings that arrive late are scaled by the range that they were taken on" {
+  var selector = settled_on(2)
+  selector.switched(1, 10ms)
+  selector.switched(0, 20ms)
+  selector.switched(2, 30ms)
+  expect selector.read(7, 9ms) == Reading { value: 700.0, status: :valid, range: 2 }
+  expect selector.read(7, 11ms) == Reading { value: 70.0, status: :settling, range: 1 }
+  expect selector.read(7, 29ms) == Reading { value: 7.0, status: :valid, range: 0 }
+  expect selector.read(7, 35ms) == Reading { value: 700.0, status: :valid, range: 2 }
+}
+
+test "of two switches at one time, the one that was reported last counts" {
+  var selector = settled_on(2)
+  selector.switched(0, 0s)
+  selector.switched(1, 0s)
+  expect selector.read(7, 1s).range == 1
+}
+
+test "times that go backward and unknown ranges are refused" {
+  var selector = settled_on(2)
+  _ = selector.read(7, 1s)
+  expect selector.read(7, 999ms) fails :before_last_reading(1s)
+  expect selector.switched(0, 999ms) fails :before_last_reading(1s)
+  selector.switched(1, 3s)
+  expect selector.switched(0, 2s) fails :before_last_switch(3s)
+  expect selector.switched(3, 4s) fails :no_such_range(3)
+  expect selector.switched(-1, 4s) fails :no_such_range(-1)
+  expect selector.read(7, 5s).range == 1
+}
