@@ -16,6 +16,8 @@ pub type Scale = hardware.Scale
 pub type Zero = hardware.Zero
 pub type Count = hardware.Count
 pub type SettlingTime = hardware.SettlingTime
+pub type Fraction = hardware.Fraction
+pub type Counts = hardware.Counts
 pub type BadRanges = hardware.BadRanges
 pub type Refusal = timeline.Refusal
 
@@ -26,8 +28,15 @@ pub type Status = valid | settling | clipped
 // The value is in common units. It only measures the signal if the status is `valid`.
 pub data Reading { value: F64, status: Status, range: Size }
 
+// Where to go upon clipping. `next` keeps the most detail, and `widest` gets a valid reading
+// soonest after a large step.
+pub type Widening = next | widest
+
+pub data Settings { widening: Widening = :next }
+
 pub type Selector {
   ranges: List<Range>,
+  settings: Settings,
   timeline: Timeline,
   // The range that the hardware should be switched to, or none if it should stay where it is. A
   // new selector asks for the widest, since it knows nothing about the hardware or the signal.
@@ -37,9 +46,9 @@ pub type Selector {
   claim if @requested is some(range) { range < @ranges.size }
 
 // The ranges go from the narrowest to the widest.
-pub fn Selector.new(take ranges: List<Range>) -> Selector fails BadRanges {
+pub fn Selector.new(take ranges: List<Range>, settings: Settings) -> Selector fails BadRanges {
   check_ranges(ranges)
-  Selector { timeline: Timeline.new(ranges.size), requested: ranges.size - 1, ranges }
+  Selector { timeline: Timeline.new(ranges.size), requested: ranges.size - 1, ranges, settings }
 }
 
 // Reports that the hardware changed range, whether or not the selector asked for it. Call this
@@ -74,6 +83,13 @@ pub fn Selector.read(edit self, raw: Int, at: Duration) -> Reading fails Refusal
         == status_by_rule(@ranges[switch.range], raw, at.micros() - switch.at.micros())
   }
 
+  // Clipping leads to a request for a wider range, if one would help.
+  claim if succeeds and result.status == :clipped and @timeline.is_caught_up() {
+    if @ranges[result.range + 1..].any(wider => wider.relieves(@ranges[result.range], raw)) {
+      @requested is some(wider) and wider > result.range
+    }
+  }
+
   switch = @timeline.advance(at)
   range = @ranges[switch.range]
   status: Status = if not switch.has_settled(range.settling, at) {
@@ -84,7 +100,25 @@ pub fn Selector.read(edit self, raw: Int, at: Duration) -> Reading fails Refusal
     :valid
   }
 
+  // A reading from before the last switch says nothing about the range that the hardware is on now.
+  if status == :clipped and @timeline.is_caught_up() {
+    @requested = wider_range(@ranges, switch.range, raw, @settings.widening) else @requested
+  }
+
   Reading { value: range.nominal_value(raw), status, range: switch.range }
+}
+
+// Returns the range to go to after a clipped reading, or none if no wider one would help.
+fn wider_range(ranges: [Range], current: Size, raw: Int, widening: Widening) -> Size? {
+  require current < ranges.size
+
+  wider = ranges[current + 1..]
+  found = match widening {
+    :next => wider.find_where(range => range.relieves(ranges[current], raw))
+    :widest => wider.find_last_where(range => range.relieves(ranges[current], raw))
+  }
+
+  current + 1 + try found
 }
 
 // The claims above are written in terms of these definitions, which are never compiled.

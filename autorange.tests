@@ -8,15 +8,24 @@ fn decades() -> List<Range> {
   })
 }
 
+// A light sensor, which reads 0 in the dark on every range.
+fn one_sided() -> List<Range> { decades().map(range => Range { ..range, low_limit: 0 }) }
+
+const usual = Settings {}
+
 // Returns a selector that has had time to settle on a range by 0s.
-fn settled_on(range: Int, take ranges: List<Range> = decades()) -> Selector {
-  var selector = Selector.new(ranges)
+fn settled_on(
+  range: Int,
+  take ranges: List<Range> = decades(),
+  settings: Settings = usual,
+) -> Selector {
+  var selector = Selector.new(ranges, settings)
   selector.switched(range, -1s)
   selector
 }
 
 test "a new selector asks for the widest range, and assumes nothing until it's told" {
-  var selector = Selector.new(decades())
+  var selector = Selector.new(decades(), usual)
   expect selector.requested == 2
   expect selector.read(7, 0s) fails :no_range_in_force
   selector.switched(2, 1s)
@@ -76,4 +85,60 @@ test "times that go backward and unknown ranges are refused" {
   expect selector.switched(3, 4s) fails :no_such_range(3)
   expect selector.switched(-1, 4s) fails :no_such_range(-1)
   expect selector.read(7, 5s).range == 1
+}
+
+test "clipping on either side asks for the next wider range" {
+  var selector = settled_on(0)
+  _ = selector.read(999, 0s)
+  expect selector.requested is none
+  _ = selector.read(each(-1000, 1000), 1ms)
+  expect selector.requested == 1
+}
+
+test "clipping can jump straight to the widest range" {
+  var selector = settled_on(0, settings: Settings { ..usual, widening: :widest })
+  _ = selector.read(each(-1000, 1000), 0s)
+  expect selector.requested == 2
+}
+
+test "a request to widen outlasts the rest of a batch, until a switch is reported" {
+  var selector = settled_on(0)
+  for i, raw in [1000, 5, 5] { _ = selector.read(raw, i * 1ms) }
+  expect selector.requested == 1
+  selector.switched(1, 3ms)
+  expect selector.requested is none
+}
+
+test "the widest range has nowhere to go" {
+  var selector = settled_on(2)
+  expect selector.read(1000, 0s).status == :clipped and selector.requested is none
+}
+
+test "a spike while settling doesn't cause another switch" {
+  var selector = settled_on(0)
+  selector.switched(1, 0s)
+  _ = selector.read(1000, 1ms)
+  expect selector.requested is none
+}
+
+test "clipped readings that were still in the buffer don't cause another switch" {
+  var selector = settled_on(0)
+  _ = selector.read(1000, 0s)
+  selector.switched(1, 10ms)
+  expect selector.read(1000, 1ms).status == :clipped and selector.requested is none
+}
+
+test "darkness doesn't widen a one-sided sensor" {
+  low_limit = each(0, -1)
+  zero = each(0.0, 0.3)
+  var selector = settled_on(0, one_sided().map(range => Range { ..range, low_limit, zero }))
+  expect selector.read(low_limit, 0s).status == :clipped and selector.requested is none
+}
+
+test "a negative signal skips the ranges that can't measure it" {
+  var ranges = one_sided()
+  ranges[2].low_limit = -1000
+  var selector = settled_on(0, ranges)
+  _ = selector.read(0, 0s)
+  expect selector.requested == 2
 }

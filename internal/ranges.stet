@@ -10,6 +10,8 @@ pub type Scale = F64 where 1e-30 <= it <= 1e30
 
 pub type Zero = F64 where -F64(max_count) <= it <= F64(max_count)
 pub type SettlingTime = Duration where it >= 0s
+pub type Fraction = F64 where 0.0 <= it < 1.0
+pub type Counts = F64 where 0.0 <= it <= F64(max_count)
 
 // One of the hardware's ranges. A raw reading stands for the value (raw - zero) * scale.
 pub data Range {
@@ -22,6 +24,10 @@ pub data Range {
   high_limit: Count,
   // How long readings are unreliable after a switch to this range.
   settling: SettlingTime,
+  // How far the true scale may be from `scale`, so that 0.02 is 2% either way.
+  scale_tolerance: Fraction = 0.02,
+  // How many counts the true zero may be from `zero`.
+  zero_tolerance: Counts = 2.0,
 }
 
 // Why a list of ranges was refused. A number is a range's position in the list.
@@ -53,6 +59,25 @@ pub fn Range.clips(self, raw: Int) -> Bool { raw <= @low_limit or raw >= @high_l
 
 // The value of a reading by the user's description, before any calibration.
 pub fn Range.nominal_value(self, raw: Int) -> F64 { (F64(raw) - @zero) * @scale }
+
+// The greatest signal that could give this reading, whichever way the hardware rounds.
+fn Range.greatest_signal(self, raw: Int) -> F64 {
+  signal = (F64(raw) - @zero + (@zero_tolerance + 1.0)) * @scale
+  signal + signal.abs() * @scale_tolerance
+}
+
+// Whether this range can measure signals that are too low for the other. The ranges of a one-sided
+// sensor all end near zero, and there a difference that's within the tolerances doesn't count.
+pub fn Range.reaches_below(self, other: Range) -> Bool {
+  bottom = @greatest_signal(@low_limit)
+  other_bottom = other.nominal_value(other.low_limit)
+  if bottom >= 0.0 { bottom < other_bottom } else { @nominal_value(@low_limit) < other_bottom }
+}
+
+// Whether moving from the other range to this wider one could end the clipping of a reading.
+pub fn Range.relieves(self, other: Range, raw: Int) -> Bool {
+  raw >= other.high_limit or @reaches_below(other)
+}
 
 fn Range.is_wider_than(self, other: Range) -> Bool {
   @scale > other.scale and @nominal_value(@high_limit) > other.nominal_value(other.high_limit)

@@ -40,7 +40,10 @@ pub type Timeline {
 
 pub fn Timeline.new(range_count: Size) -> Timeline { Timeline { range_count } }
 
-pub fn Timeline.last_switch(self) -> Switch? { @upcoming.last() else @in_force }
+// Whether the readings have reached the last switch that was reported.
+pub fn Timeline.is_caught_up(self) -> Bool { @upcoming.is_empty() }
+
+fn Timeline.last_switch(self) -> Switch? { @upcoming.last() else @in_force }
 
 pub fn Timeline.add_switch(edit self, range: Int, at: Duration) fails Refusal {
   claim succeeds
