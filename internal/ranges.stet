@@ -61,22 +61,68 @@ pub fn Range.clips(self, raw: Int) -> Bool { raw <= @low_limit or raw >= @high_l
 pub fn Range.nominal_value(self, raw: Int) -> F64 { (F64(raw) - @zero) * @scale }
 
 // The greatest signal that could give this reading, whichever way the hardware rounds.
-fn Range.greatest_signal(self, raw: Int) -> F64 {
-  signal = (F64(raw) - @zero + (@zero_tolerance + 1.0)) * @scale
-  signal + signal.abs() * @scale_tolerance
+fn Range.greatest_signal(self, raw: Count) -> F64 {
+  claim -1e50 <= @nominal_value(raw) <= result <= 1e50
+
+  raised((F64(raw) - @zero + (@zero_tolerance + 1.0)) * @scale, @scale_tolerance)
 }
+
+fn Range.least_signal(self, raw: Count) -> F64 {
+  claim -1e50 <= result <= @nominal_value(raw) <= 1e50
+
+  lowered((F64(raw) - @zero - (@zero_tolerance + 1.0)) * @scale, @scale_tolerance)
+}
+
+fn raised(signal: F64, by: Fraction) -> F64 {
+  claim if signal.abs() <= 1e50 { result >= signal }
+
+  signal + signal.abs() * by
+}
+
+fn lowered(signal: F64, by: Fraction) -> F64 {
+  claim if signal.abs() <= 1e50 { result <= signal }
+
+  signal - signal.abs() * by
+}
+
+// Whether this range can't be relied on to measure anything below zero, as with a light sensor.
+fn Range.is_one_sided(self) -> Bool { @greatest_signal(@low_limit) >= 0.0 }
 
 // Whether this range can measure signals that are too low for the other. The ranges of a one-sided
 // sensor all end near zero, and there a difference that's within the tolerances doesn't count.
 pub fn Range.reaches_below(self, other: Range) -> Bool {
-  bottom = @greatest_signal(@low_limit)
-  other_bottom = other.nominal_value(other.low_limit)
-  if bottom >= 0.0 { bottom < other_bottom } else { @nominal_value(@low_limit) < other_bottom }
+  bottom = if @is_one_sided() { @greatest_signal(@low_limit) } else { @nominal_value(@low_limit) }
+  bottom < other.nominal_value(other.low_limit)
 }
 
 // Whether moving from the other range to this wider one could end the clipping of a reading.
 pub fn Range.relieves(self, other: Range, raw: Int) -> Bool {
   raw >= other.high_limit or @reaches_below(other)
+}
+
+// Whether the signal behind a reading on another range is sure to fit in this one, even if it grows
+// by the headroom. This goes by the worst case of both ranges' tolerances, and not by what has been
+// learned, so that a bad calibration can never cause clipping.
+pub fn Range.has_room_for(self, raw: Int, taken_on: Range, headroom: Fraction) -> Bool {
+  // The reading's value is inside this range, unless it's under the bottom of a one-sided sensor.
+  claim if result { raw < taken_on.high_limit }
+  claim if result {
+    taken_on.nominal_value(max(raw, taken_on.low_limit)) < @nominal_value(@high_limit)
+  }
+
+  claim if result and not taken_on.is_one_sided() {
+    raw > taken_on.low_limit and taken_on.nominal_value(raw) > @nominal_value(@low_limit)
+  }
+
+  if raw >= taken_on.high_limit { return false }
+  peak = raised(taken_on.greatest_signal(max(raw, taken_on.low_limit)), headroom)
+  if peak >= @least_signal(@high_limit) { return false }
+
+  // Without this, a faint signal would keep a one-sided sensor on a range that reads it as 0.
+  if taken_on.is_one_sided() and not taken_on.reaches_below(self) { return true }
+
+  raw > taken_on.low_limit
+    and lowered(taken_on.least_signal(raw), headroom) > @greatest_signal(@low_limit)
 }
 
 fn Range.is_wider_than(self, other: Range) -> Bool {
