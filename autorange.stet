@@ -8,6 +8,7 @@ pub module
 
 must only panic explicitly
 
+import ./internal/headroom { Headroom, Observation, has_fitted_since, would_fit }
 import ./internal/ranges as hardware { check_ranges }
 import ./internal/timeline { Switch, Timeline, is_in_force }
 
@@ -32,23 +33,60 @@ pub data Reading { value: F64, status: Status, range: Size }
 // soonest after a large step.
 pub type Widening = next | widest
 
-pub data Settings { widening: Widening = :next }
+pub type Hold = Duration where it > 0s
+
+pub data Settings {
+  // How long the signal has to fit a narrower range before that's requested. For a signal that
+  // swings or pulses, make it longer than the time between peaks.
+  hold: Hold,
+  // How much larger the signal could be and still fit, so that 0.1 is 10%. This keeps a signal
+  // that's near a boundary from switching back and forth.
+  headroom: Fraction = 0.1,
+  widening: Widening = :next,
+}
 
 pub type Selector {
   ranges: List<Range>,
   settings: Settings,
   timeline: Timeline,
+  headroom: Headroom,
   // The range that the hardware should be switched to, or none if it should stay where it is. A
-  // new selector asks for the widest, since it knows nothing about the hardware or the signal.
+  // new selector asks for the widest, since it knows nothing about the hardware or the signal. A
+  // request to widen stands until a switch is reported, and one to narrow only while it's safe.
   pub readonly requested: Size?,
 }
   claim @timeline.range_count == @ranges.size
-  claim if @requested is some(range) { range < @ranges.size }
+  claim if @requested is some(range) { range < @ranges.size and @timeline.is_caught_up() }
+  claim @headroom.is_sound(@ranges, @settings.headroom)
+  claim every seen in @headroom.seen { @timeline.now is some(now) and seen.at <= now }
+
+  // A narrower range is requested only if it has had room for the whole hold time.
+  claim if @narrowing_to() is some(target) and @timeline.now is some(now) {
+    any since: Duration {
+      now.micros() - since.micros() >= @settings.hold.micros()
+        and has_fitted_since(@headroom.seen, @ranges, target, @settings.headroom, since)
+    }
+  }
+
+  // No recent reading would overflow it.
+  claim if @narrowing_to() is some(target) and @timeline.now is some(now) {
+    every seen in @headroom.seen {
+      if now.micros() - seen.at.micros() < @settings.hold.micros() {
+        would_fit(seen, @ranges, target, @settings.headroom)
+      }
+    }
+  }
 
 // The ranges go from the narrowest to the widest.
 pub fn Selector.new(take ranges: List<Range>, settings: Settings) -> Selector fails BadRanges {
   check_ranges(ranges)
-  Selector { timeline: Timeline.new(ranges.size), requested: ranges.size - 1, ranges, settings }
+  Selector {
+    timeline: Timeline.new(ranges.size),
+    headroom: Headroom.new(ranges),
+    requested: ranges.size - 1,
+    ranges,
+    settings,
+  }
 }
 
 // Reports that the hardware changed range, whether or not the selector asked for it. Call this
@@ -61,6 +99,7 @@ pub fn Selector.switched(edit self, range: Int, at: Duration) fails Refusal {
   claim if fails { identical(self, old self) }
 
   @timeline.add_switch(range, at)
+  @headroom.restart()
   @requested = none
 }
 
@@ -83,6 +122,13 @@ pub fn Selector.read(edit self, raw: Int, at: Duration) -> Reading fails Refusal
         == status_by_rule(@ranges[switch.range], raw, at.micros() - switch.at.micros())
   }
 
+  // No reading is left out of the recent peak.
+  claim if succeeds {
+    @headroom.seen
+      == old @headroom.seen
+        + [Observation { raw, at, range: result.range, is_settled: result.status != :settling }]
+  }
+
   // Clipping leads to a request for a wider range, if one would help.
   claim if succeeds and result.status == :clipped and @timeline.is_caught_up() {
     if @ranges[result.range + 1..].any(wider => wider.relieves(@ranges[result.range], raw)) {
@@ -100,9 +146,17 @@ pub fn Selector.read(edit self, raw: Int, at: Duration) -> Reading fails Refusal
     :valid
   }
 
-  // A reading from before the last switch says nothing about the range that the hardware is on now.
-  if status == :clipped and @timeline.is_caught_up() {
-    @requested = wider_range(@ranges, switch.range, raw, @settings.widening) else @requested
+  observation = Observation { raw, at, range: switch.range, is_settled: status != :settling }
+  @headroom.record(observation, @ranges, @settings.headroom)
+
+  // Until the readings catch up with the last switch, they're about a range that has been left.
+  if not @timeline.is_caught_up() {
+    @headroom.restart()
+  } else if status == :clipped
+      and wider_range(@ranges, switch.range, raw, @settings.widening) is some(wider) {
+    @requested = wider
+  } else if not (@requested is some(wider) and wider > switch.range) {
+    @requested = @headroom.narrowest(at, @settings.hold)
   }
 
   Reading { value: range.nominal_value(raw), status, range: switch.range }
@@ -124,6 +178,14 @@ fn wider_range(ranges: [Range], current: Size, raw: Int, widening: Widening) -> 
 // The claims above are written in terms of these definitions, which are never compiled.
 
 spec fn Selector.switches(self) -> [Switch] { @timeline.history() }
+
+spec fn Selector.narrowing_to(self) -> Size? {
+  if @requested is some(target) and @timeline.in_force is some(switch) and target < switch.range {
+    target
+  } else {
+    none
+  }
+}
 
 spec fn status_by_rule(range: Range, raw: Int, micros_since_switch: Int) -> Status {
   if micros_since_switch <= 0 or micros_since_switch < range.settling.micros() { return :settling }

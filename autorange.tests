@@ -11,7 +11,7 @@ fn decades() -> List<Range> {
 // A light sensor, which reads 0 in the dark on every range.
 fn one_sided() -> List<Range> { decades().map(range => Range { ..range, low_limit: 0 }) }
 
-const usual = Settings {}
+const usual = Settings { hold: 100ms }
 
 // Returns a selector that has had time to settle on a range by 0s.
 fn settled_on(
@@ -141,4 +141,76 @@ test "a negative signal skips the ranges that can't measure it" {
   var selector = settled_on(0, ranges)
   _ = selector.read(0, 0s)
   expect selector.requested == 2
+}
+
+// Passes in the same reading once a millisecond, from one time up to and including another.
+fn Selector.hold_at(edit self, raw: Int, from_ms: Int, to_ms: Int) {
+  for ms in from_ms..=to_ms { _ = @read(raw, ms * 1ms) }
+}
+
+test "it narrows to the finest range that fits, once the headroom has lasted" {
+  (raw, finest) = each((5, 0), (-5, 0), (50, 1), (-50, 1))
+  var selector = settled_on(2)
+  selector.hold_at(raw, 0, 99)
+  expect selector.requested is none
+  selector.hold_at(raw, 100, 100)
+  expect selector.requested == finest
+}
+
+test "a signal that would only just fit stays where it is" {
+  var selector = settled_on(1)
+  selector.hold_at(95, 0, 500)
+  expect selector.requested is none
+}
+
+test "one peak starts the wait again" {
+  var selector = settled_on(2)
+  selector.hold_at(5, 0, 90)
+  selector.hold_at(each(500, -500, 1000, -1000), 91, 91)
+  selector.hold_at(5, 92, 191)
+  expect selector.requested is none
+  selector.hold_at(5, 192, 192)
+  expect selector.requested == 0
+}
+
+test "a peak changes or withdraws a request that hasn't been acted on" {
+  var selector = settled_on(2)
+  selector.hold_at(5, 0, 100)
+  expect selector.requested == 0
+  selector.hold_at(50, 101, 101)
+  expect selector.requested == 1
+  selector.hold_at(500, 102, 102)
+  expect selector.requested is none
+}
+
+test "one quiet reading after a long silence isn't sustained headroom" {
+  var selector = settled_on(2)
+  _ = selector.read(500, 0s)
+  _ = selector.read(5, 1h)
+  expect selector.requested is none
+}
+
+test "time spent settling doesn't count as headroom" {
+  var selector = settled_on(0)
+  selector.switched(2, 0s)
+  selector.hold_at(5, 0, 104)
+  expect selector.requested is none
+  selector.hold_at(5, 105, 105)
+  expect selector.requested == 0
+}
+
+test "a one-sided sensor narrows on a signal that's too faint to register" {
+  low_limit = each(0, -1)
+  zero = each(0.0, 0.3)
+  var selector = settled_on(2, one_sided().map(range => Range { ..range, low_limit, zero }))
+  selector.hold_at(each(0, 1), 0, 100)
+  expect selector.requested == 0
+}
+
+test "it doesn't narrow to a range that can't measure a negative signal" {
+  var ranges = decades()
+  ranges[0].low_limit = 0
+  var selector = settled_on(2, ranges)
+  selector.hold_at(-5, 0, 100)
+  expect selector.requested == 1
 }

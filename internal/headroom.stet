@@ -1,0 +1,75 @@
+// Decides when it's safe to narrow. For each range it keeps the time since which every reading
+// would have fitted there, which covers the recent peak without storing any readings.
+
+import ./ranges { Fraction, Range }
+
+// A raw reading, with the circumstances that it was taken in.
+pub data Observation { raw: Int, at: Duration, range: Size, is_settled: Bool }
+
+pub type Headroom {
+  fits_since: List<Duration?>,
+  pub readonly seen: ProofOnly<List<Observation>> = proof_only([]),
+}
+
+pub fn Headroom.new(ranges: [Range]) -> Headroom { Headroom { fits_since: ranges.map(_ => none) } }
+
+pub fn Headroom.restart(edit self) {
+  for edit since in @fits_since { since = none }
+}
+
+pub fn Headroom.record(edit self, observation: Observation, ranges: [Range], margin: Fraction) {
+  require observation.range < ranges.size
+  proved require @is_sound(ranges, margin)
+  proved require every earlier in @seen { earlier.at <= observation.at }
+
+  claim @seen == old @seen + [observation]
+  claim @is_sound(ranges, margin)
+
+  for target, edit since in @fits_since {
+    since = if fits(observation, ranges, target, margin) { since else observation.at } else { none }
+  }
+
+  @seen = proof_only(@seen + [observation])
+}
+
+// Returns the narrowest range that has had room for every reading over the whole hold time.
+pub fn Headroom.narrowest(self, now: Duration, hold: Duration) -> Size? {
+  @fits_since.find_where(start => start is some(since) and now - since >= hold)
+}
+
+fn fits(observation: Observation, ranges: [Range], target: Size, margin: Fraction) -> Bool {
+  require observation.range < ranges.size
+
+  observation.is_settled
+    and target < observation.range
+    and ranges[target].has_room_for(observation.raw, ranges[observation.range], margin)
+}
+
+pub spec fn Headroom.is_sound(self, ranges: [Range], margin: Fraction) -> Bool {
+  every target, start in @fits_since {
+    if start is some(since) { has_fitted_since(@seen, ranges, target, margin, since) }
+  }
+}
+
+// Whether a reading at this time, and every one that was taken later, was settled and would have
+// fitted the target.
+pub spec fn has_fitted_since(
+  seen: [Observation],
+  ranges: [Range],
+  target: Int,
+  margin: Fraction,
+  since: Duration,
+) -> Bool {
+  (any first in seen {
+    first.at == since and would_fit(first, ranges, target, margin)
+  })
+    and every later in seen {
+      if later.at > since { would_fit(later, ranges, target, margin) }
+    }
+}
+
+pub spec fn would_fit(seen: Observation, ranges: [Range], target: Int, margin: Fraction) -> Bool {
+  seen.is_settled
+    and 0 <= target < seen.range < ranges.size
+    and ranges[target].has_room_for(seen.raw, ranges[seen.range], margin)
+}
