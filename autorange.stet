@@ -79,7 +79,7 @@ pub type Selector {
 
 // The ranges go from the narrowest to the widest.
 pub fn Selector.new(take ranges: List<Range>, settings: Settings) -> Selector fails BadRanges {
-  check_ranges(ranges)
+  check_ranges(ranges, settings.headroom)
   Selector {
     timeline: Timeline.new(ranges.size),
     headroom: Headroom.new(ranges),

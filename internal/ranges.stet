@@ -31,7 +31,11 @@ pub data Range {
 }
 
 // Why a list of ranges was refused. A number is a range's position in the list.
-pub type BadRanges = empty | no_room_between_limits(Int) | not_wider_than_previous(Int)
+pub type BadRanges =
+  | empty
+  | no_room_between_limits(Size)
+  | not_wider_than_previous(Size)
+  | never_selected(Size)
 
 pub BadRanges is Shown {
   fn text(self) -> Text {
@@ -40,18 +44,23 @@ pub BadRanges is Shown {
       :no_room_between_limits(index) => "range {index} has no readings between its limits"
       :not_wider_than_previous(index) =>
         "range {index} needs a larger scale and a higher top than the range before it"
+      :never_selected(index) =>
+        "no reading on range {index + 1} is sure to fit range {index}: check their tolerances"
     }
   }
 }
 
 // Refuses a list unless it has usable ranges, in order from the narrowest to the widest.
-pub fn check_ranges(ranges: [Range]) fails BadRanges {
+pub fn check_ranges(ranges: [Range], headroom: Fraction) fails BadRanges {
   if ranges.is_empty() { fail :empty }
   for index, range in ranges {
     if range.high_limit - range.low_limit < 2 { fail :no_room_between_limits(index) }
-    if index > 0 and not range.is_wider_than(ranges[index - 1]) {
-      fail :not_wider_than_previous(index)
-    }
+    if index == 0 { continue }
+    previous = ranges[index - 1]
+    if not range.is_wider_than(previous) { fail :not_wider_than_previous(index) }
+
+    // Otherwise the selector would stay on the wider range forever, with no sign of why.
+    if not previous.is_reachable_from(range, headroom) { fail :never_selected(index - 1) }
   }
 }
 
@@ -115,14 +124,31 @@ pub fn Range.has_room_for(self, raw: Int, taken_on: Range, headroom: Fraction) -
   }
 
   if raw >= taken_on.high_limit { return false }
-  peak = raised(taken_on.greatest_signal(max(raw, taken_on.low_limit)), headroom)
-  if peak >= @least_signal(@high_limit) { return false }
+  if not @has_room_above(max(raw, taken_on.low_limit), taken_on, headroom) { return false }
 
   // Without this, a faint signal would keep a one-sided sensor on a range that reads it as 0.
   if taken_on.is_one_sided() and not taken_on.reaches_below(self) { return true }
 
   raw > taken_on.low_limit
     and lowered(taken_on.least_signal(raw), headroom) > @greatest_signal(@low_limit)
+}
+
+fn Range.has_room_above(self, raw: Count, taken_on: Range, headroom: Fraction) -> Bool {
+  raised(taken_on.greatest_signal(raw), headroom) < @least_signal(@high_limit)
+}
+
+// Whether this range has room for any reading on the wider one. The highest reading that's under
+// this range's top is the furthest from its bottom, so only that one has to be tried.
+fn Range.is_reachable_from(self, wider: Range, headroom: Fraction) -> Bool {
+  var low = wider.low_limit, high = wider.high_limit
+  while high - low > 1 {
+    decreases high - low
+
+    middle = low + (high - low) / 2
+    if @has_room_above(middle, wider, headroom) { low = middle } else { high = middle }
+  }
+
+  @has_room_for(low, wider, headroom)
 }
 
 fn Range.is_wider_than(self, other: Range) -> Bool {

@@ -13,20 +13,33 @@ test "a value is measured from the range's zero" {
 }
 
 test "ranges have to go from the narrowest to the widest" {
-  check_ranges([two_sided(1.0)])
-  check_ranges([two_sided(1.0), two_sided(10.0)])
-  expect check_ranges([]) fails :empty
-  expect check_ranges([two_sided(10.0), two_sided(each(1.0, 10.0))]) fails :not_wider_than_previous(
-    1
-  )
+  check_ranges([two_sided(1.0)], 0.1)
+  check_ranges([two_sided(1.0), two_sided(10.0)], 0.1)
+  expect check_ranges([], 0.1) fails :empty
+  expect check_ranges(
+    [two_sided(10.0), two_sided(each(1.0, 10.0))],
+    0.1,
+  ) fails :not_wider_than_previous(1)
 
   coarse_but_short = Range { ..two_sided(10.0), high_limit: 100 }
-  expect check_ranges([two_sided(1.0), coarse_but_short]) fails :not_wider_than_previous(1)
+  expect check_ranges([two_sided(1.0), coarse_but_short], 0.1) fails :not_wider_than_previous(1)
 }
 
 test "a range that would clip every reading is refused" {
   range = Range { ..two_sided(1.0), low_limit: each(999, 1000, 2000) }
-  expect check_ranges([range]) fails :no_room_between_limits(0)
+  expect check_ranges([range], 0.1) fails :no_room_between_limits(0)
+}
+
+test "a range that could never be selected is refused" {
+  // A reading of 0 could be a signal of three counts, which on the wider range is 900 or 750.
+  expect check_ranges([two_sided(1.0), two_sided(300.0)], 0.1) fails :never_selected(0)
+  check_ranges([two_sided(1.0), two_sided(250.0)], 0.1)
+  check_ranges([two_sided(1.0), two_sided(10.0), two_sided(300.0)], 0.1)
+}
+
+test "a range needn't be centered on zero, or even include it" {
+  low_limit = each(-10, 0, 400)
+  check_ranges([Range { ..two_sided(1.0), low_limit }, two_sided(10.0)], 0.1)
 }
 
 test "a narrower range has room only if the headroom and both ranges' tolerances fit" {
