@@ -28,6 +28,8 @@ pub data Range {
   scale_tolerance: Fraction = 0.02,
   // How many counts the true zero may be from `zero`.
   zero_tolerance: Counts = 2.0,
+  // How many counts a steady signal's readings may span. Runs that span more aren't learned from.
+  noise: Counts = 8.0,
 }
 
 // Why a list of ranges was refused. A number is a range's position in the list.

@@ -1,0 +1,147 @@
+// Watches for a steady run of valid readings on each side of a switch, and works out what the two
+// ranges read for the same signal.
+
+import ./headroom { Observation }
+import ./ranges { Range }
+
+// It takes two readings to tell whether a signal is moving.
+pub type RunLength = Int where it >= 2
+
+// A range's reading of a signal, in counts. It's an average, so it needn't be whole.
+pub data Level { range: Size, raw: F64 }
+
+// What two ranges read for the same signal. The variance is that of the difference between their
+// values, in common units.
+pub data Comparison { before: Level, after: Level, variance: F64 }
+
+pub type Watcher {
+  run_length: RunLength,
+  // The latest valid readings, which are all from one range.
+  recent: Deque<Observation> = Deque(),
+  // The last readings on the previous range, until there are enough new ones to compare them with.
+  previous: List<Observation> = [],
+}
+
+pub fn Watcher.new(run_length: RunLength) -> Watcher { Watcher { run_length } }
+
+// Forgets the readings so far, since the signal is known to have moved.
+pub fn Watcher.interrupt(edit self) {
+  claim @held().is_empty()
+
+  @recent.clear()
+  @previous.clear()
+}
+
+// Returns a comparison if this reading completes a steady run that follows one on another range.
+pub fn Watcher.add(edit self, observation: Observation, ranges: [Range]) -> Comparison? {
+  proved require is_valid(observation, ranges) and @holds_only_valid(ranges)
+
+  claim @holds_only_valid(ranges)
+  claim if result is some(found) {
+    found.before.range < ranges.size and found.after.range < ranges.size
+  }
+
+  if @recent.last() is some(last) and last.range != observation.range {
+    @previous = replace(edit @recent, Deque()).into_list()
+  }
+
+  if @recent.size == @run_length { @recent.pop_front() }
+  @recent.push_back(observation)
+  if @recent.size < @run_length or @previous.is_empty() { return none }
+
+  // Only the first run after a switch is tried, since the signal has moved if that isn't steady.
+  before = replace(edit @previous, [])
+  if before.size < @run_length { return none }
+  compare(before, (copy @recent).into_list(), ranges)
+}
+
+fn compare(before: [Observation], after: [Observation], ranges: [Range]) -> Comparison? {
+  require before.size >= 2, after.size >= 2
+
+  // Every comparison is made here, so nothing is ever learned from a clipped or unsettled reading.
+  proved require every observation in before + after { is_valid(observation, ranges) }
+
+  claim if result is some(found) {
+    found.before.range == before[0].range and found.after.range == after[0].range
+  }
+
+  old_range = ranges[before[0].range]
+  new_range = ranges[after[0].range]
+  if not is_steady(before, old_range) or not is_steady(after, new_range) { return none }
+
+  // A slow drift passes for steady, and it's usually what caused the switch. Left in, it would bias
+  // every comparison the same way, so one slope is fitted to both runs and taken out.
+  old_run = summarize(before, old_range)
+  new_run = summarize(after, new_range)
+  slope_weight = old_run.slope_weight + new_run.slope_weight
+  if slope_weight == 0.0 { return none }  // No time passed, so any drift would be invisible.
+  slope = (old_run.weighted_slope + new_run.weighted_slope) / slope_weight
+  gap = (after[0].at - before[0].at).float_seconds() + new_run.mean_seconds - old_run.mean_seconds
+
+  Comparison {
+    before: Level { range: before[0].range, raw: old_run.mean_raw },
+    after: Level { range: after[0].range, raw: new_run.mean_raw - slope * gap / new_range.scale },
+    variance: old_run.mean_variance + new_run.mean_variance + gap * gap / slope_weight,
+  }
+}
+
+fn is_steady(run: [Observation], range: Range) -> Bool {
+  raws = run.map(observation => F64(observation.raw))
+  raws.max() is some(highest) and raws.min() is some(lowest) and highest - lowest <= range.noise
+}
+
+// A least-squares line through a run. Its time counts from the run's first reading, and the last
+// three fields are in common units.
+data Summary {
+  mean_raw: F64,
+  mean_seconds: F64,
+  mean_variance: F64,
+  // The inverse of the slope's variance, and the slope times that.
+  slope_weight: F64,
+  weighted_slope: F64,
+}
+
+// The variance, in counts, that comes from rounding to a whole number.
+const rounding_variance = 1.0 / 12.0
+
+fn summarize(run: [Observation], range: Range) -> Summary {
+  require run.size >= 2
+
+  origin = run[0].at
+  size = F64(run.size)
+  mean_raw = run.sum(observation => F64(observation.raw)) / size
+  mean_seconds = run.sum(observation => (observation.at - origin).float_seconds()) / size
+
+  var time_squares = 0.0, value_squares = 0.0, products = 0.0
+  for observation in run {
+    time = (observation.at - origin).float_seconds() - mean_seconds
+    value = (F64(observation.raw) - mean_raw) * range.scale
+    time_squares += time * time
+    value_squares += value * value
+    products += time * value
+  }
+
+  // A quiet signal is rounded the same way every time, so averaging doesn't reduce that error.
+  rounding = rounding_variance * range.scale * range.scale
+  noise = value_squares / (size - 1.0)
+  Summary {
+    mean_raw,
+    mean_seconds,
+    mean_variance: noise / size + rounding,
+    slope_weight: time_squares / (noise + rounding),
+    weighted_slope: products / (noise + rounding),
+  }
+}
+
+// Every reading that could still go into a comparison.
+pub spec fn Watcher.held(self) -> [Observation] { @previous + @recent.items() }
+
+pub spec fn Watcher.holds_only_valid(self, ranges: [Range]) -> Bool {
+  every observation in @held() { is_valid(observation, ranges) }
+}
+
+pub spec fn is_valid(observation: Observation, ranges: [Range]) -> Bool {
+  observation.is_settled
+    and observation.range < ranges.size
+    and ranges[observation.range].low_limit < observation.raw < ranges[observation.range].high_limit
+}

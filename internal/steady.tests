@@ -1,0 +1,69 @@
+fn two_ranges() -> List<Range> {
+  [1.0, 10.0].map(scale => Range { scale, low_limit: -1000, high_limit: 1000, settling: 0s })
+}
+
+// Passes in readings at an even pace, and returns the comparisons that they led to.
+fn Watcher.feed(
+  edit self,
+  range: Size,
+  raws: [Int],
+  from: Duration,
+  step: Duration = 1ms,
+) -> List<Comparison> {
+  var found = List<Comparison>()
+  for i, raw in raws {
+    observation = Observation { raw, at: from + i * step, range, is_settled: true }
+    if @add(observation, two_ranges()) is some(comparison) { found.push(comparison) }
+  }
+
+  found
+}
+
+test "the last run before a switch is compared with the first one after it, once" {
+  var watcher = Watcher.new(3)
+  expect watcher.feed(1, [900, 10, 50, 50, 50], 0s).is_empty()
+  [found] = watcher.feed(0, [504, 507, 504, 600, 600, 600], 10ms) else panic("expected one")
+  expect found.before == Level { range: 1, raw: 50.0 }
+  expect found.after.range == 0 and found.after.raw.is_near(505.0, 1e-9)
+}
+
+test "both runs have to be long enough and steady" {
+  (before, after) = each(([50, 50, 59], [500, 500, 500]), ([50, 50, 50], [500, 491, 500]))
+  var watcher = Watcher.new(3)
+  _ = watcher.feed(1, before, 0s)
+  expect watcher.feed(0, after, 10ms).is_empty()
+  expect watcher.feed(0, [500, 500, 500], 20ms).is_empty()
+
+  _ = watcher.feed(1, [50, 50], 30ms)
+  expect watcher.feed(0, [500, 500, 500], 40ms).is_empty()
+}
+
+test "an interruption separates the runs on each side of it" {
+  var watcher = Watcher.new(3)
+  _ = watcher.feed(1, [50, 50, 50], 0s)
+  _ = watcher.feed(0, [500, 500][..each(0..=2)], 10ms)
+  watcher.interrupt()
+  expect watcher.feed(0, [500, 500, 500], 20ms).is_empty()
+}
+
+test "a slow drift isn't mistaken for a mismatch" {
+  // The signal is 500 at 1ms, and rises by 1 each millisecond.
+  var watcher = Watcher.new(3)
+  _ = watcher.feed(1, [50, 50, 50], 0s)
+  [found] = watcher.feed(0, [519, 520, 521], 20ms) else panic("expected one")
+  expect found.after.raw.is_near(500.0, 2.5)
+}
+
+test "runs that are far apart in time count for next to nothing" {
+  var watcher = Watcher.new(3)
+  _ = watcher.feed(1, [50, 50, 50], 0s)
+  [near] = watcher.feed(0, [500, 500, 500], 3ms) else panic("expected one")
+  [far] = watcher.feed(1, [50, 50, 50], 1h) else panic("expected one")
+  expect near.variance.sqrt() < 5.0 and far.variance.sqrt() > 100_000.0
+}
+
+test "runs that take no time aren't known to be steady" {
+  var watcher = Watcher.new(3)
+  _ = watcher.feed(1, [50, 50, 50], 0s, step: 0s)
+  expect watcher.feed(0, [500, 500, 500], 10ms, step: 0s).is_empty()
+}
