@@ -1,0 +1,115 @@
+import random
+
+fn three_ranges() -> List<Range> {
+  [1.0, 10.0, 100.0].map(scale => Range {
+    scale,
+    low_limit: -32_768,
+    high_limit: 32_767,
+    settling: 0s,
+  })
+}
+
+// How the hardware really behaves. Only the narrowest range is as described.
+const truth = [
+  Calibration { scale: 1.0, zero: 0.0 },
+  Calibration { scale: 10.1, zero: 1.5 },
+  Calibration { scale: 98.5, zero: -1.0 },
+]
+
+fn level(range: Size, signal: F64) -> Level {
+  Level { range, raw: signal / truth[range].scale + truth[range].zero }
+}
+
+// The signal may be multiplied by `change` during the switch.
+fn narrowing(to: Size, signal: F64, change: F64 = 1.0) -> Comparison {
+  wide_scale = truth[to + 1].scale
+  Comparison {
+    before: level(to + 1, signal),
+    after: level(to, signal * change),
+    variance: wide_scale * wide_scale / 12.0,
+  }
+}
+
+// The step in value between a range and the next wider one, in the wider one's counts.
+fn Learner.seam(self, narrow: Size, signal: F64) -> F64 {
+  (@value(level(narrow, signal)) - @value(level(narrow + 1, signal))).abs()
+    / truth[narrow + 1].scale
+}
+
+fn trained(ranges: [Range]) -> Learner {
+  var learner = Learner.new(ranges)
+  for _ in 0..10 {
+    for signal in [25_000.0, 2000.0, -15_000.0] {
+      learner.learn(narrowing(1, signal * 10.0), ranges)
+      learner.learn(narrowing(0, signal), ranges)
+    }
+  }
+
+  learner
+}
+
+test "one comparison closes the seam at its own level" {
+  var learner = Learner.new(three_ranges())
+  expect learner.seam(0, 25_000.0) > 20.0
+  learner.learn(narrowing(0, 25_000.0), three_ranges())
+
+  // The filter's step is linear, which leaves about the square of the 1% error: 0.25 of 2,500
+  // counts.
+  expect learner.seam(0, 25_000.0) < 0.25
+  expect learner.calibrations.map(calibration => calibration.comparisons) == [1, 1, 0]
+}
+
+test "comparisons at several levels close the seams everywhere" {
+  expect trained(three_ranges()).seam(each(0, 1), each(-30_000.0, 0.0, 9000.0)) < 0.1
+}
+
+test "a range with no tolerance stays put, and the others find their true values" {
+  var ranges = three_ranges()
+  ranges[0] = Range { ..ranges[0], scale_tolerance: 0.0, zero_tolerance: 0.0 }
+  learned = trained(ranges).calibrations
+  expect learned[0].scale == 1.0 and learned[0].zero == 0.0
+  i = each(1, 2)
+  expect (learned[i].scale / truth[i].scale).is_near(1.0, 1e-4)
+  expect learned[i].zero.is_near(truth[i].zero, 0.1)
+}
+
+test "a wide range's error in zero isn't passed on to a narrow one" {
+  expect trained(three_ranges()).calibrations[0].zero.abs() < 0.2
+}
+
+test "a difference that the tolerances can't explain is never learned" {
+  var learner = Learner.new(three_ranges())
+  change = each(0.9, 1.05, -1.0)
+  for _ in 0..100 {
+    learner.learn(narrowing(0, 25_000.0, change), three_ranges())
+  }
+
+  expect learner == Learner.new(three_ranges())
+}
+
+test "a stray comparison is ignored, but a lasting change is followed" {
+  var learner = trained(three_ranges())
+  before = learner.calibrations
+  changed = narrowing(0, 25_000.0, change: 1.01)
+  learner.learn(changed, three_ranges())
+  expect learner.calibrations == before
+
+  for _ in 0..5 { learner.learn(changed, three_ranges()) }
+  expect learner.value(changed.before).is_near(learner.value(changed.after), 1.0)
+}
+
+test "years of noisy comparisons don't make the ranges wander together" {
+  ranges = three_ranges()
+  var learner = trained(ranges), rng = random.new(1)
+  start = learner.calibrations
+  for _ in 0..50_000 {
+    var comparison = narrowing(Size(rng.below(2)), rng.float() * 25_000.0)
+    comparison.before.raw += rng.float() - 0.5
+    learner.learn(comparison, ranges)
+  }
+
+  for i, learned in learner.calibrations {
+    expect (learned.scale / start[i].scale).is_near(1.0, 1e-3)
+    expect learned.zero.is_near(start[i].zero, 0.5)
+  }
+}
