@@ -9,7 +9,9 @@ pub module
 must only panic explicitly
 
 import ./internal/headroom { Headroom, Observation, has_fitted_since, would_fit }
+import ./internal/learning { Learner }
 import ./internal/ranges as hardware { check_ranges }
+import ./internal/steady { Watcher }
 import ./internal/timeline { Switch, Timeline, is_in_force }
 
 pub type Range = hardware.Range
@@ -19,6 +21,8 @@ pub type Count = hardware.Count
 pub type SettlingTime = hardware.SettlingTime
 pub type Fraction = hardware.Fraction
 pub type Counts = hardware.Counts
+pub type RunLength = steady.RunLength
+pub type Calibration = learning.Calibration
 pub type BadRanges = hardware.BadRanges
 pub type Refusal = timeline.Refusal
 
@@ -43,6 +47,8 @@ pub data Settings {
   // that's near a boundary from switching back and forth.
   headroom: Fraction = 0.1,
   widening: Widening = :next,
+  // How many steady readings on each side of a switch are compared, to calibrate the two ranges.
+  steady_readings: RunLength = 8,
 }
 
 pub type Selector {
@@ -50,6 +56,8 @@ pub type Selector {
   settings: Settings,
   timeline: Timeline,
   headroom: Headroom,
+  watcher: Watcher,
+  learner: Learner,
   // The range that the hardware should be switched to, or none if it should stay where it is. A
   // new selector asks for the widest, since it knows nothing about the hardware or the signal. A
   // request to widen stands until a switch is reported, and one to narrow only while it's safe.
@@ -57,6 +65,8 @@ pub type Selector {
 }
   claim @timeline.range_count == @ranges.size
   claim if @requested is some(range) { range < @ranges.size and @timeline.is_caught_up() }
+  claim @watcher.holds_only_valid(@ranges)
+  claim @learner.is_within_tolerances(@ranges)
   claim @headroom.is_sound(@ranges, @settings.headroom)
   claim every seen in @headroom.seen { @timeline.now is some(now) and seen.at <= now }
 
@@ -83,6 +93,8 @@ pub fn Selector.new(take ranges: List<Range>, settings: Settings) -> Selector fa
   Selector {
     timeline: Timeline.new(ranges.size),
     headroom: Headroom.new(ranges),
+    watcher: Watcher.new(settings.steady_readings),
+    learner: Learner.new(ranges),
     requested: ranges.size - 1,
     ranges,
     settings,
@@ -116,10 +128,16 @@ pub fn Selector.read(edit self, raw: Int, at: Duration) -> Reading fails Refusal
       and result.range == switch.range
       and identical(
         result.value,
-        (F64(raw) - @ranges[switch.range].zero) * @ranges[switch.range].scale,
+        (F64(raw) - @calibrations()[switch.range].zero) * @calibrations()[switch.range].scale,
       )
       and result.status
         == status_by_rule(@ranges[switch.range], raw, at.micros() - switch.at.micros())
+  }
+
+  // A reading that isn't valid changes no calibration, and isn't kept for a later comparison.
+  claim if succeeds and result.status != :valid {
+    identical(@learner, old @learner)
+      and (@watcher.held() == old @watcher.held() or @watcher.held().is_empty())
   }
 
   // No reading is left out of the recent peak.
@@ -159,8 +177,20 @@ pub fn Selector.read(edit self, raw: Int, at: Duration) -> Reading fails Refusal
     @requested = @headroom.narrowest(at, @settings.hold)
   }
 
-  Reading { value: range.nominal_value(raw), status, range: switch.range }
+  match status {
+    :valid => if @watcher.add(observation, @ranges) is some(comparison) {
+      @learner.learn(comparison, @ranges)
+    }
+    :clipped => @watcher.interrupt()
+    :settling => {}
+  }
+
+  value = @learner.calibrations[switch.range].value(F64(raw))
+  Reading { value, status, range: switch.range }
 }
+
+// What has been learned about each range. A range's values are (raw - zero) * scale.
+pub fn Selector.calibrations(self) -> [Calibration] { @learner.calibrations }
 
 // Returns the range to go to after a clipped reading, or none if no wider one would help.
 fn wider_range(ranges: [Range], current: Size, raw: Int, widening: Widening) -> Size? {

@@ -214,3 +214,41 @@ test "it doesn't narrow to a range that can't measure a negative signal" {
   selector.hold_at(-5, 0, 100)
   expect selector.requested == 1
 }
+
+// Reads a steady signal on the middle range, and switches to the narrowest at 20ms.
+fn after_steady_switch() -> Selector {
+  var selector = settled_on(1)
+  selector.hold_at(80, 0, 19)
+  selector.switched(0, 20ms)
+  selector
+}
+
+test "values join up once steady readings have been compared across a switch" {
+  var selector = after_steady_switch()
+  selector.hold_at(830, 20, 30)
+  expect selector.read(830, 31ms).value == 830.0
+  narrow = selector.read(830, 32ms).value
+  selector.switched(1, 32ms)
+  expect selector.read(80, 40ms).value.is_near(narrow, 1.0) and 800.0 < narrow < 830.0
+  expect selector.calibrations().map(calibration => calibration.comparisons) == [1, 1, 0]
+}
+
+test "what's read while settling makes no difference to what's learned" {
+  var quiet = after_steady_switch(), ringing = after_steady_switch()
+  quiet.hold_at(830, 25, 40)
+  ringing.hold_at(each(-1000, 0, 826, 1000), 20, 24)
+  ringing.hold_at(830, 25, 40)
+  expect quiet.calibrations()[0].comparisons == 1
+  expect ringing.calibrations() == quiet.calibrations()
+}
+
+test "readings that are steady only because they're clipped teach nothing" {
+  var selector = settled_on(0)
+  selector.hold_at(998, 0, 19)
+  selector.hold_at(1000, 20, each(20, 39))
+  selector.switched(1, 40ms)
+  selector.hold_at(102, 40, 79)
+  selector.switched(0, 80ms)
+  selector.hold_at(1000, 80, 119)
+  expect selector.calibrations() == settled_on(0).calibrations()
+}
