@@ -103,6 +103,7 @@ pub fn Selector.new(take ranges: List<Range>, settings: Settings) -> Selector fa
 
 // Reports that the hardware changed range, whether or not the selector asked for it. Call this
 // before passing in any reading that was taken after the change. Older readings may still follow.
+// A reading with exactly this time is taken to be on the new range, and is marked `settling`.
 pub fn Selector.switched(edit self, range: Int, at: Duration) fails Refusal {
   claim if succeeds {
     @switches() == (old self).switches() + [Switch { range, at }]

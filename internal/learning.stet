@@ -18,7 +18,7 @@ const outlier_limit = 4.0
 
 // The share of its certainty that the filter gives up at each comparison, so that it can follow
 // hardware that drifts. It gives up more at a surprise, so that it yields if that keeps happening.
-const usual_doubt = 0.0001
+const usual_doubt = 0.000_001
 const doubt_after_surprise = 0.01
 
 pub type Learner {
