@@ -113,3 +113,60 @@ test "years of noisy comparisons don't make the ranges wander together" {
     expect learned.zero.is_near(start[i].zero, 0.5)
   }
 }
+
+test "a range that reaches its tolerance leaves the rest of the correction to the others" {
+  // The widest range is 3.8% from both of the others, so it can't do most of the moving.
+  ranges = three_ranges()
+  var learner = Learner.new(ranges)
+  comparisons = [(0, 25_000.0, 2500.0), (1, 25_000.0, 2595.0)].map(
+    ((to, narrow, wide)) => Comparison {
+      before: Level { range: Size(to + 1), raw: wide },
+      after: Level { range: Size(to), raw: narrow },
+      variance: 1.0,
+    }
+  )
+
+  for comparison in comparisons { learner.learn(comparison, ranges) }
+  for comparison in comparisons {
+    expect (learner.value(comparison.before) / learner.value(comparison.after)).is_near(1.0, 0.001)
+  }
+}
+
+type Position = Int where 0 <= it < 3
+type Extreme = Int where 0 <= it < 4
+
+// A comparison's second reading is what it should be, multiplied by 1 + error / 1000.
+data Trial { from: Position, to: Position, size: Extreme, error: i8, variance: Extreme }
+
+test "no comparisons give a calibration that isn't a number or is out of tolerance" (
+  trials: List<Trial>,
+  scale_choice: Extreme,
+  tolerance_choice: Extreme,
+) {
+  tolerance = [0.0, 1e-300, 0.02, 1.0 - F64.epsilon()][tolerance_choice]
+  scales = [[1e-30, 2e-30, 3e-30], [1e-30, 1.0, 1e30], [1e28, 1e29, 1e30], [1.0, 2.0, 4.0]]
+  ranges = scales[scale_choice].map(scale => Range {
+    ..three_ranges()[0],
+    scale,
+    scale_tolerance: tolerance,
+  })
+
+  var learner = Learner.new(ranges)
+  for trial in trials {
+    if trial.from == trial.to { continue }
+    (from, to) = (ranges[trial.from].scale, ranges[trial.to].scale)
+    signal = [0.0, 1.0, -30_000.0, 2e14][trial.size] * min(from, to)
+    comparison = Comparison {
+      before: Level { range: trial.from, raw: signal / from },
+      after: Level { range: trial.to, raw: signal / to * (1.0 + F64(trial.error) / 1000.0) },
+      variance: [0.083, 1.0, 1e6, 1e40][trial.variance] * max(from, to).powi(2),
+    }
+
+    learner.learn(comparison, ranges)
+    for i, learned in learner.calibrations {
+      expect learned.scale > 0.0
+        and (learned.scale / ranges[i].scale).is_near(1.0, tolerance + 1e-15)
+      expect learned.zero.abs() <= 2.0
+    }
+  }
+}

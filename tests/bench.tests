@@ -99,19 +99,37 @@ test "a steady signal ends up on the finest range that holds it" (
   }
 }
 
-test "mismatches of up to 2% shrink to under 0.05%" (seed: u32, lag: Lag) {
-  var bench = Bench.new(seed, lag)
-
+fn Bench.expect_to_calibrate(edit self) {
   // One round leaves about 0.015% of noise, and three leave about half of that.
   for _ in 0..3 {
     for size in [1.0, -0.3, 0.6, -1.0] {
-      for range in reverse 0..4 { _ = bench.dwell(nearly_full[range] * size) }
+      for range in reverse 0..4 { _ = @dwell(nearly_full[range] * size) }
     }
   }
 
-  for signal in nearly_full {
-    expect (bench.dwell(signal).value / signal).is_near(1.0, 0.0005)
-  }
+  for signal in nearly_full { expect (@dwell(signal).value / signal).is_near(1.0, 0.0005) }
+}
+
+test "mismatches of up to 2% shrink to under 0.05%" (seed: u32, lag: Lag) {
+  var bench = Bench.new(seed, lag)
+  bench.expect_to_calibrate()
+}
+
+test "a range that's near the edge of its tolerance doesn't spoil its neighbor" {
+  var bench = Bench.new(2_972_476_969, 0)  // The third range is 1.97% low.
+  bench.expect_to_calibrate()
+}
+
+test "hardware that's at the very edge of every tolerance is calibrated" {
+  var bench = Bench.new(1, 0)
+  bench.true_scales = [
+    1.0,
+    8.0 * each(0.98, 1.02),
+    64.0 * each(0.98, 1.02),
+    512.0 * each(0.98, 1.02),
+  ]
+  bench.true_zeros = [0.0, 2.0, -2.0, each(-2.0, 2.0)]
+  bench.expect_to_calibrate()
 }
 
 test "a swinging signal of any size stops causing switches" (seed: u32, lag: Lag) {

@@ -1,0 +1,93 @@
+// A Kalman filter over unknowns that are each known to be between -1 and 1.
+
+pub type Estimate { pub readonly means: List<F64>, covariance: List<List<F64>> }
+  claim @covariance.size == @means.size
+  claim every row in @covariance { row.size == @means.size }
+
+pub fn Estimate.new(size: Size) -> Estimate {
+  claim result.means.size == size
+
+  Estimate {
+    means: List.filled(size, 0.0),
+    covariance: List.filled_by(size, i => List.filled_by(size, j => first_covariance(i, j))),
+  }
+}
+
+// At first each unknown could be anywhere in its limits, and they're unrelated.
+fn first_covariance(i: Int, j: Int) -> F64 {
+  if i == j { 1.0 } else { 0.0 }
+}
+
+// A measurement that's off by more than this many standard deviations is taken to be a stray one.
+pub const outlier_limit = 4.0
+
+// The share of its certainty that the filter gives up after each measurement, so that it can follow
+// a drift. This also keeps every variance well above its rounding error. It gives up more after a
+// stray measurement, so that it yields if they keep coming.
+const usual_doubt = 0.000_001
+const doubt_after_outlier = 0.01
+
+// Takes a measurement of a weighted sum of the unknowns, which came out higher than the means
+// predict by `surprise`. Returns false if it was ignored as a stray one.
+pub fn Estimate.measure(edit self, weights: [F64], surprise: F64, variance: F64) -> Bool {
+  require weights.size == @means.size
+
+  claim @means.size == old @means.size
+
+  leverage = @covariance.map(row => dot(row, weights))
+  expected = dot(leverage, weights) + variance
+  if surprise * surprise > outlier_limit * outlier_limit * expected {
+    @doubt(doubt_after_outlier)
+    return false
+  }
+
+  @update(leverage, expected, surprise)
+  @doubt(usual_doubt)
+  @confine()
+  true
+}
+
+// The leverage is each unknown's covariance with what was measured, and `expected` is the variance
+// of the surprise.
+fn Estimate.update(edit self, leverage: [F64], expected: F64, surprise: F64) {
+  require leverage.size == @means.size
+
+  for i, edit mean in @means { mean += leverage[i] / expected * surprise }
+  for i, edit row in @covariance {
+    for j, edit entry in row { entry -= leverage[i] * leverage[j] / expected }
+  }
+}
+
+// Moves the covariance part of the way back to where it began.
+fn Estimate.doubt(edit self, share: F64) {
+  for i, edit row in @covariance {
+    for j, edit entry in row { entry += share * (first_covariance(i, j) - entry) }
+  }
+}
+
+// A mean that has been brought back to its limit may be left this far over it by rounding.
+const slack = 0.000_001
+
+// Brings each mean that's past a limit back to it, and moves the related ones along. A plain clamp
+// would undo part of a measurement, while the covariance stayed sure of it.
+fn Estimate.confine(edit self) {
+  // Only the copy becomes certain of the means that it pins, so they're free to move again later.
+  var pinned = copy self
+  for _ in 0..@means.size {
+    worst = pinned.means.find_max_by(mean => mean.abs()) else break
+    mean = pinned.means[worst]
+    if mean.abs() <= 1.0 + slack { break }
+    leverage = pinned.covariance[worst]
+    pinned.update(leverage, leverage[worst], mean.sign() - mean)
+  }
+
+  @means = pinned.means
+}
+
+fn dot(left: [F64], right: [F64]) -> F64 {
+  require left.size == right.size
+
+  var total = 0.0
+  for i, number in left { total += number * right[i] }
+  total
+}
