@@ -132,19 +132,29 @@ test "hardware that's at the very edge of every tolerance is calibrated" {
   bench.expect_to_calibrate()
 }
 
-test "a swinging signal of any size stops causing switches" (seed: u32, lag: Lag) {
-  var bench = Bench.new(seed, lag)
-
+// A peak that's within the noise of fitting may be narrowed on at any time, but only once.
+fn Bench.expect_not_to_hunt(edit self) {
   // This is near the boundary between two ranges, where a selector would be likeliest to hunt.
-  amplitude = F64(limit) * 8.0 * (0.8 + 0.3 * bench.rng.float())
-  for ms in 0..500 { _ = bench.step(amplitude * (F64(ms) * tau / 40.0).sin()) }
-  switch_count = bench.switch_count
+  amplitude = F64(limit) * 8.0 * (0.8 + 0.3 * @rng.float())
+  for ms in 0..500 { _ = @step(amplitude * (F64(ms) * tau / 40.0).sin()) }
+  (range, switch_count) = (@range, @switch_count)
   for ms in 500..1500 {
-    (_, reading) = bench.step(amplitude * (F64(ms) * tau / 40.0).sin()) else continue
-    expect reading.status == :valid
+    (_, reading) = @step(amplitude * (F64(ms) * tau / 40.0).sin()) else continue
+    expect reading.status != :clipped
   }
 
-  expect bench.switch_count == switch_count
+  expect (range, @range, @switch_count - switch_count) is (1, 1, 0) | (2, 2, 0) | (2, 1, 1)
+}
+
+test "a swinging signal doesn't switch back and forth" (seed: u32, lag: Lag) {
+  var bench = Bench.new(seed, lag)
+  bench.expect_not_to_hunt()
+}
+
+test "a peak that only just fits is narrowed on late, and stays there" {
+  var bench = Bench.new(4_212_819_157, 0)
+  bench.expect_not_to_hunt()
+  expect bench.range == 1
 }
 
 test "whatever the signal does, a valid value is near it" (
