@@ -63,6 +63,9 @@ pub type Selector {
   // request to widen stands until a switch is reported, and one to narrow only while it's safe.
   pub readonly requested: Size?,
 }
+  claim every method {
+    identical(@ranges, old @ranges) and identical(@settings, old @settings)
+  }
   claim @timeline.range_count == @ranges.size
   claim if @requested is some(range) { range < @ranges.size and @timeline.is_caught_up() }
   claim @watcher.holds_only_valid(@ranges)
@@ -89,6 +92,14 @@ pub type Selector {
 
 // The ranges go from the narrowest to the widest.
 pub fn Selector.new(take ranges: List<Range>, settings: Settings) -> Selector fails BadRanges {
+  claim if succeeds {
+    identical(result.ranges, old ranges) and identical(result.settings, settings)
+  }
+
+  claim if succeeds {
+    result.switches().is_empty() and result.requested == (old ranges).size - 1
+  }
+
   check_ranges(ranges, settings.headroom)
   Selector {
     timeline: Timeline.new(ranges.size),
@@ -105,11 +116,17 @@ pub fn Selector.new(take ranges: List<Range>, settings: Settings) -> Selector fa
 // before passing in any reading that was taken after the change. Older readings may still follow.
 // A reading with exactly this time is taken to be on the new range, and is marked `settling`.
 pub fn Selector.switched(edit self, range: Int, at: Duration) fails Refusal {
+  claim succeeds
+    == (0 <= range < @ranges.size
+      and old @timeline.is_current(at)
+      and every switch in (old self).switches() { switch.at <= at })
   claim if succeeds {
     @switches() == (old self).switches() + [Switch { range, at }]
   }
 
   claim if fails { identical(self, old self) }
+  claim @headroom.seen == old @headroom.seen and @timeline.now == old @timeline.now
+  claim identical(@learner, old @learner)
 
   @timeline.add_switch(range, at)
   @headroom.restart()
@@ -120,7 +137,8 @@ pub fn Selector.switched(edit self, range: Int, at: Duration) fails Refusal {
 pub fn Selector.read(edit self, raw: Int, at: Duration) -> Reading fails Refusal {
   claim succeeds == (old @timeline.is_current(at) and any switch in @switches() { switch.at <= at })
   claim if fails { identical(self, old self) }
-  claim @switches() == (old self).switches() and identical(@ranges, old @ranges)
+  claim if succeeds { @timeline.now == at }
+  claim @switches() == (old self).switches()
 
   // It's scaled by the range in force, and is valid exactly when it's settled and within limits.
   claim if succeeds {
@@ -148,23 +166,18 @@ pub fn Selector.read(edit self, raw: Int, at: Duration) -> Reading fails Refusal
         + [Observation { raw, at, range: result.range, is_settled: result.status != :settling }]
   }
 
-  // Clipping leads to a request for a wider range, if one would help.
-  claim if succeeds and result.status == :clipped and @timeline.is_caught_up() {
-    if @ranges[result.range + 1..].any(wider => wider.relieves(@ranges[result.range], raw)) {
+  // Clipping on the latest range leads to a request for a wider one, if there's one that would
+  // help. At the top, any wider range would.
+  claim if succeeds and result.status == :clipped and @switches().all(switch => switch.at <= at) {
+    if @ranges[result.range + 1..].any(
+      wider => raw >= @ranges[result.range].high_limit or wider.reaches_below(@ranges[result.range])
+    ) {
       @requested is some(wider) and wider > result.range
     }
   }
 
   switch = @timeline.advance(at)
-  range = @ranges[switch.range]
-  status: Status = if not switch.has_settled(range.settling, at) {
-    :settling
-  } else if range.clips(raw) {
-    :clipped
-  } else {
-    :valid
-  }
-
+  status = status_of(raw, at, switch, @ranges[switch.range])
   observation = Observation { raw, at, range: switch.range, is_settled: status != :settling }
   @headroom.record(observation, @ranges, @settings.headroom)
 
@@ -192,6 +205,11 @@ pub fn Selector.read(edit self, raw: Int, at: Duration) -> Reading fails Refusal
 
 // What has been learned about each range. A range's values are (raw - zero) * scale.
 pub fn Selector.calibrations(self) -> [Calibration] { @learner.calibrations }
+
+fn status_of(raw: Int, at: Duration, switch: Switch, range: Range) -> Status {
+  if not switch.has_settled(range.settling, at) { return :settling }
+  if range.clips(raw) { :clipped } else { :valid }
+}
 
 // Returns the range to go to after a clipped reading, or none if no wider one would help.
 fn wider_range(ranges: [Range], current: Size, raw: Int, widening: Widening) -> Size? {

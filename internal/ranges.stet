@@ -97,7 +97,7 @@ fn lowered(signal: F64, by: Fraction) -> F64 {
 }
 
 // Whether this range can't be relied on to measure anything below zero, as with a light sensor.
-fn Range.is_one_sided(self) -> Bool { @greatest_signal(@low_limit) >= 0.0 }
+fn Range.is_one_sided(self) -> Bool { F64(@low_limit) >= @zero - @zero_tolerance - 1.0 }
 
 // Whether this range can measure signals that are too low for the other. The ranges of a one-sided
 // sensor all end near zero, and there a difference that's within the tolerances doesn't count.
@@ -121,7 +121,7 @@ pub fn Range.has_room_for(self, raw: Int, taken_on: Range, headroom: Fraction) -
     taken_on.nominal_value(max(raw, taken_on.low_limit)) < @nominal_value(@high_limit)
   }
 
-  claim if result and not taken_on.is_one_sided() {
+  claim if result and F64(taken_on.low_limit) < taken_on.zero - taken_on.zero_tolerance - 1.0 {
     raw > taken_on.low_limit and taken_on.nominal_value(raw) > @nominal_value(@low_limit)
   }
 
