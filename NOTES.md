@@ -13,3 +13,21 @@
 4. Every reading is scaled by the range in force when it was taken, however late I pass it in.
 5. When my signal clips, I'm sent to a wider range, if there's one that would help.
 6. Learning never takes a range outside the tolerances that I gave it.
+
+## Other rules
+- A reading that's both unsettled and at a limit is marked settling, and doesn't cause a switch.
+- A reading with exactly the time of a switch, passed in after the switch was reported, is scaled by the new range and
+  marked settling, even if the settling time is 0.
+- Of two switches with the same time, the one that was reported last counts.
+- Every reported switch, even to the same range, starts the settling and hold times again and clears the request.
+- Nothing is requested until the readings have caught up with the last reported switch.
+- A request to widen stands until a switch is reported. A request to narrow is changed or withdrawn by a later peak.
+- Narrowing goes straight to the finest range that has had room for the whole hold time. A pause between two readings
+  that both fit counts toward that time.
+- Clipping at the bottom only widens to a range that reaches lower.
+- Narrowing goes by the description and its tolerances, and never by what was learned.
+- A valid value can move by a small step when a comparison is learned, which is `steady_readings` into the new range.
+- Rounding errors are assumed to vary. If the only comparisons are of a few dozen counts, at the same noiseless levels
+  each time, then their rounding is learned as a mismatch, up to the tolerances.
+- A scale is from 1e-30 to 1e30, and limits are within 2^48 of 0, so that floats neither overflow nor lose a count. A
+  field that's outside its type's range panics where the caller builds it, and `Scale.of(x)` tests one first.
