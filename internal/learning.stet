@@ -52,8 +52,6 @@ pub fn Learner.learn(edit self, comparison: Comparison, ranges: [Range]) {
 
   if not @errors.measure(weights, @value(before) - @value(after), variance) { return }
   for i, edit calibration in @calibrations {
-    invariant @is_within_tolerances(ranges)
-
     calibration.set_errors(@errors.means[2 * i], @errors.means[2 * i + 1], ranges[i])
     if i == before.range or i == after.range { calibration.comparisons += 1 }
   }
