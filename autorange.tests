@@ -252,3 +252,14 @@ test "readings that are steady only because they're clipped teach nothing" {
   selector.hold_at(1000, 80, 119)
   expect selector.calibrations() == settled_on(0).calibrations()
 }
+
+test "a refusal says what was wrong" {
+  (refusal, message): (Refusal, Str) = each(
+    (:no_such_range(3), "there's no range 3"),
+    (:no_range_in_force, "no switch has been reported at or before this reading's time"),
+    (:before_last_reading(1s), "the time is earlier than that of the last reading, 1s"),
+    (:before_last_switch(2s), "the time is earlier than that of the last switch, 2s"),
+  )
+
+  expect "{refusal}" == message
+}

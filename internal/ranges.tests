@@ -81,3 +81,10 @@ test "hardware that's within its tolerances never clips where there was said to 
     }
   }
 }
+
+test "a refusal names the ranges that are at fault" {
+  expect "{BadRanges.empty}" == "there has to be at least one range"
+  expect "{BadRanges.no_room_between_limits(2)}" == "range 2 has no readings between its limits"
+  expect "{BadRanges.not_wider_than_previous(2)}".starts_with("range 2 needs a larger scale")
+  expect "{BadRanges.never_selected(2)}".starts_with("no reading on range 3 is sure to fit range 2")
+}
