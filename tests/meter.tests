@@ -1,0 +1,125 @@
+// Runs a simulated voltmeter through thousands of range changes, to see where the learning ends up.
+
+import autorange { Range, Reading, Selector, Settings }
+import random
+
+fn ranges_of(scales: [F64]) -> List<Range> {
+  scales.map(scale => Range { scale, low_limit: -32_768, high_limit: 32_767, settling: 2ms })
+}
+
+fn two_ranges() -> List<Range> { ranges_of([0.0001, 0.001]) }
+
+type Meter {
+  described: List<Range>,
+  selector: Selector,
+  true_scales: List<F64>,
+  // The standard deviation of a reading before it's rounded, in counts.
+  noise: F64,
+  rng: random.Rng,
+  range: Size = 0,
+  ms: Int = 0,
+  cycle: Int = 0,
+}
+
+// The hardware starts out exactly as described.
+fn Meter.new(described: [Range], noise: F64 = 0.0, seed: u32 = 1) -> Meter {
+  Meter {
+    described: copy described,
+    selector: Selector.new(copy described, Settings { hold: 10ms }),
+    true_scales: described.map(range => range.scale),
+    noise,
+    rng: random.new(seed),
+  }
+}
+
+fn Meter.read(edit self, volts: F64) -> Reading {
+  if @selector.requested is some(range) {
+    @range = range
+    @selector.switched(range, @ms * 1ms)
+  }
+
+  counts = volts / @true_scales[@range] + @noise * @rng.normal()
+  reading = @selector.read(counts.round().to_int_clamped(-32_768, 32_767), @ms * 1ms)
+  @ms += 1
+  reading
+}
+
+// Takes a number of readings, and returns the last.
+fn Meter.hold(edit self, volts: F64, readings: Int) -> Reading {
+  for _ in 1..readings { _ = @read(volts) }
+  @read(volts)
+}
+
+// Goes on until this many cycles have run in all, and returns the last one's high value. A cycle
+// starts at 20,000 counts of the widest range, and steps down a range at a time to its low level.
+fn Meter.run_to(edit self, cycles: Int, low_level: fn(Int) -> F64) -> F64 {
+  widest = @described.size - 1
+  var high_value = 0.0
+  while @cycle < cycles {
+    high = @hold(20_000.0 * @described[widest].scale, 10)
+    expect high.status == :valid
+    high_value = high.value
+    for range in reverse 0..widest {
+      _ = @hold(low_level(@cycle) * (@described[range].scale / @described[0].scale), 30)
+    }
+
+    @cycle += 1
+  }
+
+  high_value
+}
+
+fn varying(cycle: Int) -> F64 { 0.5 + 0.0137 * F64(cycle % 181) }
+
+// How far a range's learned scale is above its described one, so that 0.01 is 1%.
+fn Meter.scale_change(self, range: Size) -> F64 {
+  @selector.calibrations()[range].scale / @described[range].scale - 1.0
+}
+
+test "a perfect meter keeps reading true" {
+  var meter = Meter.new(two_ranges())
+  for cycles in [100, 1000, 10_000] {
+    expect 19.99 <= meter.run_to(cycles, varying) <= 20.01
+    for range in 0..2 { expect meter.scale_change(range).abs() <= 0.0005 }
+  }
+}
+
+test "a perfect meter with noise keeps its scales" {
+  var meter = Meter.new(two_ranges(), noise: 0.7)
+  _ = meter.run_to(10_000, varying)
+  for range in 0..2 { expect meter.scale_change(range).abs() <= 0.0005 }
+}
+
+test "a perfect meter that's always compared at 1.5 V keeps reading true" {
+  var meter = Meter.new(two_ranges(), noise: 0.7)
+  expect 19.98 <= meter.run_to(10_000, _cycle => 1.5) <= 20.02
+}
+
+test "two ranges with equal tolerances meet half way, and stay there" {
+  var meter = Meter.new(two_ranges())
+  meter.true_scales[1] = 0.00101
+  for cycles in [100, 1000, 10_000] {
+    expect 19.89 <= meter.run_to(cycles, varying) <= 19.91
+    expect meter.scale_change(0).is_near(-0.005, 0.0005)
+    expect meter.scale_change(1).is_near(0.005, 0.0005)
+  }
+}
+
+test "a perfect meter with three ranges keeps reading true" {
+  var meter = Meter.new(ranges_of([0.0001, 0.001, 0.01]))
+  for cycles in [1000, 10_000] { expect 199.9 <= meter.run_to(cycles, varying) <= 200.1 }
+}
+
+test "a range with no tolerance never moves, and the other's drift is followed" {
+  var ranges = two_ranges()
+  ranges[0] = Range { ..ranges[0], scale_tolerance: 0.0, zero_tolerance: 0.0 }
+  var meter = Meter.new(ranges)
+  meter.true_scales[1] = 0.00101
+  for cycles in 1..=10_010 {
+    if cycles == 10_001 { meter.true_scales[1] = 0.001005 }
+    high_value = meter.run_to(cycles, varying)
+    if cycles is 10_000 | 10_010 { expect 19.99 <= high_value <= 20.01 }
+    narrow = meter.selector.calibrations()[0]
+    expect narrow.scale == 0.0001 and narrow.zero == 0.0
+  }
+}
