@@ -123,3 +123,45 @@ test "a range with no tolerance never moves, and the other's drift is followed" 
     expect narrow.scale == 0.0001 and narrow.zero == 0.0
   }
 }
+
+type RangeCount = Int where 2 <= it <= 5
+
+// Each range is ten times as wide as the last, and has tolerances of its own.
+fn any_ranges(count: RangeCount, seed: u32) -> List<Range> {
+  var rng = random.new(seed)
+  ranges_of(List.filled_by(count, i => 0.0001 * 10.0.powi(i))).map(range => Range {
+    ..range,
+    scale_tolerance: 0.005 + 0.05 * rng.float(),
+    zero_tolerance: 4.0 + 20.0 * rng.float(),
+  })
+}
+
+// Whether changes cancel out, when each is divided by the square of its tolerance.
+fn is_balanced(changes: [(F64, F64)]) -> Bool {
+  total = changes.sum(((change, tolerance)) => change / (tolerance * tolerance))
+  total.abs() <= 1e-9 * changes.sum(((_, tolerance)) => 1.0 / tolerance)
+}
+
+test "the ranges meet in between, whatever their number and tolerances" (
+  count: RangeCount,
+  seed: u32,
+  is_noisy: Bool,
+) {
+  ranges = any_ranges(count, seed)
+  var meter = Meter.new(ranges, if is_noisy { 0.7 } else { 0.0 }, seed)
+  for edit scale in meter.true_scales { scale *= 1.0 + 0.001 * (2.0 * meter.rng.float() - 1.0) }
+  _ = meter.run_to(200, cycle => varying(37 * cycle))
+
+  learned = meter.selector.calibrations()
+  expect is_balanced(List.filled_by(count, i => (meter.scale_change(i), ranges[i].scale_tolerance)))
+  expect is_balanced(
+    List.filled_by(
+      count,
+      i => (learned[i].zero * ranges[i].scale, ranges[i].zero_tolerance * ranges[i].scale),
+    )
+  )
+
+  // What's left of each scale's error is the same for all of them.
+  errors = List.filled_by(count, i => learned[i].scale / meter.true_scales[i])
+  for error in errors { expect error.is_near(errors[0], 0.0005) }
+}
