@@ -1,10 +1,7 @@
 # Notes
 
 ## Open questions
-- **Which range is right when two disagree?** Comparing ranges only shows the difference between them. For now each
-  moves in proportion to its tolerances, and a range whose tolerances are 0 is a fixed reference.
-- **Is a signal below the bottom of a one-sided sensor an overflow?** For now it isn't. A light sensor that reads 0 is
-  marked clipped, but may still be narrowed, since only a finer range can see anything.
+None.
 
 ## Rules that must always hold
 1. A clipped or unsettled reading is never marked valid.
@@ -13,8 +10,18 @@
 4. Every reading is scaled by the range in force when it was taken, however late I pass it in.
 5. When my signal clips, I'm sent to a wider range, if there's one that would help.
 6. Learning never takes a range outside the tolerances that I gave it.
+7. Hardware that's exactly as I described it keeps reading true, however many comparisons are made.
+8. Learning removes the differences between my ranges, and never shifts them all the same way.
 
 ## Other rules
+- When two ranges disagree, they meet in between, and share the difference in proportion to the squares of their
+  tolerances. With equal ones each moves half way, with 1% and 2% they move a fifth and four fifths of the way, and a
+  range whose tolerance is 0 never moves. Among more ranges, the changes add up to 0 when each is divided by the square
+  of its range's tolerance. A range that has never been compared doesn't move.
+- Scales and zeros are shared separately. A scale's change is a fraction of the described scale. A zero's change and
+  its tolerance are in common units, which are counts times the described scale. So if two ranges are ten times apart
+  and both allow 2 counts, the wider is the looser, and takes 100 parts in 101.
+- A signal under the bottom of a one-sided sensor isn't an overflow. It's marked clipped, but doesn't stop narrowing.
 - A reading that's both unsettled and at a limit is marked settling, and doesn't cause a switch.
 - A reading with exactly the time of a switch, passed in after the switch was reported, is scaled by the new range and
   marked settling, even if the settling time is 0.

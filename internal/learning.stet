@@ -38,23 +38,57 @@ pub fn Learner.learn(edit self, comparison: Comparison, ranges: [Range]) {
   if not is_plausible(comparison, ranges) { return }
   Comparison { before, after, variance } = comparison
 
-  // These say how much each error raises the new range's value above the old one's. Both ranges use
-  // the finer one's idea of the signal. If each used its own, then shrinking every scale would look
-  // like a way to make them agree.
-  var weights = List.filled(@errors.means.size, 0.0)
-  signal = @value(if before.range < after.range { before } else { after })
-  for (index, sign) in [(before.range, -1.0), (after.range, 1.0)] {
-    range = ranges[index]
-    scale = @calibrations[index].scale
-    weights[2 * index] = sign * range.scale_tolerance * signal * range.scale / scale
-    weights[2 * index + 1] = -sign * range.zero_tolerance * scale
-  }
-
+  finer = if before.range < after.range { before } else { after }
+  signal = described_value(finer, ranges)
+  weights = @weights(comparison, signal, ranges)
   if not @errors.measure(weights, @value(before) - @value(after), variance) { return }
   for i, edit calibration in @calibrations {
     calibration.set_errors(@errors.means[2 * i], @errors.means[2 * i + 1], ranges[i])
     if i == before.range or i == after.range { calibration.comparisons += 1 }
   }
+}
+
+// Says how much each error raises the new range's value above the old one's, at a signal that's the
+// finer range's described value.
+//
+// The weights' proportions come from the description alone, with one signal for both ranges. So
+// moving all the scales or all the zeros together has a weight of exactly 0, and the filter never
+// does it. If they depended on what has been learned, each correction would leak into such a move.
+fn Learner.weights(self, comparison: Comparison, signal: F64, ranges: [Range]) -> List<F64> {
+  require comparison.before.range < ranges.size, comparison.after.range < ranges.size
+  require @calibrations.size == ranges.size
+
+  claim result.size == @errors.means.size
+
+  finer_gain = @gain(min(comparison.before.range, comparison.after.range), ranges)
+  var weights = List.filled(@errors.means.size, 0.0), squares = 0.0, learned_squares = 0.0
+  for (index, sign) in [(comparison.before.range, -1.0), (comparison.after.range, 1.0)] {
+    range = ranges[index]
+    by_scale = sign * range.scale_tolerance * signal
+    by_zero = -sign * range.zero_tolerance * range.scale
+    weights[2 * index] = by_scale
+    weights[2 * index + 1] = by_zero
+
+    gain = @gain(index, ranges)
+    squares += by_scale * by_scale + by_zero * by_zero
+    learned_squares += by_scale * by_scale * finer_gain / gain + by_zero * by_zero * gain
+  }
+
+  // What has been learned only sets their overall size, so that a large mismatch isn't overshot.
+  if squares == 0.0 { weights } else { weights.map(weight => weight * (learned_squares / squares)) }
+}
+
+// A range's learned scale, as a multiple of its described one.
+fn Learner.gain(self, index: Size, ranges: [Range]) -> F64 {
+  require index < ranges.size, index < @calibrations.size
+
+  @calibrations[index].scale / ranges[index].scale
+}
+
+fn described_value(level: Level, ranges: [Range]) -> F64 {
+  require level.range < ranges.size
+
+  (level.raw - ranges[level.range].zero) * ranges[level.range].scale
 }
 
 fn Learner.value(self, level: Level) -> F64 {
@@ -70,7 +104,7 @@ fn is_plausible(comparison: Comparison, ranges: [Range]) -> Bool {
   var difference = 0.0, allowed = outlier_limit * comparison.variance.sqrt()
   for (level, sign) in [(comparison.before, -1.0), (comparison.after, 1.0)] {
     range = ranges[level.range]
-    value = (level.raw - range.zero) * range.scale
+    value = described_value(level, ranges)
     zero_error = range.zero_tolerance * range.scale
     difference += sign * value
     allowed += zero_error + (value.abs() + zero_error) * range.scale_tolerance

@@ -30,6 +30,15 @@ fn narrowing(to: Size, signal: F64, change: F64 = 1.0) -> Comparison {
   }
 }
 
+// Compares a range's reading with that of the next wider one.
+fn between(narrow: Size, narrow_raw: F64, wide_raw: F64) -> Comparison {
+  Comparison {
+    before: Level { range: narrow + 1, raw: wide_raw },
+    after: Level { range: narrow, raw: narrow_raw },
+    variance: 1.0,
+  }
+}
+
 // The step in value between a range and the next wider one, in the wider one's counts.
 fn Learner.seam(self, narrow: Size, signal: F64) -> F64 {
   (@value(level(narrow, signal)) - @value(level(narrow + 1, signal))).abs()
@@ -75,6 +84,39 @@ test "a range with no tolerance stays put, and the others find their true values
 
 test "a wide range's error in zero isn't passed on to a narrow one" {
   expect trained(three_ranges()).calibrations[0].zero.abs() < 0.2
+}
+
+test "a difference is shared in proportion to the squares of the tolerances" {
+  var ranges = three_ranges()[..2].map(range => Range { ..range, zero_tolerance: 0.0 })
+  (tolerance, narrow_share) = each((0.02, 0.5), (0.01, 0.2), (0.04, 0.8), (0.0, 0.0))
+  ranges[0].scale_tolerance = tolerance
+  var learner = Learner.new(ranges)
+  learner.learn(between(0, 25_250.0, 2500.0), ranges)
+  fall = 1.0 - learner.calibrations[0].scale
+  rise = learner.calibrations[1].scale / 10.0 - 1.0
+  expect (fall + rise).is_near(0.01, 0.0002) and (fall / (fall + rise)).is_near(narrow_share, 1e-9)
+}
+
+test "a difference in zeros is shared by their tolerances in common units" {
+  var ranges = three_ranges()
+  (tolerance, narrow_share) = each((20.0, 0.5), (10.0, 0.2), (2.0, 1.0 / 101.0), (0.0, 0.0))
+  ranges[0].zero_tolerance = tolerance
+  var learner = Learner.new(ranges)
+  learner.learn(between(0, 0.0, -1.0), ranges)
+  fall = learner.calibrations[0].zero
+  rise = -10.0 * learner.calibrations[1].zero
+  expect (fall + rise).is_near(10.0, 0.1) and (fall / (fall + rise)).is_near(narrow_share, 1e-9)
+}
+
+test "a large mismatch is learned in a few comparisons" {
+  var ranges = three_ranges()
+  ranges[0].scale_tolerance = 0.0
+  ranges[1].scale_tolerance = 0.7
+  gain = each(0.4, 0.7, 1.3, 1.6)
+  var learner = Learner.new(ranges)
+  comparison = between(0, 10_000.0, 1000.0 / gain)
+  for _ in 0..6 { learner.learn(comparison, ranges) }
+  expect learner.value(comparison.before).is_near(learner.value(comparison.after), 1.0)
 }
 
 test "a difference that the tolerances can't explain is never learned" {

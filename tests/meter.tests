@@ -56,7 +56,8 @@ fn Meter.run_to(edit self, cycles: Int, low_level: fn(Int) -> F64) -> F64 {
   widest = @described.size - 1
   var high_value = 0.0
   while @cycle < cycles {
-    high = @hold(20_000.0 * @described[widest].scale, 10)
+    // Each step up takes three readings.
+    high = @hold(20_000.0 * @described[widest].scale, max(10, 3 * widest + 1))
     expect high.status == :valid
     high_value = high.value
     for range in reverse 0..widest {
