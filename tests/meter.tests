@@ -166,3 +166,13 @@ test "the ranges meet in between, whatever their number and tolerances" (
   errors = List.filled_by(count, i => learned[i].scale / meter.true_scales[i])
   for error in errors { expect error.is_near(errors[0], 0.0005) }
 }
+
+test "a meter that drifts to the edge of its tolerances and back reads true again" {
+  var ranges = two_ranges()
+  ranges[0].scale_tolerance = 0.005
+  var meter = Meter.new(ranges)
+  meter.true_scales = [0.0001 * 0.995, 0.001 * 1.02]
+  expect 19.99 <= meter.run_to(100, varying) <= 20.01
+  meter.true_scales = [0.0001, 0.001]
+  expect 19.99 <= meter.run_to(400, varying) <= 20.01
+}
