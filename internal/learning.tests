@@ -212,3 +212,62 @@ test "no comparisons give a calibration that isn't a number or is out of toleran
     }
   }
 }
+
+type Tolerances = [Extreme; 3]
+
+// Whether changes, each with its tolerance, meet in between. They cancel out, unless one of them is
+// at its tolerance and so keeps the rest from coming back.
+fn meet_in_between(changes: [(F64, F64)]) -> Bool {
+  if changes.any(((_, tolerance)) => tolerance == 0.0) { return true }
+  excess = changes.sum(((change, tolerance)) => change / (tolerance * tolerance))
+    / changes.sum(((_, tolerance)) => 1.0 / tolerance)
+  excess.abs() <= 1e-9
+    or changes.any(((change, tolerance)) => (change / tolerance).is_near(-excess.sign(), 1e-9))
+}
+
+test "whatever is compared, the ranges that it links never shift together" (
+  trials: List<Trial>,
+  scale_choices: Tolerances,
+  zero_choices: Tolerances,
+) {
+  ranges = List.filled_by(3, i => Range {
+    ..three_ranges()[i],
+    scale_tolerance: [0.02, 0.005, 0.1, 0.0][scale_choices[i]],
+    zero_tolerance: [2.0, 0.5, 20.0, 0.0][zero_choices[i]],
+  })
+
+  var learner = Learner.new(ranges)
+  for trial in trials {
+    if trial.from == trial.to { continue }
+    (from, to) = (ranges[trial.from].scale, ranges[trial.to].scale)
+    signal = [0.0, 500.0, -5000.0, 30_000.0][trial.size] * min(from, to)
+    error = F64(trial.error) / 100.0 * (0.03 * signal + 2.0 * max(from, to))
+    comparison = Comparison {
+      before: Level { range: trial.from, raw: signal / from },
+      after: Level { range: trial.to, raw: (signal + error) / to },
+      variance: [0.083, 0.2, 1.0, 1e6][trial.variance] * max(from, to).powi(2),
+    }
+
+    // It's repeated, so that it isn't taken for a stray one.
+    for _ in 0..20 { learner.learn(comparison, ranges) }
+
+    // Among three ranges, those that have been compared are all linked.
+    var scales = List<(F64, F64)>(), zeros = List<(F64, F64)>()
+    for i, learned in learner.calibrations {
+      range = ranges[i]
+      if learned.comparisons == 0 {
+        expect learned == Calibration { scale: range.scale, zero: range.zero }
+      } else {
+        scales.push((learned.scale / range.scale - 1.0, range.scale_tolerance))
+        zeros.push((learned.zero * range.scale, range.zero_tolerance * range.scale))
+      }
+    }
+
+    for changes in [scales, zeros] {
+      if changes.is_empty() { continue }
+      expect not changes.all(((change, _)) => change > 1e-9)
+      expect not changes.all(((change, _)) => change < -1e-9)
+      expect meet_in_between(changes)
+    }
+  }
+}
