@@ -18,6 +18,8 @@ None.
   tolerances. With equal ones each moves half way, with 1% and 2% they move a fifth and four fifths of the way, and a
   range whose tolerance is 0 never moves. Among more ranges, the changes add up to 0 when each is divided by the square
   of its range's tolerance. A range that has never been compared doesn't move.
+- If its share would take a range past its tolerance, it stops there and the others make up the difference. They move
+  back when that's no longer needed.
 - Scales and zeros are shared separately. A scale's change is a fraction of the described scale. A zero's change and
   its tolerance are in common units, which are counts times the described scale. So if two ranges are ten times apart
   and both allow 2 counts, the wider is the looser, and takes 100 parts in 101.

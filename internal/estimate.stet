@@ -84,6 +84,24 @@ fn Estimate.confine(edit self) {
   @means = pinned.means
 }
 
+// Slides the means along a direction, as near to 0 as their limits let them go.
+pub fn Estimate.center(edit self, direction: [F64]) {
+  require direction.size == @means.size
+
+  claim @means.size == old @means.size
+
+  wanted = -dot(@means, direction) / dot(direction, direction)
+  var distance = wanted.abs()
+  for i, mean in @means {
+    pace = direction[i] * wanted.sign()
+    if pace != 0.0 {
+      distance = min(distance, max(1.0 - mean * pace.sign(), 0.0) / pace.abs())
+    }
+  }
+
+  for i, edit mean in @means { mean += direction[i] * wanted.sign() * distance }
+}
+
 fn dot(left: [F64], right: [F64]) -> F64 {
   require left.size == right.size
 

@@ -17,8 +17,11 @@ pub type Learner {
   pub readonly calibrations: List<Calibration>,
   // Range i has the error in its scale at 2 * i, and the error in its zero at 2 * i + 1.
   errors: Estimate,
+  // Ranges have the same number here if a chain of comparisons links them.
+  groups: List<Size>,
 }
   claim @errors.means.size == 2 * @calibrations.size
+  claim @groups.size == @calibrations.size
 
 pub fn Learner.new(ranges: [Range]) -> Learner {
   claim result.is_within_tolerances(ranges)
@@ -26,6 +29,7 @@ pub fn Learner.new(ranges: [Range]) -> Learner {
   Learner {
     calibrations: ranges.map(range => Calibration { scale: range.scale, zero: range.zero }),
     errors: Estimate.new(2 * ranges.size),
+    groups: List.filled_by(ranges.size, i => i),
   }
 }
 
@@ -42,9 +46,44 @@ pub fn Learner.learn(edit self, comparison: Comparison, ranges: [Range]) {
   signal = described_value(finer, ranges)
   weights = @weights(comparison, signal, ranges)
   if not @errors.measure(weights, @value(before) - @value(after), variance) { return }
+  (group, joining) = (@groups[before.range], @groups[after.range])
+  @groups = @groups.map(other => if other == joining { group } else { other })
+  @center(group, ranges)
+
   for i, edit calibration in @calibrations {
     calibration.set_errors(@errors.means[2 * i], @errors.means[2 * i + 1], ranges[i])
     if i == before.range or i == after.range { calibration.comparisons += 1 }
+  }
+}
+
+// When one range is held at its tolerance, the rest of its group make up the difference. No later
+// comparison would undo that, so this moves them all back as soon as there's room.
+fn Learner.center(edit self, group: Size, ranges: [Range]) {
+  require @calibrations.size == ranges.size
+
+  claim identical(@calibrations, old @calibrations)
+
+  for is_zero in [false, true] {
+    tolerances = ranges.map(range => if is_zero {
+      range.zero_tolerance * range.scale
+    } else {
+      range.scale_tolerance
+    })
+
+    var tightest = F64.infinity()
+    for i, tolerance in tolerances {
+      if @groups[i] == group { tightest = min(tightest, tolerance) }
+    }
+
+    if tightest == 0.0 { continue }  // A range that can't move holds the others in place.
+    var together = List.filled(@errors.means.size, 0.0)
+    for i, tolerance in tolerances {
+      if @groups[i] == group {
+        together[2 * i + if is_zero { 1 } else { 0 }] = tightest / tolerance
+      }
+    }
+
+    @errors.center(together)
   }
 }
 
