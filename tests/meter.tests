@@ -176,3 +176,8 @@ test "a meter that drifts to the edge of its tolerances and back reads true agai
   meter.true_scales = [0.0001, 0.001]
   expect 19.99 <= meter.run_to(400, varying) <= 20.01
 }
+
+test "a perfect meter that rests at 0 V between measurements keeps reading true" {
+  var meter = Meter.new(two_ranges(), noise: 0.7)
+  for cycles in [1000, 10_000] { expect 19.98 <= meter.run_to(cycles, _cycle => 0.0) <= 20.02 }
+}
