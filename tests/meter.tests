@@ -32,12 +32,13 @@ fn Meter.new(described: [Range], noise: F64 = 0.0, seed: u32 = 1) -> Meter {
   }
 }
 
-fn Meter.read(edit self, volts: F64) -> Reading {
-  if @selector.requested is some(range) {
-    @range = range
-    @selector.switched(range, @ms * 1ms)
-  }
+fn Meter.switch_to(edit self, range: Size) {
+  @range = range
+  @selector.switched(range, @ms * 1ms)
+}
 
+fn Meter.read(edit self, volts: F64) -> Reading {
+  if @selector.requested is some(range) { @switch_to(range) }
   counts = volts / @true_scales[@range] + @noise * @rng.normal()
   reading = @selector.read(counts.round().to_int_clamped(-32_768, 32_767), @ms * 1ms)
   @ms += 1
@@ -180,4 +181,33 @@ test "a meter that drifts to the edge of its tolerances and back reads true agai
 test "a perfect meter that rests at 0 V between measurements keeps reading true" {
   var meter = Meter.new(two_ranges(), noise: 0.7)
   for cycles in [1000, 10_000] { expect 19.98 <= meter.run_to(cycles, _cycle => 0.0) <= 20.02 }
+}
+
+// These are in counts of the second range.
+const resting_levels = [0.0, 0.4, 7.0, -20.0, 100.0, 1500.0]
+
+type RestingLevel = Int where 0 <= it < resting_levels.size
+type TwoOrThree = Int where 2 <= it <= 3
+type Ratio = Int where 2 <= it <= 16
+
+test "noise doesn't add up to a mismatch, wherever the signal rests" (
+  level: RestingLevel,
+  count: TwoOrThree,
+  ratio: Ratio,
+  seed: u32,
+) {
+  ranges = ranges_of(List.filled_by(count, i => 0.0001 * F64(ratio).powi(i)))
+  var meter = Meter.new(ranges, noise: 0.7, seed: seed)
+  _ = meter.run_to(1000, _cycle => resting_levels[level] * ranges[1].scale)
+  for range in 0..count { expect meter.scale_change(range).abs() <= 0.0005 }
+}
+
+test "noise doesn't add up to a mismatch, when every pair of ranges is compared at one level" {
+  var meter = Meter.new(ranges_of([0.0001, 0.001, 0.01]), noise: 0.7)
+  for _ in 0..100_000 {
+    meter.switch_to(Size(meter.rng.below(3)))
+    _ = meter.hold(0.5, 10)
+  }
+
+  for range in 0..3 { expect meter.scale_change(range).abs() <= 0.0002 }
 }
