@@ -1,7 +1,11 @@
 # Notes
 
 ## Open questions
-None.
+- **How strictly should rule 7 hold for noisy hardware?** A comparison can be out by a fraction of a count of the wider
+  range, and that looks just like a small real mismatch, which has to be learned at once. For now it's learned. It's
+  nothing at a few thousand counts, and it usually averages away. But it can stay if the only comparisons are of a few
+  dozen counts or fewer, and noise decides which range comes next. Then the scales can part as far as their tolerances,
+  until there's a larger comparison. Ignoring small comparisons would end that, but 8-bit hardware has no others.
 
 ## Rules that must always hold
 1. A clipped or unsettled reading is never marked valid.
@@ -35,6 +39,8 @@ None.
   that both fit counts toward that time.
 - Clipping at the bottom only widens to a range that reaches lower.
 - Narrowing goes by the description and its tolerances, and never by what was learned.
+- Telling an error in scale from one in zero takes comparisons at clearly different signals. Two signals count as the
+  same if they're within 16 standard deviations of a comparison, which is about 6 counts of the wider range when it's quiet.
 - A valid value can move by a small step when a comparison is learned, which is `steady_readings` into the new range.
 - Rounding errors are assumed to vary. If the only comparisons are of a few dozen counts, at the same noiseless levels
   each time, then their rounding is learned as a mismatch, up to the tolerances.

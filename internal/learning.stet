@@ -19,6 +19,8 @@ pub type Learner {
   errors: Estimate,
   // Ranges have the same number here if a chain of comparisons links them.
   groups: List<Size>,
+  // The signal at which each pair of ranges was last compared, by the narrower and the wider one.
+  signals: Map<(Size, Size), F64> = Map(),
 }
   claim @errors.means.size == 2 * @calibrations.size
   claim @groups.size == @calibrations.size
@@ -44,8 +46,13 @@ pub fn Learner.learn(edit self, comparison: Comparison, ranges: [Range]) {
 
   finer = if before.range < after.range { before } else { after }
   signal = described_value(finer, ranges)
-  weights = @weights(comparison, signal, ranges)
+  known_signal = @signal_near(signal, variance)
+  weights = @weights(comparison, known_signal else signal, ranges)
   if not @errors.measure(weights, @value(before) - @value(after), variance) { return }
+  if known_signal is none {
+    @signals[(finer.range, max(before.range, after.range))] = signal
+  }
+
   (group, joining) = (@groups[before.range], @groups[after.range])
   @groups = @groups.map(other => if other == joining { group } else { other })
   @center(group, ranges)
@@ -54,6 +61,21 @@ pub fn Learner.learn(edit self, comparison: Comparison, ranges: [Range]) {
     calibration.set_errors(@errors.means[2 * i], @errors.means[2 * i + 1], ranges[i])
     if i == before.range or i == after.range { calibration.comparisons += 1 }
   }
+}
+
+// Signals that are within this many of a comparison's standard deviations count as the same one.
+const same_signal_limit = 16.0
+
+// Only a change of signal tells an error in scale from one in zero. Noise would pass for such a
+// change, and for a mismatch that goes with it, so a signal that hasn't clearly moved is held
+// still.
+fn Learner.signal_near(self, signal: F64, variance: F64) -> F64? {
+  limit = same_signal_limit * variance.sqrt()
+  for _, known in @signals {
+    if (known - signal).abs() <= limit { return known }
+  }
+
+  none
 }
 
 // When one range is held at its tolerance, the rest of its group make up the difference. No later

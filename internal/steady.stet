@@ -78,9 +78,17 @@ fn compare(before: [Observation], after: [Observation], ranges: [Range]) -> Comp
   slope = (old_run.weighted_slope + new_run.weighted_slope) / slope_weight
   gap = (after[0].at - before[0].at).float_seconds() + new_run.mean_seconds - old_run.mean_seconds
 
+  // The wider range's level is the one that's adjusted. The finer one's says what the signal was,
+  // so it's kept clear of the slope's noise.
+  (old_shift, new_shift) = if before[0].range > after[0].range {
+    (slope * gap / old_range.scale, 0.0)
+  } else {
+    (0.0, -slope * gap / new_range.scale)
+  }
+
   Comparison {
-    before: Level { range: before[0].range, raw: old_run.mean_raw },
-    after: Level { range: after[0].range, raw: new_run.mean_raw - slope * gap / new_range.scale },
+    before: Level { range: before[0].range, raw: old_run.mean_raw + old_shift },
+    after: Level { range: after[0].range, raw: new_run.mean_raw + new_shift },
     variance: old_run.mean_variance + new_run.mean_variance + gap * gap / slope_weight,
   }
 }

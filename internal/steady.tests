@@ -51,7 +51,12 @@ test "a slow drift isn't mistaken for a mismatch" {
   var watcher = Watcher.new(3)
   _ = watcher.feed(1, [50, 50, 50], 0s)
   [found] = watcher.feed(0, [519, 520, 521], 20ms) else panic("expected one")
-  expect found.after.raw.is_near(500.0, 2.5)
+  expect found.after.raw == 520.0 and (10.0 * found.before.raw).is_near(520.0, 2.5)
+
+  watcher = Watcher.new(3)
+  _ = watcher.feed(0, [499, 500, 501], 0s)
+  [widened] = watcher.feed(1, [52, 52, 52], 20ms) else panic("expected one")
+  expect widened.before.raw == 500.0 and (10.0 * widened.after.raw).is_near(500.0, 2.5)
 }
 
 test "runs that are far apart in time count for next to nothing" {

@@ -57,8 +57,8 @@ fn Meter.run_to(edit self, cycles: Int, low_level: fn(Int) -> F64) -> F64 {
   widest = @described.size - 1
   var high_value = 0.0
   while @cycle < cycles {
-    // Each step up takes three readings.
-    high = @hold(20_000.0 * @described[widest].scale, max(10, 3 * widest + 1))
+    // Each step up takes three readings, and so does a late step down from the last cycle.
+    high = @hold(20_000.0 * @described[widest].scale, max(10, 3 * widest + 4))
     expect high.status == :valid
     high_value = high.value
     for range in reverse 0..widest {
@@ -210,4 +210,19 @@ test "noise doesn't add up to a mismatch, when every pair of ranges is compared 
   }
 
   for range in 0..3 { expect meter.scale_change(range).abs() <= 0.0002 }
+}
+
+// Noise on the widest range decides whether the first or the second comes next, so its readings
+// are biased, and they're only 7 counts. NOTES.md has an open question about this.
+test "comparisons that noise has biased cost under half a count where they're made" {
+  ranges = ranges_of(List.filled_by(4, i => 0.0001 * 14.0.powi(i)))
+  var meter = Meter.new(ranges, noise: 0.7, seed: 0)
+  _ = meter.run_to(1000, _cycle => 7.0 * ranges[1].scale)
+  volts = 7.0 * ranges[3].scale
+  for i, learned in meter.selector.calibrations() {
+    value = (volts / ranges[i].scale - learned.zero) * learned.scale
+    expect value.is_near(volts, 0.5 * ranges[3].scale)
+  }
+
+  expect is_balanced(List.filled_by(4, i => (meter.scale_change(i), 0.02)))
 }
