@@ -226,3 +226,10 @@ test "comparisons that noise has biased cost under half a count where they're ma
 
   expect is_balanced(List.filled_by(4, i => (meter.scale_change(i), 0.02)))
 }
+
+test "a perfect meter that's only compared at two quiet levels keeps reading true" {
+  var meter = Meter.new(two_ranges())
+  for cycles in [100, 1000] {
+    expect 19.99 <= meter.run_to(cycles, cycle => [0.1234, 0.1306][cycle % 2]) <= 20.01
+  }
+}
