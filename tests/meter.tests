@@ -233,3 +233,38 @@ test "a perfect meter that's only compared at two quiet levels keeps reading tru
     expect 19.99 <= meter.run_to(cycles, cycle => [0.1234, 0.1306][cycle % 2]) <= 20.01
   }
 }
+
+type Levels = List<i16> where 1 <= it.size <= 6
+
+test "rounding alone never changes a calibration, at any quiet levels" (
+  levels: Levels,
+  count: RangeCount,
+  ratio: Ratio,
+  seed: u32,
+) {
+  ranges = ranges_of(List.filled_by(count, i => 0.0001 * F64(ratio).powi(i)))
+  var meter = Meter.new(ranges, seed: seed)
+  signals = levels.map(level => (0.8 * F64(level) + meter.rng.float()) * 0.0001)
+  for turn in 0..100 {
+    _ = meter.hold(20_000.0 * ranges[count - 1].scale, 20)
+    volts = signals[turn % signals.size]
+    _ = meter.hold(volts, 60)
+    for _ in 0..count {
+      meter.switch_to(Size(meter.rng.below(count)))
+      _ = meter.hold(volts, 10)
+    }
+  }
+
+  learned = meter.selector.calibrations()
+  expect learned[0].comparisons > 0
+  for i, range in ranges {
+    expect learned[i].scale == range.scale and learned[i].zero == 0.0
+  }
+}
+
+test "a mismatch that's smaller than the rounding is still learned once it shows" {
+  var meter = Meter.new(two_ranges(), noise: each(0.0, 0.7))
+  meter.true_scales[1] = 0.001 * 1.0002
+  _ = meter.run_to(2000, varying)
+  expect (meter.scale_change(1) - meter.scale_change(0)).is_near(0.0002, 0.00005)
+}
