@@ -42,7 +42,8 @@
 - Telling an error in scale from one in zero takes comparisons at clearly different signals. Two signals count as the
   same if they're within 16 standard deviations of a comparison, which is about 6 counts of the wider range when it's quiet.
 - A valid value can move by a small step when a comparison is learned, which is `steady_readings` into the new range.
-- Rounding errors are assumed to vary. If the only comparisons are of a few dozen counts, at the same noiseless levels
-  each time, then their rounding is learned as a mismatch, up to the tolerances.
+- Two ranges stay exactly as described while they differ by no more than rounding, which is half a count of each. Once
+  either has moved, rounding errors are assumed to vary. So if the only comparisons are then of a few dozen counts, at
+  the same noiseless levels each time, their rounding is learned along with the mismatch, up to the tolerances.
 - A scale is from 1e-30 to 1e30, and limits are within 2^48 of 0, so that floats neither overflow nor lose a count. A
   field that's outside its type's range panics where the caller builds it, and `Scale.of(x)` tests one first.

@@ -48,7 +48,13 @@ pub fn Learner.learn(edit self, comparison: Comparison, ranges: [Range]) {
   signal = described_value(finer, ranges)
   known_signal = @signal_near(signal, variance)
   weights = @weights(comparison, known_signal else signal, ranges)
-  if not @errors.measure(weights, @value(before) - @value(after), variance) { return }
+  surprise = if @bears_out_description(comparison, ranges) {
+    0.0
+  } else {
+    @value(before) - @value(after)
+  }
+
+  if not @errors.measure(weights, surprise, variance) { return }
   if known_signal is none {
     @signals[(finer.range, max(before.range, after.range))] = signal
   }
@@ -61,6 +67,22 @@ pub fn Learner.learn(edit self, comparison: Comparison, ranges: [Range]) {
     calibration.set_errors(@errors.means[2 * i], @errors.means[2 * i + 1], ranges[i])
     if i == before.range or i == after.range { calibration.comparisons += 1 }
   }
+}
+
+// Whether both ranges are still as described, and differ by no more than rounding. A quiet signal
+// is rounded the same way every time, so that would otherwise add up to a mismatch.
+fn Learner.bears_out_description(self, comparison: Comparison, ranges: [Range]) -> Bool {
+  require comparison.before.range < ranges.size, comparison.after.range < ranges.size
+  require @calibrations.size == ranges.size
+
+  var rounding = 0.0
+  for index in [comparison.before.range, comparison.after.range] {
+    (learned, range) = (@calibrations[index], ranges[index])
+    if learned.scale != range.scale or learned.zero != range.zero { return false }
+    rounding += 0.5 * range.scale
+  }
+
+  (@value(comparison.before) - @value(comparison.after)).abs() <= rounding
 }
 
 // Signals that are within this many of a comparison's standard deviations count as the same one.
