@@ -126,6 +126,23 @@ test "a range with no tolerance never moves, and the other's drift is followed" 
   }
 }
 
+test "two ranges don't drift from a third that's seldom used" {
+  var ranges = ranges_of([0.0001, 0.001, 0.01])
+  ranges[2].scale_tolerance = each(0.0, 0.02)
+  var meter = Meter.new(ranges, noise: 0.7)
+  _ = meter.run_to(1, varying)
+  for cycle in 0..50_000 {
+    _ = meter.hold(20.0, 10)
+    _ = meter.hold(varying(cycle), 30)
+  }
+
+  expect meter.selector.calibrations()[2].comparisons == 1
+  for range in 0..2 {
+    expect meter.scale_change(range).abs() <= 0.0005
+    expect meter.selector.calibrations()[range].zero.abs() <= 0.5
+  }
+}
+
 type RangeCount = Int where 2 <= it <= 5
 
 // Each range is ten times as wide as the last, and has tolerances of its own.
