@@ -20,8 +20,9 @@
 ## Other rules
 - When two ranges disagree, they meet in between, and share the difference in proportion to the squares of their
   tolerances. With equal ones each moves half way, with 1% and 2% they move a fifth and four fifths of the way, and a
-  range whose tolerance is 0 never moves. Among more ranges, the changes add up to 0 when each is divided by the square
-  of its range's tolerance. A range that has never been compared doesn't move.
+  range whose tolerance is 0 never moves. Among ranges that comparisons link, the changes add up to 0 when each is
+  divided by the square of its range's tolerance, or if one of them can't move, the rest are matched to it. A range that
+  has never been compared doesn't move.
 - If its share would take a range past its tolerance, it stops there and the others make up the difference. They move
   back when that's no longer needed.
 - Scales and zeros are shared separately. A scale's change is a fraction of the described scale. A zero's change and
@@ -40,7 +41,8 @@
 - Clipping at the bottom only widens to a range that reaches lower.
 - Narrowing goes by the description and its tolerances, and never by what was learned.
 - Telling an error in scale from one in zero takes comparisons at clearly different signals. Two signals count as the
-  same if they're within 16 standard deviations of a comparison, which is about 6 counts of the wider range when it's quiet.
+  same if they're within 16 standard deviations of a comparison, which is about 6 counts of the wider range when it's
+  quiet.
 - A valid value can move by a small step when a comparison is learned, which is `steady_readings` into the new range.
 - Two ranges stay exactly as described while they differ by no more than rounding, which is half a count of each. Once
   either has moved, rounding errors are assumed to vary. So if the only comparisons are then of a few dozen counts, at

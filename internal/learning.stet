@@ -19,7 +19,7 @@ pub type Learner {
   errors: Estimate,
   // Ranges have the same number here if a chain of comparisons links them.
   groups: List<Size>,
-  // The signal at which each pair of ranges was last compared, by the narrower and the wider one.
+  // The last new signal that each pair of ranges was compared at, by the narrower and the wider.
   signals: Map<(Size, Size), F64> = Map(),
 }
   claim @errors.means.size == 2 * @calibrations.size
