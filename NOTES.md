@@ -35,7 +35,9 @@
 - Of two switches with the same time, the one that was reported last counts.
 - Every reported switch, even to the same range, starts the settling and hold times again and clears the request.
 - Nothing is requested until the readings have caught up with the last reported switch.
-- A request to widen stands until a switch is reported. A request to narrow is changed or withdrawn by a later peak.
+- A request to widen stands until a switch is reported. It only moves to another wider range if the signal then clips at
+  the bottom, and the requested range wouldn't help with that. A request to narrow is changed or withdrawn by a later
+  peak.
 - Narrowing goes straight to the finest range that has had room for the whole hold time. A pause between two readings
   that both fit counts toward that time.
 - Clipping at the bottom only widens to a range that reaches lower.

@@ -184,10 +184,15 @@ pub fn Selector.read(edit self, raw: Int, at: Duration) -> Reading fails Refusal
   // Until the readings catch up with the last switch, they're about a range that has been left.
   if not @timeline.is_caught_up() {
     @headroom.restart()
+  } else if @requested is some(standing) and standing > switch.range {
+    // Changing a request that helps could undo what an earlier clip at the bottom asked for.
+    if status == :clipped and not @ranges[standing].relieves(@ranges[switch.range], raw) {
+      @requested = wider_range(@ranges, switch.range, raw, @settings.widening) else standing
+    }
   } else if status == :clipped
       and wider_range(@ranges, switch.range, raw, @settings.widening) is some(wider) {
     @requested = wider
-  } else if not (@requested is some(wider) and wider > switch.range) {
+  } else {
     @requested = @headroom.narrowest(at, @settings.hold)
   }
 

@@ -143,6 +143,16 @@ test "a negative signal skips the ranges that can't measure it" {
   expect selector.requested == 2
 }
 
+test "a signal that clips at both ends is sent to a range that helps with both" {
+  // Of the two wider ranges, only the one that the setting doesn't favor reaches below zero.
+  (widening, two_sided): (Widening, Size) = each((:next, 2), (:widest, 1))
+  var ranges = one_sided()
+  ranges[two_sided].low_limit = -1000
+  var selector = settled_on(0, ranges, Settings { ..usual, widening })
+  for i, raw in each([0, 1000], [1000, 0]) { _ = selector.read(raw, i * 1ms) }
+  expect selector.requested == two_sided
+}
+
 // Passes in the same reading once a millisecond, from one time up to and including another.
 fn Selector.hold_at(edit self, raw: Int, from_ms: Int, to_ms: Int) {
   for ms in from_ms..=to_ms { _ = @read(raw, ms * 1ms) }
