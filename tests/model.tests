@@ -1,46 +1,128 @@
 // Compares the selector's choices with a plain version that keeps every reading and every switch,
 // and looks through them all each time. It uses whole numbers, and none of the package's helpers.
 
-import autorange { Range, Selector, Settings, Status }
+import autorange { Range, Selector, Settings, Status, Widening }
 
-const scales = [1, 10, 100]
-const settling_ms = [3, 0, 2]
-const limit = 1000
 const hold_ms = 4
 
-// These are around the limits, and around the largest readings that fit a narrower range.
-const raws = [0, 7, -7, 9, -9, 60, -98, 99, -99, 999, 1000, -1000]
+// A zero and its tolerance are in quarters of a count, and a scale's tolerance is in sixteenths.
+// Floats hold those exactly, so the two versions have to agree even on a tie.
+data PlainRange {
+  scale: Int,
+  low: Int,
+  high: Int,
+  settling_ms: Int,
+  zero: Int = 0,
+  zero_tolerance: Int = 0,
+  scale_tolerance: Int = 0,
+}
 
-type Pick = Int where 0 <= it < raws.size
-type Delay = Int where -1 <= it <= 4
-type Target = Int where -1 <= it <= 3
-type Repeats = Int where 1 <= it <= 8
+fn PlainRange.described(self) -> Range {
+  Range {
+    scale: F64(@scale),
+    zero: F64(@zero) / 4.0,
+    low_limit: @low,
+    high_limit: @high,
+    settling: @settling_ms * 1ms,
+    scale_tolerance: F64(@scale_tolerance) / 16.0,
+    zero_tolerance: F64(@zero_tolerance) / 4.0,
+  }
+}
 
-// A delay counts from the last reading, in milliseconds.
-type Step = readings(Pick, Delay, Repeats) | obey(Delay) | force(Target, Delay)
+// Signals are in 64ths of a common unit.
+fn PlainRange.signal(self, raw: Int) -> Int { (4 * raw - @zero) * @scale * 16 }
+
+// The least and greatest signals that could give a reading. It tries the hardware at each end of
+// each tolerance, rounding by a whole count either way.
+fn PlainRange.extremes(self, raw: Int) -> (Int, Int) {
+  var least = Int.max_value(), greatest = Int.min_value()
+  for counts in [raw - 1, raw + 1] {
+    for zero in [@zero - @zero_tolerance, @zero + @zero_tolerance] {
+      for gain in [16 - @scale_tolerance, 16 + @scale_tolerance] {
+        signal = (4 * counts - zero) * @scale * gain
+        least = min(least, signal)
+        greatest = max(greatest, signal)
+      }
+    }
+  }
+
+  (least, greatest)
+}
+
+fn PlainRange.is_one_sided(self) -> Bool { @extremes(@low).1 >= 0 }
+
+fn PlainRange.reaches_below(self, other: PlainRange) -> Bool {
+  bottom = if @is_one_sided() { @extremes(@low).1 } else { @signal(@low) }
+  bottom < other.signal(other.low)
+}
+
+// The headroom is in eighths.
+data Setup { ranges: List<PlainRange>, headroom: Int = 0, widening: Widening = :next }
+
+fn Setup.selector(self) -> Selector {
+  settings = Settings { hold: hold_ms * 1ms, headroom: F64(@headroom) / 8.0, widening: @widening }
+  Selector.new(@ranges.map(range => range.described()), settings)
+}
+
+fn Setup.fits(self, raw: Int, taken_on: Int, target: Int) -> Bool {
+  (wide, narrow) = (@ranges[taken_on], @ranges[target])
+  (least, greatest) = wide.extremes(max(raw, wide.low))
+  (bottom, top) = (narrow.extremes(narrow.low).1, narrow.extremes(narrow.high).0)
+  share_a_floor = wide.is_one_sided() and not wide.reaches_below(narrow)
+  raw < wide.high and [8 - @headroom, 8 + @headroom].all(growth => {
+    greatest * growth < top * 8
+      and (share_a_floor or (raw > wide.low and least * growth > bottom * 8))
+  })
+}
+
+fn Setup.fitting_raws(self, taken_on: Int, target: Int) -> List<Int> {
+  var raws = List<Int>()
+  for raw in @ranges[taken_on].low..=@ranges[taken_on].high {
+    if @fits(raw, taken_on, target) { raws.push(raw) }
+  }
+
+  raws
+}
+
+// The readings on each side of a range's limits, and of the bounds for fitting a narrower one.
+fn Setup.edges(self, index: Int) -> List<Int> {
+  var edges = List<Int>()
+  for target in 0..index {
+    raws = @fitting_raws(index, target)
+    if raws.first() is some(least) and raws.last() is some(greatest) {
+      edges.extend([greatest, least, greatest + 1, least - 1])
+    }
+  }
+
+  range = @ranges[index]
+  edges + [range.high, range.low, range.high - 1, range.low + 1]
+}
 
 data Switch { range: Int, ms: Int }
 
 // `switch_count` is the number of switches that had been reported at the time.
 data Logged { raw: Int, ms: Int, range: Int, status: Status, switch_count: Int }
 
-type Model { switches: List<Switch> = [], log: List<Logged> = [] }
+type Model { setup: Setup, switches: List<Switch> = [], log: List<Logged> = [] }
 
 fn Model.now(self) -> Int { @log.last()?.ms else 0 }
 
 fn Model.switch(edit self, range: Int, ms: Int) -> Bool {
-  if range < 0 or range >= scales.size { return false }
+  if range < 0 or range >= @setup.ranges.size { return false }
   if @log.any(entry => entry.ms > ms) or @switches.any(switch => switch.ms > ms) { return false }
   @switches.push(Switch { range, ms })
   true
 }
 
+fn Model.in_force(self, ms: Int) -> Switch? { @switches.last_where(switch => switch.ms <= ms) }
+
 fn Model.read(edit self, raw: Int, ms: Int) -> Logged? {
   if @log.any(entry => entry.ms > ms) { return none }
-  switch = try @switches.last_where(switch => switch.ms <= ms)
-  status: Status = if ms == switch.ms or ms < switch.ms + settling_ms[switch.range] {
+  switch = try @in_force(ms)
+  range = @setup.ranges[switch.range]
+  status: Status = if ms == switch.ms or ms < switch.ms + range.settling_ms {
     :settling
-  } else if raw.abs() >= limit {
+  } else if raw <= range.low or raw >= range.high {
     :clipped
   } else {
     :valid
@@ -52,39 +134,46 @@ fn Model.read(edit self, raw: Int, ms: Int) -> Logged? {
 }
 
 fn Model.requested(self) -> Int? {
-  last = @switches.last() else return scales.size - 1
+  last = @switches.last() else return @setup.ranges.size - 1
   since_switch = @log.filter(entry => entry.switch_count == @switches.size and entry.ms >= last.ms)
-  if last.range + 1 < scales.size and since_switch.any(entry => entry.status == :clipped) {
-    return last.range + 1
-  }
+  clips = since_switch.filter(entry => entry.status == :clipped).map(entry => entry.raw)
+  if @setup.widened(last.range, clips) is some(wider) { return wider }
 
   for target in 0..last.range {
+    fitted = since_switch.map(
+      entry => entry.status != :settling and @setup.fits(entry.raw, entry.range, target)
+    )
+
     for start, first in since_switch {
-      if @now() - first.ms >= hold_ms and since_switch[start..].all(entry => fits(entry, target)) {
-        return target
-      }
+      if @now() - first.ms >= hold_ms and not fitted[start..].has(false) { return target }
     }
   }
 
   none
 }
 
-// A reading may have been rounded by up to a count, on either range.
-fn fits(entry: Logged, target: Int) -> Bool {
-  entry.status == :valid
-    and (entry.raw.abs() + 1) * scales[entry.range] < (limit - 1) * scales[target]
+// Any wider range helps at the top, so one that also helps at the bottom comes first.
+fn Setup.widened(self, current: Int, clips: [Int]) -> Int? {
+  range = @ranges[current]
+  var for_top = List<Int>(), for_bottom = List<Int>()
+  for index in current + 1..@ranges.size {
+    if clips.any(raw => raw >= range.high) { for_top.push(index) }
+    if clips.any(raw => raw <= range.low) and @ranges[index].reaches_below(range) {
+      for_bottom.push(index)
+    }
+  }
+
+  helpful = if for_bottom.is_empty() { for_top } else { for_bottom }
+  if @widening == :next { helpful.min() } else { helpful.max() }
 }
 
-fn exact_ranges() -> List<Range> {
-  List.filled_by(scales.size, i => Range {
-    scale: F64(scales[i]),
-    low_limit: -limit,
-    high_limit: limit,
-    settling: settling_ms[i] * 1ms,
-    scale_tolerance: 0.0,
-    zero_tolerance: 0.0,
-  })
-}
+type Pick = Int where 0 <= it < 16
+type Delay = Int where -1 <= it <= 4
+type Target = Int where -1 <= it <= 4
+type Repeats = Int where 1 <= it <= 8
+
+// A delay counts from the last reading, in milliseconds.
+type Step = readings(Pick, Delay, Repeats) | obey(Delay) | force(Target, Delay)
 
 fn switch_both(edit selector: Selector, edit model: Model, range: Int, delay: Delay) {
   ms = model.now() + delay
@@ -100,7 +189,12 @@ fn read_both(edit selector: Selector, edit model: Model, raw: Int, delay: Delay)
   if model.read(raw, ms) is some(entry) {
     reading = selector.read(raw, ms * 1ms)
     expect reading.range == entry.range and reading.status == entry.status
-    expect reading.value == F64(raw * scales[entry.range])
+
+    // The plain version doesn't learn, so this is only exact where nothing can be learned.
+    range = model.setup.ranges[entry.range]
+    if range.scale_tolerance == 0 and range.zero_tolerance == 0 {
+      expect reading.value == F64(range.signal(raw)) / 64.0
+    }
   } else {
     expect selector.read(raw, ms * 1ms) fails _
   }
@@ -108,14 +202,14 @@ fn read_both(edit selector: Selector, edit model: Model, raw: Int, delay: Delay)
   expect selector.requested == model.requested()
 }
 
-test "it agrees with a plain version" (steps: List<Step>, starts_at_once: Bool) {
-  var selector = Selector.new(exact_ranges(), Settings { hold: hold_ms * 1ms, headroom: 0.0 })
-  var model = Model {}
-  if starts_at_once { switch_both(edit selector, edit model, 2, 0) }
+// Each range has its own list of the raw readings that a step can pick.
+fn expect_to_agree(setup: Setup, raws: [List<Int>], steps: [Step]) {
+  var selector = setup.selector(), model = Model { setup }
   for step in steps {
     match step {
       :readings(pick, delay, repeats) => for _ in 0..repeats {
-        read_both(edit selector, edit model, raws[pick], delay)
+        choices = raws[model.in_force(model.now() + delay)?.range else 0]
+        read_both(edit selector, edit model, choices[pick % choices.size], delay)
       }
       :obey(delay) => if selector.requested is some(range) {
         switch_both(edit selector, edit model, range, delay)
@@ -125,4 +219,91 @@ test "it agrees with a plain version" (steps: List<Step>, starts_at_once: Bool) 
 
     expect selector.requested == model.requested()
   }
+}
+
+test "it agrees with a plain version" (steps: List<Step>, starts_at_once: Bool) {
+  ranges = [(1, 3), (10, 0), (100, 2)].map(((scale, settling_ms)) => PlainRange {
+    scale,
+    low: -1000,
+    high: 1000,
+    settling_ms,
+  })
+
+  // These are around the limits, and around the largest readings that fit a narrower range.
+  raws: List<Int> = [0, 7, -7, 9, -9, 60, -98, 99, -99, 999, 1000, -1000]
+  start: List<Step> = if starts_at_once { [:obey(0)] } else { [] }
+  expect_to_agree(Setup { ranges }, List.filled(3, raws), start + steps)
+}
+
+// Each shape is a low limit, a high limit and a zero. They're centered, lopsided, offset by half
+// the span, one-sided in three ways, barely two-sided, and clear of zero altogether.
+const shapes = [
+  (-128, 127, 0),
+  (-40, 160, -7),
+  (0, 255, 510),
+  (0, 150, 0),
+  (-1, 140, 1),
+  (0, 150, 12),
+  (-4, 130, 0),
+  (20, 170, 0),
+]
+
+type Shape = Int where 0 <= it < shapes.size
+type Choice = Int where 0 <= it < 3
+
+data Drawn { shape: Shape, ratio: Choice, zero_tolerance: Choice, scale_tolerance: Choice }
+data DrawnSetup { ranges: [Drawn; 4], count: Choice, headroom: Choice, widening: Widening }
+
+fn DrawnSetup.setup(self) -> Setup {
+  var ranges = List<PlainRange>(), scale = 1
+  for i, drawn in @ranges[..4 - @count] {
+    (low, high, zero) = shapes[drawn.shape]
+    scale *= [2, 3, 10][drawn.ratio]
+    ranges.push(PlainRange {
+      scale,
+      low,
+      high,
+      settling_ms: [3, 0, 2, 1][i],
+      zero,
+      zero_tolerance: [8, 0, 21][drawn.zero_tolerance],
+      scale_tolerance: [1, 0, 3][drawn.scale_tolerance],
+    })
+  }
+
+  Setup { ranges, headroom: [1, 0, 4][@headroom], widening: @widening }
+}
+
+// Returns the first range that no reading on the next one would fit.
+fn Setup.never_selected(self) -> Int? {
+  for target in 0..@ranges.size - 1 {
+    if @fitting_raws(target + 1, target).is_empty() { return target }
+  }
+
+  none
+}
+
+test "it agrees for any limits, zeros, tolerances and settings" (
+  drawn: DrawnSetup,
+  offset: Pick,
+  steps: List<Step>,
+) {
+  setup = drawn.setup()
+  if setup.never_selected() is some(target) {
+    expect setup.selector() fails :never_selected(target)
+    return
+  }
+
+  // Before the drawn steps, every edge of every range is held, and then followed by another.
+  count = setup.ranges.size
+  raws = List.filled_by(count, index => setup.edges(index))
+  for range in 0..count {
+    for pick in 0..raws[range].size {
+      next = (pick + offset) % raws[range].size
+      script: List<Step> = [:force(range, 0), :readings(pick, 4, 2), :readings(next, 4, 2)]
+      expect_to_agree(setup, raws, script)
+    }
+  }
+
+  start: List<Step> = [:obey(0)]
+  expect_to_agree(setup, raws, start + steps)
 }
