@@ -8,6 +8,7 @@ pub module
 
 must only panic explicitly
 
+import ./internal/bias { is_biased }
 import ./internal/headroom { Headroom, Observation, has_fitted_since, would_fit }
 import ./internal/learning { Learner }
 import ./internal/ranges as hardware { check_ranges }
@@ -197,7 +198,8 @@ pub fn Selector.read(edit self, raw: Int, at: Duration) -> Reading fails Refusal
   }
 
   match status {
-    :valid => if @watcher.add(observation, @ranges) is some(comparison) {
+    :valid => if @watcher.add(observation, @ranges) is some(comparison)
+        and not is_biased(comparison, @learner.calibrations, @ranges, @settings.headroom) {
       @learner.learn(comparison, @ranges)
     }
     :clipped => @watcher.interrupt()

@@ -13,6 +13,8 @@ pub data Calibration { scale: F64, zero: F64, comparisons: Size = 0 }
 
 pub fn Calibration.value(self, raw: F64) -> F64 { (raw - @zero) * @scale }
 
+pub fn Calibration.raw(self, value: F64) -> F64 { value / @scale + @zero }
+
 pub type Learner {
   pub readonly calibrations: List<Calibration>,
   // Range i has the error in its scale at 2 * i, and the error in its zero at 2 * i + 1.
@@ -42,7 +44,7 @@ pub fn Learner.learn(edit self, comparison: Comparison, ranges: [Range]) {
   claim @is_within_tolerances(ranges)
 
   if not is_plausible(comparison, ranges) { return }
-  Comparison { before, after, variance } = comparison
+  Comparison { before, after, variance, .. } = comparison
 
   finer = if before.range < after.range { before } else { after }
   signal = described_value(finer, ranges)

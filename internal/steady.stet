@@ -11,8 +11,8 @@ pub type RunLength = Int where it >= 2
 pub data Level { range: Size, raw: F64 }
 
 // What two ranges read for the same signal. The variance is that of the difference between their
-// values, in common units.
-pub data Comparison { before: Level, after: Level, variance: F64 }
+// values, in common units. It's noisy unless each range gave the same reading throughout.
+pub data Comparison { before: Level, after: Level, variance: F64, is_noisy: Bool = false }
 
 pub type Watcher {
   run_length: RunLength,
@@ -90,6 +90,7 @@ fn compare(before: [Observation], after: [Observation], ranges: [Range]) -> Comp
     before: Level { range: before[0].range, raw: old_run.mean_raw + old_shift },
     after: Level { range: after[0].range, raw: new_run.mean_raw + new_shift },
     variance: old_run.mean_variance + new_run.mean_variance + gap * gap / slope_weight,
+    is_noisy: varies(before) or varies(after),
   }
 }
 
@@ -97,6 +98,8 @@ fn is_steady(run: [Observation], range: Range) -> Bool {
   raws = run.map(observation => F64(observation.raw))
   raws.max() is some(highest) and raws.min() is some(lowest) and highest - lowest <= range.noise
 }
+
+fn varies(run: [Observation]) -> Bool { run.any(observation => observation.raw != run[0].raw) }
 
 // A least-squares line through a run. Its time counts from the run's first reading, and the last
 // three fields are in common units.

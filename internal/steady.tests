@@ -27,6 +27,14 @@ test "the last run before a switch is compared with the first one after it, once
   expect found.after.range == 0 and found.after.raw.is_near(505.0, 1e-9)
 }
 
+test "a comparison is noisy if the readings vary on either range" {
+  (before, after) = (each(50, 51), each(500, 501))
+  var watcher = Watcher.new(3)
+  _ = watcher.feed(1, [50, 50, before], 0s)
+  [found] = watcher.feed(0, [500, after, 500], 10ms) else panic("expected one")
+  expect found.is_noisy == (before != 50 or after != 500)
+}
+
 test "both runs have to be long enough and steady" {
   (before, after) = each(([50, 50, 59], [500, 500, 500]), ([50, 50, 50], [500, 491, 500]))
   var watcher = Watcher.new(3)

@@ -204,12 +204,11 @@ test "a perfect meter that rests at 0 V between measurements keeps reading true"
 const resting_levels = [0.0, 0.4, 7.0, -20.0, 100.0, 1500.0]
 
 type RestingLevel = Int where 0 <= it < resting_levels.size
-type TwoOrThree = Int where 2 <= it <= 3
 type Ratio = Int where 2 <= it <= 16
 
 test "noise doesn't add up to a mismatch, wherever the signal rests" (
   level: RestingLevel,
-  count: TwoOrThree,
+  count: RangeCount,
   ratio: Ratio,
   seed: u32,
 ) {
@@ -230,18 +229,41 @@ test "noise doesn't add up to a mismatch, when every pair of ranges is compared 
 }
 
 // Noise on the widest range decides whether the first or the second comes next, so its readings
-// are biased, and they're only 7 counts. NOTES.md has an open question about this.
-test "comparisons that noise has biased cost under half a count where they're made" {
-  ranges = ranges_of(List.filled_by(4, i => 0.0001 * 14.0.powi(i)))
+// are biased, and they're only a few counts. That used to part the scales by up to 4%.
+test "a perfect meter keeps its scales when noise decides which range comes next" {
+  (count, ratio, level) = each((4, 14.0, 7.0), (5, 7.0, 7.0), (5, 9.0, 0.4), (5, 14.0, 7.0))
+  ranges = ranges_of(List.filled_by(count, i => 0.0001 * ratio.powi(i)))
   var meter = Meter.new(ranges, noise: 0.7, seed: 0)
-  _ = meter.run_to(1000, _cycle => 7.0 * ranges[1].scale)
-  volts = 7.0 * ranges[3].scale
+  _ = meter.run_to(1000, _cycle => level * ranges[1].scale)
+  volts = level * ranges[count - 1].scale
   for i, learned in meter.selector.calibrations() {
     value = (volts / ranges[i].scale - learned.zero) * learned.scale
-    expect value.is_near(volts, 0.5 * ranges[3].scale)
+    expect value.is_near(volts, 0.5 * ranges[count - 1].scale)
+    expect meter.scale_change(i).abs() <= 0.0005
   }
 
-  expect is_balanced(List.filled_by(4, i => (meter.scale_change(i), 0.02)))
+  expect is_balanced(List.filled_by(count, i => (meter.scale_change(i), 0.02)))
+}
+
+type Tenths = Int where -60 <= it <= 60
+
+// Few comparisons are kept here, so their noise may not average away. That's why the bound is
+// looser than at other levels, and NOTES.md has an open question about it.
+test "noise doesn't part the scales far, when the signal rests at the edge of any range" (
+  count: RangeCount,
+  ratio: Ratio,
+  skipped: u8,
+  offset: Tenths,
+  seed: u32,
+) {
+  ranges = ranges_of(List.filled_by(count, i => 0.0001 * F64(ratio).powi(i)))
+  steps = 1 + Int(skipped) % (count - 1)
+
+  // This is the largest reading that fits the range that's so many steps finer.
+  edge = 32_764.0 * 0.98 / (1.02 * 1.1) / F64(ratio).powi(steps) - 3.0
+  var meter = Meter.new(ranges, noise: 0.7, seed: seed)
+  _ = meter.run_to(500, _cycle => (edge + F64(offset) / 10.0) * ranges[1].scale)
+  for range in 0..count { expect meter.scale_change(range).abs() <= 0.005 }
 }
 
 test "a perfect meter that's only compared at two quiet levels keeps reading true" {

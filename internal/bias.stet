@@ -1,0 +1,47 @@
+// Finds the comparisons that noise has biased, by deciding which range came next.
+//
+// Near the edge of fitting a range, a noisy signal goes there when its readings happen to be low,
+// and to the next wider one when they happen to be high. Those errors never average away, and they
+// look just like a mismatch between the two.
+
+import ./learning { Calibration }
+import ./ranges { Fraction, Range }
+import ./steady { Comparison }
+
+// A difference that's too large to be noise is always worth learning, so it doesn't count.
+pub fn is_biased(
+  comparison: Comparison,
+  calibrations: [Calibration],
+  ranges: [Range],
+  headroom: Fraction,
+) -> Bool {
+  require comparison.before.range < ranges.size, comparison.after.range < ranges.size
+  require calibrations.size == ranges.size
+
+  Comparison { before, after, is_noisy, .. } = comparison
+  if not is_noisy or after.range >= before.range { return false }
+
+  // The level is taken from the finer range, or this test would pick readings by their noise too.
+  wide = ranges[before.range]
+  level = calibrations[before.range].raw(calibrations[after.range].value(after.raw))
+  if (before.raw - level).abs() > wide.noise / 2.0 { return false }
+
+  // The edge of the next range doesn't count. There's no other to go to, and a signal that falls
+  // slowly is only ever compared there.
+  ranges[max(after.range - 1, 0)..min(after.range + 1, before.range - 1)].any(
+    narrow => is_on_edge(level, wide, narrow, headroom)
+  )
+}
+
+// Whether the narrow range has room for some of the noisy readings of a level, and not for others.
+fn is_on_edge(level: F64, wide: Range, narrow: Range, headroom: Fraction) -> Bool {
+  (lowest, highest) = (level - wide.noise / 2.0, level + wide.noise / 2.0)
+
+  // The readings that fit may be a few around zero, with the noise reaching past both ends.
+  raws = [lowest, level, highest, min(max(wide.zero, lowest), highest)]
+  fitting = raws.count(raw => {
+    narrow.has_room_for(raw.round().to_int_clamped(wide.low_limit, wide.high_limit), wide, headroom)
+  })
+
+  0 < fitting < raws.size
+}

@@ -1,0 +1,49 @@
+import ./learning { Learner }
+import ./steady { Level }
+
+// From the widest range, readings of up to 25 fit the first, 283 the second and 2,858 the third.
+fn four_ranges() -> List<Range> {
+  [1.0, 10.0, 100.0, 1000.0].map(scale => Range {
+    scale,
+    low_limit: -32_768,
+    high_limit: 32_767,
+    settling: 0s,
+  })
+}
+
+// The level is in counts of the widest range, whose own reading is out by `error`.
+fn from_widest(to: Size, level: F64, error: F64 = 0.0) -> Comparison {
+  Comparison {
+    before: Level { range: 3, raw: level + error },
+    after: Level { range: to, raw: level * 1000.0 / four_ranges()[to].scale },
+    variance: 1e5,
+    is_noisy: true,
+  }
+}
+
+fn is_left_out(comparison: Comparison, ranges: [Range] = four_ranges()) -> Bool {
+  is_biased(comparison, Learner.new(ranges).calibrations, ranges, 0.1)
+}
+
+test "within half the noise of a range's edge, going to it or to the next one is biased" {
+  (to, sign) = (Size(each(0, 1)), each(1.0, -1.0))
+  expect is_left_out(from_widest(to, sign * each(22.0, 29.0), error: each(-3.9, 3.9)))
+  expect not is_left_out(from_widest(to, sign * each(0.0, 21.0, 30.0)))
+}
+
+test "the edge may be all around zero, and narrower than the noise" {
+  var ranges = four_ranges()
+  ranges[0] = Range { ..ranges[0], low_limit: -4000, high_limit: 4000 }  // Only 0 fits.
+  expect is_left_out(from_widest(1, each(-2.0, 0.0, 2.0)), ranges)
+}
+
+test "the edge of the next finer range is always learned from" {
+  expect not is_left_out(from_widest(2, each(2855.0, 2858.0, 2861.0)))
+}
+
+test "a comparison is kept if it's quiet, widens, or shows more than noise could" {
+  on_edge = from_widest(1, 25.0)
+  expect not is_left_out(Comparison { ..on_edge, is_noisy: false })
+  expect not is_left_out(Comparison { ..on_edge, before: on_edge.after, after: on_edge.before })
+  expect not is_left_out(from_widest(1, 283.0, error: each(-4.1, 4.1)))
+}
