@@ -25,7 +25,9 @@
   divided by the square of its range's tolerance, or if one of them can't move, the rest are matched to it. A range that
   has never been compared doesn't move.
 - If its share would take a range past its tolerance, it stops there and the others make up the difference. They move
-  back when that's no longer needed.
+  back when that's no longer needed, however weak or old the comparisons that link them.
+- The first comparison of two ranges trusts their earlier ones with other ranges. If one has drifted since then, the
+  drift is put on the wrong range, and part of it can stay until that earlier pair is compared again.
 - Scales and zeros are shared separately. A scale's change is a fraction of the described scale. A zero's change and
   its tolerance are in common units, which are counts times the described scale. So if two ranges are ten times apart
   and both allow 2 counts, the wider is the looser, and takes 100 parts in 101.

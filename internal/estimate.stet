@@ -1,7 +1,12 @@
 // A Kalman filter over unknowns that are each known to be between -1 and 1.
 
-pub type Estimate { pub readonly means: List<F64>, covariance: List<List<F64>> }
-  claim @covariance.size == @means.size
+pub type Estimate {
+  pub readonly means: List<F64>,
+  // How far the limits have moved each mean from where the measurements alone would put it.
+  forced: List<F64>,
+  covariance: List<List<F64>>,
+}
+  claim @forced.size == @means.size and @covariance.size == @means.size
   claim every row in @covariance { row.size == @means.size }
 
 pub fn Estimate.new(size: Size) -> Estimate {
@@ -9,6 +14,7 @@ pub fn Estimate.new(size: Size) -> Estimate {
 
   Estimate {
     means: List.filled(size, 0.0),
+    forced: List.filled(size, 0.0),
     covariance: List.filled_by(size, i => List.filled_by(size, j => first_covariance(i, j))),
   }
 }
@@ -28,9 +34,16 @@ const usual_doubt = 0.000_001
 const doubt_after_outlier = 0.01
 
 // Takes a measurement of a weighted sum of the unknowns, which came out higher than the means
-// predict by `surprise`. Returns false if it was ignored as a stray one.
-pub fn Estimate.measure(edit self, weights: [F64], surprise: F64, variance: F64) -> Bool {
-  require weights.size == @means.size
+// predict by `surprise`. Returns false if it was ignored as a stray one. An unknown is linked if a
+// chain of measurements ties it to this one.
+pub fn Estimate.measure(
+  edit self,
+  weights: [F64],
+  surprise: F64,
+  variance: F64,
+  is_linked: [Bool],
+) -> Bool {
+  require weights.size == @means.size, is_linked.size == @means.size
 
   claim @means.size == old @means.size
 
@@ -41,8 +54,12 @@ pub fn Estimate.measure(edit self, weights: [F64], surprise: F64, variance: F64)
     return false
   }
 
+  // A forced shift that this measurement sees is corrected along with the means.
+  seen = dot(weights, @forced)
+  for i, edit shift in @forced { shift -= leverage[i] / expected * seen }
   @update(leverage, expected, surprise)
   @doubt(usual_doubt)
+  @release(is_linked)
   @confine()
   true
 }
@@ -65,6 +82,27 @@ fn Estimate.doubt(edit self, share: F64) {
   }
 }
 
+// Gives back what the limits forced, which `confine` forces again if it's still needed. It could
+// otherwise stay for good, since no measurement may ever see it. This stops where the means are
+// nearest to 0, because a limit may also have put right an old measurement that no longer holds.
+fn Estimate.release(edit self, is_linked: [Bool]) {
+  require is_linked.size == @means.size
+
+  claim @means.size == old @means.size
+
+  shifts = List.filled_by(@means.size, i => if is_linked[i] { @forced[i] } else { 0.0 })
+  squares = dot(shifts, shifts)
+  if squares == 0.0 { return }
+  @slide(shifts, -min(max(dot(@means, shifts) / squares, 0.0), 1.0))
+}
+
+fn Estimate.slide(edit self, direction: [F64], distance: F64) {
+  require direction.size == @means.size
+
+  for i, edit mean in @means { mean += direction[i] * distance }
+  for i, edit shift in @forced { shift += direction[i] * distance }
+}
+
 // A mean that has been brought back to its limit may be left this far over it by rounding.
 const slack = 0.000_001
 
@@ -81,6 +119,7 @@ fn Estimate.confine(edit self) {
     pinned.update(leverage, leverage[worst], mean.sign() - mean)
   }
 
+  for i, edit shift in @forced { shift += pinned.means[i] - @means[i] }
   @means = pinned.means
 }
 
@@ -99,7 +138,7 @@ pub fn Estimate.center(edit self, direction: [F64]) {
     }
   }
 
-  for i, edit mean in @means { mean += direction[i] * wanted.sign() * distance }
+  @slide(direction, wanted.sign() * distance)
 }
 
 fn dot(left: [F64], right: [F64]) -> F64 {

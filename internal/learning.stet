@@ -56,13 +56,15 @@ pub fn Learner.learn(edit self, comparison: Comparison, ranges: [Range]) {
     @value(before) - @value(after)
   }
 
-  if not @errors.measure(weights, surprise, variance) { return }
+  (group, joining) = (@groups[before.range], @groups[after.range])
+  groups = @groups.map(other => if other == joining { group } else { other })
+  is_linked = List.filled_by(@errors.means.size, i => groups[i / 2] == group)
+  if not @errors.measure(weights, surprise, variance, is_linked) { return }
   if known_signal is none {
     @signals[(finer.range, max(before.range, after.range))] = signal
   }
 
-  (group, joining) = (@groups[before.range], @groups[after.range])
-  @groups = @groups.map(other => if other == joining { group } else { other })
+  @groups = groups
   @center(group, ranges)
 
   for i, edit calibration in @calibrations {
@@ -102,8 +104,8 @@ fn Learner.signal_near(self, signal: F64, variance: F64) -> F64? {
   none
 }
 
-// When one range is held at its tolerance, the rest of its group make up the difference. No later
-// comparison would undo that, so this moves them all back as soon as there's room.
+// When several ranges are held at their tolerances, the rest of their group can be moved further
+// than they need be. No comparison would undo that, so this moves them all back if there's room.
 fn Learner.center(edit self, group: Size, ranges: [Range]) {
   require @calibrations.size == ranges.size
 

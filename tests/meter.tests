@@ -195,6 +195,72 @@ test "a meter that drifts to the edge of its tolerances and back reads true agai
   expect 19.99 <= meter.run_to(400, varying) <= 20.01
 }
 
+// The widest of three ranges is compared just once, and the longer the pause, the less that says.
+fn Meter.link_widest(edit self, pause_ms: Int) {
+  @switch_to(2)
+  _ = @hold(20.0, 10)
+  @ms += pause_ms
+  @switch_to(1)
+  _ = @hold(20.0, 10)
+}
+
+// Compares the two finest ranges, once they've drifted apart by a share of their tolerances.
+fn Meter.run_drifted(edit self, drift: F64, cycles: Int) {
+  for (i, sign) in [(0, -1.0), (1, 1.0)] {
+    @true_scales[i] = @described[i].scale * (1.0 + sign * drift * @described[i].scale_tolerance)
+  }
+
+  for cycle in 0..cycles {
+    _ = @hold(20.0, 10)
+    _ = @hold(varying(37 * cycle), 30)
+  }
+}
+
+type Steps = Int where 1 <= it <= 8
+type LinkedTolerance = Int where 0 <= it < 4
+
+test "it comes back from its tolerances across a link that's weak or stale" (
+  pause_ms: u16,
+  steps: Steps,
+  tolerance: LinkedTolerance,
+  is_upward: Bool,
+) {
+  var ranges = ranges_of([0.0001, 0.001, 0.01])
+  ranges[0].scale_tolerance = 0.005
+  ranges[2].scale_tolerance = [0.0, 0.002, 0.02, 0.1][tolerance]
+  var meter = Meter.new(ranges)
+  meter.link_widest(pause_ms)
+
+  sign = if is_upward { 1.0 } else { -1.0 }
+  for step in 0..steps { meter.run_drifted(sign * F64(step) / F64(steps), 20) }
+  meter.run_drifted(sign, 200)
+  expect meter.scale_change(0).is_near(-0.005 * sign, 0.0005)
+  expect meter.scale_change(1).is_near(0.02 * sign, 0.0005)
+
+  for step in reverse 0..steps { meter.run_drifted(sign * F64(step) / F64(steps), 20) }
+  meter.run_drifted(0.0, 200)
+  expect meter.selector.calibrations()[2].comparisons == 1
+  for range in 0..3 { expect meter.scale_change(range).abs() <= 0.0005 }
+}
+
+// The first comparison of the two finest trusts the link, so the drift is put on the wrong range
+// until the tolerances correct that. Giving all of that correction back would leave half the drift.
+test "a link that was stale from the start misleads only until it's compared again" {
+  var ranges = ranges_of([0.0001, 0.001, 0.01])
+  ranges[0].scale_tolerance = each(0.02, 0.005)
+  ranges[2].scale_tolerance = 0.0
+  var meter = Meter.new(ranges)
+  meter.link_widest(0)
+  meter.run_drifted(-1.0, 200)
+  meter.run_drifted(0.0, 200)
+  drift = ranges[0].scale_tolerance + ranges[1].scale_tolerance
+  expect meter.scale_change(0).is_near(meter.scale_change(1), 0.0005)
+  expect meter.scale_change(0).abs() <= drift / 6.0
+
+  _ = meter.run_to(20, cycle => varying(37 * cycle))
+  for range in 0..2 { expect meter.scale_change(range).abs() <= 0.0005 }
+}
+
 test "a perfect meter that rests at 0 V between measurements keeps reading true" {
   var meter = Meter.new(two_ranges(), noise: 0.7)
   for cycles in [1000, 10_000] { expect 19.98 <= meter.run_to(cycles, _cycle => 0.0) <= 20.02 }
