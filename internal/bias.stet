@@ -40,7 +40,8 @@ fn is_on_edge(level: F64, wide: Range, narrow: Range, headroom: Fraction) -> Boo
   // The readings that fit may be a few around zero, with the noise reaching past both ends.
   raws = [lowest, level, highest, min(max(wide.zero, lowest), highest)]
   fitting = raws.count(raw => {
-    narrow.has_room_for(raw.round().to_int_clamped(wide.low_limit, wide.high_limit), wide, headroom)
+    whole = raw.round().to_int_clamped(Int.min_value(), Int.max_value())
+    narrow.has_room_for(whole, wide, headroom)
   })
 
   0 < fitting < raws.size
