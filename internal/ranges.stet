@@ -1,5 +1,7 @@
 // Describes the hardware's ranges, and says what a raw reading means on one of them.
 
+part room
+
 // Up to this size, a float's rounding is far smaller than one count.
 const max_count = 1 << 48
 
@@ -102,6 +104,12 @@ fn Range.is_one_sided(self) -> Bool { F64(@low_limit) >= @zero - @zero_tolerance
 // Whether this range can measure signals that are too low for the other. The ranges of a one-sided
 // sensor all end near zero, and there a difference that's within the tolerances doesn't count.
 pub fn Range.reaches_below(self, other: Range) -> Bool {
+  spec is_lower =
+    (F64(@low_limit) - @zero) * @scale < (F64(other.low_limit) - other.zero) * other.scale
+
+  claim if result { is_lower }
+  claim if is_lower and F64(@low_limit) < @zero - @zero_tolerance - 1.0 { result }
+
   bottom = if @is_one_sided() { @greatest_signal(@low_limit) } else { @nominal_value(@low_limit) }
   bottom < other.nominal_value(other.low_limit)
 }
@@ -116,6 +124,7 @@ pub fn Range.relieves(self, other: Range, raw: Int) -> Bool {
 // learned, so that a bad calibration can never cause clipping.
 pub fn Range.has_room_for(self, raw: Int, taken_on: Range, headroom: Fraction) -> Bool {
   // The reading's value is inside this range, unless it's under the bottom of a one-sided sensor.
+  // `room_is_real` adds the headroom and the tolerances.
   claim if result { raw < taken_on.high_limit }
   claim if result {
     taken_on.nominal_value(max(raw, taken_on.low_limit)) < @nominal_value(@high_limit)
