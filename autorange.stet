@@ -122,7 +122,7 @@ pub fn Selector.switched(edit self, range: Int, at: Duration) fails Refusal {
       and old @timeline.is_current(at)
       and every switch in (old self).switches() { switch.at <= at })
   claim if succeeds {
-    @switches() == (old self).switches() + [Switch { range, at }]
+    @switches() == (old self).switches() + [Switch { range, at }] and @requested is none
   }
 
   claim if fails { identical(self, old self) }
@@ -177,6 +177,24 @@ pub fn Selector.read(edit self, raw: Int, at: Duration) -> Reading fails Refusal
     }
   }
 
+  // Nothing else does, and nothing is requested until the readings reach the latest range.
+  claim if succeeds and result.status != :clipped { @widening_to() == (old self).widening_to() }
+
+  claim if succeeds and @switches().any(switch => switch.at > at) { @requested is none }
+
+  // A request to widen stands, unless it wouldn't help with this clip and another range would. A
+  // new one is for the first range that helps, or the last if the settings say so.
+  claim if succeeds and result.status == :clipped and @switches().all(switch => switch.at <= at) {
+    if (old self).widening_to() is some(standing) and helps(@ranges, standing, result.range, raw) {
+      @requested == standing
+    } else if any index in 0..@ranges.size { helps(@ranges, index, result.range, raw) } {
+      @requested is some(wider)
+        and is_preferred(@ranges, wider, result.range, raw, @settings.widening)
+    } else {
+      @widening_to() == (old self).widening_to()
+    }
+  }
+
   switch = @timeline.advance(at)
   status = status_of(raw, at, switch, @ranges[switch.range])
   observation = Observation { raw, at, range: switch.range, is_settled: status != :settling }
@@ -222,6 +240,11 @@ fn status_of(raw: Int, at: Duration, switch: Switch, range: Range) -> Status {
 fn wider_range(ranges: [Range], current: Size, raw: Int, widening: Widening) -> Size? {
   require current < ranges.size
 
+  claim if result is some(wider) { is_preferred(ranges, wider, current, raw, widening) }
+  claim if result is none {
+    every index in 0..ranges.size { not helps(ranges, index, current, raw) }
+  }
+
   wider = ranges[current + 1..]
   found = match widening {
     :next => wider.find_where(range => range.relieves(ranges[current], raw))
@@ -240,6 +263,34 @@ spec fn Selector.narrowing_to(self) -> Size? {
     target
   } else {
     none
+  }
+}
+
+spec fn Selector.widening_to(self) -> Size? {
+  if @requested is some(target) and @timeline.in_force is some(switch) and target > switch.range {
+    target
+  } else {
+    none
+  }
+}
+
+// Whether a range is wider than the one that clipped, at the end where it clipped.
+spec fn helps(ranges: [Range], index: Int, current: Int, raw: Int) -> Bool {
+  0 <= current < index < ranges.size
+    and (raw >= ranges[current].high_limit or ranges[index].reaches_below(ranges[current]))
+}
+
+spec fn is_preferred(
+  ranges: [Range],
+  index: Int,
+  current: Int,
+  raw: Int,
+  widening: Widening,
+) -> Bool {
+  helps(ranges, index, current, raw) and every other in 0..ranges.size {
+    if helps(ranges, other, current, raw) {
+      if widening == :next { index <= other } else { index >= other }
+    }
   }
 }
 
