@@ -9,7 +9,7 @@ pub module
 must only panic explicitly
 
 import ./internal/bias { is_biased }
-import ./internal/headroom { Headroom, Observation, has_fitted_since, would_fit }
+import ./internal/headroom { Headroom, Observation, all_fit_from, has_fitted_since, would_fit }
 import ./internal/learning { Learner }
 import ./internal/ranges as hardware { check_ranges }
 import ./internal/steady { Watcher }
@@ -72,6 +72,7 @@ pub type Selector {
   claim @watcher.holds_only_valid(@ranges)
   claim @learner.is_within_tolerances(@ranges)
   claim @headroom.is_sound(@ranges, @settings.headroom)
+  claim @headroom.is_complete(@ranges, @settings.headroom)
   claim every seen in @headroom.seen { @timeline.now is some(now) and seen.at <= now }
 
   // A narrower range is requested only if it has had room for the whole hold time.
@@ -126,6 +127,7 @@ pub fn Selector.switched(edit self, range: Int, at: Duration) fails Refusal {
   }
 
   claim if fails { identical(self, old self) }
+  claim if succeeds { @headroom.counted.is_empty() }
   claim @headroom.seen == old @headroom.seen and @timeline.now == old @timeline.now
   claim identical(@learner, old @learner)
 
@@ -165,6 +167,23 @@ pub fn Selector.read(edit self, raw: Int, at: Duration) -> Reading fails Refusal
     @headroom.seen
       == old @headroom.seen
         + [Observation { raw, at, range: result.range, is_settled: result.status != :settling }]
+  }
+
+  // Once a range has had room for the whole hold time, it or a finer one is requested. That time
+  // counts every reading on the latest range, since the switch to it was reported.
+  claim if succeeds and @switches().all(switch => switch.at <= at) {
+    @headroom.counted == old @headroom.counted + @headroom.seen[@headroom.seen.size - 1..]
+  }
+
+  claim if succeeds and @widening_to() is none {
+    every target in 0..@ranges.size {
+      every first, reading in @headroom.counted {
+        if at.micros() - reading.at.micros() >= @settings.hold.micros()
+            and all_fit_from(@headroom.counted, first, @ranges, target, @settings.headroom) {
+          @requested is some(narrower) and narrower <= target
+        }
+      }
+    }
   }
 
   // Clipping on the latest range leads to a request for a wider one, if there's one that would

@@ -9,27 +9,35 @@ pub data Observation { raw: Int, at: Duration, range: Size, is_settled: Bool }
 pub type Headroom {
   fits_since: List<Duration?>,
   pub readonly seen: ProofOnly<List<Observation>> = proof_only([]),
+  // The readings since the hold time last started again.
+  pub readonly counted: ProofOnly<List<Observation>> = proof_only([]),
 }
 
 pub fn Headroom.new(ranges: [Range]) -> Headroom { Headroom { fits_since: ranges.map(_ => none) } }
 
 pub fn Headroom.restart(edit self) {
+  claim @counted.is_empty() and @seen == old @seen
+
   for edit since in @fits_since { since = none }
+  @counted = proof_only([])
 }
 
 pub fn Headroom.record(edit self, observation: Observation, ranges: [Range], margin: Fraction) {
   require observation.range < ranges.size
   proved require @is_sound(ranges, margin)
+  proved require @is_complete(ranges, margin)
   proved require every earlier in @seen { earlier.at <= observation.at }
 
-  claim @seen == old @seen + [observation]
+  claim @seen == old @seen + [observation] and @counted == old @counted + [observation]
   claim @is_sound(ranges, margin)
+  claim @is_complete(ranges, margin)
 
   for target, edit since in @fits_since {
     since = if fits(observation, ranges, target, margin) { since else observation.at } else { none }
   }
 
   @seen = proof_only(@seen + [observation])
+  @counted = proof_only(@counted + [observation])
 }
 
 // Returns the narrowest range that has had room for every reading over the whole hold time.
@@ -49,6 +57,27 @@ pub spec fn Headroom.is_sound(self, ranges: [Range], margin: Fraction) -> Bool {
   every target, start in @fits_since {
     if start is some(since) { has_fitted_since(@seen, ranges, target, margin, since) }
   }
+}
+
+// Whether no run of readings that fit has been overlooked.
+pub spec fn Headroom.is_complete(self, ranges: [Range], margin: Fraction) -> Bool {
+  @fits_since.size == ranges.size and every target, start in @fits_since {
+    every first in 0..@counted.size {
+      if all_fit_from(@counted, first, ranges, target, margin) {
+        start is some(since) and since <= @counted[first].at
+      }
+    }
+  }
+}
+
+pub spec fn all_fit_from(
+  readings: [Observation],
+  first: Int,
+  ranges: [Range],
+  target: Int,
+  margin: Fraction,
+) -> Bool {
+  every i in max(first, 0)..readings.size { would_fit(readings[i], ranges, target, margin) }
 }
 
 // Whether a reading at this time, and every one that was taken later, was settled and would have
