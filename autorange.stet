@@ -12,7 +12,7 @@ import ./internal/bias { is_biased }
 import ./internal/headroom { Headroom, Observation, all_fit_from, has_fitted_since, would_fit }
 import ./internal/learning { Learner }
 import ./internal/ranges as hardware { check_ranges }
-import ./internal/steady { Watcher }
+import ./internal/steady { Watcher, ends_with_steady_runs }
 import ./internal/timeline { Switch, Timeline, is_in_force }
 
 pub type Range = hardware.Range
@@ -67,6 +67,10 @@ pub type Selector {
   claim every method {
     identical(@ranges, old @ranges) and identical(@settings, old @settings)
   }
+  claim every method except [read] {
+    identical(@watcher, old @watcher) and identical(@learner, old @learner)
+  }
+  claim @watcher.run_length == @settings.steady_readings
   claim @timeline.range_count == @ranges.size
   claim if @requested is some(range) { range < @ranges.size and @timeline.is_caught_up() }
   claim @watcher.holds_only_valid(@ranges)
@@ -129,7 +133,6 @@ pub fn Selector.switched(edit self, range: Int, at: Duration) fails Refusal {
   claim if fails { identical(self, old self) }
   claim if succeeds { @headroom.counted.is_empty() }
   claim @headroom.seen == old @headroom.seen and @timeline.now == old @timeline.now
-  claim identical(@learner, old @learner)
 
   @timeline.add_switch(range, at)
   @headroom.restart()
@@ -160,6 +163,26 @@ pub fn Selector.read(edit self, raw: Int, at: Duration) -> Reading fails Refusal
   claim if succeeds and result.status != :valid {
     identical(@learner, old @learner)
       and (@watcher.held() == old @watcher.held() or @watcher.held().is_empty())
+  }
+
+  // A clipped reading ends a steady run, and a settling one is passed over.
+  claim if succeeds {
+    @watcher.unbroken == match result.status {
+      :valid =>
+        old @watcher.unbroken + [Observation { raw, at, range: result.range, is_settled: true }]
+      :clipped => []
+      :settling => old @watcher.unbroken
+    }
+  }
+
+  // Only a comparison changes a calibration: this reading completes a steady run, straight after
+  // one on another range.
+  claim if succeeds and not identical(@calibrations(), (old self).calibrations()) {
+    any before in 0..@ranges.size {
+      ends_with_steady_runs(
+        @watcher.unbroken, @settings.steady_readings, before, result.range, @ranges,
+      )
+    }
   }
 
   // No reading is left out of the recent peak.

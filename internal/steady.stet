@@ -15,21 +15,30 @@ pub data Level { range: Size, raw: F64 }
 pub data Comparison { before: Level, after: Level, variance: F64, is_noisy: Bool = false }
 
 pub type Watcher {
-  run_length: RunLength,
+  pub readonly run_length: RunLength,
   // The latest valid readings, which are all from one range.
   recent: Deque<Observation> = Deque(),
   // The last readings on the previous range, until there are enough new ones to compare them with.
   previous: List<Observation> = [],
+  // Every valid reading since the last interruption.
+  pub readonly unbroken: ProofOnly<List<Observation>> = proof_only([]),
 }
+  claim @held().size <= @unbroken.size and @held() == @unbroken[@unbroken.size - @held().size..]
+  claim @recent.size <= @run_length and @previous.size <= @run_length
+  claim if not @previous.is_empty() {
+    0 < @recent.size < @run_length and @previous[0].range != @recent[0].range
+  }
+  claim is_on_one_range(@previous) and is_on_one_range(@recent.items())
 
 pub fn Watcher.new(run_length: RunLength) -> Watcher { Watcher { run_length } }
 
 // Forgets the readings so far, since the signal is known to have moved.
 pub fn Watcher.interrupt(edit self) {
-  claim @held().is_empty()
+  claim @held().is_empty() and @unbroken.is_empty()
 
   @recent.clear()
   @previous.clear()
+  @unbroken = proof_only([])
 }
 
 // Returns a comparison if this reading completes a steady run that follows one on another range.
@@ -41,6 +50,12 @@ pub fn Watcher.add(edit self, observation: Observation, ranges: [Range]) -> Comp
     found.before.range < ranges.size and found.after.range < ranges.size
   }
 
+  claim @unbroken == old @unbroken + [observation]
+  claim if result is some(found) {
+    ends_with_steady_runs(@unbroken, @run_length, found.before.range, found.after.range, ranges)
+  }
+
+  @unbroken = proof_only(@unbroken + [observation])
   if @recent.last() is some(last) and last.range != observation.range {
     @previous = replace(edit @recent, Deque()).into_list()
   }
@@ -63,6 +78,11 @@ fn compare(before: [Observation], after: [Observation], ranges: [Range]) -> Comp
 
   claim if result is some(found) {
     found.before.range == before[0].range and found.after.range == after[0].range
+  }
+
+  claim if result is not none {
+    spans_at_most(before, ranges[before[0].range].noise)
+      and spans_at_most(after, ranges[after[0].range].noise)
   }
 
   old_range = ranges[before[0].range]
@@ -95,8 +115,11 @@ fn compare(before: [Observation], after: [Observation], ranges: [Range]) -> Comp
 }
 
 fn is_steady(run: [Observation], range: Range) -> Bool {
-  raws = run.map(observation => F64(observation.raw))
-  raws.max() is some(highest) and raws.min() is some(lowest) and highest - lowest <= range.noise
+  claim if result { spans_at_most(run, range.noise) }
+
+  highest = run.max_by(observation => observation.raw) else return false
+  lowest = run.min_by(observation => observation.raw) else return false
+  F64(highest.raw) - F64(lowest.raw) <= range.noise
 }
 
 fn varies(run: [Observation]) -> Bool { run.any(observation => observation.raw != run[0].raw) }
@@ -155,4 +178,38 @@ pub spec fn is_valid(observation: Observation, ranges: [Range]) -> Bool {
   observation.is_settled
     and observation.range < ranges.size
     and ranges[observation.range].low_limit < observation.raw < ranges[observation.range].high_limit
+}
+
+// Whether the last readings are a steady run on one range, and then a steady run on another.
+pub spec fn ends_with_steady_runs(
+  readings: [Observation],
+  length: Int,
+  before: Int,
+  after: Int,
+  ranges: [Range],
+) -> Bool {
+  switch = readings.size - length
+  before != after
+    and 0 < length <= switch
+    and is_steady_on(readings[switch - length..switch], before, ranges)
+    and is_steady_on(readings[switch..], after, ranges)
+}
+
+spec fn is_steady_on(run: [Observation], range: Int, ranges: [Range]) -> Bool {
+  0 <= range < ranges.size
+    and (every observation in run { observation.range == range })
+    and spans_at_most(run, ranges[range].noise)
+}
+
+spec fn spans_at_most(run: [Observation], counts: F64) -> Bool {
+  any high in run {
+    any low in run {
+      F64(high.raw) - F64(low.raw) <= counts
+        and every observation in run { low.raw <= observation.raw <= high.raw }
+    }
+  }
+}
+
+spec fn is_on_one_range(run: [Observation]) -> Bool {
+  every observation in run { observation.range == run[0].range }
 }
