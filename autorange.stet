@@ -74,10 +74,13 @@ pub type Selector {
   claim @timeline.range_count == @ranges.size
   claim if @requested is some(range) { range < @ranges.size and @timeline.is_caught_up() }
   claim @watcher.holds_only_valid(@ranges)
-  claim @learner.is_within_tolerances(@ranges)
   claim @headroom.is_sound(@ranges, @settings.headroom)
   claim @headroom.is_complete(@ranges, @settings.headroom)
   claim every seen in @headroom.seen { @timeline.now is some(now) and seen.at <= now }
+
+  // Calibrations stay within their tolerances, and a range that was never compared doesn't move.
+  // Nor does any other, for as long as rounding explains every comparison.
+  claim @learner.is_sound(@ranges)
 
   // A narrower range is requested only if it has had room for the whole hold time.
   claim if @narrowing_to() is some(target) and @timeline.now is some(now) {
@@ -177,12 +180,13 @@ pub fn Selector.read(edit self, raw: Int, at: Duration) -> Reading fails Refusal
 
   // Only a comparison changes a calibration: this reading completes a steady run, straight after
   // one on another range.
-  claim if succeeds and not identical(@calibrations(), (old self).calibrations()) {
-    any before in 0..@ranges.size {
-      ends_with_steady_runs(
-        @watcher.unbroken, @settings.steady_readings, before, result.range, @ranges,
+  claim if succeeds and not identical(@learner, old @learner) {
+    @learner.compared.last() is some(comparison)
+      and identical(@learner.compared, old @learner.compared + [comparison])
+      and ends_with_steady_runs(
+        @watcher.unbroken, @settings.steady_readings, comparison.before.range,
+        comparison.after.range, @ranges,
       )
-    }
   }
 
   // No reading is left out of the recent peak.

@@ -23,12 +23,14 @@ pub type Learner {
   groups: List<Size>,
   // The last new signal that each pair of ranges was compared at, by the narrower and the wider.
   signals: Map<(Size, Size), F64> = Map(),
+  // Every comparison so far, whether or not it was learned from.
+  pub readonly compared: ProofOnly<List<Comparison>> = proof_only([]),
 }
   claim @errors.means.size == 2 * @calibrations.size
   claim @groups.size == @calibrations.size
 
 pub fn Learner.new(ranges: [Range]) -> Learner {
-  claim result.is_within_tolerances(ranges)
+  claim result.is_sound(ranges) and result.compared.is_empty()
 
   Learner {
     calibrations: ranges.map(range => Calibration { scale: range.scale, zero: range.zero }),
@@ -39,10 +41,12 @@ pub fn Learner.new(ranges: [Range]) -> Learner {
 
 pub fn Learner.learn(edit self, comparison: Comparison, ranges: [Range]) {
   require comparison.before.range < ranges.size, comparison.after.range < ranges.size
-  proved require @is_within_tolerances(ranges)
+  proved require @is_sound(ranges)
 
-  claim @is_within_tolerances(ranges)
+  claim @is_sound(ranges)
+  claim identical(@compared, old @compared + [comparison])
 
+  @compared = proof_only(@compared + [comparison])
   if not is_plausible(comparison, ranges) { return }
   Comparison { before, after, variance, .. } = comparison
 
@@ -50,11 +54,8 @@ pub fn Learner.learn(edit self, comparison: Comparison, ranges: [Range]) {
   signal = described_value(finer, ranges)
   known_signal = @signal_near(signal, variance)
   weights = @weights(comparison, known_signal else signal, ranges)
-  surprise = if @bears_out_description(comparison, ranges) {
-    0.0
-  } else {
-    @value(before) - @value(after)
-  }
+  is_borne_out = @bears_out_description(comparison, ranges)
+  surprise = if is_borne_out { 0.0 } else { @value(before) - @value(after) }
 
   (group, joining) = (@groups[before.range], @groups[after.range])
   groups = @groups.map(other => if other == joining { group } else { other })
@@ -66,10 +67,25 @@ pub fn Learner.learn(edit self, comparison: Comparison, ranges: [Range]) {
 
   @groups = groups
   @center(group, ranges)
+  if not is_borne_out { @recalibrate(group, ranges) }
+  @calibrations[before.range].comparisons += 1
+  @calibrations[after.range].comparisons += 1
+}
+
+// Makes a group's calibrations from its errors, and leaves the other ranges alone.
+fn Learner.recalibrate(edit self, group: Size, ranges: [Range]) {
+  proved require @is_within_tolerances(ranges)
+
+  claim @is_within_tolerances(ranges)
+  claim every i, calibration in @calibrations {
+    calibration.comparisons == (old @calibrations)[i].comparisons
+      and (@groups[i] == group or identical(calibration, (old @calibrations)[i]))
+  }
 
   for i, edit calibration in @calibrations {
-    calibration.set_errors(@errors.means[2 * i], @errors.means[2 * i + 1], ranges[i])
-    if i == before.range or i == after.range { calibration.comparisons += 1 }
+    if @groups[i] == group {
+      calibration.set_errors(@errors.means[2 * i], @errors.means[2 * i + 1], ranges[i])
+    }
   }
 }
 
@@ -79,14 +95,14 @@ fn Learner.bears_out_description(self, comparison: Comparison, ranges: [Range]) 
   require comparison.before.range < ranges.size, comparison.after.range < ranges.size
   require @calibrations.size == ranges.size
 
-  var rounding = 0.0
-  for index in [comparison.before.range, comparison.after.range] {
+  Comparison { before, after, .. } = comparison
+  for index in [before.range, after.range] {
     (learned, range) = (@calibrations[index], ranges[index])
     if learned.scale != range.scale or learned.zero != range.zero { return false }
-    rounding += 0.5 * range.scale
   }
 
-  (@value(comparison.before) - @value(comparison.after)).abs() <= rounding
+  rounding = 0.5 * ranges[before.range].scale + 0.5 * ranges[after.range].scale
+  (described_value(before, ranges) - described_value(after, ranges)).abs() <= rounding
 }
 
 // Signals that are within this many of a comparison's standard deviations count as the same one.
@@ -202,7 +218,7 @@ fn is_plausible(comparison: Comparison, ranges: [Range]) -> Bool {
 
 // The errors are in tolerances. The clamps take off what rounding has left over the limits.
 fn Calibration.set_errors(edit self, scale_error: F64, zero_error: F64, range: Range) {
-  claim is_within_tolerance(self, range)
+  claim is_within_tolerance(self, range) and @comparisons == old @comparisons
 
   scale_leeway = range.scale * range.scale_tolerance
   scale = range.scale + scale_error * scale_leeway
@@ -212,12 +228,63 @@ fn Calibration.set_errors(edit self, scale_error: F64, zero_error: F64, range: R
   @zero = zero.clamp(range.zero - range.zero_tolerance, range.zero + range.zero_tolerance)
 }
 
-pub spec fn Learner.is_within_tolerances(self, ranges: [Range]) -> Bool {
+// The last part says that a range isn't linked to any other until it has been compared.
+pub spec fn Learner.is_sound(self, ranges: [Range]) -> Bool {
+  @is_within_tolerances(ranges)
+    and @leaves_uncompared_alone(ranges)
+    and @keeps_a_true_description(ranges)
+    and every i in 0..ranges.size {
+      @has_compared(i)
+        or every other in 0..ranges.size { other == i or @groups[other] != @groups[i] }
+    }
+}
+
+// Whether each range that was never in a comparison is exactly as described.
+spec fn Learner.leaves_uncompared_alone(self, ranges: [Range]) -> Bool {
+  every i in 0..ranges.size { @has_compared(i) or @is_as_described(i, ranges) }
+}
+
+// Whether all the ranges are exactly as described, if rounding explains every comparison.
+spec fn Learner.keeps_a_true_description(self, ranges: [Range]) -> Bool {
+  if every comparison in @compared { is_within_rounding(comparison, ranges) } {
+    every i in 0..ranges.size { @is_as_described(i, ranges) }
+  }
+}
+
+// Whether a range was in a comparison, and its calibration counts one.
+spec fn Learner.has_compared(self, index: Int) -> Bool {
+  @calibrations.get(index) is some(learned)
+    and learned.comparisons > 0
+    and any comparison in @compared {
+      comparison.before.range == index or comparison.after.range == index
+    }
+}
+
+spec fn Learner.is_as_described(self, index: Int, ranges: [Range]) -> Bool {
+  @calibrations.get(index) is some(learned)
+    and ranges.get(index) is some(range)
+    and learned.scale == range.scale
+    and learned.zero == range.zero
+}
+
+spec fn is_within_rounding(comparison: Comparison, ranges: [Range]) -> Bool {
+  first = ranges.get(comparison.before.range) else return false
+  second = ranges.get(comparison.after.range) else return false
+  difference = (comparison.before.raw - first.zero) * first.scale
+    - (comparison.after.raw - second.zero) * second.scale
+  difference.abs() <= 0.5 * first.scale + 0.5 * second.scale
+}
+
+spec fn Learner.is_within_tolerances(self, ranges: [Range]) -> Bool {
   @calibrations.size == ranges.size
     and every i in 0..ranges.size { is_within_tolerance(@calibrations[i], ranges[i]) }
 }
 
 pub spec fn is_within_tolerance(calibration: Calibration, range: Range) -> Bool {
+  // A tolerance of 0 means that it never moves.
+  claim if result and range.scale_tolerance == 0.0 { calibration.scale == range.scale }
+  claim if result and range.zero_tolerance == 0.0 { calibration.zero == range.zero }
+
   scale_leeway = range.scale * range.scale_tolerance
   range.scale - scale_leeway <= calibration.scale <= range.scale + scale_leeway
     and range.zero - range.zero_tolerance <= calibration.zero <= range.zero + range.zero_tolerance

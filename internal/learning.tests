@@ -126,7 +126,9 @@ test "a difference that the tolerances can't explain is never learned" {
     learner.learn(narrowing(0, 25_000.0, change), three_ranges())
   }
 
-  expect learner == Learner.new(three_ranges())
+  fresh = Learner.new(three_ranges())
+  expect learner.calibrations == fresh.calibrations and learner.errors == fresh.errors
+  expect learner.groups == fresh.groups and learner.signals == fresh.signals
 }
 
 test "a stray comparison is ignored, but a lasting change is followed" {
