@@ -215,8 +215,6 @@ test "no comparisons give a calibration that isn't a number or is out of toleran
   }
 }
 
-type Tolerances = [Extreme; 3]
-
 // Whether changes, each with its tolerance, meet in between. They cancel out, unless one of them is
 // at its tolerance and so keeps the rest from coming back.
 fn meet_in_between(changes: [(F64, F64)]) -> Bool {
@@ -227,49 +225,78 @@ fn meet_in_between(changes: [(F64, F64)]) -> Bool {
     or changes.any(((change, tolerance)) => (change / tolerance).is_near(-excess.sign(), 1e-9))
 }
 
-test "whatever is compared, the ranges that it links never shift together" (
-  trials: List<Trial>,
-  scale_choices: Tolerances,
-  zero_choices: Tolerances,
-) {
-  ranges = List.filled_by(3, i => Range {
-    ..three_ranges()[i],
-    scale_tolerance: [0.02, 0.005, 0.1, 0.0][scale_choices[i]],
-    zero_tolerance: [2.0, 0.5, 20.0, 0.0][zero_choices[i]],
+// The choices are each range's two tolerances.
+fn ranges_with(scales: [F64], choices: [(Extreme, Extreme)]) -> List<Range> {
+  List.filled_by(scales.size, i => Range {
+    ..three_ranges()[0],
+    scale: scales[i],
+    scale_tolerance: [0.02, 0.005, 0.1, 0.0][choices[i].0],
+    zero_tolerance: [2.0, 0.5, 20.0, 0.0][choices[i].1],
   })
+}
 
-  var learner = Learner.new(ranges)
-  for trial in trials {
+fn Learner.expect_to_meet_in_between(self, linked: [Size], ranges: [Range]) {
+  scales = linked.map(i => (@gain(i, ranges) - 1.0, F64(ranges[i].scale_tolerance)))
+  zeros = linked.map(
+    i => (@calibrations[i].zero * ranges[i].scale, ranges[i].zero_tolerance * ranges[i].scale)
+  )
+
+  for changes in [scales, zeros] {
+    expect not changes.all(((change, _)) => change > 1e-9)
+    expect not changes.all(((change, _)) => change < -1e-9)
+    expect meet_in_between(changes)
+  }
+}
+
+// Each trial's positions are moved along by its offset, so that it can reach every range.
+fn expect_never_to_shift(trials: [(Trial, Size)], ranges: [Range]) {
+  var learner = Learner.new(ranges), links = List.filled_by(ranges.size, i => Set.of([Size(i)]))
+  for (trial, offset) in trials {
     if trial.from == trial.to { continue }
-    (from, to) = (ranges[trial.from].scale, ranges[trial.to].scale)
+    (first, second) = ((trial.from + offset) % ranges.size, (trial.to + offset) % ranges.size)
+    (from, to) = (ranges[first].scale, ranges[second].scale)
     signal = [0.0, 500.0, -5000.0, 30_000.0][trial.size] * min(from, to)
     error = F64(trial.error) / 100.0 * (0.03 * signal + 2.0 * max(from, to))
     comparison = Comparison {
-      before: Level { range: trial.from, raw: signal / from },
-      after: Level { range: trial.to, raw: (signal + error) / to },
+      before: Level { range: first, raw: signal / from },
+      after: Level { range: second, raw: (signal + error) / to },
       variance: [0.083, 0.2, 1.0, 1e6][trial.variance] * max(from, to).powi(2),
     }
 
     // It's repeated, so that it isn't taken for a stray one.
+    earlier = learner.calibrations
     for _ in 0..20 { learner.learn(comparison, ranges) }
+    if learner.calibrations[first].comparisons > earlier[first].comparisons {
+      joined = links[first].union(links[second])
+      for i in joined { links[i] = joined }
+    }
 
-    // Among three ranges, those that have been compared are all linked.
-    var scales = List<(F64, F64)>(), zeros = List<(F64, F64)>()
     for i, learned in learner.calibrations {
-      range = ranges[i]
+      learner.expect_to_meet_in_between(links[i].keys(), ranges)
+      if not links[first].has(i) { expect learned == earlier[i] }
       if learned.comparisons == 0 {
-        expect learned == Calibration { scale: range.scale, zero: range.zero }
-      } else {
-        scales.push((learned.scale / range.scale - 1.0, range.scale_tolerance))
-        zeros.push((learned.zero * range.scale, range.zero_tolerance * range.scale))
+        expect learned == Calibration { scale: ranges[i].scale, zero: ranges[i].zero }
       }
     }
-
-    for changes in [scales, zeros] {
-      if changes.is_empty() { continue }
-      expect not changes.all(((change, _)) => change > 1e-9)
-      expect not changes.all(((change, _)) => change < -1e-9)
-      expect meet_in_between(changes)
-    }
   }
+}
+
+test "whatever is compared, the ranges that it links never shift together" (
+  trials: List<Trial>,
+  choices: [(Extreme, Extreme); 3],
+) {
+  expect_never_to_shift(
+    trials.map(trial => (trial, Size(0))),
+    ranges_with([1.0, 10.0, 100.0], choices),
+  )
+}
+
+type Offset = Int where 0 <= it < 6
+
+test "nor do they when there are several groups, which then join" (
+  trials: List<(Trial, Offset)>,
+  choices: [(Extreme, Extreme); 6],
+) {
+  ranges = ranges_with([1.0, 2.0, 10.0, 40.0, 100.0, 1000.0], choices)
+  expect_never_to_shift(trials.map(((trial, offset)) => (trial, Size(offset))), ranges)
 }
