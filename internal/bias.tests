@@ -34,7 +34,9 @@ test "within half the noise of a range's edge, going to it or to the next one is
 test "the edge may be all around zero, and narrower than the noise" {
   var ranges = four_ranges()
   ranges[0] = Range { ..ranges[0], low_limit: -4000, high_limit: 4000 }  // Only 0 fits.
-  expect is_left_out(from_widest(1, each(-2.0, 0.0, 2.0)), ranges)
+  zero = each(0.0, 500.0)
+  ranges[3].zero = zero
+  expect is_left_out(from_widest(1, each(-2.0, 0.0, 2.0), error: zero), ranges)
 }
 
 test "the edge of the next finer range is always learned from" {

@@ -46,6 +46,18 @@ test "both runs have to be long enough and steady" {
   expect watcher.feed(0, [500, 500, 500], 40ms).is_empty()
 }
 
+test "a run may span exactly as much as its own range's noise" {
+  var ranges = two_ranges(), watcher = Watcher.new(2), is_compared = false
+  ranges[1].noise = 3.0
+  (wide_span, narrow_span) = (each(3, 4), each(8, 9))
+  for i, (range, raw) in [(1, 50), (1, 50 + wide_span), (0, 500), (0, 500 + narrow_span)] {
+    observation = Observation { raw, at: i * 1ms, range, is_settled: true }
+    is_compared = watcher.add(observation, ranges) is not none
+  }
+
+  expect is_compared == (wide_span == 3 and narrow_span == 8)
+}
+
 test "an interruption separates the runs on each side of it" {
   var watcher = Watcher.new(3)
   _ = watcher.feed(1, [50, 50, 50], 0s)

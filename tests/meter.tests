@@ -39,8 +39,10 @@ fn Meter.switch_to(edit self, range: Size) {
 
 fn Meter.read(edit self, volts: F64) -> Reading {
   if @selector.requested is some(range) { @switch_to(range) }
+  Range { zero, low_limit, high_limit, .. } = @described[@range]
   counts = volts / @true_scales[@range] + @noise * @rng.normal()
-  reading = @selector.read(counts.round().to_int_clamped(-32_768, 32_767), @ms * 1ms)
+  raw = (counts.round() + zero).to_int_clamped(low_limit, high_limit)
+  reading = @selector.read(raw, @ms * 1ms)
   @ms += 1
   reading
 }
@@ -372,4 +374,32 @@ test "a mismatch that's smaller than the rounding is still learned once it shows
   meter.true_scales[1] = 0.001 * 1.0002
   _ = meter.run_to(2000, varying)
   expect (meter.scale_change(1) - meter.scale_change(0)).is_near(0.0002, 0.00005)
+}
+
+test "it makes no difference where each range has its zero" (
+  offsets: [i16; 5],
+  count: RangeCount,
+  ratio: Ratio,
+  seed: u32,
+) {
+  centered = ranges_of(List.filled_by(count, i => 0.0001 * F64(ratio).powi(i)))
+  shifted = List.filled_by(count, i => Range {
+    ..centered[i],
+    zero: F64(offsets[i]),
+    low_limit: centered[i].low_limit + offsets[i],
+    high_limit: centered[i].high_limit + offsets[i],
+  })
+
+  var meters = [centered, shifted].map(ranges => Meter.new(ranges, noise: 0.7, seed: seed))
+  for edit meter in meters {
+    for edit scale in meter.true_scales { scale *= 1.0 + 0.01 * (2.0 * meter.rng.float() - 1.0) }
+    _ = meter.run_to(60, cycle => resting_levels[cycle % resting_levels.size] * centered[1].scale)
+  }
+
+  for i, expected in meters[0].selector.calibrations() {
+    learned = meters[1].selector.calibrations()[i]
+    expect learned.comparisons == expected.comparisons
+    expect (learned.scale / expected.scale).is_near(1.0, 1e-9)
+    expect learned.zero.is_near(expected.zero + F64(offsets[i]), 1e-6)
+  }
 }
