@@ -4,9 +4,10 @@
 - **How strictly should rule 7 hold for noisy hardware?** A comparison can be out by a fraction of a count of the wider
   range, and that looks just like a small real mismatch, which has to be learned at once. For now it's learned. It's
   nothing at a few thousand counts, and it averages away as comparisons are repeated. But while a range has only had a
-  few, of a few hundred counts or fewer, its scale can be out by some tenths of a percent, and by more at a few counts.
-  That can last if the signal always rests where most comparisons are ignored as biased, or if the hardware is noisier
-  than its `noise` says. Ignoring all small comparisons would end it, but 8-bit hardware has no others.
+  few, of a few hundred counts or fewer or across a pause, its scale can be out by some tenths of a percent, and by more
+  at a few counts. That can last if the signal always rests where most comparisons are ignored as biased, or if the
+  hardware is about as noisy as its `noise` allows. Ignoring all small comparisons would end it, but 8-bit hardware has
+  no others.
 
 ## Rules that must always hold
 1. A clipped or unsettled reading is never marked valid.
@@ -47,7 +48,8 @@
 - Narrowing goes by the description and its tolerances, and never by what was learned.
 - Noise can decide whether a signal narrows past the next range, and that biases the comparison. So it's ignored if the
   readings vary, the signal is within half the wider range's `noise` of the edge of fitting the range in question, and
-  the two ranges already agree that closely. If my signal is only ever there, a smaller mismatch isn't learned.
+  the two ranges already agree that closely. That goes for a switch that I chose myself too, but never for one to a
+  wider range. If my signal is only ever there, a smaller mismatch isn't learned.
 - Telling an error in scale from one in zero takes comparisons at clearly different signals. Two signals count as the
   same if they're within 16 standard deviations of a comparison, which is about 6 counts of the wider range when it's
   quiet.

@@ -225,7 +225,6 @@ pub fn Selector.read(edit self, raw: Int, at: Duration) -> Reading fails Refusal
 
   // Nothing else does, and nothing is requested until the readings reach the latest range.
   claim if succeeds and result.status != :clipped { @widening_to() == (old self).widening_to() }
-
   claim if succeeds and @switches().any(switch => switch.at > at) { @requested is none }
 
   // A request to widen stands, unless it wouldn't help with this clip and another range would. A
