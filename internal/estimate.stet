@@ -109,6 +109,8 @@ const slack = 0.000_001
 // Brings each mean that's past a limit back to it, and moves the related ones along. A plain clamp
 // would undo part of a measurement, while the covariance stayed sure of it.
 fn Estimate.confine(edit self) {
+  if @means.all(mean => mean.abs() <= 1.0 + slack) { return }
+
   // Only the copy becomes certain of the means that it pins, so they're free to move again later.
   var pinned = copy self
   for _ in 0..@means.size {
