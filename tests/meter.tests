@@ -403,3 +403,19 @@ test "it makes no difference where each range has its zero" (
     expect learned.zero.is_near(expected.zero + F64(offsets[i]), 1e-6)
   }
 }
+
+// The signal falls by 0.9 counts of the narrow range a reading, which the wide one can hardly see.
+test "a perfect meter that's slow to settle keeps reading true when it narrows on a falling signal" {
+  ranges = two_ranges()
+    .map(range => Range { ..range, low_limit: -2048, high_limit: 2047, settling: 100ms })
+
+  var meter = Meter.new(ranges)
+  for _ in 0..100 {
+    _ = meter.hold(1.9, 110)
+    start = 0.18 + 0.001 * meter.rng.float()
+    for ms in 0..300 { _ = meter.read(start - 0.000_09 * F64(ms)) }
+  }
+
+  expect meter.selector.calibrations()[0].comparisons > 0
+  expect meter.hold(1.9, 110).value.is_near(1.9, 0.001)
+}
