@@ -1,3 +1,5 @@
+import random
+
 fn two_ranges() -> List<Range> {
   [1.0, 10.0].map(scale => Range { scale, low_limit: -1000, high_limit: 1000, settling: 0s })
 }
@@ -91,4 +93,43 @@ test "runs that take no time aren't known to be steady" {
   var watcher = Watcher.new(3)
   _ = watcher.feed(1, [50, 50, 50], 0s, step: 0s)
   expect watcher.feed(0, [500, 500, 500], 10ms, step: 0s).is_empty()
+}
+
+type Ratio = Int where 2 <= it <= 16
+type Pause = Int where 0 <= it <= 200
+
+// These are in hundredths of a count of the finer range, and a drift is for each reading.
+type Drift = Int where -90 <= it <= 90
+type Noise = Int where 0 <= it <= 100
+
+// What's left of a drift is the same every time, so no number of comparisons would average it away.
+test "on average a drift leaves no difference, however little of it the wider range can see" (
+  drift: Drift,
+  pause: Pause,
+  ratio: Ratio,
+  noise: Noise,
+  is_noise_in_signal: Bool,
+  is_narrowing: Bool,
+) {
+  var ranges = two_ranges(), rng = random.new(1), total = 0.0, weight = 0.0
+  ranges[1].scale = F64(ratio)
+  order: [Size; 2] = if is_narrowing { [1, 0] } else { [0, 1] }
+  for _ in 0..1000 {
+    var watcher = Watcher.new(8)
+    start = 400.0 + F64(ratio) * rng.float()
+    for i in 0..16 {
+      (range, ms) = (order[i / 8], i + i / 8 * pause)
+      scale = ranges[range].scale
+      error = F64(noise) * rng.normal() * if is_noise_in_signal { 1.0 } else { scale }
+      raw = ((start + (F64(drift * ms) + error) / 100.0) / scale).round().to_int_clamped(-999, 999)
+      observation = Observation { raw, at: ms * 1ms, range, is_settled: true }
+      Comparison { before, after, variance, .. } = watcher.add(observation, ranges) else continue
+      total += (after.raw * scale - before.raw * ranges[before.range].scale) / variance
+      weight += 1.0 / variance
+    }
+  }
+
+  // That's four standard errors, and a fortieth of a count for each reading between the runs.
+  expect weight > 0.0
+  expect (total / weight).abs() <= 4.0 / weight.sqrt() + 0.025 * F64(8 + pause)
 }
