@@ -96,6 +96,7 @@ fn compare(before: [Observation], after: [Observation], ranges: [Range]) -> Comp
   slope_weight = old_run.slope_weight + new_run.slope_weight
   if slope_weight == 0.0 { return none }  // No time passed, so any drift would be invisible.
   slope = (old_run.weighted_slope + new_run.weighted_slope) / slope_weight
+  slope_variance = (old_run.weighted_variance + new_run.weighted_variance) / slope_weight.powi(2)
   gap = (after[0].at - before[0].at).float_seconds() + new_run.mean_seconds - old_run.mean_seconds
 
   // The wider range's level is the one that's adjusted. The finer one's says what the signal was,
@@ -109,7 +110,7 @@ fn compare(before: [Observation], after: [Observation], ranges: [Range]) -> Comp
   Comparison {
     before: Level { range: before[0].range, raw: old_run.mean_raw + old_shift },
     after: Level { range: after[0].range, raw: new_run.mean_raw + new_shift },
-    variance: old_run.mean_variance + new_run.mean_variance + gap * gap / slope_weight,
+    variance: old_run.mean_variance + new_run.mean_variance + gap * gap * slope_variance,
     is_noisy: varies(before) or varies(after),
   }
 }
@@ -124,15 +125,17 @@ fn is_steady(run: [Observation], range: Range) -> Bool {
 
 fn varies(run: [Observation]) -> Bool { run.any(observation => observation.raw != run[0].raw) }
 
-// A least-squares line through a run. Its time counts from the run's first reading, and the last
-// three fields are in common units.
+// A least-squares line through a run. Its time counts from the run's first reading.
 data Summary {
   mean_raw: F64,
   mean_seconds: F64,
+  // This is in common units.
   mean_variance: F64,
-  // The inverse of the slope's variance, and the slope times that.
+  // How much the run's slope counts, and that times the slope, in common units for each second.
   slope_weight: F64,
   weighted_slope: F64,
+  // The variance of the weighted slope.
+  weighted_variance: F64,
 }
 
 // The variance, in counts, that comes from rounding to a whole number.
@@ -146,24 +149,34 @@ fn summarize(run: [Observation], range: Range) -> Summary {
   mean_raw = run.sum(observation => F64(observation.raw)) / size
   mean_seconds = run.sum(observation => (observation.at - origin).float_seconds()) / size
 
-  var time_squares = 0.0, value_squares = 0.0, products = 0.0
+  var time_squares = 0.0, count_squares = 0.0, products = 0.0
   for observation in run {
     time = (observation.at - origin).float_seconds() - mean_seconds
-    value = (F64(observation.raw) - mean_raw) * range.scale
+    counts = F64(observation.raw) - mean_raw
     time_squares += time * time
-    value_squares += value * value
-    products += time * value
+    count_squares += counts * counts
+    products += time * counts
   }
 
-  // A quiet signal is rounded the same way every time, so averaging doesn't reduce that error.
-  rounding = rounding_variance * range.scale * range.scale
-  noise = value_squares / (size - 1.0)
+  // Noise is measured from the line, or a comparison would count for less the more drift it found.
+  // Any two readings are on a line, so there the drift can't be told from noise.
+  noise = if run.size > 2 and time_squares > 0.0 {
+    max(count_squares - products * products / time_squares, 0.0) / (size - 2.0)
+  } else {
+    count_squares / (size - 1.0)
+  }
+
+  // A slope counts by how finely the range measures, and never by how quiet its readings are. A
+  // wide range is at its quietest when it has missed the drift altogether.
+  slope_weight = time_squares / (range.scale * range.scale)
   Summary {
     mean_raw,
     mean_seconds,
-    mean_variance: noise / size + rounding,
-    slope_weight: time_squares / (noise + rounding),
-    weighted_slope: products / (noise + rounding),
+    // A quiet signal is rounded the same way every time, so averaging doesn't reduce that error.
+    mean_variance: (noise / size + rounding_variance) * range.scale * range.scale,
+    slope_weight,
+    weighted_slope: products / range.scale,
+    weighted_variance: slope_weight * (noise + rounding_variance),
   }
 }
 
