@@ -15,6 +15,8 @@ type Meter {
   true_scales: List<F64>,
   // The standard deviation of a reading before it's rounded, in counts.
   noise: F64,
+  // The same for noise that's in the signal, in volts. A wide range may hardly see it.
+  signal_noise: F64 = 0.0,
   rng: random.Rng,
   range: Size = 0,
   ms: Int = 0,
@@ -40,7 +42,8 @@ fn Meter.switch_to(edit self, range: Size) {
 fn Meter.read(edit self, volts: F64) -> Reading {
   if @selector.requested is some(range) { @switch_to(range) }
   Range { zero, low_limit, high_limit, .. } = @described[@range]
-  counts = volts / @true_scales[@range] + @noise * @rng.normal()
+  signal = if @signal_noise > 0.0 { volts + @signal_noise * @rng.normal() } else { volts }
+  counts = signal / @true_scales[@range] + @noise * @rng.normal()
   raw = (counts.round() + zero).to_int_clamped(low_limit, high_limit)
   reading = @selector.read(raw, @ms * 1ms)
   @ms += 1
@@ -418,4 +421,22 @@ test "a perfect meter that's slow to settle keeps reading true when it narrows o
 
   expect meter.selector.calibrations()[0].comparisons > 0
   expect meter.hold(1.9, 110).value.is_near(1.9, 0.001)
+}
+
+// The wide range reads 123 and 131 nearly every time, while the narrow one's readings vary.
+test "a perfect meter with a little noise keeps reading true at two small levels" {
+  var meter = Meter.new(two_ranges())
+  meter.signal_noise = 0.00005
+  expect 19.99 <= meter.run_to(2000, cycle => [0.1234, 0.1306][cycle % 2]) <= 20.01
+}
+
+test "a large comparison now and then puts right what small ones got wrong" {
+  var meter = Meter.new(two_ranges())
+  meter.true_scales[1] = 0.00099
+  for round in 1..=10 {
+    _ = meter.run_to(200 * round - 1, cycle => [0.0103, 0.0402][cycle % 2])
+    _ = meter.run_to(200 * round, _cycle => 2.5)
+  }
+
+  expect (meter.scale_change(1) - meter.scale_change(0)).is_near(-0.01, 0.0005)
 }
