@@ -440,3 +440,50 @@ test "a large comparison now and then puts right what small ones got wrong" {
 
   expect (meter.scale_change(1) - meter.scale_change(0)).is_near(-0.01, 0.0005)
 }
+
+// A few levels of up to 300 counts of the second range, in volts.
+fn Meter.small_levels(edit self, count: Int) -> List<F64> {
+  top = 300.0.pow(@rng.float()) * @described[1].scale
+  List.filled_by(count, _ => top * (2.0 * @rng.float() - 1.0))
+}
+
+type LevelCount = Int where 1 <= it <= 6
+type Hundredths = Int where 0 <= it <= 80
+
+test "large comparisons find the scales, however many small ones come between them" (
+  count: LevelCount,
+  ratio: Ratio,
+  noise: Hundredths,
+  is_noise_in_signal: Bool,
+  seed: u32,
+) {
+  var meter = Meter.new(ranges_of([0.0001, 0.0001 * F64(ratio)]), seed: seed)
+  if is_noise_in_signal {
+    meter.signal_noise = F64(noise) / 100.0 * 0.0001
+  } else {
+    meter.noise = F64(noise) / 100.0
+  }
+
+  for edit scale in meter.true_scales { scale *= 1.0 + 0.015 * (2.0 * meter.rng.float() - 1.0) }
+  levels = meter.small_levels(count)
+  _ = meter.run_to(1000, cycle => if cycle % 200 == 150 { 2.5 } else { levels[cycle % count] })
+
+  learned = meter.selector.calibrations()
+  errors = List.filled_by(2, i => learned[i].scale / meter.true_scales[i])
+  expect errors[1].is_near(errors[0], 0.001)
+}
+
+// The first comparison of a level can still mislead, and NOTES.md has an open question about that.
+test "few perfect meters move at all, when there's too little noise to vary the rounding" {
+  (noise, signal_noise) = each((0.0, 0.00005), (0.0, 0.0001), (0.15, 0.0), (0.3, 0.0))
+  var moved = 0
+  for seed in 0..50 {
+    var meter = Meter.new(two_ranges(), noise, u32(seed))
+    meter.signal_noise = signal_noise
+    levels = meter.small_levels(2)
+    _ = meter.run_to(500, cycle => levels[cycle % 2])
+    if meter.scale_change(1) != 0.0 { moved += 1 }
+  }
+
+  expect moved <= 5
+}
