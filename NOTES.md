@@ -54,8 +54,10 @@
   same if they're within 16 standard deviations of a comparison, which is about 6 counts of the wider range when it's
   quiet.
 - A valid value can move by a small step when a comparison is learned, which is `steady_readings` into the new range.
-- Two ranges stay exactly as described while they differ by no more than rounding, which is half a count of each. Once
-  either has moved, rounding errors are assumed to vary. So if the only comparisons are then of a few dozen counts, at
-  the same noiseless levels each time, their rounding is learned along with the mismatch, up to the tolerances.
+- Two ranges stay exactly as described while they differ by no more than rounding, which is half a count of each.
+- If the wider range has under about half a count of noise, it rounds a level the same way every time. So a level that
+  has been learned from isn't learned from again, or counted in `comparisons`, unless its differences go beyond
+  rounding. A step that rounding could explain may stay there. Levels within half a count of the wider range are the
+  same one, and the last 64 are remembered.
 - A scale is from 1e-30 to 1e30, and limits are within 2^48 of 0, so that floats neither overflow nor lose a count. A
   field that's outside its type's range panics where the caller builds it, and `Scale.of(x)` tests one first.

@@ -12,6 +12,7 @@ import ./internal/bias { is_biased }
 import ./internal/headroom { Headroom, Observation, all_fit_from, has_fitted_since, would_fit }
 import ./internal/learning { Learner }
 import ./internal/ranges as hardware { check_ranges }
+import ./internal/repeats { Repeats }
 import ./internal/steady { Watcher, ends_with_steady_runs }
 import ./internal/timeline { Switch, Timeline, is_in_force }
 
@@ -58,6 +59,7 @@ pub type Selector {
   timeline: Timeline,
   headroom: Headroom,
   watcher: Watcher,
+  repeats: Repeats,
   learner: Learner,
   // The range that the hardware should be switched to, or none if it should stay where it is. A
   // new selector asks for the widest, since it knows nothing about the hardware or the signal. A
@@ -68,7 +70,9 @@ pub type Selector {
     identical(@ranges, old @ranges) and identical(@settings, old @settings)
   }
   claim every method except [read] {
-    identical(@watcher, old @watcher) and identical(@learner, old @learner)
+    identical(@watcher, old @watcher)
+      and identical(@repeats, old @repeats)
+      and identical(@learner, old @learner)
   }
   claim @watcher.run_length == @settings.steady_readings
   claim @timeline.range_count == @ranges.size
@@ -114,6 +118,7 @@ pub fn Selector.new(take ranges: List<Range>, settings: Settings) -> Selector fa
     timeline: Timeline.new(ranges.size),
     headroom: Headroom.new(ranges),
     watcher: Watcher.new(settings.steady_readings),
+    repeats: Repeats.new(),
     learner: Learner.new(ranges),
     requested: ranges.size - 1,
     ranges,
@@ -165,6 +170,7 @@ pub fn Selector.read(edit self, raw: Int, at: Duration) -> Reading fails Refusal
   // A reading that isn't valid changes no calibration, and isn't kept for a later comparison.
   claim if succeeds and result.status != :valid {
     identical(@learner, old @learner)
+      and identical(@repeats, old @repeats)
       and (@watcher.held() == old @watcher.held() or @watcher.held().is_empty())
   }
 
@@ -262,7 +268,8 @@ pub fn Selector.read(edit self, raw: Int, at: Duration) -> Reading fails Refusal
 
   match status {
     :valid => if @watcher.add(observation, @ranges) is some(comparison)
-        and not is_biased(comparison, @learner.calibrations, @ranges, @settings.headroom) {
+        and not is_biased(comparison, @learner.calibrations, @ranges, @settings.headroom)
+        and @repeats.admit(comparison, @learner, @ranges) {
       @learner.learn(comparison, @ranges)
     }
     :clipped => @watcher.interrupt()

@@ -64,6 +64,13 @@ pub fn Estimate.measure(
   true
 }
 
+// How uncertain a weighted sum of the unknowns is.
+pub fn Estimate.variance_of(self, weights: [F64]) -> F64 {
+  require weights.size == @means.size
+
+  dot(@covariance.map(row => dot(row, weights)), weights)
+}
+
 // The leverage is each unknown's covariance with what was measured, and `expected` is the variance
 // of the surprise.
 fn Estimate.update(edit self, leverage: [F64], expected: F64, surprise: F64) {

@@ -50,7 +50,7 @@ pub fn Learner.learn(edit self, comparison: Comparison, ranges: [Range]) {
   if not is_plausible(comparison, ranges) { return }
   Comparison { before, after, variance, .. } = comparison
 
-  finer = if before.range < after.range { before } else { after }
+  finer = comparison.finer()
   signal = described_value(finer, ranges)
   known_signal = @signal_near(signal, variance)
   weights = @weights(comparison, known_signal else signal, ranges)
@@ -61,15 +61,23 @@ pub fn Learner.learn(edit self, comparison: Comparison, ranges: [Range]) {
   groups = @groups.map(other => if other == joining { group } else { other })
   is_linked = List.filled_by(@errors.means.size, i => groups[i / 2] == group)
   if not @errors.measure(weights, surprise, variance, is_linked) { return }
-  if known_signal is none {
-    @signals[(finer.range, max(before.range, after.range))] = signal
-  }
+  if known_signal is none { @signals[(finer.range, comparison.wider().range)] = signal }
 
   @groups = groups
   @center(group, ranges)
   if not is_borne_out { @recalibrate(group, ranges) }
   @calibrations[before.range].comparisons += 1
   @calibrations[after.range].comparisons += 1
+}
+
+// Whether the difference at a comparison's signal is already known about as well as it would show.
+pub fn Learner.is_sure_of(self, comparison: Comparison, ranges: [Range]) -> Bool {
+  require comparison.before.range < ranges.size, comparison.after.range < ranges.size
+  require @calibrations.size == ranges.size
+
+  signal = described_value(comparison.finer(), ranges)
+  weights = @weights(comparison, @signal_near(signal, comparison.variance) else signal, ranges)
+  @errors.variance_of(weights) <= 2.0 * comparison.variance
 }
 
 // Makes a group's calibrations from its errors, and leaves the other ranges alone.
@@ -194,7 +202,7 @@ fn described_value(level: Level, ranges: [Range]) -> F64 {
   (level.raw - ranges[level.range].zero) * ranges[level.range].scale
 }
 
-fn Learner.value(self, level: Level) -> F64 {
+pub fn Learner.value(self, level: Level) -> F64 {
   require level.range < @calibrations.size
 
   @calibrations[level.range].value(level.raw)

@@ -10,9 +10,25 @@ pub type RunLength = Int where it >= 2
 // A range's reading of a signal, in counts. It's an average, so it needn't be whole.
 pub data Level { range: Size, raw: F64 }
 
-// What two ranges read for the same signal. The variance is that of the difference between their
-// values, in common units. It's noisy unless each range gave the same reading throughout.
-pub data Comparison { before: Level, after: Level, variance: F64, is_noisy: Bool = false }
+// What two ranges read for the same signal.
+pub data Comparison {
+  before: Level,
+  after: Level,
+  // The variance of the difference between their values, in common units.
+  variance: F64,
+  // It's noisy unless each range gave the same reading throughout.
+  is_noisy: Bool = false,
+  // The variance of the wider range's readings, in counts.
+  scatter: F64 = 0.0,
+}
+
+pub fn Comparison.finer(self) -> Level {
+  if @before.range < @after.range { @before } else { @after }
+}
+
+pub fn Comparison.wider(self) -> Level {
+  if @before.range < @after.range { @after } else { @before }
+}
 
 pub type Watcher {
   pub readonly run_length: RunLength,
@@ -101,7 +117,8 @@ fn compare(before: [Observation], after: [Observation], ranges: [Range]) -> Comp
 
   // The wider range's level is the one that's adjusted. The finer one's says what the signal was,
   // so it's kept clear of the slope's noise.
-  (old_shift, new_shift) = if before[0].range > after[0].range {
+  is_narrowing = before[0].range > after[0].range
+  (old_shift, new_shift) = if is_narrowing {
     (slope * gap / old_range.scale, 0.0)
   } else {
     (0.0, -slope * gap / new_range.scale)
@@ -112,6 +129,7 @@ fn compare(before: [Observation], after: [Observation], ranges: [Range]) -> Comp
     after: Level { range: after[0].range, raw: new_run.mean_raw + new_shift },
     variance: old_run.mean_variance + new_run.mean_variance + gap * gap * slope_variance,
     is_noisy: varies(before) or varies(after),
+    scatter: if is_narrowing { old_run.scatter } else { new_run.scatter },
   }
 }
 
@@ -129,7 +147,8 @@ fn varies(run: [Observation]) -> Bool { run.any(observation => observation.raw !
 data Summary {
   mean_raw: F64,
   mean_seconds: F64,
-  // This is in common units.
+  // The variance of the readings, in counts, and that of their mean, in common units.
+  scatter: F64,
   mean_variance: F64,
   // How much the run's slope counts, and that times the slope, in common units for each second.
   slope_weight: F64,
@@ -158,12 +177,14 @@ fn summarize(run: [Observation], range: Range) -> Summary {
     products += time * counts
   }
 
+  scatter = count_squares / (size - 1.0)
+
   // Noise is measured from the line, or a comparison would count for less the more drift it found.
   // Any two readings are on a line, so there the drift can't be told from noise.
   noise = if run.size > 2 and time_squares > 0.0 {
     max(count_squares - products * products / time_squares, 0.0) / (size - 2.0)
   } else {
-    count_squares / (size - 1.0)
+    scatter
   }
 
   // A slope counts by how finely the range measures, and never by how quiet its readings are. A
@@ -172,6 +193,7 @@ fn summarize(run: [Observation], range: Range) -> Summary {
   Summary {
     mean_raw,
     mean_seconds,
+    scatter,
     // A quiet signal is rounded the same way every time, so averaging doesn't reduce that error.
     mean_variance: (noise / size + rounding_variance) * range.scale * range.scale,
     slope_weight,

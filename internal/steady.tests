@@ -37,6 +37,15 @@ test "a comparison is noisy if the readings vary on either range" {
   expect found.is_noisy == (before != 50 or after != 500)
 }
 
+test "a comparison's scatter is that of the wider range, whichever comes first" {
+  runs: [List<Int>; 2] = [[497, 503, 500], [49, 51, 50]]
+  first = Size(each(0, 1))
+  var watcher = Watcher.new(3)
+  _ = watcher.feed(first, runs[first], 0s)
+  [found] = watcher.feed(1 - first, runs[1 - first], 10ms) else panic("expected one")
+  expect found.scatter == 1.0
+}
+
 test "both runs have to be long enough and steady" {
   (before, after) = each(([50, 50, 59], [500, 500, 500]), ([50, 50, 50], [500, 491, 500]))
   var watcher = Watcher.new(3)
