@@ -300,3 +300,11 @@ test "nor do they when there are several groups, which then join" (
   ranges = ranges_with([1.0, 2.0, 10.0, 40.0, 100.0, 1000.0], choices)
   expect_never_to_shift(trials.map(((trial, offset)) => (trial, Size(offset))), ranges)
 }
+
+test "a difference of exactly half a count of each range leaves them as described" {
+  var ranges = [0.0001, 0.0001 * 3.0].map(scale => Range { ..three_ranges()[0], scale })
+  ranges[1].zero = 17.0
+  var learner = Learner.new(ranges)
+  learner.learn(Comparison { ..between(0, 0.0, 17.0 - 2.0 / 3.0), variance: 2e-8 }, ranges)
+  expect learner.calibrations[1].zero == 17.0
+}
