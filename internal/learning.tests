@@ -308,3 +308,26 @@ test "a difference of exactly half a count of each range leaves them as describe
   learner.learn(Comparison { ..between(0, 0.0, 17.0 - 2.0 / 3.0), variance: 2e-8 }, ranges)
   expect learner.calibrations[1].zero == 17.0
 }
+
+type Ratio = Int where 2 <= it <= 16
+
+test "so it does at any level, and wherever the zeros are" (
+  zeros: [i32; 2],
+  signal: i32,
+  ratio: Ratio,
+  is_above: Bool,
+) {
+  ranges = List.filled_by(2, i => Range {
+    ..three_ranges()[0],
+    scale: 0.0001 * F64(ratio).powi(i),
+    zero: F64(zeros[i]),
+  })
+
+  rounding = F64(ratio + 1) * if is_above { 0.5 } else { -0.5 }
+  wide_raw = ranges[1].zero + (F64(signal) + rounding) / F64(ratio)
+  var learner = Learner.new(ranges)
+  learner.learn(between(0, ranges[0].zero + F64(signal), wide_raw), ranges)
+  for i, learned in learner.calibrations {
+    expect learned == Calibration { scale: ranges[i].scale, zero: ranges[i].zero, comparisons: 1 }
+  }
+}
