@@ -5,7 +5,7 @@
 // range takes along the others that have already been matched to it.
 
 import ./estimate { Estimate, outlier_limit }
-import ./ranges { Range }
+import ./ranges { Range, Scale }
 import ./steady { Comparison, Level }
 
 // The best estimate of a range's scale and zero, and how many comparisons have gone into it.
@@ -109,8 +109,15 @@ fn Learner.bears_out_description(self, comparison: Comparison, ranges: [Range]) 
     if learned.scale != range.scale or learned.zero != range.zero { return false }
   }
 
-  rounding = 0.5 * ranges[before.range].scale + 0.5 * ranges[after.range].scale
-  (described_value(before, ranges) - described_value(after, ranges)).abs() <= rounding
+  difference = described_value(before, ranges) - described_value(after, ranges)
+  could_be_rounding(difference, ranges[before.range].scale, ranges[after.range].scale)
+}
+
+// Levels are means of whole numbers, so a tie does happen, and floats mustn't decide it.
+fn could_be_rounding(difference: F64, first: Scale, second: Scale) -> Bool {
+  claim if difference.abs() <= 0.5 * first + 0.5 * second { result }
+
+  difference.abs() <= 0.5001 * (first + second)
 }
 
 // Signals that are within this many of a comparison's standard deviations count as the same one.
