@@ -17,6 +17,8 @@ type Meter {
   noise: F64,
   // The same for noise that's in the signal, in volts. A wide range may hardly see it.
   signal_noise: F64 = 0.0,
+  // How many counts the converter strays from a straight line, in waves of about 30 counts.
+  nonlinearity: F64 = 0.0,
   rng: random.Rng,
   range: Size = 0,
   ms: Int = 0,
@@ -43,7 +45,8 @@ fn Meter.read(edit self, volts: F64) -> Reading {
   if @selector.requested is some(range) { @switch_to(range) }
   Range { zero, low_limit, high_limit, .. } = @described[@range]
   signal = if @signal_noise > 0.0 { volts + @signal_noise * @rng.normal() } else { volts }
-  counts = signal / @true_scales[@range] + @noise * @rng.normal()
+  ideal = signal / @true_scales[@range]
+  counts = ideal + @nonlinearity * (0.2 * ideal).sin() + @noise * @rng.normal()
   raw = (counts.round() + zero).to_int_clamped(low_limit, high_limit)
   reading = @selector.read(raw, @ms * 1ms)
   @ms += 1
@@ -439,6 +442,13 @@ test "a large comparison now and then puts right what small ones got wrong" {
   }
 
   expect (meter.scale_change(1) - meter.scale_change(0)).is_near(-0.01, 0.0005)
+}
+
+test "it does so on a converter that's a fifth of a count from linear" {
+  var meter = Meter.new(two_ranges(), noise: 0.7)
+  meter.nonlinearity = 0.2
+  _ = meter.run_to(2000, cycle => if cycle % 200 == 199 { 2.5 } else { [0.008, 0.023][cycle % 2] })
+  expect 19.99 <= meter.hold(20.0, 10).value <= 20.01
 }
 
 // A few levels of up to 300 counts of the second range, in volts.
