@@ -331,3 +331,32 @@ test "so it does at any level, and wherever the zeros are" (
     expect learned == Calibration { scale: ranges[i].scale, zero: ranges[i].zero, comparisons: 1 }
   }
 }
+
+type Percent = Int where -100 <= it <= 100
+type SmallLevel = Int where 1 <= it <= 100
+
+// The small comparisons are each out by up to half a count, and the large ones are right.
+test "a large comparison is never ignored twice running, whatever the small ones between say" (
+  small: [(SmallLevel, Percent); 2],
+  repeats: u8,
+  is_negative: Bool,
+) {
+  ranges = three_ranges()
+  large = narrowing(0, if is_negative { -25_000.0 } else { 25_000.0 })
+  var learner = Learner.new(ranges), was_believed = true
+  for _ in 0..4 {
+    for _ in 0..repeats {
+      for (counts, error) in small {
+        var comparison = narrowing(0, 10.0 * F64(counts))
+        comparison.before.raw += F64(error) / 200.0
+        learner.learn(comparison, ranges)
+      }
+    }
+
+    // One step leaves about the square of the error, which is under 0.2% of the signal.
+    learner.learn(large, ranges)
+    is_believed = learner.value(large.before).is_near(learner.value(large.after), 50.0)
+    expect is_believed or was_believed
+    was_believed = is_believed
+  }
+}
