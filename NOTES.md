@@ -53,6 +53,9 @@
 - Telling an error in scale from one in zero takes comparisons at clearly different signals. Two signals count as the
   same if they're within 16 standard deviations of a comparison, which is about 6 counts of the wider range when it's
   quiet.
+- A comparison that contradicts what has been learned is ignored as a stray one. The next one of those two ranges, at
+  a signal that's at least half as large, checks it. If that's out by the same share of its signal, to within a quarter,
+  it's believed. Smaller comparisons between the two make no difference to that.
 - A valid value can move by a small step when a comparison is learned, which is `steady_readings` into the new range.
 - Two ranges stay exactly as described while they differ by no more than rounding, which is half a count of each.
 - If the wider range has under about half a count of noise, it rounds a level the same way every time. So a level that

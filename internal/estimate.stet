@@ -64,6 +64,16 @@ pub fn Estimate.measure(
   true
 }
 
+// Gives up enough certainty that a measurement with this surprise won't be taken for a stray one.
+pub fn Estimate.make_room_for(edit self, weights: [F64], surprise: F64) {
+  claim @means.size == old @means.size
+
+  // This is the variance that the sum had before any measurement.
+  first_variance = dot(weights, weights)
+  wanted = (surprise / (outlier_limit - 1.0)).powi(2)
+  @doubt(if wanted < first_variance { wanted / first_variance } else { 1.0 })
+}
+
 // How uncertain a weighted sum of the unknowns is.
 pub fn Estimate.variance_of(self, weights: [F64]) -> F64 {
   require weights.size == @means.size

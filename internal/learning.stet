@@ -23,6 +23,9 @@ pub type Learner {
   groups: List<Size>,
   // The last new signal that each pair of ranges was compared at, by the narrower and the wider.
   signals: Map<(Size, Size), F64> = Map(),
+  // The finer and the wider level of a comparison of each pair that was ignored as a stray one, and
+  // that no other has checked yet.
+  strays: Map<(Size, Size), (F64, F64)> = Map(),
   // Every comparison so far, whether or not it was learned from.
   pub readonly compared: ProofOnly<List<Comparison>> = proof_only([]),
 }
@@ -50,8 +53,7 @@ pub fn Learner.learn(edit self, comparison: Comparison, ranges: [Range]) {
   if not is_plausible(comparison, ranges) { return }
   Comparison { before, after, variance, .. } = comparison
 
-  finer = comparison.finer()
-  signal = described_value(finer, ranges)
+  signal = described_value(comparison.finer(), ranges)
   known_signal = @signal_near(signal, variance)
   weights = @weights(comparison, known_signal else signal, ranges)
   is_borne_out = @bears_out_description(comparison, ranges)
@@ -60,8 +62,17 @@ pub fn Learner.learn(edit self, comparison: Comparison, ranges: [Range]) {
   (group, joining) = (@groups[before.range], @groups[after.range])
   groups = @groups.map(other => if other == joining { group } else { other })
   is_linked = List.filled_by(@errors.means.size, i => groups[i / 2] == group)
-  if not @errors.measure(weights, surprise, variance, is_linked) { return }
-  if known_signal is none { @signals[(finer.range, comparison.wider().range)] = signal }
+  if @stray_checked_by(comparison, ranges) is some(stray) {
+    if @agree(stray, comparison, ranges) { @errors.make_room_for(weights, surprise) }
+    _ = @strays.swap_remove(comparison.pair())
+  }
+
+  if not @errors.measure(weights, surprise, variance, is_linked) {
+    _ = @strays.get_or_insert(comparison.pair(), (comparison.finer().raw, comparison.wider().raw))
+    return
+  }
+
+  if known_signal is none { @signals[comparison.pair()] = signal }
 
   @groups = groups
   @center(group, ranges)
@@ -78,6 +89,45 @@ pub fn Learner.is_sure_of(self, comparison: Comparison, ranges: [Range]) -> Bool
   signal = described_value(comparison.finer(), ranges)
   weights = @weights(comparison, @signal_near(signal, comparison.variance) else signal, ranges)
   @errors.variance_of(weights) <= 2.0 * comparison.variance
+    and @stray_checked_by(comparison, ranges) is none
+}
+
+// A much smaller signal can't say whether a stray comparison was right. Many of them can make the
+// filter sure of a wrong scale, since no converter is linear to a small fraction of a count.
+fn Learner.stray_checked_by(self, comparison: Comparison, ranges: [Range]) -> Comparison? {
+  require comparison.before.range < ranges.size, comparison.after.range < ranges.size
+
+  claim if result is some(stray) {
+    stray.before.range < ranges.size and stray.after.range < ranges.size
+  }
+
+  (finer_raw, wider_raw) = try @strays.get(comparison.pair())
+  finer = Level { ..comparison.finer(), raw: finer_raw }
+  if 2.0 * described_value(comparison.finer(), ranges).abs()
+      < described_value(finer, ranges).abs() {
+    return none
+  }
+
+  Comparison { ..comparison, before: finer, after: Level { ..comparison.wider(), raw: wider_raw } }
+}
+
+// Whether two comparisons have steps of the same share of their signals, to within a quarter.
+fn Learner.agree(self, first: Comparison, second: Comparison, ranges: [Range]) -> Bool {
+  require first.before.range < ranges.size, first.after.range < ranges.size
+  require second.before.range < ranges.size, second.after.range < ranges.size
+  require @calibrations.size == ranges.size
+
+  // The shares are cross-multiplied, since a signal may be 0.
+  earlier = @step(first) * described_value(second.finer(), ranges)
+  later = @step(second) * described_value(first.finer(), ranges)
+  (earlier - later).abs() < 0.25 * later.abs()
+}
+
+// How far the wider range's value is above the finer one's.
+pub fn Learner.step(self, comparison: Comparison) -> F64 {
+  require comparison.before.range < @calibrations.size, comparison.after.range < @calibrations.size
+
+  @value(comparison.wider()) - @value(comparison.finer())
 }
 
 // Makes a group's calibrations from its errors, and leaves the other ranges alone.
@@ -209,7 +259,7 @@ fn described_value(level: Level, ranges: [Range]) -> F64 {
   (level.raw - ranges[level.range].zero) * ranges[level.range].scale
 }
 
-pub fn Learner.value(self, level: Level) -> F64 {
+fn Learner.value(self, level: Level) -> F64 {
   require level.range < @calibrations.size
 
   @calibrations[level.range].value(level.raw)

@@ -360,3 +360,25 @@ test "a large comparison is never ignored twice running, whatever the small ones
     was_believed = is_believed
   }
 }
+
+test "a second stray comparison is ignored too, if it disagrees or a good one came between" {
+  var learner = trained(three_ranges())
+  learner.learn(narrowing(0, 25_000.0, change: 1.025), three_ranges())
+  (is_checked, change) = each((true, 1.025), (false, 0.975), (false, 1.015))
+  if is_checked {
+    learner.learn(narrowing(0, each(25_000.0, -13_000.0)), three_ranges())
+  }
+
+  before = learner.calibrations
+  learner.learn(narrowing(0, 25_000.0, change), three_ranges())
+  expect learner.calibrations == before
+}
+
+test "it's believed if it agrees, at any signal that's large enough to check the first" {
+  var learner = trained(three_ranges())
+  learner.learn(narrowing(0, 25_000.0, change: 1.025), three_ranges())
+  learner.learn(narrowing(0, 1000.0), three_ranges())
+  changed = narrowing(0, each(30_000.0, 13_000.0, -25_000.0), change: 1.025)
+  learner.learn(changed, three_ranges())
+  expect learner.step(changed).abs() <= 30.0
+}

@@ -60,7 +60,7 @@ pub fn Repeats.admit(edit self, comparison: Comparison, learner: Learner, ranges
 
   // A large change shows at once, and a small one once it has added up to more than noise could.
   rounding = 0.5 * fine_count + 0.5 * wide_count
-  total = visit.unexplained + learner.value(wider) - learner.value(finer)
+  total = visit.unexplained + learner.step(comparison)
   excess = total - min(max(total, -rounding), rounding)
 
   // The filter may be unsure if it ignored the earlier comparison, or has met a stray one since.

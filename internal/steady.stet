@@ -30,6 +30,9 @@ pub fn Comparison.wider(self) -> Level {
   if @before.range < @after.range { @after } else { @before }
 }
 
+// The two ranges, with the finer first.
+pub fn Comparison.pair(self) -> (Size, Size) { (@finer().range, @wider().range) }
+
 pub type Watcher {
   pub readonly run_length: RunLength,
   // The latest valid readings, which are all from one range.
