@@ -1,13 +1,21 @@
 # Notes
 
 ## Open questions
-- **How strictly should rule 7 hold for noisy hardware?** A comparison can be out by a fraction of a count of the wider
-  range, and that looks just like a small real mismatch, which has to be learned at once. For now it's learned. It's
-  nothing at a few thousand counts, and it averages away as comparisons are repeated. But while a range has only had a
-  few, of a few hundred counts or fewer or across a pause, its scale can be out by some tenths of a percent, and by more
-  at a few counts. That can last if the signal always rests where most comparisons are ignored as biased, or if the
-  hardware is about as noisy as its `noise` allows. Ignoring all small comparisons would end it, but 8-bit hardware has
-  no others.
+- **How strictly should rule 7 hold?** A comparison can be out by a fraction of a count of the wider range, and that
+  looks just like a small real mismatch, which has to be learned at once. For now it's learned. It's nothing at a few
+  thousand counts. But if the only comparisons are of a few hundred counts or fewer, or across a pause, two scales can
+  part by some tenths of a percent, and by 2 to 4% at a few dozen counts. Only a larger comparison is sure to end that.
+  Noise can cause it on perfect hardware, and so can rounding or nonlinearity on any other. A signal that steps during
+  the first switch between two ranges is learned too, if their tolerances could explain it. The alternative is to leave
+  the scales alone until a large comparison has been confirmed, which learns more slowly, and 8-bit hardware has none.
+- **Should it narrow to a range whose bottom is above a valid reading?** It does if the wider range is one-sided, and
+  the two bottoms are within its tolerances of each other. With scales of 1 and 16 and low limits of 40 and 0, a signal
+  of 32 is valid on the wider range, and then stays clipped on the narrower one. That bends rule 5. The alternative is
+  to stay wide, and then a low limit of just 5 would keep every faint signal off the narrower range.
+- **Should a faint signal narrow on a sensor with a dark offset?** With a zero of 16 and a low limit of 0 the sensor
+  isn't one-sided, so a signal has to be clear of the narrower range's bottom by the wider one's tolerances. With scales
+  of 1 and 100, a signal of 200 stays on the wider range, as 2 counts. The alternative is a setting that says the signal
+  is never negative. For now, a low limit within `zero_tolerance` of the zero has that effect.
 
 ## Rules that must always hold
 1. A clipped or unsettled reading is never marked valid.
@@ -44,7 +52,8 @@
   peak.
 - Narrowing goes straight to the finest range that has had room for the whole hold time. A pause between two readings
   that both fit counts toward that time.
-- Clipping at the bottom only widens to a range that reaches lower.
+- Clipping at the bottom only widens to a range that reaches lower, and a one-sided one has to do so by more than its
+  tolerances.
 - Narrowing goes by the description and its tolerances, and never by what was learned.
 - Noise can decide whether a signal narrows past the next range, and that biases the comparison. So it's ignored if the
   readings vary, the signal is within half the wider range's `noise` of the edge of fitting the range in question, and
@@ -56,6 +65,9 @@
 - A comparison that contradicts what has been learned is ignored as a stray one. The next one of those two ranges, at
   a signal that's at least half as large, checks it. If that's out by the same share of its signal, to within a quarter,
   it's believed. Smaller comparisons between the two make no difference to that.
+- A drift of under about a count of the finer range in a run can go unseen. If settling takes many readings, what it
+  adds up to in that time is learned as a mismatch.
+- Calibrations that I put in the next run's ranges are a new description, so the tolerances count from them.
 - A valid value can move by a small step when a comparison is learned, which is `steady_readings` into the new range.
 - Two ranges stay exactly as described while they differ by no more than rounding, which is half a count of each.
 - If the wider range has under about half a count of noise, it rounds a level the same way every time. So a level that
