@@ -19,6 +19,8 @@ type Meter {
   signal_noise: F64 = 0.0,
   // How many counts the converter strays from a straight line, in waves of about 30 counts.
   nonlinearity: F64 = 0.0,
+  // Whether the second range reads a count high from 5 to 12 counts, and a count low from 20 to 26.
+  has_kinks: Bool = false,
   rng: random.Rng,
   range: Size = 0,
   ms: Int = 0,
@@ -46,11 +48,16 @@ fn Meter.read(edit self, volts: F64) -> Reading {
   Range { zero, low_limit, high_limit, .. } = @described[@range]
   signal = if @signal_noise > 0.0 { volts + @signal_noise * @rng.normal() } else { volts }
   ideal = signal / @true_scales[@range]
-  counts = ideal + @nonlinearity * (0.2 * ideal).sin() + @noise * @rng.normal()
+  kink = if @has_kinks and @range == 1 { kink_at(ideal) } else { 0.0 }
+  counts = ideal + kink + @nonlinearity * (0.2 * ideal).sin() + @noise * @rng.normal()
   raw = (counts.round() + zero).to_int_clamped(low_limit, high_limit)
   reading = @selector.read(raw, @ms * 1ms)
   @ms += 1
   reading
+}
+
+fn kink_at(counts: F64) -> F64 {
+  if 5.0 <= counts <= 12.0 { 1.0 } else if 20.0 <= counts <= 26.0 { -1.0 } else { 0.0 }
 }
 
 // Takes a number of readings, and returns the last.
@@ -496,4 +503,45 @@ test "few perfect meters move at all, when there's too little noise to vary the 
   }
 
   expect moved <= 5
+}
+
+// `run_to` counts cycles from 0, so the first is at 8 mV.
+fn small_level(cycle: Int) -> F64 { [0.008, 0.023][cycle % 2] }
+
+fn calibrated_then_small(cycle: Int) -> F64 {
+  if cycle < 5 { 2.5 } else { small_level(cycle) }
+}
+
+test "a calibrated meter keeps reading true when it rests where it's a count from linear" {
+  var meter = Meter.new(two_ranges(), noise: each(0.0, 0.7))
+  meter.has_kinks = true
+  for cycles in 1..=2000 {
+    expect 19.97 <= meter.run_to(cycles, calibrated_then_small) <= 20.03
+  }
+}
+
+test "so does one whose ranges are both a count from linear, between its large comparisons" {
+  var meter = Meter.new(two_ranges(), noise: 0.7)
+  meter.nonlinearity = 1.0
+  for cycles in 1..=2000 {
+    high = meter.run_to(cycles, cycle => if cycle % 200 == 0 { 2.5 } else { small_level(cycle) })
+    expect 19.97 <= high <= 20.03
+  }
+}
+
+test "ranges that have met half way stay there while the meter rests" {
+  var meter = Meter.new(two_ranges(), noise: 0.7)
+  meter.has_kinks = true
+  meter.true_scales[1] = 0.00099
+  for cycles in 7..=2000 {
+    expect 20.07 <= meter.run_to(cycles, calibrated_then_small) <= 20.13
+  }
+}
+
+test "a drift after a long rest is followed at a level that's smaller than the calibration's" {
+  var meter = Meter.new(two_ranges(), noise: 0.7)
+  meter.has_kinks = true
+  _ = meter.run_to(500, calibrated_then_small)
+  meter.true_scales[1] = 0.00099
+  for cycles in 511..=600 { expect 20.07 <= meter.run_to(cycles, _cycle => 1.0) <= 20.13 }
 }
