@@ -1,6 +1,13 @@
 # Notes
 
 ## Open questions
+- **When should a small signal's step count as a drift in scale?** One small level can't tell that from a drift in zero,
+  so for rule 9 the zeros take it as far as their tolerances allow. With the defaults, a step of up to about 4 counts
+  (5.5 with 0.7 counts of noise) leaves the large signal alone. So a drift of 1% that only shows at 250 counts is closed
+  there, but stays at 2,500 until a larger comparison. The alternative lets a drift in zero spoil the scales.
+- **Should a step of 2 or 3 counts be learned between matches on both sides of 0?** The ticket has it learned, but a
+  converter that's a count high at both and a count low between them shows just that, and learning it moved one match
+  by 4.5 counts. Rule 9 comes first for now, so there a step of up to 3 counts of each range is ignored.
 - **How strictly should rule 7 hold?** A comparison can be out by a fraction of a count of the wider range, and that
   looks just like a small real mismatch, which has to be learned at once. For now it's learned. It's nothing at a few
   thousand counts. But if the only comparisons are of a few hundred counts or fewer, or across a pause, two scales can
@@ -26,8 +33,19 @@
 6. Learning never takes a range outside the tolerances that I gave it.
 7. Hardware that's exactly as I described it keeps reading true, however many comparisons are made.
 8. Learning removes the differences between my ranges, and never shifts them all the same way.
+9. Small signals never undo what a large comparison has shown, on a converter that's within a count of linear.
 
 ## Other rules
+- Two ranges are matched at the largest signal that they've learned from, unless it counts as the same as 0. Its size
+  is in counts of the wider range, and a comparison that's in doubt by over 3 counts is worth that much less. Ranges
+  that are matched through others are as well matched as the smallest link.
+- A comparison is small beside a match if it has a ninth of the counts or fewer, which leaves room for error in a tenth.
+  It's ignored, and isn't counted in `comparisons`, if its step is within a count and a half of the wider range, apart
+  from noise, and its own ranges' match is of 300 counts or more. Otherwise it's learned, with the match held still.
+- Other pairs' matches are held too, against a comparison that's small beside them, or whose own ranges are matched at
+  half their counts or fewer. If the tolerances don't allow that, a comparison with half their counts or fewer is ignored.
+- Three steps running that zeros, nonlinearity and noise can't explain are a drift. The third is learned with nothing
+  held, and replaces its ranges' match. Comparisons at under half the signal don't break the run.
 - When two ranges disagree, they meet in between, and share the difference in proportion to the squares of their
   tolerances. With equal ones each moves half way, with 1% and 2% they move a fifth and four fifths of the way, and a
   range whose tolerance is 0 never moves. Among ranges that comparisons link, the changes add up to 0 when each is

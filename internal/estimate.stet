@@ -60,8 +60,35 @@ pub fn Estimate.measure(
   @update(leverage, expected, surprise)
   @doubt(usual_doubt)
   @release(is_linked)
-  @confine()
+  @confine(self)
   true
+}
+
+// A weighted sum of the unknowns, and how much it has to change.
+pub data Change { weights: List<F64>, amount: F64 }
+
+// The share of its first variance that a sum keeps once it's set. It's well above the rounding
+// error.
+const set_doubt = 1e-11
+
+// Changes some sums, as far as the limits allow, and moves the related unknowns along. This is no
+// measurement, so only a copy becomes certain of them.
+pub fn Estimate.apply(edit self, changes: [Change]) {
+  require every change in changes { change.weights.size == @means.size }
+
+  claim @means.size == old @means.size
+
+  var certain = copy self
+  for change in changes {
+    Change { weights, amount } = change
+    leverage = certain.covariance.map(row => dot(row, weights))
+    expected = dot(leverage, weights) + set_doubt * dot(weights, weights)
+    left = amount - (dot(weights, certain.means) - dot(weights, @means))
+    if expected > 0.0 { certain.update(leverage, expected, left) }
+  }
+
+  @means = certain.means
+  @confine(certain)
 }
 
 // Gives up enough certainty that a measurement with this surprise won't be taken for a stray one.
@@ -124,12 +151,15 @@ fn Estimate.slide(edit self, direction: [F64], distance: F64) {
 const slack = 0.000_001
 
 // Brings each mean that's past a limit back to it, and moves the related ones along. A plain clamp
-// would undo part of a measurement, while the covariance stayed sure of it.
-fn Estimate.confine(edit self) {
+// would undo part of a measurement, while the covariance stayed sure of it. The guide has the same
+// means, and its covariance says what's related.
+fn Estimate.confine(edit self, guide: Estimate) {
+  require guide.means.size == @means.size
+
   if @means.all(mean => mean.abs() <= 1.0 + slack) { return }
 
   // Only the copy becomes certain of the means that it pins, so they're free to move again later.
-  var pinned = copy self
+  var pinned = copy guide
   for _ in 0..@means.size {
     worst = pinned.means.find_max_by(mean => mean.abs()) else break
     mean = pinned.means[worst]

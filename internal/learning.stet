@@ -4,7 +4,8 @@
 // tolerances. So a comparison moves whatever is least certain, a tolerance of 0 never moves, and a
 // range takes along the others that have already been matched to it.
 
-import ./estimate { Estimate, outlier_limit }
+import ./estimate { Change, Estimate, outlier_limit }
+import ./matches { Matches, Step }
 import ./ranges { Range, Scale }
 import ./steady { Comparison, Level }
 
@@ -26,11 +27,12 @@ pub type Learner {
   // The finer and the wider level of a comparison of each pair that was ignored as a stray one, and
   // that no other has checked yet.
   strays: Map<(Size, Size), (F64, F64)> = Map(),
+  matches: Matches,
   // Every comparison so far, whether or not it was learned from.
   pub readonly compared: ProofOnly<List<Comparison>> = proof_only([]),
 }
   claim @errors.means.size == 2 * @calibrations.size
-  claim @groups.size == @calibrations.size
+  claim @groups.size == @calibrations.size and @matches.range_count == @calibrations.size
 
 pub fn Learner.new(ranges: [Range]) -> Learner {
   claim result.is_sound(ranges) and result.compared.is_empty()
@@ -39,6 +41,7 @@ pub fn Learner.new(ranges: [Range]) -> Learner {
     calibrations: ranges.map(range => Calibration { scale: range.scale, zero: range.zero }),
     errors: Estimate.new(2 * ranges.size),
     groups: List.filled_by(ranges.size, i => i),
+    matches: Matches.new(ranges.size),
   }
 }
 
@@ -51,9 +54,36 @@ pub fn Learner.learn(edit self, comparison: Comparison, ranges: [Range]) {
 
   @compared = proof_only(@compared + [comparison])
   if not is_plausible(comparison, ranges) { return }
-  Comparison { before, after, variance, .. } = comparison
+  stray = @stray_checked_by(comparison, ranges)
+  if stray is not none { _ = @strays.swap_remove(comparison.pair()) }
 
-  signal = described_value(comparison.finer(), ranges)
+  step = @step_of(comparison, ranges)
+  @matches.watch(step)
+  if @matches.can_ignore(step) { return }
+
+  is_confirmed = stray is some(earlier) and @agree(earlier, comparison, ranges)
+  held =
+    @matches.held_against(step).map(matched => Step { ..matched, size: @step(matched.comparison) })
+  if held.is_empty() { return @measure(step, is_confirmed, held, ranges) }
+
+  // The tolerances may keep a match from being held. A much smaller comparison is then dropped.
+  var trial = copy self
+  trial.measure(step, is_confirmed, held, ranges)
+  if held.all(matched => trial.keeps(matched) or 2.0 * step.counts() > matched.counts()) {
+    self = trial
+  }
+}
+
+// Passes a comparison to the filter. It's confirmed if it agrees with a stray one.
+fn Learner.measure(edit self, step: Step, is_confirmed: Bool, held: [Step], ranges: [Range]) {
+  proved require step.comparison.is_among(ranges.size) and @is_sound(ranges)
+  proved require every matched in held { matched.comparison.is_among(ranges.size) }
+  proved require @compared.last() is some(last) and identical(last, step.comparison)
+
+  claim @is_sound(ranges) and identical(@compared, old @compared)
+
+  Step { comparison, signal, .. } = step
+  Comparison { before, after, variance, .. } = comparison
   known_signal = @signal_near(signal, variance)
   weights = @weights(comparison, known_signal else signal, ranges)
   is_borne_out = @bears_out_description(comparison, ranges)
@@ -62,11 +92,7 @@ pub fn Learner.learn(edit self, comparison: Comparison, ranges: [Range]) {
   (group, joining) = (@groups[before.range], @groups[after.range])
   groups = @groups.map(other => if other == joining { group } else { other })
   is_linked = List.filled_by(@errors.means.size, i => groups[i / 2] == group)
-  if @stray_checked_by(comparison, ranges) is some(stray) {
-    if @agree(stray, comparison, ranges) { @errors.make_room_for(weights, surprise) }
-    _ = @strays.swap_remove(comparison.pair())
-  }
-
+  if is_confirmed { @errors.make_room_for(weights, surprise) }
   if not @errors.measure(weights, surprise, variance, is_linked) {
     _ = @strays.get_or_insert(comparison.pair(), (comparison.finer().raw, comparison.wider().raw))
     return
@@ -76,7 +102,16 @@ pub fn Learner.learn(edit self, comparison: Comparison, ranges: [Range]) {
 
   @groups = groups
   @center(group, ranges)
-  if not is_borne_out { @recalibrate(group, ranges) }
+  if not is_borne_out {
+    @recalibrate(group, ranges)
+    @restore(held, group, ranges)
+  }
+
+  // A signal that can't be told from 0 says nothing about the scales.
+  if signal.abs() > same_signal_limit * variance.sqrt() {
+    @matches.record(step, left: @step_of(comparison, ranges))
+  }
+
   @calibrations[before.range].comparisons += 1
   @calibrations[after.range].comparisons += 1
 }
@@ -128,6 +163,63 @@ pub fn Learner.step(self, comparison: Comparison) -> F64 {
   require comparison.before.range < @calibrations.size, comparison.after.range < @calibrations.size
 
   @value(comparison.wider()) - @value(comparison.finer())
+}
+
+fn Learner.step_of(self, comparison: Comparison, ranges: [Range]) -> Step {
+  require comparison.before.range < ranges.size, comparison.after.range < ranges.size
+  require @calibrations.size == ranges.size
+
+  (finer, wider) = comparison.pair()
+  size = @step(comparison)
+  var room_in_zeros = 0.0
+  for (index, way) in [(wider, size.sign()), (finer, -size.sign())] {
+    (learned, range) = (@calibrations[index], ranges[index])
+    room_in_zeros += (range.zero_tolerance - way * (learned.zero - range.zero)) * learned.scale
+  }
+
+  Step {
+    comparison,
+    signal: described_value(comparison.finer(), ranges),
+    size,
+    room_in_zeros,
+    fine_count: ranges[finer].scale,
+    wide_count: ranges[wider].scale,
+  }
+}
+
+// Whether a step is still the size that it was, to a millionth of a count or what floats allow.
+fn Learner.keeps(self, step: Step) -> Bool {
+  proved require step.comparison.is_among(@calibrations.size)
+
+  (@step(step.comparison) - step.size).abs() <= 1e-6 * step.wide_count + 1e-13 * step.signal.abs()
+}
+
+// Each pass leaves a share of the change that's about the size of the ranges' mismatch.
+const max_passes = 16
+
+// Brings some steps in a group back to the sizes that they were. The filter is linear, so that
+// takes a few passes.
+fn Learner.restore(edit self, held: [Step], group: Size, ranges: [Range]) {
+  proved require every matched in held { matched.comparison.is_among(ranges.size) }
+  proved require @is_within_tolerances(ranges)
+
+  claim @is_within_tolerances(ranges)
+  claim every i, calibration in @calibrations {
+    calibration.comparisons == (old @calibrations)[i].comparisons
+      and (@groups[i] == group or identical(calibration, (old @calibrations)[i]))
+  }
+
+  for _ in 0..max_passes {
+    if held.all(matched => @keeps(matched)) { return }
+    @errors.apply(held.map(matched => {
+      Step { comparison, signal, size, .. } = matched
+      widening = Comparison { ..comparison, before: comparison.finer(), after: comparison.wider() }
+      Change { weights: @weights(widening, signal, ranges), amount: size - @step(comparison) }
+    }))
+
+    @center(group, ranges)
+    @recalibrate(group, ranges)
+  }
 }
 
 // Makes a group's calibrations from its errors, and leaves the other ranges alone.

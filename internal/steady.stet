@@ -33,6 +33,10 @@ pub fn Comparison.wider(self) -> Level {
 // The two ranges, with the finer first.
 pub fn Comparison.pair(self) -> (Size, Size) { (@finer().range, @wider().range) }
 
+pub spec fn Comparison.is_among(self, range_count: Int) -> Bool {
+  @before.range < range_count and @after.range < range_count
+}
+
 pub type Watcher {
   pub readonly run_length: RunLength,
   // The latest valid readings, which are all from one range.
