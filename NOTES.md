@@ -8,21 +8,6 @@
 - **Should a step of 2 or 3 counts be learned between matches on both sides of 0?** The ticket has it learned, but a
   converter that's a count high at both and a count low between them shows just that, and learning it moved one match
   by 4.5 counts. Rule 9 comes first for now, so there a step of up to 3 counts of each range is ignored.
-- **How strictly should rule 7 hold?** A comparison can be out by a fraction of a count of the wider range, and that
-  looks just like a small real mismatch, which has to be learned at once. For now it's learned. It's nothing at a few
-  thousand counts. But if the only comparisons are of a few hundred counts or fewer, or across a pause, two scales can
-  part by some tenths of a percent, and by 2 to 4% at a few dozen counts. Only a larger comparison is sure to end that.
-  Noise can cause it on perfect hardware, and so can rounding or nonlinearity on any other. A signal that steps during
-  the first switch between two ranges is learned too, if their tolerances could explain it. The alternative is to leave
-  the scales alone until a large comparison has been confirmed, which learns more slowly, and 8-bit hardware has none.
-- **Should it narrow to a range whose bottom is above a valid reading?** It does if the wider range is one-sided, and
-  the two bottoms are within its tolerances of each other. With scales of 1 and 16 and low limits of 40 and 0, a signal
-  of 32 is valid on the wider range, and then stays clipped on the narrower one. That bends rule 5. The alternative is
-  to stay wide, and then a low limit of just 5 would keep every faint signal off the narrower range.
-- **Should a faint signal narrow on a sensor with a dark offset?** With a zero of 16 and a low limit of 0 the sensor
-  isn't one-sided, so a signal has to be clear of the narrower range's bottom by the wider one's tolerances. With scales
-  of 1 and 100, a signal of 200 stays on the wider range, as 2 counts. The alternative is a setting that says the signal
-  is never negative. For now, a low limit within `zero_tolerance` of the zero has that effect.
 
 ## Rules that must always hold
 1. A clipped or unsettled reading is never marked valid.
@@ -31,11 +16,17 @@
 4. Every reading is scaled by the range in force when it was taken, however late I pass it in.
 5. When my signal clips, I'm sent to a wider range, if there's one that would help.
 6. Learning never takes a range outside the tolerances that I gave it.
-7. Hardware that's exactly as I described it keeps reading true, however many comparisons are made.
+7. Hardware that's exactly as I described it keeps reading true, to within what its comparisons can show, however many
+   are made.
 8. Learning removes the differences between my ranges, and never shifts them all the same way.
 9. Small signals never undo what a large comparison has shown, on a converter that's within a count of linear.
+10. If I say that my signal is never negative, being too faint never keeps it off a finer range that reaches down to
+    zero.
 
 ## Other rules
+- Where small comparisons are all that two ranges have had, they go on being learned, since coarse hardware has no
+  others. Their noise, rounding and nonlinearity can't be told from a mismatch. Nor can a signal that steps during the
+  first switch between two ranges, if their tolerances could explain it.
 - Two ranges are matched at the largest signal that they've learned from, unless it counts as the same as 0. Its size
   is in counts of the wider range, and a comparison that's in doubt by over 3 counts is worth that much less. Ranges
   that are matched through others are as well matched as the smallest link.
@@ -59,6 +50,14 @@
   its tolerance are in common units, which are counts times the described scale. So if two ranges are ten times apart
   and both allow 2 counts, the wider is the looser, and takes 100 parts in 101.
 - A signal under the bottom of a one-sided sensor isn't an overflow. It's marked clipped, but doesn't stop narrowing.
+- A one-sided sensor may narrow to a range whose bottom is above the reading, when the wider range's tolerances can't
+  tell the two bottoms apart. The reading is then marked clipped, and no wider range with such a bottom counts as
+  helping for rule 5.
+- With `is_never_negative`, a range reaches down to zero if its low limit is at or under its zero. Its bottom then never
+  stops narrowing to it, and a clip there doesn't ask for a wider range. Any other range is treated as without the
+  setting.
+- With that setting, a list is refused unless each range that reaches down to zero has room for what the next wider one
+  reads in the dark, which is its zero, rounded. Readings under that don't count, since a faint signal would be stuck.
 - A reading that's both unsettled and at a limit is marked settling, and doesn't cause a switch.
 - A reading with exactly the time of a switch, passed in after the switch was reported, is scaled by the new range and
   marked settling, even if the settling time is 0.

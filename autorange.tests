@@ -217,6 +217,16 @@ test "a one-sided sensor narrows on a signal that's too faint to register" {
   expect selector.requested == 0
 }
 
+test "a one-sided sensor may narrow to a bottom that it can't tell from its own, and stays there" {
+  var ranges = [1.0, 16.0].map(scale => Range { ..one_sided()[0], scale })
+  ranges[0].low_limit = 40
+  var selector = settled_on(1, ranges)
+  selector.hold_at(2, 0, 100)
+  expect selector.requested == 0
+  selector.switched(0, 100ms)
+  expect selector.read(40, 200ms).status == :clipped and selector.requested is none
+}
+
 test "it doesn't narrow to a range that can't measure a negative signal" {
   var ranges = decades()
   ranges[0].low_limit = 0

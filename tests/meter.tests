@@ -329,7 +329,7 @@ test "a perfect meter keeps its scales when noise decides which range comes next
 type Tenths = Int where -60 <= it <= 60
 
 // Few comparisons are kept here, so their noise may not average away. That's why the bound is
-// looser than at other levels, and NOTES.md has an open question about it.
+// looser than at other levels.
 test "noise doesn't part the scales far, when the signal rests at the edge of any range" (
   count: RangeCount,
   ratio: Ratio,
@@ -490,7 +490,7 @@ test "large comparisons find the scales, however many small ones come between th
   expect errors[1].is_near(errors[0], 0.001)
 }
 
-// The first comparison of a level can still mislead, and NOTES.md has an open question about that.
+// The first comparison of a level can still mislead, since it looks just like a mismatch.
 test "few perfect meters move at all, when there's too little noise to vary the rounding" {
   (noise, signal_noise) = each((0.0, 0.00005), (0.0, 0.0001), (0.15, 0.0), (0.3, 0.0))
   var moved = 0
