@@ -11,7 +11,7 @@ must only panic explicitly
 import ./internal/bias { is_biased }
 import ./internal/headroom { Headroom, Observation, all_fit_from, has_fitted_since, would_fit }
 import ./internal/learning { Learner }
-import ./internal/ranges as hardware { check_ranges }
+import ./internal/ranges as hardware { Outlook, check_ranges }
 import ./internal/repeats { Repeats }
 import ./internal/steady { Watcher, ends_with_steady_runs }
 import ./internal/timeline { Switch, Timeline, is_in_force }
@@ -51,6 +51,15 @@ pub data Settings {
   widening: Widening = :next,
   // How many steady readings on each side of a switch are compared, to calibrate the two ranges.
   steady_readings: RunLength = 8,
+  // Whether the signal is never below zero, as with light. The bottom of a range whose low limit is
+  // at or under its zero then never stops narrowing, and clipping there is only noise.
+  is_never_negative: Bool = false,
+}
+
+fn Settings.outlook(self) -> Outlook {
+  claim result.headroom == @headroom and result.is_never_negative == @is_never_negative
+
+  Outlook { headroom: @headroom, is_never_negative: @is_never_negative }
 }
 
 pub type Selector {
@@ -78,8 +87,8 @@ pub type Selector {
   claim @timeline.range_count == @ranges.size
   claim if @requested is some(range) { range < @ranges.size and @timeline.is_caught_up() }
   claim @watcher.holds_only_valid(@ranges)
-  claim @headroom.is_sound(@ranges, @settings.headroom)
-  claim @headroom.is_complete(@ranges, @settings.headroom)
+  claim @headroom.is_sound(@ranges, @settings.outlook())
+  claim @headroom.is_complete(@ranges, @settings.outlook())
   claim every seen in @headroom.seen { @timeline.now is some(now) and seen.at <= now }
 
   // Calibrations stay within their tolerances, and a range that was never compared doesn't move.
@@ -90,7 +99,7 @@ pub type Selector {
   claim if @narrowing_to() is some(target) and @timeline.now is some(now) {
     any since: Duration {
       now.micros() - since.micros() >= @settings.hold.micros()
-        and has_fitted_since(@headroom.seen, @ranges, target, @settings.headroom, since)
+        and has_fitted_since(@headroom.seen, @ranges, target, @settings.outlook(), since)
     }
   }
 
@@ -98,7 +107,7 @@ pub type Selector {
   claim if @narrowing_to() is some(target) and @timeline.now is some(now) {
     every seen in @headroom.seen {
       if now.micros() - seen.at.micros() < @settings.hold.micros() {
-        would_fit(seen, @ranges, target, @settings.headroom)
+        would_fit(seen, @ranges, target, @settings.outlook())
       }
     }
   }
@@ -113,7 +122,7 @@ pub fn Selector.new(take ranges: List<Range>, settings: Settings) -> Selector fa
     result.switches().is_empty() and result.requested == (old ranges).size - 1
   }
 
-  check_ranges(ranges, settings.headroom)
+  check_ranges(ranges, settings.outlook())
   Selector {
     timeline: Timeline.new(ranges.size),
     headroom: Headroom.new(ranges),
@@ -212,7 +221,7 @@ pub fn Selector.read(edit self, raw: Int, at: Duration) -> Reading fails Refusal
     every target in 0..@ranges.size {
       every first, reading in @headroom.counted {
         if at.micros() - reading.at.micros() >= @settings.hold.micros()
-            and all_fit_from(@headroom.counted, first, @ranges, target, @settings.headroom) {
+            and all_fit_from(@headroom.counted, first, @ranges, target, @settings.outlook()) {
           @requested is some(narrower) and narrower <= target
         }
       }
@@ -223,10 +232,19 @@ pub fn Selector.read(edit self, raw: Int, at: Duration) -> Reading fails Refusal
   // help. At the top, any wider range would.
   claim if succeeds and result.status == :clipped and @switches().all(switch => switch.at <= at) {
     if @ranges[result.range + 1..].any(
-      wider => raw >= @ranges[result.range].high_limit or wider.reaches_below(@ranges[result.range])
+      wider => raw >= @ranges[result.range].high_limit
+        or (wider.reaches_below(@ranges[result.range])
+          and not is_dark_at_bottom(@ranges[result.range], @settings))
     ) {
       @requested is some(wider) and wider > result.range
     }
+  }
+
+  // Noise in the dark never asks for a wider range, or changes a request for one.
+  claim if succeeds
+      and is_dark_at_bottom(@ranges[result.range], @settings)
+      and raw < @ranges[result.range].high_limit {
+    @widening_to() == (old self).widening_to()
   }
 
   // Nothing else does, and nothing is requested until the readings reach the latest range.
@@ -236,31 +254,37 @@ pub fn Selector.read(edit self, raw: Int, at: Duration) -> Reading fails Refusal
   // A request to widen stands, unless it wouldn't help with this clip and another range would. A
   // new one is for the first range that helps, or the last if the settings say so.
   claim if succeeds and result.status == :clipped and @switches().all(switch => switch.at <= at) {
-    if (old self).widening_to() is some(standing) and helps(@ranges, standing, result.range, raw) {
+    if (old self).widening_to() is some(standing)
+        and helps(@ranges, standing, result.range, raw, @settings) {
       @requested == standing
-    } else if any index in 0..@ranges.size { helps(@ranges, index, result.range, raw) } {
-      @requested is some(wider)
-        and is_preferred(@ranges, wider, result.range, raw, @settings.widening)
+    } else if any index in 0..@ranges.size { helps(@ranges, index, result.range, raw, @settings) } {
+      @requested is some(wider) and is_preferred(@ranges, wider, result.range, raw, @settings)
     } else {
       @widening_to() == (old self).widening_to()
     }
   }
 
+  outlook = @settings.outlook()
   switch = @timeline.advance(at)
   status = status_of(raw, at, switch, @ranges[switch.range])
   observation = Observation { raw, at, range: switch.range, is_settled: status != :settling }
-  @headroom.record(observation, @ranges, @settings.headroom)
+  @headroom.record(observation, @ranges, outlook)
 
   // Until the readings catch up with the last switch, they're about a range that has been left.
   if not @timeline.is_caught_up() {
     @headroom.restart()
   } else if @requested is some(standing) and standing > switch.range {
     // Changing a request that helps could undo what an earlier clip at the bottom asked for.
-    if status == :clipped and not @ranges[standing].relieves(@ranges[switch.range], raw) {
-      @requested = wider_range(@ranges, switch.range, raw, @settings.widening) else standing
+    if status == :clipped
+        and not @ranges[standing].relieves(
+          @ranges[switch.range],
+          raw,
+          @settings.is_never_negative,
+        ) {
+      @requested = wider_range(@ranges, switch.range, raw, @settings) else standing
     }
   } else if status == :clipped
-      and wider_range(@ranges, switch.range, raw, @settings.widening) is some(wider) {
+      and wider_range(@ranges, switch.range, raw, @settings) is some(wider) {
     @requested = wider
   } else {
     @requested = @headroom.narrowest(at, @settings.hold)
@@ -268,7 +292,7 @@ pub fn Selector.read(edit self, raw: Int, at: Duration) -> Reading fails Refusal
 
   match status {
     :valid => if @watcher.add(observation, @ranges) is some(comparison)
-        and not is_biased(comparison, @learner.calibrations, @ranges, @settings.headroom)
+        and not is_biased(comparison, @learner.calibrations, @ranges, outlook)
         and @repeats.admit(comparison, @learner, @ranges) {
       @learner.learn(comparison, @ranges)
     }
@@ -289,18 +313,20 @@ fn status_of(raw: Int, at: Duration, switch: Switch, range: Range) -> Status {
 }
 
 // Returns the range to go to after a clipped reading, or none if no wider one would help.
-fn wider_range(ranges: [Range], current: Size, raw: Int, widening: Widening) -> Size? {
+fn wider_range(ranges: [Range], current: Size, raw: Int, settings: Settings) -> Size? {
   require current < ranges.size
 
-  claim if result is some(wider) { is_preferred(ranges, wider, current, raw, widening) }
+  claim if result is some(wider) { is_preferred(ranges, wider, current, raw, settings) }
   claim if result is none {
-    every index in 0..ranges.size { not helps(ranges, index, current, raw) }
+    every index in 0..ranges.size { not helps(ranges, index, current, raw, settings) }
   }
 
   wider = ranges[current + 1..]
+  Settings { widening, is_never_negative, .. } = settings
   found = match widening {
-    :next => wider.find_where(range => range.relieves(ranges[current], raw))
-    :widest => wider.find_last_where(range => range.relieves(ranges[current], raw))
+    :next => wider.find_where(range => range.relieves(ranges[current], raw, is_never_negative))
+    :widest =>
+      wider.find_last_where(range => range.relieves(ranges[current], raw, is_never_negative))
   }
 
   current + 1 + try found
@@ -326,10 +352,17 @@ spec fn Selector.widening_to(self) -> Size? {
   }
 }
 
+// Whether a reading at a range's bottom can only be noise.
+spec fn is_dark_at_bottom(range: Range, settings: Settings) -> Bool {
+  settings.is_never_negative and F64(range.low_limit) <= range.zero
+}
+
 // Whether a range is wider than the one that clipped, at the end where it clipped.
-spec fn helps(ranges: [Range], index: Int, current: Int, raw: Int) -> Bool {
+spec fn helps(ranges: [Range], index: Int, current: Int, raw: Int, settings: Settings) -> Bool {
   0 <= current < index < ranges.size
-    and (raw >= ranges[current].high_limit or ranges[index].reaches_below(ranges[current]))
+    and (raw >= ranges[current].high_limit
+      or (ranges[index].reaches_below(ranges[current])
+        and not is_dark_at_bottom(ranges[current], settings)))
 }
 
 spec fn is_preferred(
@@ -337,11 +370,11 @@ spec fn is_preferred(
   index: Int,
   current: Int,
   raw: Int,
-  widening: Widening,
+  settings: Settings,
 ) -> Bool {
-  helps(ranges, index, current, raw) and every other in 0..ranges.size {
-    if helps(ranges, other, current, raw) {
-      if widening == :next { index <= other } else { index >= other }
+  helps(ranges, index, current, raw, settings) and every other in 0..ranges.size {
+    if helps(ranges, other, current, raw, settings) {
+      if settings.widening == :next { index <= other } else { index >= other }
     }
   }
 }

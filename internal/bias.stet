@@ -5,7 +5,7 @@
 // look just like a mismatch between the two.
 
 import ./learning { Calibration }
-import ./ranges { Fraction, Range }
+import ./ranges { Outlook, Range }
 import ./steady { Comparison }
 
 // A difference that's too large to be noise is always worth learning, so it doesn't count.
@@ -13,7 +13,7 @@ pub fn is_biased(
   comparison: Comparison,
   calibrations: [Calibration],
   ranges: [Range],
-  headroom: Fraction,
+  outlook: Outlook,
 ) -> Bool {
   require comparison.before.range < ranges.size, comparison.after.range < ranges.size
   require calibrations.size == ranges.size
@@ -29,19 +29,19 @@ pub fn is_biased(
   // The edge of the next range doesn't count. There's no other to go to, and a signal that falls
   // slowly is only ever compared there.
   ranges[max(after.range - 1, 0)..min(after.range + 1, before.range - 1)].any(
-    narrow => is_on_edge(level, wide, narrow, headroom)
+    narrow => is_on_edge(level, wide, narrow, outlook)
   )
 }
 
 // Whether the narrow range has room for some of the noisy readings of a level, and not for others.
-fn is_on_edge(level: F64, wide: Range, narrow: Range, headroom: Fraction) -> Bool {
+fn is_on_edge(level: F64, wide: Range, narrow: Range, outlook: Outlook) -> Bool {
   (lowest, highest) = (level - wide.noise / 2.0, level + wide.noise / 2.0)
 
   // The readings that fit may be a few around zero, with the noise reaching past both ends.
   raws = [lowest, level, highest, min(max(wide.zero, lowest), highest)]
   fitting = raws.count(raw => {
     whole = raw.round().to_int_clamped(Int.min_value(), Int.max_value())
-    narrow.has_room_for(whole, wide, headroom)
+    narrow.has_room_for(whole, wide, outlook)
   })
 
   0 < fitting < raws.size

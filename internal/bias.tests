@@ -22,7 +22,7 @@ fn from_widest(to: Size, level: F64, error: F64 = 0.0) -> Comparison {
 }
 
 fn is_left_out(comparison: Comparison, ranges: [Range] = four_ranges()) -> Bool {
-  is_biased(comparison, Learner.new(ranges).calibrations, ranges, 0.1)
+  is_biased(comparison, Learner.new(ranges).calibrations, ranges, Outlook { headroom: 0.1 })
 }
 
 test "within half the noise of a range's edge, going to it or to the next one is biased" {

@@ -1,7 +1,7 @@
 // Decides when it's safe to narrow. For each range it keeps the time since which every reading
 // would have fitted there, which covers the recent peak without storing any readings.
 
-import ./ranges { Fraction, Range }
+import ./ranges { Outlook, Range }
 
 // A raw reading, with the circumstances that it was taken in.
 pub data Observation { raw: Int, at: Duration, range: Size, is_settled: Bool }
@@ -22,18 +22,22 @@ pub fn Headroom.restart(edit self) {
   @counted = proof_only([])
 }
 
-pub fn Headroom.record(edit self, observation: Observation, ranges: [Range], margin: Fraction) {
+pub fn Headroom.record(edit self, observation: Observation, ranges: [Range], outlook: Outlook) {
   require observation.range < ranges.size
-  proved require @is_sound(ranges, margin)
-  proved require @is_complete(ranges, margin)
+  proved require @is_sound(ranges, outlook)
+  proved require @is_complete(ranges, outlook)
   proved require every earlier in @seen { earlier.at <= observation.at }
 
   claim @seen == old @seen + [observation] and @counted == old @counted + [observation]
-  claim @is_sound(ranges, margin)
-  claim @is_complete(ranges, margin)
+  claim @is_sound(ranges, outlook)
+  claim @is_complete(ranges, outlook)
 
   for target, edit since in @fits_since {
-    since = if fits(observation, ranges, target, margin) { since else observation.at } else { none }
+    since = if fits(observation, ranges, target, outlook) {
+      since else observation.at
+    } else {
+      none
+    }
   }
 
   @seen = proof_only(@seen + [observation])
@@ -45,25 +49,25 @@ pub fn Headroom.narrowest(self, now: Duration, hold: Duration) -> Size? {
   @fits_since.find_where(start => start is some(since) and now - since >= hold)
 }
 
-fn fits(observation: Observation, ranges: [Range], target: Size, margin: Fraction) -> Bool {
+fn fits(observation: Observation, ranges: [Range], target: Size, outlook: Outlook) -> Bool {
   require observation.range < ranges.size
 
   observation.is_settled
     and target < observation.range
-    and ranges[target].has_room_for(observation.raw, ranges[observation.range], margin)
+    and ranges[target].has_room_for(observation.raw, ranges[observation.range], outlook)
 }
 
-pub spec fn Headroom.is_sound(self, ranges: [Range], margin: Fraction) -> Bool {
+pub spec fn Headroom.is_sound(self, ranges: [Range], outlook: Outlook) -> Bool {
   every target, start in @fits_since {
-    if start is some(since) { has_fitted_since(@seen, ranges, target, margin, since) }
+    if start is some(since) { has_fitted_since(@seen, ranges, target, outlook, since) }
   }
 }
 
 // Whether no run of readings that fit has been overlooked.
-pub spec fn Headroom.is_complete(self, ranges: [Range], margin: Fraction) -> Bool {
+pub spec fn Headroom.is_complete(self, ranges: [Range], outlook: Outlook) -> Bool {
   @fits_since.size == ranges.size and every target, start in @fits_since {
     every first in 0..@counted.size {
-      if all_fit_from(@counted, first, ranges, target, margin) {
+      if all_fit_from(@counted, first, ranges, target, outlook) {
         start is some(since) and since <= @counted[first].at
       }
     }
@@ -75,9 +79,9 @@ pub spec fn all_fit_from(
   first: Int,
   ranges: [Range],
   target: Int,
-  margin: Fraction,
+  outlook: Outlook,
 ) -> Bool {
-  every i in max(first, 0)..readings.size { would_fit(readings[i], ranges, target, margin) }
+  every i in max(first, 0)..readings.size { would_fit(readings[i], ranges, target, outlook) }
 }
 
 // Whether a reading at this time, and every one that was taken later, was settled and would have
@@ -86,19 +90,19 @@ pub spec fn has_fitted_since(
   seen: [Observation],
   ranges: [Range],
   target: Int,
-  margin: Fraction,
+  outlook: Outlook,
   since: Duration,
 ) -> Bool {
   (any first in seen {
-    first.at == since and would_fit(first, ranges, target, margin)
+    first.at == since and would_fit(first, ranges, target, outlook)
   })
     and every later in seen {
-      if later.at > since { would_fit(later, ranges, target, margin) }
+      if later.at > since { would_fit(later, ranges, target, outlook) }
     }
 }
 
-pub spec fn would_fit(seen: Observation, ranges: [Range], target: Int, margin: Fraction) -> Bool {
+pub spec fn would_fit(seen: Observation, ranges: [Range], target: Int, outlook: Outlook) -> Bool {
   seen.is_settled
     and 0 <= target < seen.range < ranges.size
-    and ranges[target].has_room_for(seen.raw, ranges[seen.range], margin)
+    and ranges[target].has_room_for(seen.raw, ranges[seen.range], outlook)
 }

@@ -34,6 +34,9 @@ pub data Range {
   noise: Counts = 8.0,
 }
 
+// What's assumed of the signal in choosing a range. These are the settings of the same names.
+pub data Outlook { headroom: Fraction, is_never_negative: Bool = false }
+
 // Why a list of ranges was refused. A number is a range's position in the list.
 pub type BadRanges =
   | empty
@@ -55,7 +58,7 @@ pub BadRanges is Shown {
 }
 
 // Refuses a list unless it has usable ranges, in order from the narrowest to the widest.
-pub fn check_ranges(ranges: [Range], headroom: Fraction) fails BadRanges {
+pub fn check_ranges(ranges: [Range], outlook: Outlook) fails BadRanges {
   if ranges.is_empty() { fail :empty }
   for index, range in ranges {
     if range.high_limit - range.low_limit < 2 { fail :no_room_between_limits(index) }
@@ -64,7 +67,7 @@ pub fn check_ranges(ranges: [Range], headroom: Fraction) fails BadRanges {
     if not range.is_wider_than(previous) { fail :not_wider_than_previous(index) }
 
     // Otherwise the selector would stay on the wider range forever, with no sign of why.
-    if not previous.is_reachable_from(range, headroom) { fail :never_selected(index - 1) }
+    if not previous.is_reachable_from(range, outlook) { fail :never_selected(index - 1) }
   }
 }
 
@@ -101,6 +104,11 @@ fn lowered(signal: F64, by: Fraction) -> F64 {
 // Whether this range can't be relied on to measure anything below zero, as with a light sensor.
 fn Range.is_one_sided(self) -> Bool { F64(@low_limit) >= @zero - @zero_tolerance - 1.0 }
 
+// Whether the signal is never too low for this range, so that only noise reaches its bottom.
+fn Range.covers_bottom(self, is_never_negative: Bool) -> Bool {
+  is_never_negative and F64(@low_limit) <= @zero
+}
+
 // Whether this range can measure signals that are too low for the other. The ranges of a one-sided
 // sensor all end near zero, and there a difference that's within the tolerances doesn't count.
 pub fn Range.reaches_below(self, other: Range) -> Bool {
@@ -115,33 +123,42 @@ pub fn Range.reaches_below(self, other: Range) -> Bool {
 }
 
 // Whether moving from the other range to this wider one could end the clipping of a reading.
-pub fn Range.relieves(self, other: Range, raw: Int) -> Bool {
-  raw >= other.high_limit or @reaches_below(other)
+pub fn Range.relieves(self, other: Range, raw: Int, is_never_negative: Bool) -> Bool {
+  raw >= other.high_limit or (not other.covers_bottom(is_never_negative) and @reaches_below(other))
 }
 
 // Whether the signal behind a reading on another range is sure to fit in this one, even if it grows
 // by the headroom. This goes by the worst case of both ranges' tolerances, and not by what has been
 // learned, so that a bad calibration can never cause clipping.
-pub fn Range.has_room_for(self, raw: Int, taken_on: Range, headroom: Fraction) -> Bool {
-  // The reading's value is inside this range, unless it's under the bottom of a one-sided sensor.
-  // `room_is_real` adds the headroom and the tolerances.
+internal fn Range.has_room_for(self, raw: Int, taken_on: Range, outlook: Outlook) -> Bool {
+  spec is_only_top_judged = outlook.is_never_negative and F64(@low_limit) <= @zero
+
+  // The reading's value is inside this range, unless it's under the bottom of a one-sided sensor,
+  // or is only noise there. `room_is_real` adds the headroom and the tolerances.
   claim if result { raw < taken_on.high_limit }
   claim if result {
     taken_on.nominal_value(max(raw, taken_on.low_limit)) < @nominal_value(@high_limit)
   }
 
   claim if result and F64(taken_on.low_limit) < taken_on.zero - taken_on.zero_tolerance - 1.0 {
-    raw > taken_on.low_limit and taken_on.nominal_value(raw) > @nominal_value(@low_limit)
+    is_only_top_judged
+      or (raw > taken_on.low_limit and taken_on.nominal_value(raw) > @nominal_value(@low_limit))
+  }
+
+  // However faint a signal that's never negative, only the top can keep it off such a range.
+  claim if is_only_top_judged and raw < taken_on.high_limit {
+    result == @has_room_above(max(raw, taken_on.low_limit), taken_on, outlook.headroom)
   }
 
   if raw >= taken_on.high_limit { return false }
-  if not @has_room_above(max(raw, taken_on.low_limit), taken_on, headroom) { return false }
+  if not @has_room_above(max(raw, taken_on.low_limit), taken_on, outlook.headroom) { return false }
+  if @covers_bottom(outlook.is_never_negative) { return true }
 
   // Without this, a faint signal would keep a one-sided sensor on a range that reads it as 0.
   if taken_on.is_one_sided() and not taken_on.reaches_below(self) { return true }
 
   raw > taken_on.low_limit
-    and lowered(taken_on.least_signal(raw), headroom) > @greatest_signal(@low_limit)
+    and lowered(taken_on.least_signal(raw), outlook.headroom) > @greatest_signal(@low_limit)
 }
 
 fn Range.has_room_above(self, raw: Count, taken_on: Range, headroom: Fraction) -> Bool {
@@ -150,16 +167,18 @@ fn Range.has_room_above(self, raw: Count, taken_on: Range, headroom: Fraction) -
 
 // Whether this range has room for any reading on the wider one. The highest reading that's under
 // this range's top is the furthest from its bottom, so only that one has to be tried.
-fn Range.is_reachable_from(self, wider: Range, headroom: Fraction) -> Bool {
+fn Range.is_reachable_from(self, wider: Range, outlook: Outlook) -> Bool {
   var low = wider.low_limit, high = wider.high_limit
   while high - low > 1 {
     decreases high - low
 
     middle = low + (high - low) / 2
-    if @has_room_above(middle, wider, headroom) { low = middle } else { high = middle }
+    if @has_room_above(middle, wider, outlook.headroom) { low = middle } else { high = middle }
   }
 
-  @has_room_for(low, wider, headroom)
+  // If only noise under the wider range's zero fits, a faint signal would stay on that range.
+  if @covers_bottom(outlook.is_never_negative) and F64(low) + 0.5 <= wider.zero { return false }
+  @has_room_for(low, wider, outlook)
 }
 
 fn Range.is_wider_than(self, other: Range) -> Bool {

@@ -1,3 +1,6 @@
+const usual = Outlook { headroom: 0.1 }
+const no_headroom = Outlook { headroom: 0.0 }
+
 fn two_sided(scale: Scale) -> Range {
   Range { scale, low_limit: -1000, high_limit: 1000, settling: 0s }
 }
@@ -13,45 +16,45 @@ test "a value is measured from the range's zero" {
 }
 
 test "ranges have to go from the narrowest to the widest" {
-  check_ranges([two_sided(1.0)], 0.1)
-  check_ranges([two_sided(1.0), two_sided(10.0)], 0.1)
-  expect check_ranges([], 0.1) fails :empty
+  check_ranges([two_sided(1.0)], usual)
+  check_ranges([two_sided(1.0), two_sided(10.0)], usual)
+  expect check_ranges([], usual) fails :empty
   expect check_ranges(
     [two_sided(10.0), two_sided(each(1.0, 10.0))],
-    0.1,
+    usual,
   ) fails :not_wider_than_previous(1)
 
   coarse_but_short = Range { ..two_sided(10.0), high_limit: 100 }
-  expect check_ranges([two_sided(1.0), coarse_but_short], 0.1) fails :not_wider_than_previous(1)
+  expect check_ranges([two_sided(1.0), coarse_but_short], usual) fails :not_wider_than_previous(1)
 }
 
 test "a range that would clip every reading is refused" {
   range = Range { ..two_sided(1.0), low_limit: each(999, 1000, 2000) }
-  expect check_ranges([range], 0.1) fails :no_room_between_limits(0)
+  expect check_ranges([range], usual) fails :no_room_between_limits(0)
 }
 
 test "a range that could never be selected is refused" {
   // A reading of 0 could be a signal of three counts, which on the wider range is 900 or 750.
-  expect check_ranges([two_sided(1.0), two_sided(300.0)], 0.1) fails :never_selected(0)
-  check_ranges([two_sided(1.0), two_sided(250.0)], 0.1)
-  check_ranges([two_sided(1.0), two_sided(10.0), two_sided(300.0)], 0.1)
+  expect check_ranges([two_sided(1.0), two_sided(300.0)], usual) fails :never_selected(0)
+  check_ranges([two_sided(1.0), two_sided(250.0)], usual)
+  check_ranges([two_sided(1.0), two_sided(10.0), two_sided(300.0)], usual)
 }
 
 test "a range needn't be centered on zero, or even include it" {
   low_limit = each(-10, 0, 400)
-  check_ranges([Range { ..two_sided(1.0), low_limit }, two_sided(10.0)], 0.1)
+  check_ranges([Range { ..two_sided(1.0), low_limit }, two_sided(10.0)], usual)
 }
 
 test "a narrower range has room only if the headroom and both ranges' tolerances fit" {
   // A reading of 84 could be a signal of 87 * 10 * 1.02 = 887, and with headroom that's 976. The
   // narrow range is only sure to reach 997 * 0.98 = 977.
   sign = each(1, -1)
-  expect two_sided(1.0).has_room_for(sign * 84, two_sided(10.0), 0.1)
-  expect not two_sided(1.0).has_room_for(sign * 85, two_sided(10.0), 0.1)
+  expect two_sided(1.0).has_room_for(sign * 84, two_sided(10.0), usual)
+  expect not two_sided(1.0).has_room_for(sign * 85, two_sided(10.0), usual)
 }
 
 test "a negative peak isn't overlooked when two ranges are almost the same" {
-  expect not two_sided(1.0).has_room_for(each(-1000, -999), two_sided(1.001), 0.0)
+  expect not two_sided(1.0).has_room_for(each(-1000, -999), two_sided(1.001), no_headroom)
 }
 
 // The hardware is as far from its description as it's allowed to be, and rounds either way.
@@ -76,7 +79,7 @@ test "hardware that's within its tolerances never clips where there was said to 
   wide = Range { ..narrow, scale: each(1.01, 2.0, 10.0), zero_tolerance: each(0.0, 5.5) }
   for halves in -4000..=4000 {
     signal = F64(halves) / 2.0
-    if worst_readings(wide, signal).any(raw => narrow.has_room_for(raw, wide, 0.0)) {
+    if worst_readings(wide, signal).any(raw => narrow.has_room_for(raw, wide, no_headroom)) {
       expect not worst_readings(narrow, signal).any(raw => narrow.clips(raw))
     }
   }

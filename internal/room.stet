@@ -33,22 +33,24 @@ internal proof fn room_is_real(
   narrow: Range,
   wide: Range,
   raw: Count,
-  headroom: Fraction,
+  outlook: Outlook,
   on_narrow: Deviation,
   on_wide: Deviation,
   growth: F64,
 ) {
   require narrow.is_modest(), wide.is_modest(), raw >= wide.low_limit
-  require narrow.allows(on_narrow), wide.allows(on_wide), growth.abs() <= headroom
-  require narrow.has_room_for(raw, wide, headroom)
+  require narrow.allows(on_narrow), wide.allows(on_wide), growth.abs() <= outlook.headroom
+  require narrow.has_room_for(raw, wide, outlook)
 
   spec grown = wide.true_signal(raw, on_wide) * (1.0 + growth)
   spec slack = float_slack(wide.scale, narrow.scale)
 
   claim grown < narrow.true_signal(narrow.high_limit, on_narrow) + slack
 
-  // A signal under the bottom of a one-sided sensor isn't an overflow.
-  claim if F64(wide.low_limit) < wide.zero - wide.zero_tolerance - 1.0 {
+  // A signal under the bottom of a one-sided sensor isn't an overflow, and one that's never
+  // negative isn't under a bottom that's at or under zero.
+  claim if F64(wide.low_limit) < wide.zero - wide.zero_tolerance - 1.0
+      and not (outlook.is_never_negative and F64(narrow.low_limit) <= narrow.zero) {
     grown > narrow.true_signal(narrow.low_limit, on_narrow) - slack
   }
 
@@ -60,19 +62,19 @@ internal proof fn room_is_real(
     wide.greatest_signal(raw),
     narrow.true_signal(narrow.high_limit, on_narrow),
     narrow.least_signal(narrow.high_limit),
-    headroom,
+    outlook.headroom,
     growth,
     wide.scale,
     narrow.scale,
   )
 
-  if not wide.is_one_sided() {
+  if not wide.is_one_sided() and not narrow.covers_bottom(outlook.is_never_negative) {
     stays_over(
       wide.true_signal(raw, on_wide),
       wide.least_signal(raw),
       narrow.true_signal(narrow.low_limit, on_narrow),
       narrow.greatest_signal(narrow.low_limit),
-      headroom,
+      outlook.headroom,
       growth,
       wide.scale,
       narrow.scale,

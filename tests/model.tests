@@ -57,11 +57,26 @@ fn PlainRange.reaches_below(self, other: PlainRange) -> Bool {
 }
 
 // The headroom is in eighths.
-data Setup { ranges: List<PlainRange>, headroom: Int = 0, widening: Widening = :next }
+data Setup {
+  ranges: List<PlainRange>,
+  headroom: Int = 0,
+  widening: Widening = :next,
+  is_never_negative: Bool = false,
+}
 
 fn Setup.selector(self) -> Selector {
-  settings = Settings { hold: hold_ms * 1ms, headroom: F64(@headroom) / 8.0, widening: @widening }
+  settings = Settings {
+    hold: hold_ms * 1ms,
+    headroom: F64(@headroom) / 8.0,
+    widening: @widening,
+    is_never_negative: @is_never_negative,
+  }
+
   Selector.new(@ranges.map(range => range.described()), settings)
+}
+
+fn Setup.ignores_bottom(self, index: Int) -> Bool {
+  @is_never_negative and @ranges[index].signal(@ranges[index].low) <= 0
 }
 
 fn Setup.fits(self, raw: Int, taken_on: Int, target: Int) -> Bool {
@@ -71,7 +86,9 @@ fn Setup.fits(self, raw: Int, taken_on: Int, target: Int) -> Bool {
   share_a_floor = wide.is_one_sided() and not wide.reaches_below(narrow)
   raw < wide.high and [8 - @headroom, 8 + @headroom].all(growth => {
     greatest * growth < top * 8
-      and (share_a_floor or (raw > wide.low and least * growth > bottom * 8))
+      and (@ignores_bottom(target)
+        or share_a_floor
+        or (raw > wide.low and least * growth > bottom * 8))
   })
 }
 
@@ -158,6 +175,7 @@ fn Setup.widened(self, current: Int, clips: [Int]) -> Int? {
   var for_top = List<Int>(), for_bottom = List<Int>()
   for index in current + 1..@ranges.size {
     if clips.any(raw => raw >= range.high) { for_top.push(index) }
+    if @ignores_bottom(current) { continue }
     if clips.any(raw => raw <= range.low) and @ranges[index].reaches_below(range) {
       for_bottom.push(index)
     }
@@ -236,7 +254,8 @@ test "it agrees with a plain version" (steps: List<Step>, starts_at_once: Bool) 
 }
 
 // Each shape is a low limit, a high limit and a zero. They're centered, lopsided, offset by half
-// the span, one-sided in three ways, barely two-sided, and clear of zero altogether.
+// the span, one-sided in three ways, barely two-sided, offset in the dark, and clear of zero
+// altogether.
 const shapes = [
   (-128, 127, 0),
   (-40, 160, -7),
@@ -245,6 +264,7 @@ const shapes = [
   (-1, 140, 1),
   (0, 150, 12),
   (-4, 130, 0),
+  (0, 160, 66),
   (20, 170, 0),
 ]
 
@@ -252,7 +272,14 @@ type Shape = Int where 0 <= it < shapes.size
 type Choice = Int where 0 <= it < 3
 
 data Drawn { shape: Shape, ratio: Choice, zero_tolerance: Choice, scale_tolerance: Choice }
-data DrawnSetup { ranges: [Drawn; 4], count: Choice, headroom: Choice, widening: Widening }
+
+data DrawnSetup {
+  ranges: [Drawn; 4],
+  count: Choice,
+  headroom: Choice,
+  widening: Widening,
+  is_never_negative: Bool,
+}
 
 fn DrawnSetup.setup(self) -> Setup {
   var ranges = List<PlainRange>(), scale = 1
@@ -270,13 +297,21 @@ fn DrawnSetup.setup(self) -> Setup {
     })
   }
 
-  Setup { ranges, headroom: [1, 0, 4][@headroom], widening: @widening }
+  Setup {
+    ranges,
+    headroom: [1, 0, 4][@headroom],
+    widening: @widening,
+    is_never_negative: @is_never_negative,
+  }
 }
 
-// Returns the first range that no reading on the next one would fit.
+// Returns the first range that no reading on the next one would fit. If its bottom is ignored,
+// the reading has to be one that the dark or some light would give.
 fn Setup.never_selected(self) -> Int? {
   for target in 0..@ranges.size - 1 {
-    if @fitting_raws(target + 1, target).is_empty() { return target }
+    dark = (@ranges[target + 1].zero + 2).floor_div(4)
+    raws = @fitting_raws(target + 1, target)
+    if not raws.any(raw => raw >= dark or not @ignores_bottom(target)) { return target }
   }
 
   none

@@ -1,0 +1,134 @@
+// Runs a light sensor that reads above its low limit in the dark.
+
+import autorange { Range, Reading, Selector, Settings }
+import random
+
+fn dark_offset(scales: [F64], zero: F64 = 16.0) -> List<Range> {
+  scales.map(scale => Range { scale, zero, low_limit: 0, high_limit: 65_535, settling: 2ms })
+}
+
+fn four_ranges() -> List<Range> { dark_offset([1.0, 25.0, 400.0, 10_000.0]) }
+
+// The hardware is exactly as described.
+type Sensor {
+  ranges: List<Range>,
+  selector: Selector,
+  // The standard deviation of a reading before it's rounded, in counts.
+  noise: F64 = 0.0,
+  rng: random.Rng = random.new(1),
+  range: Size = 0,
+  ms: Int = 0,
+}
+
+fn Sensor.new(ranges: [Range], is_never_negative: Bool) -> Sensor {
+  settings = Settings { hold: 10ms, is_never_negative }
+  Sensor { ranges: copy ranges, selector: Selector.new(copy ranges, settings) }
+}
+
+fn Sensor.switch_to(edit self, range: Size) {
+  @range = range
+  @selector.switched(range, @ms * 1ms)
+}
+
+fn Sensor.give(edit self, raw: Int) -> Reading {
+  reading = @selector.read(raw, @ms * 1ms)
+  @ms += 1
+  reading
+}
+
+// Takes a number of readings, obeying any request before each, and returns the last.
+fn Sensor.hold(edit self, light: F64, readings: Int) -> Reading {
+  if readings > 1 { _ = @hold(light, readings - 1) }
+  if @selector.requested is some(range) { @switch_to(range) }
+  Range { scale, zero, low_limit, high_limit, .. } = @ranges[@range]
+  counts = light / scale + zero + @noise * @rng.normal()
+  @give(counts.round().to_int_clamped(low_limit, high_limit))
+}
+
+test "a faint signal reaches the finest range, if it's said never to be negative" {
+  (is_never_negative, range, value) = each((true, 0, 4000.0), (false, 3, 0.0))
+  var sensor = Sensor.new(four_ranges(), is_never_negative)
+  _ = sensor.hold(100_000_000.0, 30)
+  expect sensor.hold(4000.0, 30) == Reading { value, status: :valid, range: Size(range) }
+}
+
+fn settled_on(range: Size, is_never_negative: Bool = true) -> Sensor {
+  var sensor = Sensor.new(four_ranges(), is_never_negative)
+  sensor.switch_to(range)
+  sensor.ms += 2
+  sensor
+}
+
+test "noise in the dark keeps its sign, and only the top asks for a wider range" {
+  var sensor = settled_on(0)
+  expect sensor.give(10) == Reading { value: -6.0, status: :valid, range: 0 }
+  expect sensor.give(0).status == :clipped and sensor.selector.requested is none
+  expect sensor.give(65_535).status == :clipped and sensor.selector.requested == 1
+  expect sensor.give(0).status == :clipped and sensor.selector.requested == 1
+}
+
+test "without the setting, the bottom does too" {
+  var sensor = settled_on(0, is_never_negative: false)
+  expect sensor.give(0).status == :clipped and sensor.selector.requested == 1
+}
+
+test "readings that clip at the bottom count toward the hold time" {
+  var sensor = settled_on(3)
+  for i in 0..=10 {
+    expect sensor.selector.requested is none
+    _ = sensor.give([16, 0][i % 2])
+  }
+
+  expect sensor.selector.requested == 0
+}
+
+test "a range that doesn't reach down to zero is treated the same either way" {
+  ranges = [
+    Range { scale: 1.0, low_limit: 40, high_limit: 4095, settling: 2ms },
+    Range { scale: 16.0, zero: 16.0, low_limit: 0, high_limit: 4095, settling: 2ms },
+  ]
+
+  var sensor = Sensor.new(ranges, is_never_negative: each(false, true))
+  for (value, range) in [(32.0, 1), (160.0, 0), (32.0, 1)] {
+    expect sensor.hold(value, 200) == Reading { value, status: :valid, range: Size(range) }
+  }
+}
+
+test "a range that only its bottom kept out of reach is accepted with the setting" {
+  ranges = dark_offset([1.0, 10_000.0])
+  expect Sensor.new(ranges, is_never_negative: false) fails :never_selected(0)
+  var sensor = Sensor.new(ranges, is_never_negative: true)
+  expect sensor.hold(4000.0, 30).range == 0
+}
+
+// A dark reading could be a signal of 3 counts, which is 90,000. Only one of 14 or less would fit.
+test "one that even the dark wouldn't fit is still refused" {
+  ranges = dark_offset([1.0, 30_000.0])
+  expect Sensor.new(ranges, is_never_negative: each(false, true)) fails :never_selected(0)
+}
+
+type Ratios = List<u16> where 1 <= it.size <= 4
+
+// The dark offset is in tenths of a count.
+test "a list is either refused, or takes a faint signal to its finest range" (
+  ratios: Ratios,
+  offset: u8,
+  light: u8,
+) {
+  var scales: List<F64> = [1.0]
+  for i, ratio in ratios { scales.push(scales[i] * (300.0 + F64(ratio) / 2.0)) }
+  var sensor = Sensor.new(dark_offset(scales, F64(offset) / 10.0), true) catch :never_selected(_) {
+    expect ratios.any(ratio => ratio > 25_000)
+    return
+  }
+
+  expect sensor.hold(F64(light) / 300.0, 100).range == 0
+}
+
+test "noise in the dark doesn't move it off that range" (offset: u8, light: u8, seed: u32) {
+  var sensor = Sensor.new(dark_offset([1.0, 25.0, 400.0], F64(offset) / 10.0), true)
+  sensor.noise = 3.0
+  sensor.rng = random.new(seed)
+  _ = sensor.hold(F64(light), 20)
+  for _ in 0..200 { expect sensor.hold(F64(light), 1).range == 0 }
+}
