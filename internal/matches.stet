@@ -130,18 +130,23 @@ fn Matches.needs_drift(self, step: Step) -> Bool {
 // How many counts two ranges are matched at, directly or through others. A chain of matches is as
 // good as its smallest one.
 fn Matches.counts_between(self, pair: (Size, Size)) -> F64? {
-  var reached = Map.of_pairs([(pair.0, F64.infinity())])
+  var reached = List.filled_by(@range_count, i => if i == pair.0 { F64.infinity() } else { 0.0 })
   for _ in 1..@range_count {
-    for (finer, wider), found in @largest {
-      for (from, to) in [(finer, wider), (wider, finer)] {
-        so_far = reached.get(from) else continue
-        counts = min(so_far, found.step.counts())
-        reached[to] = max(reached.get(to) else counts, counts)
+    var has_grown = false
+    for _, found in @largest {
+      (finer, wider) = found.step.comparison.pair()
+      counts = min(max(reached[finer], reached[wider]), found.step.counts())
+      for range in [finer, wider] {
+        has_grown = has_grown or counts > reached[range]
+        reached[range] = max(reached[range], counts)
       }
     }
+
+    if not has_grown { break }
   }
 
-  reached.get(pair.1)
+  counts = try reached.get(pair.1)
+  if counts > 0.0 { counts } else { none }
 }
 
 // The size of the signal, in counts of the wider range. One that's in doubt by many counts, as it
