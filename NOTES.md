@@ -35,7 +35,7 @@
   from noise, and its own ranges' match is of 300 counts or more. Otherwise it's learned, with the match held still.
 - Other pairs' matches are held too, against a comparison that's small beside them, or whose own ranges are matched at
   half their counts or fewer. If the tolerances don't allow that, a comparison with half their counts or fewer is ignored.
-- Three steps running that zeros, nonlinearity and noise can't explain are a drift. The third is learned with nothing
+- Five steps running that zeros, nonlinearity and noise can't explain are a drift. The fifth is learned with nothing
   held, and replaces its ranges' match. Comparisons at under half the signal don't break the run.
 - When two ranges disagree, they meet in between, and share the difference in proportion to the squares of their
   tolerances. With equal ones each moves half way, with 1% and 2% they move a fifth and four fifths of the way, and a

@@ -17,7 +17,7 @@ const level_error = 1.5
 const min_large_counts = 300.0
 
 // It takes this many steps running to show a drift, so that noise isn't taken for one.
-const steps_for_drift = 3
+const steps_for_drift = 5
 
 // A comparison, as it's judged here. The numbers are in common units.
 pub data Step {

@@ -219,9 +219,10 @@ test "so is one between two ranges that are only matched through a third" {
 
 test "a signal that moves during a small comparison now and then isn't taken for a drift" {
   var rig = calibrated(2.0, noise: each(0.0, 0.7))
+  running = each(1, 4)
   for _ in 0..50 {
     rig.converters[1].zero = 7.0
-    rig.compare(1, 0, 2400.0)
+    rig.compare(1, 0, 2400.0, times: running)
     rig.converters[1].zero = 0.0
     rig.compare(1, 0, 2400.0, times: 3)
     expect rig.seam(0, 25_000.0).abs() <= 2.0
