@@ -34,9 +34,10 @@
   It's ignored, and isn't counted in `comparisons`, if its step is within a count and a half of the wider range, apart
   from noise, and its own ranges' match is of 300 counts or more. Otherwise it's learned, with the match held still.
 - Other pairs' matches are held too, against a comparison that's small beside them, or whose own ranges are matched at
-  half their counts or fewer. If the tolerances don't allow that, a comparison with half their counts or fewer is ignored.
-- Five steps running that zeros, nonlinearity and noise can't explain are a drift. The fifth is learned with nothing
-  held, and replaces its ranges' match. Comparisons at under half the signal don't break the run.
+  half their counts or fewer. If the tolerances don't allow that, a comparison of half their counts or fewer is ignored.
+- Five steps running that zeros, nonlinearity and noise can't explain are a drift. The fifth replaces its ranges' match,
+  and only matches of twice that one's counts are held against it. Comparisons at under half the signal don't break the
+  run.
 - When two ranges disagree, they meet in between, and share the difference in proportion to the squares of their
   tolerances. With equal ones each moves half way, with 1% and 2% they move a fifth and four fifths of the way, and a
   range whose tolerance is 0 never moves. Among ranges that comparisons link, the changes add up to 0 when each is

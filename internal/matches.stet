@@ -88,13 +88,14 @@ pub fn Matches.can_ignore(self, step: Step) -> Bool {
 pub fn Matches.held_against(self, step: Step) -> List<Step> {
   claim every matched in result { matched.comparison.is_among(@range_count) }
 
-  if @shows_drift(step) { return [] }
+  is_drift = @shows_drift(step)
 
-  // Even a large step mustn't disturb a much better match than its own pair has had, since it may
-  // only be putting right what small ones got wrong.
+  // Even a large step or a drift mustn't disturb a much better match than its own pair has had,
+  // since it may only be putting right what small ones got wrong.
   own_counts = @counts_between(step.comparison.pair()) else 0.0
   @largest.values().map(found => found.step).filter(matched => {
-    step.counts() <= small_share * matched.counts() or 2.0 * own_counts <= matched.counts()
+    (step.counts() <= small_share * matched.counts() and not is_drift)
+      or 2.0 * own_counts <= matched.counts()
   })
 }
 

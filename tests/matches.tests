@@ -100,7 +100,7 @@ fn Rig.rest(edit self, levels: [F64]) {
 }
 
 // Some neighbors may never be matched, and the meter may have rested for a while beforehand.
-test "small signals never undo what a large comparison has shown" (
+fn expect_matches_to_last(
   hardware: Hardware,
   size: Choice,
   is_negative: Bool,
@@ -131,6 +131,21 @@ test "small signals never undo what a large comparison has shown" (
       expect rig.seam(finer, large * rig.ranges[finer].scale).abs() <= 2.0
     }
   }
+}
+
+test "small signals never undo what a large comparison has shown" (
+  hardware: Hardware,
+  size: Choice,
+  is_negative: Bool,
+  is_unmatched: [Bool; 3],
+  earlier_rests: u8,
+) {
+  expect_matches_to_last(hardware, size, is_negative, is_unmatched, earlier_rests)
+}
+
+test "they don't when they contradict each other so often that it passes for a drift" {
+  hardware = Hardware { count: 4, ratio: 3, zero_tolerance: 1, noise: 0, seed: 8 }
+  expect_matches_to_last(hardware, 2, false, [true, true, false], 153)
 }
 
 // The wider range is a count out at the small signals, and may be a count out the other way at the
