@@ -545,3 +545,22 @@ test "a drift after a long rest is followed at a level that's smaller than the c
   meter.true_scales[1] = 0.00099
   for cycles in 511..=600 { expect 20.07 <= meter.run_to(cycles, _cycle => 1.0) <= 20.13 }
 }
+
+test "with only small comparisons, the scales part by no more than the README says" {
+  (bits, near_top, anywhere) = each((10, 0.016, 0.036), (12, 0.0055, 0.024), (16, 0.0004, 0.011))
+  is_near_top = each(true, false)
+  limit = 1 << (bits - 1)
+  ranges = two_ranges().map(range => Range { ..range, low_limit: -limit, high_limit: limit - 1 })
+  top = (0.85 * F64(limit) - 55.0) * ranges[0].scale
+  for seed in 0..100 {
+    var meter = Meter.new(ranges, noise: 0.7, seed: u32(seed))
+    (first, second) = (meter.rng.float(), meter.rng.float())
+    shares = if is_near_top { [1.0 - 0.05 * first, 0.05 * first - 1.0] } else { [first, second] }
+    for cycle in 0..200 {
+      _ = meter.hold(0.6 * F64(limit) * ranges[1].scale, 10)
+      _ = meter.hold(top * shares[cycle % 2], 30)
+      parting = (meter.scale_change(1) - meter.scale_change(0)).abs()
+      expect parting <= if is_near_top { near_top } else { anywhere }
+    }
+  }
+}
