@@ -8,6 +8,10 @@
 - **Should a step of 2 or 3 counts be learned between matches on both sides of 0?** The ticket has it learned, but a
   converter that's a count high at both and a count low between them shows just that, and learning it moved one match
   by 4.5 counts. Rule 9 comes first for now, so there a step of up to 3 counts of each range is ignored.
+- **Should a list be refused if a faint signal can't get past a middle range?** With `is_never_negative`, a middle range
+  whose low limit is above its zero sends a faint signal wider, as the ticket asks. If that wider range is too coarse to
+  be sure of the finest one's top (some 19,000 times at 16 bits), the signal stays there, which bends rule 10. For now
+  only neighbors are checked, since the finest range can still be reached from the middle one.
 
 ## Rules that must always hold
 1. A clipped or unsettled reading is never marked valid.
