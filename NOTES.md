@@ -1,17 +1,9 @@
 # Notes
 
 ## Open questions
-- **When should a small signal's step count as a drift in scale?** One small level can't tell that from a drift in zero,
-  so for rule 9 the zeros take it as far as their tolerances allow. With the defaults, a step of up to about 4 counts
-  (5.5 with 0.7 counts of noise) leaves the large signal alone. So a drift of 1% that only shows at 250 counts is closed
-  there, but stays at 2,500 until a larger comparison. The alternative lets a drift in zero spoil the scales.
-- **Should a step of 2 or 3 counts be learned between matches on both sides of 0?** The ticket has it learned, but a
-  converter that's a count high at both and a count low between them shows just that, and learning it moved one match
-  by 4.5 counts. Rule 9 comes first for now, so there a step of up to 3 counts of each range is ignored.
-- **Should a list be refused if a faint signal can't get past a middle range?** With `is_never_negative`, a middle range
-  whose low limit is above its zero sends a faint signal wider, as the ticket asks. If that wider range is too coarse to
-  be sure of the finest one's top (some 19,000 times at 16 bits), the signal stays there, which bends rule 10. For now
-  only neighbors are checked, since the finest range can still be reached from the middle one.
+- **Should a list be refused if darkness ends on a range that's too fine, and not one that's too wide?** A one-sided
+  sensor may narrow to a range whose low limit is above its zero, and then stay there, clipped. That's off the finest
+  range that reaches down to zero, so by the ticket's words it's refused with `is_never_negative`.
 
 ## Rules that must always hold
 1. A clipped or unsettled reading is never marked valid.
@@ -26,8 +18,21 @@
 9. Small signals never undo what a large comparison has shown, on a converter that's within a count of linear.
 10. If I say that my signal is never negative, being too faint never keeps it off a finer range that reaches down to
     zero.
+11. When I widen early, I'm never sent to a narrower range where my signal's recent peak would reach a mark that sends
+    me wider again.
+12. Hardware that's exactly as described keeps reading true while a smooth signal moves across its ranges, to within
+    what its comparisons can show. Neither a bend nor the noise that carries a reading past a mark adds up to a
+    mismatch.
 
 ## Other rules
+- With `widen_at`, each range has two marks, that share of the way from its described zero to each limit. A valid
+  reading on the latest range that's at or beyond one asks for the nearest wider range that would help a clip at that
+  end, whatever `widening` is. If none would, that mark doesn't count.
+- A narrower range has room only if the signal also stays short of its marks that count, with the same headroom,
+  tolerances and hold as for its limits. A list is refused if that leaves a range that could never be used.
+- With `is_smooth`, a run is also compared if its differences from the straight line that best fits it, by time, span no
+  more than its range's `noise`. That goes for every switch, and a clip still ends a run. The signal's movement is taken
+  out, and a bend is allowed for or the comparison is dropped. The other rules of learning hold for these too.
 - Where small comparisons are all that two ranges have had, they go on being learned, since coarse hardware has no
   others. Their noise, rounding and nonlinearity can't be told from a mismatch. Nor can a signal that steps during the
   first switch between two ranges, if their tolerances could explain it.
@@ -39,6 +44,11 @@
   from noise, and its own ranges' match is of 300 counts or more. Otherwise it's learned, with the match held still.
 - Other pairs' matches are held too, against a comparison that's small beside them, or whose own ranges are matched at
   half their counts or fewer. If the tolerances don't allow that, a comparison of half their counts or fewer is ignored.
+- A drift that only shows at small signals goes into the zeros first, as far as their tolerances allow. With the
+  defaults, a step of up to about 4 counts (5.5 with 0.7 counts of noise) leaves the large signal alone, until there's a
+  larger comparison.
+- Between matches on both sides of 0, a small comparison's step of up to 3 counts of each range is ignored, apart from
+  noise, since learning it would move one of them.
 - Five steps running that zeros, nonlinearity and noise can't explain are a drift. The fifth replaces its ranges' match,
   and only matches of twice that one's counts are held against it. Comparisons at under half the signal don't break the
   run.
@@ -63,6 +73,7 @@
   setting.
 - With that setting, a list is refused unless each range that reaches down to zero has room for what the next wider one
   reads in the dark, which is its zero, rounded. Readings under that don't count, since a faint signal would be stuck.
+  It's also refused if darkness, starting on any range, could stay off the finest one that reaches down to zero.
 - A reading that's both unsettled and at a limit is marked settling, and doesn't cause a switch.
 - A reading with exactly the time of a switch, passed in after the switch was reported, is scaled by the new range and
   marked settling, even if the settling time is 0.
@@ -72,6 +83,8 @@
 - A request to widen stands until a switch is reported. It only moves to another wider range if the signal then clips at
   the bottom, and the requested range wouldn't help with that. A request to narrow is changed or withdrawn by a later
   peak.
+- A request that a mark made stands until a switch is reported, or a clip asks for the range that it would have asked
+  for alone. Reaching a mark never changes a standing request to widen.
 - Narrowing goes straight to the finest range that has had room for the whole hold time. A pause between two readings
   that both fit counts toward that time.
 - Clipping at the bottom only widens to a range that reaches lower, and a one-sided one has to do so by more than its
