@@ -11,7 +11,7 @@ must only panic explicitly
 import ./internal/bias { is_biased }
 import ./internal/headroom { Headroom, Observation, all_fit_from, has_fitted_since, would_fit }
 import ./internal/learning { Learner }
-import ./internal/ranges as hardware { Outlook, check_ranges }
+import ./internal/ranges as hardware { Outlook, check_ranges, finest_with_room }
 import ./internal/repeats { Repeats }
 import ./internal/steady { Watcher, ends_with_steady_runs }
 import ./internal/timeline { Switch, Timeline, is_in_force }
@@ -123,6 +123,7 @@ pub fn Selector.new(take ranges: List<Range>, settings: Settings) -> Selector fa
   }
 
   check_ranges(ranges, settings.outlook())
+  check_darkness(ranges, settings)
   Selector {
     timeline: Timeline.new(ranges.size),
     headroom: Headroom.new(ranges),
@@ -330,6 +331,36 @@ fn wider_range(ranges: [Range], current: Size, raw: Int, settings: Settings) -> 
   }
 
   current + 1 + try found
+}
+
+// Refuses a list unless darkness leads from every range to the finest that reaches down to zero. A
+// range that doesn't reach that far could otherwise hold it up, or keep sending it back.
+fn check_darkness(ranges: [Range], settings: Settings) fails BadRanges {
+  finest = ranges.find_where(range => range.covers_bottom(settings.is_never_negative)) else return
+  next = List.filled_by(ranges.size, index => next_in_the_dark(ranges, index, settings))
+  for start in 0..ranges.size {
+    var range = start
+    for _ in 0..ranges.size {
+      if range != finest { range = next[range] }
+    }
+
+    if range != finest { fail :missed_in_the_dark(finest) }
+  }
+}
+
+// Returns the range that darkness leads to, which is the current one if nothing is requested.
+fn next_in_the_dark(ranges: [Range], current: Size, settings: Settings) -> Size {
+  require current < ranges.size
+
+  claim result < ranges.size
+
+  range = ranges[current]
+  raw = (range.zero + 0.5).floor().to_int_clamped(Int.min_value(), Int.max_value())
+  if range.clips(raw) and wider_range(ranges, current, raw, settings) is some(wider) {
+    return wider
+  }
+
+  finest_with_room(ranges, raw, current, settings.outlook()) else current
 }
 
 // The claims above are written in terms of these definitions, which are never compiled.

@@ -43,6 +43,7 @@ pub type BadRanges =
   | no_room_between_limits(Size)
   | not_wider_than_previous(Size)
   | never_selected(Size)
+  | missed_in_the_dark(Size)
 
 pub BadRanges is Shown {
   fn text(self) -> Text {
@@ -53,6 +54,8 @@ pub BadRanges is Shown {
         "range {index} needs a larger scale and a higher top than the range before it"
       :never_selected(index) =>
         "no reading on range {index + 1} is sure to fit range {index}: check their tolerances"
+      :missed_in_the_dark(index) =>
+        "darkness could stay off range {index}, which is the finest that reaches down to zero"
     }
   }
 }
@@ -69,6 +72,13 @@ pub fn check_ranges(ranges: [Range], outlook: Outlook) fails BadRanges {
     // Otherwise the selector would stay on the wider range forever, with no sign of why.
     if not previous.is_reachable_from(range, outlook) { fail :never_selected(index - 1) }
   }
+}
+
+// Returns the finest range that has room for a reading on a wider one.
+pub fn finest_with_room(ranges: [Range], raw: Int, taken_on: Size, outlook: Outlook) -> Size? {
+  require taken_on < ranges.size
+
+  ranges[..taken_on].find_where(narrow => narrow.has_room_for(raw, ranges[taken_on], outlook))
 }
 
 pub fn Range.clips(self, raw: Int) -> Bool { raw <= @low_limit or raw >= @high_limit }
@@ -105,7 +115,7 @@ fn lowered(signal: F64, by: Fraction) -> F64 {
 fn Range.is_one_sided(self) -> Bool { F64(@low_limit) >= @zero - @zero_tolerance - 1.0 }
 
 // Whether the signal is never too low for this range, so that only noise reaches its bottom.
-fn Range.covers_bottom(self, is_never_negative: Bool) -> Bool {
+pub fn Range.covers_bottom(self, is_never_negative: Bool) -> Bool {
   is_never_negative and F64(@low_limit) <= @zero
 }
 

@@ -107,6 +107,30 @@ test "one that even the dark wouldn't fit is still refused" {
   expect Sensor.new(ranges, is_never_negative: each(false, true)) fails :never_selected(0)
 }
 
+// The middle range reads nothing under 4,000.
+fn with_a_gap(widest_scale: F64) -> List<Range> {
+  var ranges = dark_offset([1.0, 100.0, widest_scale])
+  ranges[1] = Range { ..ranges[1], zero: 0.0, low_limit: 40 }
+  ranges
+}
+
+test "a list is refused if darkness can't get past a middle range" {
+  expect Sensor.new(with_a_gap(30_000.0), is_never_negative: true) fails :missed_in_the_dark(0)
+  expect Sensor.new(with_a_gap(30_000.0), is_never_negative: false) succeeds
+}
+
+test "it's accepted if darkness can skip that range" {
+  var sensor = Sensor.new(with_a_gap(10_000.0), is_never_negative: true)
+  sensor.switch_to(Size(each(0..3)))
+  expect sensor.hold(0.0, 50) == Reading { value: 0.0, status: :valid, range: 0 }
+}
+
+test "a list is refused if darkness would end on a finer range, which clips it" {
+  var ranges = dark_offset([1.0, 16.0], zero: 0.0)
+  ranges[0].low_limit = 40
+  expect Sensor.new(ranges, is_never_negative: true) fails :missed_in_the_dark(1)
+}
+
 type Ratios = List<u16> where 1 <= it.size <= 4
 
 // The dark offset is in tenths of a count.

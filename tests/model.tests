@@ -1,7 +1,8 @@
 // Compares the selector's choices with a plain version that keeps every reading and every switch,
 // and looks through them all each time. It uses whole numbers, and none of the package's helpers.
 
-import autorange { Range, Selector, Settings, Status, Widening }
+import arrays
+import autorange { BadRanges, Range, Selector, Settings, Status, Widening }
 
 const hold_ms = 4
 
@@ -48,6 +49,8 @@ fn PlainRange.extremes(self, raw: Int) -> (Int, Int) {
 
   (least, greatest)
 }
+
+fn PlainRange.dark(self) -> Int { (@zero + 2).floor_div(4) }
 
 fn PlainRange.is_one_sided(self) -> Bool { @extremes(@low).1 >= 0 }
 
@@ -309,12 +312,64 @@ fn DrawnSetup.setup(self) -> Setup {
 // the reading has to be one that the dark or some light would give.
 fn Setup.never_selected(self) -> Int? {
   for target in 0..@ranges.size - 1 {
-    dark = (@ranges[target + 1].zero + 2).floor_div(4)
+    dark = @ranges[target + 1].dark()
     raws = @fitting_raws(target + 1, target)
     if not raws.any(raw => raw >= dark or not @ignores_bottom(target)) { return target }
   }
 
   none
+}
+
+// Returns the finest range that reaches down to zero, if darkness can go on without getting there.
+fn Setup.missed_in_the_dark(self) -> Int? {
+  finest = try List.filled_by(@ranges.size, i => @ignores_bottom(i)).find(true)
+  for start in 0..@ranges.size {
+    var model = Model { setup: self }, range = start
+    for _ in 0..@ranges.size {
+      _ = model.switch(range, model.now())
+      for _ in 0..2 { _ = model.read(@ranges[range].dark(), model.now() + hold_ms) }
+      range = model.requested() else range
+    }
+
+    if not model.switches.any(switch => switch.range == finest) { return finest }
+  }
+
+  none
+}
+
+// Returns why the list is refused, once both versions have agreed on that.
+fn Setup.checked_refusal(self) -> BadRanges? {
+  expected: BadRanges? = if @never_selected() is some(target) {
+    :never_selected(target)
+  } else if @missed_in_the_dark() is some(finest) {
+    :missed_in_the_dark(finest)
+  } else {
+    none
+  }
+
+  var refusal: BadRanges? = none
+  _ = @selector() catch e { refusal = e }
+  expect refusal == expected
+  refusal
+}
+
+// Few drawn lists trap the darkness, so this tries all those of three shapes.
+test "it agrees on which lists could keep darkness off their finest range" {
+  (widening, ratio): (Widening, Choice) = (each(:next, :widest), each(0, 2))
+  var trapped = 0
+  for number in 0..shapes.size.pow(3) {
+    ranges = arrays.map([0, 1, 2, 3], place => Drawn {
+      shape: number / shapes.size.pow(place) % shapes.size,
+      ratio: if place == 1 { 2 } else { ratio },
+      zero_tolerance: 0,
+      scale_tolerance: 0,
+    })
+
+    drawn = DrawnSetup { ranges, count: 1, headroom: 0, widening, is_never_negative: true }
+    if drawn.setup().checked_refusal() is some(:missed_in_the_dark(_)) { trapped += 1 }
+  }
+
+  expect trapped > 0
 }
 
 test "it agrees for any limits, zeros, tolerances and settings" (
@@ -323,10 +378,7 @@ test "it agrees for any limits, zeros, tolerances and settings" (
   steps: List<Step>,
 ) {
   setup = drawn.setup()
-  if setup.never_selected() is some(target) {
-    expect setup.selector() fails :never_selected(target)
-    return
-  }
+  if setup.checked_refusal() is not none { return }
 
   // Before the drawn steps, every edge of every range is held, and then followed by another.
   count = setup.ranges.size
