@@ -11,7 +11,7 @@ must only panic explicitly
 import ./internal/bias { is_biased }
 import ./internal/headroom { Headroom, Observation, all_fit_from, has_fitted_since, would_fit }
 import ./internal/learning { Learner }
-import ./internal/ranges as hardware { Outlook, check_ranges, finest_with_room }
+import ./internal/ranges as hardware { Outlook, check_ranges, finest_with_room, mark_slack }
 import ./internal/repeats { Repeats }
 import ./internal/steady { Watcher, ends_with_steady_runs }
 import ./internal/timeline { Switch, Timeline, is_in_force }
@@ -23,6 +23,7 @@ pub type Count = hardware.Count
 pub type SettlingTime = hardware.SettlingTime
 pub type Fraction = hardware.Fraction
 pub type Counts = hardware.Counts
+pub type Share = hardware.Share
 pub type RunLength = steady.RunLength
 pub type Calibration = learning.Calibration
 pub type BadRanges = hardware.BadRanges
@@ -54,6 +55,9 @@ pub data Settings {
   // Whether the signal is never below zero, as with light. The bottom of a range whose low limit is
   // at or under its zero then never stops narrowing, and clipping there is only noise.
   is_never_negative: Bool = false,
+  // How far from its zero to a limit a reading has to be to ask for a wider range, so that 0.8 is
+  // 80% of the way. With none, it has to clip.
+  widen_at: Share? = none,
 }
 
 fn Settings.outlook(self) -> Outlook {
@@ -74,6 +78,8 @@ pub type Selector {
   // new selector asks for the widest, since it knows nothing about the hardware or the signal. A
   // request to widen stands until a switch is reported, and one to narrow only while it's safe.
   pub readonly requested: Size?,
+  // Whether a mark has asked for a wider range since the last switch, and no clip has yet.
+  is_early: Bool = false,
 }
   claim every method {
     identical(@ranges, old @ranges) and identical(@settings, old @settings)
@@ -86,6 +92,7 @@ pub type Selector {
   claim @watcher.run_length == @settings.steady_readings
   claim @timeline.range_count == @ranges.size
   claim if @requested is some(range) { range < @ranges.size and @timeline.is_caught_up() }
+  claim if @is_early { @widening_to() is not none }
   claim @watcher.holds_only_valid(@ranges)
   claim @headroom.is_sound(@ranges, @settings.outlook())
   claim @headroom.is_complete(@ranges, @settings.outlook())
@@ -155,6 +162,7 @@ pub fn Selector.switched(edit self, range: Int, at: Duration) fails Refusal {
   @timeline.add_switch(range, at)
   @headroom.restart()
   @requested = none
+  @is_early = false
 }
 
 // Takes a raw reading and the time when it was taken. Readings have to come in order of time.
@@ -244,24 +252,44 @@ pub fn Selector.read(edit self, raw: Int, at: Duration) -> Reading fails Refusal
   // Noise in the dark never asks for a wider range, or changes a request for one.
   claim if succeeds
       and is_dark_at_bottom(@ranges[result.range], @settings)
-      and raw < @ranges[result.range].high_limit {
+      and raw < @ranges[result.range].high_limit
+      and not is_at_top_mark(@ranges[result.range], raw, @settings) {
     @widening_to() == (old self).widening_to()
   }
 
-  // Nothing else does, and nothing is requested until the readings reach the latest range.
-  claim if succeeds and result.status != :clipped { @widening_to() == (old self).widening_to() }
+  // A valid reading at a mark asks for the nearest range that would help at that end, unless a
+  // wider one is requested already. No other reading that isn't clipped changes such a request.
+  claim if succeeds and result.status != :clipped {
+    if result.status == :valid
+        and @switches().all(switch => switch.at <= at)
+        and (old self).widening_to() is none
+        and any index in 0..@ranges.size {
+          helps_early(@ranges, index, result.range, raw, @settings)
+        } {
+      @is_early
+        and @requested is some(wider)
+        and is_nearest_early(@ranges, wider, result.range, raw, @settings)
+    } else {
+      @widening_to() == (old self).widening_to() and @is_early == old @is_early
+    }
+  }
+
+  // Nothing is requested until the readings reach the latest range.
   claim if succeeds and @switches().any(switch => switch.at > at) { @requested is none }
 
-  // A request to widen stands, unless it wouldn't help with this clip and another range would. A
-  // new one is for the first range that helps, or the last if the settings say so.
+  // A clip's request to widen stands, unless it wouldn't help with this clip and another range
+  // would. A new one is for the first range that helps, or the last if the settings say so.
   claim if succeeds and result.status == :clipped and @switches().all(switch => switch.at <= at) {
     if (old self).widening_to() is some(standing)
+        and not old @is_early
         and helps(@ranges, standing, result.range, raw, @settings) {
-      @requested == standing
+      @requested == standing and not @is_early
     } else if any index in 0..@ranges.size { helps(@ranges, index, result.range, raw, @settings) } {
-      @requested is some(wider) and is_preferred(@ranges, wider, result.range, raw, @settings)
+      not @is_early
+        and @requested is some(wider)
+        and is_preferred(@ranges, wider, result.range, raw, @settings)
     } else {
-      @widening_to() == (old self).widening_to()
+      @widening_to() == (old self).widening_to() and @is_early == old @is_early
     }
   }
 
@@ -277,16 +305,18 @@ pub fn Selector.read(edit self, raw: Int, at: Duration) -> Reading fails Refusal
   } else if @requested is some(standing) and standing > switch.range {
     // Changing a request that helps could undo what an earlier clip at the bottom asked for.
     if status == :clipped
-        and not @ranges[standing].relieves(
-          @ranges[switch.range],
-          raw,
-          @settings.is_never_negative,
-        ) {
-      @requested = wider_range(@ranges, switch.range, raw, @settings) else standing
+        and (@is_early
+          or not @ranges[standing].relieves(@ranges[switch.range], raw, outlook.is_never_negative))
+        and wider_range(@ranges, switch.range, raw, @settings) is some(wider) {
+      @requested = wider
+      @is_early = false
     }
   } else if status == :clipped
       and wider_range(@ranges, switch.range, raw, @settings) is some(wider) {
     @requested = wider
+  } else if status == :valid and early_range(@ranges, switch.range, raw, @settings) is some(wider) {
+    @requested = wider
+    @is_early = true
   } else {
     @requested = @headroom.narrowest(at, @settings.hold)
   }
@@ -331,6 +361,19 @@ fn wider_range(ranges: [Range], current: Size, raw: Int, settings: Settings) -> 
   }
 
   current + 1 + try found
+}
+
+// Returns the range to go to after a valid reading, or none if it's at no mark that counts.
+fn early_range(ranges: [Range], current: Size, raw: Int, settings: Settings) -> Size? {
+  require current < ranges.size, not ranges[current].clips(raw)
+
+  claim if result is some(wider) { is_nearest_early(ranges, wider, current, raw, settings) }
+  claim if result is none {
+    every index in 0..ranges.size { not helps_early(ranges, index, current, raw, settings) }
+  }
+
+  limit = try ranges[current].limit_neared_by(raw, try settings.widen_at)
+  wider_range(ranges, current, limit, Settings { ..settings, widening: :next })
 }
 
 // Refuses a list unless darkness leads from every range to the finest that reaches down to zero. A
@@ -408,6 +451,42 @@ spec fn is_preferred(
       if settings.widening == :next { index <= other } else { index >= other }
     }
   }
+}
+
+spec fn is_at_top_mark(range: Range, raw: Int, settings: Settings) -> Bool {
+  settings.widen_at is some(share)
+    and F64(raw) >= range.zero + share * (F64(range.high_limit) - range.zero) - mark_slack
+}
+
+spec fn is_at_bottom_mark(range: Range, raw: Int, settings: Settings) -> Bool {
+  settings.widen_at is some(share)
+    and F64(raw) <= range.zero + share * (F64(range.low_limit) - range.zero) + mark_slack
+}
+
+// Whether a range would help with a clip at the end whose mark a reading has reached.
+spec fn helps_early(
+  ranges: [Range],
+  index: Int,
+  current: Int,
+  raw: Int,
+  settings: Settings,
+) -> Bool {
+  0 <= current < index < ranges.size
+    and (is_at_top_mark(ranges[current], raw, settings)
+      or (is_at_bottom_mark(ranges[current], raw, settings)
+        and ranges[index].reaches_below(ranges[current])
+        and not is_dark_at_bottom(ranges[current], settings)))
+}
+
+spec fn is_nearest_early(
+  ranges: [Range],
+  index: Int,
+  current: Int,
+  raw: Int,
+  settings: Settings,
+) -> Bool {
+  helps_early(ranges, index, current, raw, settings)
+    and every other in 0..index { not helps_early(ranges, other, current, raw, settings) }
 }
 
 spec fn status_by_rule(range: Range, raw: Int, micros_since_switch: Int) -> Status {

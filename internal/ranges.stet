@@ -1,6 +1,6 @@
 // Describes the hardware's ranges, and says what a raw reading means on one of them.
 
-part room
+part marks, room
 
 // Up to this size, a float's rounding is far smaller than one count.
 const max_count = 1 << 48

@@ -59,12 +59,13 @@ fn PlainRange.reaches_below(self, other: PlainRange) -> Bool {
   bottom < other.signal(other.low)
 }
 
-// The headroom is in eighths.
+// The headroom and the share are in eighths.
 data Setup {
   ranges: List<PlainRange>,
   headroom: Int = 0,
   widening: Widening = :next,
   is_never_negative: Bool = false,
+  share: Int? = none,
 }
 
 fn Setup.selector(self) -> Selector {
@@ -73,6 +74,7 @@ fn Setup.selector(self) -> Selector {
     headroom: F64(@headroom) / 8.0,
     widening: @widening,
     is_never_negative: @is_never_negative,
+    widen_at: @share.map(share => F64(share) / 8.0),
   }
 
   Selector.new(@ranges.map(range => range.described()), settings)
@@ -80,6 +82,18 @@ fn Setup.selector(self) -> Selector {
 
 fn Setup.ignores_bottom(self, index: Int) -> Bool {
   @is_never_negative and @ranges[index].signal(@ranges[index].low) <= 0
+}
+
+// A mark is in 32nds of a count.
+fn PlainRange.mark(self, limit: Int, share: Int) -> Int { 8 * @zero + share * (4 * limit - @zero) }
+
+// Returns the range that a valid reading asks for, which is the nearest that a clip could.
+fn Setup.widened_early(self, current: Int, raw: Int) -> Int? {
+  (range, share) = (@ranges[current], try @share)
+  var clips = List<Int>()
+  if 32 * raw >= range.mark(range.high, share) { clips.push(range.high) }
+  if 32 * raw <= range.mark(range.low, share) { clips.push(range.low) }
+  Setup { ..self, widening: :next }.widened(current, clips)
 }
 
 fn Setup.fits(self, raw: Int, taken_on: Int, target: Int) -> Bool {
@@ -104,7 +118,8 @@ fn Setup.fitting_raws(self, taken_on: Int, target: Int) -> List<Int> {
   raws
 }
 
-// The readings on each side of a range's limits, and of the bounds for fitting a narrower one.
+// The readings on each side of a range's limits and marks, and of the bounds for fitting a narrower
+// one.
 fn Setup.edges(self, index: Int) -> List<Int> {
   var edges = List<Int>()
   for target in 0..index {
@@ -115,6 +130,12 @@ fn Setup.edges(self, index: Int) -> List<Int> {
   }
 
   range = @ranges[index]
+  if @share is some(share) {
+    top = range.mark(range.high, share).ceil_div(32)
+    bottom = range.mark(range.low, share).floor_div(32)
+    edges.extend([top, bottom, top - 1, bottom + 1])
+  }
+
   edges + [range.high, range.low, range.high - 1, range.low + 1]
 }
 
@@ -158,6 +179,9 @@ fn Model.requested(self) -> Int? {
   since_switch = @log.filter(entry => entry.switch_count == @switches.size and entry.ms >= last.ms)
   clips = since_switch.filter(entry => entry.status == :clipped).map(entry => entry.raw)
   if @setup.widened(last.range, clips) is some(wider) { return wider }
+  for entry in since_switch.filter(entry => entry.status == :valid) {
+    if @setup.widened_early(last.range, entry.raw) is some(wider) { return wider }
+  }
 
   for target in 0..last.range {
     fitted = since_switch.map(
@@ -188,7 +212,7 @@ fn Setup.widened(self, current: Int, clips: [Int]) -> Int? {
   if @widening == :next { helpful.min() } else { helpful.max() }
 }
 
-type Pick = Int where 0 <= it < 16
+type Pick = Int where 0 <= it < 20
 type Delay = Int where -1 <= it <= 4
 type Target = Int where -1 <= it <= 4
 type Repeats = Int where 1 <= it <= 8
@@ -282,6 +306,7 @@ data DrawnSetup {
   headroom: Choice,
   widening: Widening,
   is_never_negative: Bool,
+  share: Choice? = none,
 }
 
 fn DrawnSetup.setup(self) -> Setup {
@@ -305,6 +330,7 @@ fn DrawnSetup.setup(self) -> Setup {
     headroom: [1, 0, 4][@headroom],
     widening: @widening,
     is_never_negative: @is_never_negative,
+    share: @share.map(choice => [6, 7, 3][choice]),
   }
 }
 
