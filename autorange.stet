@@ -62,8 +62,9 @@ pub data Settings {
 
 fn Settings.outlook(self) -> Outlook {
   claim result.headroom == @headroom and result.is_never_negative == @is_never_negative
+  claim identical(result.widen_at, @widen_at)
 
-  Outlook { headroom: @headroom, is_never_negative: @is_never_negative }
+  Outlook { headroom: @headroom, is_never_negative: @is_never_negative, widen_at: @widen_at }
 }
 
 pub type Selector {

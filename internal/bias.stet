@@ -5,7 +5,7 @@
 // look just like a mismatch between the two.
 
 import ./learning { Calibration }
-import ./ranges { Outlook, Range }
+import ./ranges { Outlook, Range, has_room }
 import ./steady { Comparison }
 
 // A difference that's too large to be noise is always worth learning, so it doesn't count.
@@ -28,20 +28,25 @@ pub fn is_biased(
 
   // The edge of the next range doesn't count. There's no other to go to, and a signal that falls
   // slowly is only ever compared there.
-  ranges[max(after.range - 1, 0)..min(after.range + 1, before.range - 1)].any(
-    narrow => is_on_edge(level, wide, narrow, outlook)
-  )
+  for narrow in max(after.range - 1, 0)..min(after.range + 1, before.range - 1) {
+    if is_on_edge(level, before.range, narrow, ranges, outlook) { return true }
+  }
+
+  false
 }
 
 // Whether the narrow range has room for some of the noisy readings of a level, and not for others.
-fn is_on_edge(level: F64, wide: Range, narrow: Range, outlook: Outlook) -> Bool {
+fn is_on_edge(level: F64, taken_on: Size, narrow: Size, ranges: [Range], outlook: Outlook) -> Bool {
+  require narrow < taken_on < ranges.size
+
+  wide = ranges[taken_on]
   (lowest, highest) = (level - wide.noise / 2.0, level + wide.noise / 2.0)
 
   // The readings that fit may be a few around zero, with the noise reaching past both ends.
   raws = [lowest, level, highest, min(max(wide.zero, lowest), highest)]
   fitting = raws.count(raw => {
     whole = raw.round().to_int_clamped(Int.min_value(), Int.max_value())
-    narrow.has_room_for(whole, wide, outlook)
+    has_room(ranges, narrow, whole, taken_on, outlook)
   })
 
   0 < fitting < raws.size

@@ -39,6 +39,13 @@ test "the edge may be all around zero, and narrower than the noise" {
   expect is_left_out(from_widest(1, each(-2.0, 0.0, 2.0), error: zero), ranges)
 }
 
+test "with marks, the edge is where the signal would reach them" {
+  (ranges, outlook) = (four_ranges(), Outlook { headroom: 0.1, widen_at: 0.5 })
+  (level, is_edge) = each((140.0, true), (283.0, false))
+  expect is_biased(from_widest(1, level), Learner.new(ranges).calibrations, ranges, outlook)
+    == is_edge
+}
+
 test "the edge of the next finer range is always learned from" {
   expect not is_left_out(from_widest(2, each(2855.0, 2858.0, 2861.0)))
 }

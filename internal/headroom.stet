@@ -1,7 +1,7 @@
 // Decides when it's safe to narrow. For each range it keeps the time since which every reading
 // would have fitted there, which covers the recent peak without storing any readings.
 
-import ./ranges { Outlook, Range }
+import ./ranges { Outlook, Range, has_room }
 
 // A raw reading, with the circumstances that it was taken in.
 pub data Observation { raw: Int, at: Duration, range: Size, is_settled: Bool }
@@ -54,7 +54,7 @@ fn fits(observation: Observation, ranges: [Range], target: Size, outlook: Outloo
 
   observation.is_settled
     and target < observation.range
-    and ranges[target].has_room_for(observation.raw, ranges[observation.range], outlook)
+    and has_room(ranges, target, observation.raw, observation.range, outlook)
 }
 
 pub spec fn Headroom.is_sound(self, ranges: [Range], outlook: Outlook) -> Bool {
@@ -104,5 +104,5 @@ pub spec fn has_fitted_since(
 pub spec fn would_fit(seen: Observation, ranges: [Range], target: Int, outlook: Outlook) -> Bool {
   seen.is_settled
     and 0 <= target < seen.range < ranges.size
-    and ranges[target].has_room_for(seen.raw, ranges[seen.range], outlook)
+    and has_room(ranges, target, seen.raw, seen.range, outlook)
 }

@@ -8,11 +8,63 @@ pub type Share = F64 where 0.0 < it < 1.0
 // A reading that's this many counts short of a mark is on it. Floats make 0.55 of 100 more than 55.
 pub const mark_slack = 0.000_001
 
-fn Range.mark(self, limit: Count, share: Share) -> F64 { @zero + share * (F64(limit) - @zero) }
+fn Range.mark(self, limit: Count, share: Share) -> Position {
+  claim if F64(limit).abs() <= 5e9 and @zero.abs() <= 5e9 { result.abs() <= 5.1e9 } by {
+    is_between_ends(@zero, F64(limit), share)
+  }
+
+  span = F64(limit) - @zero
+  prove span.abs() <= 2.0 * F64(max_count)
+  prove (share * span).abs() <= 2.0 * F64(max_count)
+  @zero + share * span
+}
 
 // Returns the limit whose mark a reading is at or beyond.
 pub fn Range.limit_neared_by(self, raw: Int, share: Share) -> Count? {
   if F64(raw) >= @mark(@high_limit, share) - mark_slack { return @high_limit }
   if F64(raw) <= @mark(@low_limit, share) + mark_slack { return @low_limit }
   none
+}
+
+// Whether a wider range would help with a clip at a range's bottom. At the top, any would.
+fn bottom_mark_counts(ranges: [Range], index: Size, is_never_negative: Bool) -> Bool {
+  require index < ranges.size
+
+  range = ranges[index]
+  not range.covers_bottom(is_never_negative)
+    and ranges[index + 1..].any(wider => wider.reaches_below(range))
+}
+
+// Whether the signal behind a reading on a wider range is sure to stay short of the target's marks
+// that count. One-sided ranges get no exception here, since the mark would send the signal back.
+fn is_short_of_marks(
+  ranges: [Range],
+  target: Size,
+  raw: Int,
+  taken_on: Size,
+  outlook: Outlook,
+) -> Bool {
+  require target < taken_on < ranges.size
+
+  share = outlook.widen_at else return true
+  (narrow, wide) = (ranges[target], ranges[taken_on])
+  bottom = narrow.mark(narrow.low_limit, share)
+  raw < wide.high_limit
+    and narrow.stays_under_mark(max(raw, wide.low_limit), wide, outlook)
+    and ((raw > wide.low_limit and narrow.stays_over(bottom, raw, wide, outlook.headroom))
+      or not bottom_mark_counts(ranges, target, outlook.is_never_negative))
+}
+
+fn Range.stays_under_mark(self, raw: Count, taken_on: Range, outlook: Outlook) -> Bool {
+  share = outlook.widen_at else return true
+  @stays_under(@mark(@high_limit, share), raw, taken_on, outlook.headroom)
+}
+
+// Whether a reading is at or beyond a bottom mark that counts.
+fn is_at_bottom_mark(ranges: [Range], index: Size, raw: Int, outlook: Outlook) -> Bool {
+  require index < ranges.size
+
+  share = outlook.widen_at else return false
+  ranges[index].limit_neared_by(raw, share) == ranges[index].low_limit
+    and bottom_mark_counts(ranges, index, outlook.is_never_negative)
 }

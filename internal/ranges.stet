@@ -11,6 +11,10 @@ pub type Count = Int where -max_count <= it <= max_count
 pub type Scale = F64 where 1e-30 <= it <= 1e30
 
 pub type Zero = F64 where -F64(max_count) <= it <= F64(max_count)
+
+// A reading, a limit or a mark, in counts. The bounds leave room for the rounding of a mark.
+type Position = F64 where -4.0 * F64(max_count) <= it <= 4.0 * F64(max_count)
+
 pub type SettlingTime = Duration where it >= 0s
 pub type Fraction = F64 where 0.0 <= it < 1.0
 pub type Counts = F64 where 0.0 <= it <= F64(max_count)
@@ -35,7 +39,7 @@ pub data Range {
 }
 
 // What's assumed of the signal in choosing a range. These are the settings of the same names.
-pub data Outlook { headroom: Fraction, is_never_negative: Bool = false }
+pub data Outlook { headroom: Fraction, is_never_negative: Bool = false, widen_at: Share? = none }
 
 // Why a list of ranges was refused. A number is a range's position in the list.
 pub type BadRanges =
@@ -70,7 +74,7 @@ pub fn check_ranges(ranges: [Range], outlook: Outlook) fails BadRanges {
     if not range.is_wider_than(previous) { fail :not_wider_than_previous(index) }
 
     // Otherwise the selector would stay on the wider range forever, with no sign of why.
-    if not previous.is_reachable_from(range, outlook) { fail :never_selected(index - 1) }
+    if not is_reachable(ranges, index - 1, outlook) { fail :never_selected(index - 1) }
   }
 }
 
@@ -78,7 +82,19 @@ pub fn check_ranges(ranges: [Range], outlook: Outlook) fails BadRanges {
 pub fn finest_with_room(ranges: [Range], raw: Int, taken_on: Size, outlook: Outlook) -> Size? {
   require taken_on < ranges.size
 
-  ranges[..taken_on].find_where(narrow => narrow.has_room_for(raw, ranges[taken_on], outlook))
+  for target in 0..taken_on {
+    if has_room(ranges, target, raw, taken_on, outlook) { return target }
+  }
+
+  none
+}
+
+// Whether the signal behind a reading is sure to stay inside a narrower range's limits and marks.
+pub fn has_room(ranges: [Range], target: Size, raw: Int, taken_on: Size, outlook: Outlook) -> Bool {
+  require target < taken_on < ranges.size
+
+  ranges[target].has_room_for(raw, ranges[taken_on], outlook)
+    and is_short_of_marks(ranges, target, raw, taken_on, outlook)
 }
 
 pub fn Range.clips(self, raw: Int) -> Bool { raw <= @low_limit or raw >= @high_limit }
@@ -87,16 +103,16 @@ pub fn Range.clips(self, raw: Int) -> Bool { raw <= @low_limit or raw >= @high_l
 pub fn Range.nominal_value(self, raw: Int) -> F64 { (F64(raw) - @zero) * @scale }
 
 // The greatest signal that could give this reading, whichever way the hardware rounds.
-fn Range.greatest_signal(self, raw: Count) -> F64 {
-  claim -1e50 <= @nominal_value(raw) <= result <= 1e50
+fn Range.greatest_signal(self, raw: Position) -> F64 {
+  claim -1e50 <= (raw - @zero) * @scale <= result <= 1e50
 
-  raised((F64(raw) - @zero + (@zero_tolerance + 1.0)) * @scale, @scale_tolerance)
+  raised((raw - @zero + (@zero_tolerance + 1.0)) * @scale, @scale_tolerance)
 }
 
-fn Range.least_signal(self, raw: Count) -> F64 {
-  claim -1e50 <= result <= @nominal_value(raw) <= 1e50
+fn Range.least_signal(self, raw: Position) -> F64 {
+  claim -1e50 <= result <= (raw - @zero) * @scale <= 1e50
 
-  lowered((F64(raw) - @zero - (@zero_tolerance + 1.0)) * @scale, @scale_tolerance)
+  lowered((raw - @zero - (@zero_tolerance + 1.0)) * @scale, @scale_tolerance)
 }
 
 fn raised(signal: F64, by: Fraction) -> F64 {
@@ -128,7 +144,12 @@ pub fn Range.reaches_below(self, other: Range) -> Bool {
   claim if result { is_lower }
   claim if is_lower and F64(@low_limit) < @zero - @zero_tolerance - 1.0 { result }
 
-  bottom = if @is_one_sided() { @greatest_signal(@low_limit) } else { @nominal_value(@low_limit) }
+  bottom = if @is_one_sided() {
+    @greatest_signal(F64(@low_limit))
+  } else {
+    @nominal_value(@low_limit)
+  }
+
   bottom < other.nominal_value(other.low_limit)
 }
 
@@ -167,28 +188,52 @@ internal fn Range.has_room_for(self, raw: Int, taken_on: Range, outlook: Outlook
   // Without this, a faint signal would keep a one-sided sensor on a range that reads it as 0.
   if taken_on.is_one_sided() and not taken_on.reaches_below(self) { return true }
 
-  raw > taken_on.low_limit
-    and lowered(taken_on.least_signal(raw), outlook.headroom) > @greatest_signal(@low_limit)
+  raw > taken_on.low_limit and @stays_over(F64(@low_limit), raw, taken_on, outlook.headroom)
 }
 
 fn Range.has_room_above(self, raw: Count, taken_on: Range, headroom: Fraction) -> Bool {
-  raised(taken_on.greatest_signal(raw), headroom) < @least_signal(@high_limit)
+  @stays_under(F64(@high_limit), raw, taken_on, headroom)
 }
 
-// Whether this range has room for any reading on the wider one. The highest reading that's under
-// this range's top is the furthest from its bottom, so only that one has to be tried.
-fn Range.is_reachable_from(self, wider: Range, outlook: Outlook) -> Bool {
+// Whether the signal behind a reading on another range is sure to be under a position on this one.
+fn Range.stays_under(self, top: Position, raw: Count, taken_on: Range, headroom: Fraction) -> Bool {
+  raised(taken_on.greatest_signal(F64(raw)), headroom) < @least_signal(top)
+}
+
+fn Range.stays_over(
+  self,
+  bottom: Position,
+  raw: Count,
+  taken_on: Range,
+  headroom: Fraction,
+) -> Bool {
+  lowered(taken_on.least_signal(F64(raw)), headroom) > @greatest_signal(bottom)
+}
+
+// Whether a range has room for any reading on the next wider one. The highest reading that's under
+// its top is the furthest from its bottom, so only that one has to be tried.
+fn is_reachable(ranges: [Range], target: Size, outlook: Outlook) -> Bool {
+  require target + 1 < ranges.size
+
+  (narrow, wider) = (ranges[target], ranges[target + 1])
   var low = wider.low_limit, high = wider.high_limit
   while high - low > 1 {
     decreases high - low
 
     middle = low + (high - low) / 2
-    if @has_room_above(middle, wider, outlook.headroom) { low = middle } else { high = middle }
+    is_under = narrow.has_room_above(middle, wider, outlook.headroom)
+      and narrow.stays_under_mark(middle, wider, outlook)
+    if is_under { low = middle } else { high = middle }
   }
 
   // If only noise under the wider range's zero fits, a faint signal would stay on that range.
-  if @covers_bottom(outlook.is_never_negative) and F64(low) + 0.5 <= wider.zero { return false }
-  @has_room_for(low, wider, outlook)
+  if narrow.covers_bottom(outlook.is_never_negative) and F64(low) + 0.5 <= wider.zero {
+    return false
+  }
+
+  // A reading that's at the wider range's own mark leads away from this one.
+  has_room(ranges, target, low, target + 1, outlook)
+    and not is_at_bottom_mark(ranges, target + 1, low, outlook)
 }
 
 fn Range.is_wider_than(self, other: Range) -> Bool {

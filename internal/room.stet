@@ -1,6 +1,6 @@
-// Proves what `has_room_for` promises of real hardware, without using its formula: however the two
+// Proves what `has_room` promises of real hardware, without using its formula: however the two
 // ranges deviate within their tolerances, the signal can grow by the headroom and not reach a
-// limit.
+// limit, or a mark that counts.
 
 part of ranges
 
@@ -12,8 +12,8 @@ internal spec fn Range.allows(self, deviation: Deviation) -> Bool {
   deviation.counts.abs() <= @zero_tolerance + 1.0 and deviation.gain.abs() <= @scale_tolerance
 }
 
-internal spec fn Range.true_signal(self, raw: Count, deviation: Deviation) -> F64 {
-  (F64(raw) - @zero + deviation.counts) * @scale * (1.0 + deviation.gain)
+internal spec fn Range.true_signal(self, raw: Position, deviation: Deviation) -> F64 {
+  (raw - @zero + deviation.counts) * @scale * (1.0 + deviation.gain)
 }
 
 // This covers a 32-bit converter. Nearer to `max_count`, floats round by too much of a count.
@@ -30,60 +30,113 @@ internal spec fn float_slack(wide_scale: Scale, narrow_scale: Scale) -> F64 {
 }
 
 internal proof fn room_is_real(
-  narrow: Range,
-  wide: Range,
+  ranges: [Range],
+  target: Size,
   raw: Count,
+  taken_on: Size,
   outlook: Outlook,
   on_narrow: Deviation,
   on_wide: Deviation,
   growth: F64,
 ) {
+  require target < taken_on < ranges.size
+
+  spec narrow = ranges[target]
+  spec wide = ranges[taken_on]
+
   require narrow.is_modest(), wide.is_modest(), raw >= wide.low_limit
   require narrow.allows(on_narrow), wide.allows(on_wide), growth.abs() <= outlook.headroom
-  require narrow.has_room_for(raw, wide, outlook)
+  require has_room(ranges, target, raw, taken_on, outlook)
 
-  spec grown = wide.true_signal(raw, on_wide) * (1.0 + growth)
+  spec grown = wide.true_signal(F64(raw), on_wide) * (1.0 + growth)
   spec slack = float_slack(wide.scale, narrow.scale)
+  spec is_only_top_judged = outlook.is_never_negative and F64(narrow.low_limit) <= narrow.zero
 
-  claim grown < narrow.true_signal(narrow.high_limit, on_narrow) + slack
+  claim grown < narrow.true_signal(F64(narrow.high_limit), on_narrow) + slack
 
   // A signal under the bottom of a one-sided sensor isn't an overflow, and one that's never
   // negative isn't under a bottom that's at or under zero.
-  claim if F64(wide.low_limit) < wide.zero - wide.zero_tolerance - 1.0
-      and not (outlook.is_never_negative and F64(narrow.low_limit) <= narrow.zero) {
-    grown > narrow.true_signal(narrow.low_limit, on_narrow) - slack
+  claim if F64(wide.low_limit) < wide.zero - wide.zero_tolerance - 1.0 and not is_only_top_judged {
+    grown > narrow.true_signal(F64(narrow.low_limit), on_narrow) - slack
   }
 
-  is_between_extremes(wide, raw, on_wide)
-  is_between_extremes(narrow, narrow.high_limit, on_narrow)
-  is_between_extremes(narrow, narrow.low_limit, on_narrow)
-  stays_under(
-    wide.true_signal(raw, on_wide),
-    wide.greatest_signal(raw),
-    narrow.true_signal(narrow.high_limit, on_narrow),
-    narrow.least_signal(narrow.high_limit),
-    outlook.headroom,
-    growth,
-    wide.scale,
-    narrow.scale,
-  )
+  // Nor does it reach a mark that would send it wider again.
+  claim if outlook.widen_at is some(share) {
+    top = narrow.zero + share * (F64(narrow.high_limit) - narrow.zero)
+    grown < narrow.true_signal(top, on_narrow) + slack
+  }
 
-  if not wide.is_one_sided() and not narrow.covers_bottom(outlook.is_never_negative) {
-    stays_over(
-      wide.true_signal(raw, on_wide),
-      wide.least_signal(raw),
-      narrow.true_signal(narrow.low_limit, on_narrow),
-      narrow.greatest_signal(narrow.low_limit),
-      outlook.headroom,
-      growth,
-      wide.scale,
-      narrow.scale,
-    )
+  claim if outlook.widen_at is some(share)
+      and not is_only_top_judged
+      and ranges[target + 1..].any(wider => wider.reaches_below(narrow)) {
+    bottom = narrow.zero + share * (F64(narrow.low_limit) - narrow.zero)
+    raw > wide.low_limit and grown > narrow.true_signal(bottom, on_narrow) - slack
+  }
+
+  headroom = outlook.headroom
+  is_really_inside(narrow, F64(narrow.high_limit), wide, raw, headroom, on_narrow, on_wide, growth)
+  is_really_inside(narrow, F64(narrow.low_limit), wide, raw, headroom, on_narrow, on_wide, growth)
+  if outlook.widen_at is some(share) {
+    (top, bottom) = (narrow.mark(narrow.high_limit, share), narrow.mark(narrow.low_limit, share))
+    is_really_inside(narrow, top, wide, raw, headroom, on_narrow, on_wide, growth)
+    is_really_inside(narrow, bottom, wide, raw, headroom, on_narrow, on_wide, growth)
   }
 }
 
-proof fn is_between_extremes(range: Range, raw: Count, deviation: Deviation) {
-  require F64(raw).abs() <= 5e9, range.is_modest(), range.allows(deviation)
+// The edge is one of the narrow range's limits or marks.
+proof fn is_really_inside(
+  narrow: Range,
+  edge: Position,
+  wide: Range,
+  raw: Count,
+  headroom: Fraction,
+  on_narrow: Deviation,
+  on_wide: Deviation,
+  growth: F64,
+) {
+  require narrow.is_modest(), wide.is_modest(), edge.abs() <= 5.1e9, F64(raw).abs() <= 5e9
+  require narrow.allows(on_narrow), wide.allows(on_wide), growth.abs() <= headroom
+
+  spec signal = wide.true_signal(F64(raw), on_wide)
+  spec at_edge = narrow.true_signal(edge, on_narrow)
+  spec slack = float_slack(wide.scale, narrow.scale)
+
+  claim if narrow.stays_under(edge, raw, wide, headroom) {
+    signal * (1.0 + growth) < at_edge + slack
+  }
+
+  claim if narrow.stays_over(edge, raw, wide, headroom) {
+    signal * (1.0 + growth) > at_edge - slack
+  }
+
+  is_between_extremes(wide, F64(raw), on_wide)
+  is_between_extremes(narrow, edge, on_narrow)
+  if narrow.stays_under(edge, raw, wide, headroom) {
+    (greatest, least_top) = (wide.greatest_signal(F64(raw)), narrow.least_signal(edge))
+    stays_under(signal, greatest, at_edge, least_top, headroom, growth, wide.scale, narrow.scale)
+  }
+
+  if narrow.stays_over(edge, raw, wide, headroom) {
+    (least, greatest_bottom) = (wide.least_signal(F64(raw)), narrow.greatest_signal(edge))
+    stays_over(signal, least, at_edge, greatest_bottom, headroom, growth, wide.scale, narrow.scale)
+  }
+}
+
+proof fn is_between_ends(zero: F64, limit: F64, share: Share) {
+  require zero.abs() <= 5e9, limit.abs() <= 5e9
+
+  claim (zero + share * (limit - zero)).abs() <= 5.1e9
+
+  span = limit - zero
+  if span >= 0.0 {
+    prove 0.0 <= share * span <= span + 1.0
+  } else {
+    prove span - 1.0 <= share * span <= 0.0
+  }
+}
+
+proof fn is_between_extremes(range: Range, raw: Position, deviation: Deviation) {
+  require raw.abs() <= 5.1e9, range.is_modest(), range.allows(deviation)
 
   claim range.true_signal(raw, deviation) <= range.greatest_signal(raw) + 1e-3 * range.scale
   claim range.true_signal(raw, deviation) >= range.least_signal(raw) - 1e-3 * range.scale
@@ -91,9 +144,9 @@ proof fn is_between_extremes(range: Range, raw: Count, deviation: Deviation) {
   claim range.greatest_signal(raw).abs() <= 5e10 * range.scale
   claim range.least_signal(raw).abs() <= 5e10 * range.scale
 
-  signal = (F64(raw) - range.zero + deviation.counts) * range.scale
-  most = (F64(raw) - range.zero + (range.zero_tolerance + 1.0)) * range.scale
-  least = (F64(raw) - range.zero - (range.zero_tolerance + 1.0)) * range.scale
+  signal = (raw - range.zero + deviation.counts) * range.scale
+  most = (raw - range.zero + (range.zero_tolerance + 1.0)) * range.scale
+  least = (raw - range.zero - (range.zero_tolerance + 1.0)) * range.scale
   prove signal.abs() <= 2e10 * range.scale
   prove most.abs() <= 2e10 * range.scale
   prove least.abs() <= 2e10 * range.scale

@@ -1,6 +1,7 @@
 // Gives raw readings to a selector that widens early.
 
-import autorange { Range, Selector, Settings, Status }
+import autorange { Range, Selector, Settings, Share, Status }
+import random
 
 fn signed(scales: [F64], low_limit: Int = -32_768, high_limit: Int = 32_767) -> List<Range> {
   scales.map(scale => Range { scale, low_limit, high_limit, settling: 2ms })
@@ -92,4 +93,75 @@ test "a mark doesn't count if a clip at that end would ask for nothing" {
   expect probe.give(3) == (:valid, none)
   expect probe.give(52_432) == (:valid, 1)
   expect probe.give(0) == (:clipped, 1)
+}
+
+// Returns the request once the same reading has spanned the hold time.
+fn Probe.hold(edit self, raw: Int) -> Size? {
+  for _ in 0..10 { _ = @give(raw) }
+  @give(raw).1
+}
+
+test "a narrower range has room only if the signal stays short of its marks" {
+  (widen_at, largest): (Share?, Int) = each((0.8, 2286), (none, 2858))
+  sign = each(1, -1)
+  var probe = Probe.new(1, two_ranges(), Settings { ..early, widen_at })
+  for _ in 0..10 { expect probe.hold(sign * (largest + 1)) is none }
+  expect probe.hold(sign * largest) == 0
+}
+
+test "a mark that doesn't count doesn't stop narrowing" {
+  var probe = Probe.new(3, dark_offset(), Settings { ..early, is_never_negative: true })
+  expect probe.hold(each(0, 3, 16)) == 0
+
+  probe = Probe.new(1, signed([1.0, 10.0], 0, 4095))
+  expect probe.hold(each(0, 1)) == 0
+}
+
+test "a one-sided range doesn't narrow to a mark that a third range makes count" {
+  var ranges = signed([1.0, 2.0, 20.0], 0, 4095)
+  ranges[0].zero = 10.0
+  ranges[2].low_limit = -4095
+  ranges[1].zero = 2.0
+  var probe = Probe.new(1, ranges)
+  expect probe.hold(1) is none
+  expect probe.hold(10) == 0
+}
+
+test "a list is refused if the marks leave a range that could never be used" {
+  ranges = signed([1.0, 200.0], -1000, 1000)
+  expect Selector.new(ranges, early) succeeds
+  expect Selector.new(ranges, Settings { ..early, widen_at: 0.5 }) fails :never_selected(0)
+}
+
+// Only readings of 2 or less fit the first range, and the second's bottom mark is at 1 or 2.5.
+test "so is one where each reading that fits is sent wider by its own range's mark" {
+  var ranges = signed([1.0, 100.0, 1000.0], -5000, 100)
+  ranges[1] = Range { ..ranges[1], zero: 5.0, low_limit: 0 }
+  expect Selector.new(ranges, early) succeeds
+  expect Selector.new(ranges, Settings { ..early, widen_at: 0.5 }) fails :never_selected(0)
+}
+
+type Percent = Int where 10 <= it <= 99
+
+test "hardware that's within its tolerances is never sent back to a mark" (
+  percent: Percent,
+  has_headroom: Bool,
+  seed: u32,
+) {
+  var rng = random.new(seed)
+  ranges = signed([1.0, 3.0, 30.0], -2048, 2047)
+  errors = ranges.map(_ => if rng.chance(0.5) { 1.0 } else { -1.0 })
+  share = F64(percent) / 100.0
+  settings = Settings { ..early, widen_at: share, headroom: if has_headroom { 0.1 } else { 0.0 } }
+  for step in -200..=200 {
+    signal = share * 2048.0 * F64(step) / 50.0
+    var probe = Probe.new(2, ranges, settings), range = 2
+    for _ in 0..3 {
+      counts = signal / (ranges[range].scale * (1.0 + 0.02 * errors[range])) - 2.0 * errors[range]
+      next = probe.hold(counts.round().to_int_clamped(-2048, 2047)) else break
+      expect next < range
+      range = next
+      probe = Probe.new(range, ranges, settings)
+    }
+  }
 }

@@ -36,11 +36,17 @@ fn PlainRange.signal(self, raw: Int) -> Int { (4 * raw - @zero) * @scale * 16 }
 // The least and greatest signals that could give a reading. It tries the hardware at each end of
 // each tolerance, rounding by a whole count either way.
 fn PlainRange.extremes(self, raw: Int) -> (Int, Int) {
+  (least, greatest) = @fine_extremes(32 * raw)
+  (least / 8, greatest / 8)
+}
+
+// The same for a position in 32nds of a count, with signals that are eight times as fine.
+fn PlainRange.fine_extremes(self, position: Int) -> (Int, Int) {
   var least = Int.max_value(), greatest = Int.min_value()
-  for counts in [raw - 1, raw + 1] {
+  for counts in [position - 32, position + 32] {
     for zero in [@zero - @zero_tolerance, @zero + @zero_tolerance] {
       for gain in [16 - @scale_tolerance, 16 + @scale_tolerance] {
-        signal = (4 * counts - zero) * @scale * gain
+        signal = (counts - 8 * zero) * @scale * gain
         least = min(least, signal)
         greatest = max(greatest, signal)
       }
@@ -106,6 +112,14 @@ fn Setup.fits(self, raw: Int, taken_on: Int, target: Int) -> Bool {
       and (@ignores_bottom(target)
         or share_a_floor
         or (raw > wide.low and least * growth > bottom * 8))
+      and if @share is some(share) {
+        greatest * growth < narrow.fine_extremes(narrow.mark(narrow.high, share)).0
+          and (@widened(target, [narrow.low]) is none
+            or (raw > wide.low
+              and least * growth > narrow.fine_extremes(narrow.mark(narrow.low, share)).1))
+      } else {
+        true
+      }
   })
 }
 
@@ -334,12 +348,13 @@ fn DrawnSetup.setup(self) -> Setup {
   }
 }
 
-// Returns the first range that no reading on the next one would fit. If its bottom is ignored,
-// the reading has to be one that the dark or some light would give.
+// Returns the first range that no reading on the next one would fit, without reaching that one's
+// marks. If its bottom is ignored, the reading has to be one that the dark or some light would
+// give.
 fn Setup.never_selected(self) -> Int? {
   for target in 0..@ranges.size - 1 {
     dark = @ranges[target + 1].dark()
-    raws = @fitting_raws(target + 1, target)
+    raws = @fitting_raws(target + 1, target).filter(raw => @widened_early(target + 1, raw) is none)
     if not raws.any(raw => raw >= dark or not @ignores_bottom(target)) { return target }
   }
 
