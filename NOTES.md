@@ -94,6 +94,9 @@
   readings vary, the signal is within half the wider range's `noise` of the edge of fitting the range in question, and
   the two ranges already agree that closely. That goes for a switch that I chose myself too, but never for one to a
   wider range. If my signal is only ever there, a smaller mismatch isn't learned.
+- Noise can also decide which reading reaches a mark. So a switch to a wider range isn't learned from if the readings
+  vary, the run before it averages within `noise` of a mark that counts, and noise could explain the step. That's up to
+  half the wider range's `noise`, or 8 standard deviations of the comparison if that's more.
 - Telling an error in scale from one in zero takes comparisons at clearly different signals. Two signals count as the
   same if they're within 16 standard deviations of a comparison, which is about 6 counts of the wider range when it's
   quiet.

@@ -1,11 +1,13 @@
-// Finds the comparisons that noise has biased, by deciding which range came next.
+// Finds the comparisons that noise has biased, by deciding which range came next, or when.
 //
 // Near the edge of fitting a range, a noisy signal goes there when its readings happen to be low,
 // and to the next wider one when they happen to be high. Those errors never average away, and they
-// look just like a mismatch between the two.
+// look just like a mismatch between the two. Likewise, a signal that creeps up to a mark leaves its
+// range on a reading that happens to be high.
 
+import ./estimate { outlier_limit }
 import ./learning { Calibration }
-import ./ranges { Outlook, Range, has_room }
+import ./ranges { Outlook, Range, has_room, is_near_mark }
 import ./steady { Comparison }
 
 // A difference that's too large to be noise is always worth learning, so it doesn't count.
@@ -19,7 +21,12 @@ pub fn is_biased(
   require calibrations.size == ranges.size
 
   Comparison { before, after, is_noisy, .. } = comparison
-  if not is_noisy or after.range >= before.range { return false }
+  if not is_noisy { return false }
+  if after.range >= before.range {
+    step = calibrations[after.range].value(after.raw) - calibrations[before.range].value(before.raw)
+    return is_near_mark(ranges, before.range, before.raw, outlook)
+      and step.abs() <= most_from_noise(comparison, ranges[after.range])
+  }
 
   // The level is taken from the finer range, or this test would pick readings by their noise too.
   wide = ranges[before.range]
@@ -33,6 +40,12 @@ pub fn is_biased(
   }
 
   false
+}
+
+// The largest step that noise could make, in common units. Any that got past this would be the most
+// misleading of all, so it allows for a run that happens to look half as noisy as it is.
+fn most_from_noise(comparison: Comparison, wide: Range) -> F64 {
+  max(wide.noise / 2.0 * wide.scale, 2.0 * outlier_limit * comparison.variance.sqrt())
 }
 
 // Whether the narrow range has room for some of the noisy readings of a level, and not for others.

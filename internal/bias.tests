@@ -56,3 +56,24 @@ test "a comparison is kept if it's quiet, widens, or shows more than noise could
   expect not is_left_out(Comparison { ..on_edge, before: on_edge.after, after: on_edge.before })
   expect not is_left_out(from_widest(1, 283.0, error: each(-4.1, 4.1)))
 }
+
+// The top mark is at 16,383.5 counts, and the wider range's reading is out by `error`.
+fn is_left_out_widening(level: F64, error: F64 = 0.0, is_noisy: Bool = true) -> Bool {
+  comparison = Comparison {
+    before: Level { range: 0, raw: level },
+    after: Level { range: 1, raw: level / 10.0 + error },
+    variance: 16.0,
+    is_noisy,
+  }
+
+  outlook = Outlook { headroom: 0.1, widen_at: 0.5 }
+  is_biased(comparison, Learner.new(four_ranges()).calibrations, four_ranges(), outlook)
+}
+
+test "widening from within the noise of a mark is biased, unless it's quiet or shows more" {
+  sign = each(1.0, -1.0)
+  expect is_left_out_widening(sign * each(16_376.0, 16_391.0), error: each(-3.9, 3.9))
+  expect not is_left_out_widening(sign * each(16_375.0, 16_393.0))
+  expect not is_left_out_widening(sign * 16_383.0, error: each(-4.1, 4.1))
+  expect not is_left_out_widening(sign * 16_383.0, is_noisy: false)
+}

@@ -68,3 +68,15 @@ fn is_at_bottom_mark(ranges: [Range], index: Size, raw: Int, outlook: Outlook) -
   ranges[index].limit_neared_by(raw, share) == ranges[index].low_limit
     and bottom_mark_counts(ranges, index, outlook.is_never_negative)
 }
+
+// Whether a level is so near a mark that counts that noise decides which reading reaches it. The
+// range isn't the widest.
+pub fn is_near_mark(ranges: [Range], index: Size, level: F64, outlook: Outlook) -> Bool {
+  require index < ranges.size
+
+  share = outlook.widen_at else return false
+  range = ranges[index]
+  (level - range.mark(range.high_limit, share)).abs() <= range.noise
+    or ((level - range.mark(range.low_limit, share)).abs() <= range.noise
+      and bottom_mark_counts(ranges, index, outlook.is_never_negative))
+}
