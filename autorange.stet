@@ -13,7 +13,7 @@ import ./internal/headroom { Headroom, Observation, all_fit_from, has_fitted_sin
 import ./internal/learning { Learner }
 import ./internal/ranges as hardware { Outlook, check_ranges, finest_with_room, mark_slack }
 import ./internal/repeats { Repeats }
-import ./internal/steady { Watcher, ends_with_steady_runs }
+import ./internal/steady { Watcher, ends_with_usable_runs }
 import ./internal/timeline { Switch, Timeline, is_in_force }
 
 pub type Range = hardware.Range
@@ -58,6 +58,9 @@ pub data Settings {
   // How far from its zero to a limit a reading has to be to ask for a wider range, so that 0.8 is
   // 80% of the way. With none, it has to clip.
   widen_at: Share? = none,
+  // Whether the signal moves smoothly, so that straight runs can be compared as well as steady
+  // ones.
+  is_smooth: Bool = false,
 }
 
 fn Settings.outlook(self) -> Outlook {
@@ -91,6 +94,7 @@ pub type Selector {
       and identical(@learner, old @learner)
   }
   claim @watcher.run_length == @settings.steady_readings
+  claim @watcher.is_smooth == @settings.is_smooth
   claim @timeline.range_count == @ranges.size
   claim if @requested is some(range) { range < @ranges.size and @timeline.is_caught_up() }
   claim if @is_early { @widening_to() is not none }
@@ -135,7 +139,7 @@ pub fn Selector.new(take ranges: List<Range>, settings: Settings) -> Selector fa
   Selector {
     timeline: Timeline.new(ranges.size),
     headroom: Headroom.new(ranges),
-    watcher: Watcher.new(settings.steady_readings),
+    watcher: Watcher.new(settings.steady_readings, settings.is_smooth),
     repeats: Repeats.new(),
     learner: Learner.new(ranges),
     requested: ranges.size - 1,
@@ -203,14 +207,14 @@ pub fn Selector.read(edit self, raw: Int, at: Duration) -> Reading fails Refusal
     }
   }
 
-  // Only a comparison changes a calibration: this reading completes a steady run, straight after
-  // one on another range.
+  // Only a comparison changes a calibration: this reading completes a steady run, just after one on
+  // another range. If the signal is smooth, either may be a straight run instead.
   claim if succeeds and not identical(@learner, old @learner) {
     @learner.compared.last() is some(comparison)
       and identical(@learner.compared, old @learner.compared + [comparison])
-      and ends_with_steady_runs(
+      and ends_with_usable_runs(
         @watcher.unbroken, @settings.steady_readings, comparison.before.range,
-        comparison.after.range, @ranges,
+        comparison.after.range, @ranges, @settings.is_smooth,
       )
   }
 

@@ -24,7 +24,7 @@ pub fn is_biased(
   if not is_noisy { return false }
   if after.range >= before.range {
     step = calibrations[after.range].value(after.raw) - calibrations[before.range].value(before.raw)
-    return is_near_mark(ranges, before.range, before.raw, outlook)
+    return is_near_mark(ranges, before.range, before.raw - comparison.travel, outlook)
       and step.abs() <= most_from_noise(comparison, ranges[after.range])
   }
 

@@ -1,5 +1,7 @@
 // Watches for a steady run of valid readings on each side of a switch, and works out what the two
-// ranges read for the same signal.
+// ranges read for the same signal. If the signal is smooth, a straight run will do too.
+
+part straight
 
 import ./headroom { Observation }
 import ./ranges { Range }
@@ -20,6 +22,14 @@ pub data Comparison {
   is_noisy: Bool = false,
   // The variance of the wider range's readings, in counts.
   scatter: F64 = 0.0,
+  // The rest are 0 unless the levels are where two lines lead. This is how many counts the first
+  // line moved from the mean of its run.
+  travel: F64 = 0.0,
+  // How much allowing for a bend raised the wider range's value above the finer one's.
+  bend: F64 = 0.0,
+  // If each reading may be a count out, steady levels may differ by a count of each range. Lines
+  // may differ by this much more. Like the bend, it's in common units.
+  leverage: F64 = 0.0,
 }
 
 pub fn Comparison.finer(self) -> Level {
@@ -39,6 +49,7 @@ pub spec fn Comparison.is_among(self, range_count: Int) -> Bool {
 
 pub type Watcher {
   pub readonly run_length: RunLength,
+  pub readonly is_smooth: Bool,
   // The latest valid readings, which are all from one range.
   recent: Deque<Observation> = Deque(),
   // The last readings on the previous range, until there are enough new ones to compare them with.
@@ -53,7 +64,9 @@ pub type Watcher {
   }
   claim is_on_one_range(@previous) and is_on_one_range(@recent.items())
 
-pub fn Watcher.new(run_length: RunLength) -> Watcher { Watcher { run_length } }
+pub fn Watcher.new(run_length: RunLength, is_smooth: Bool = false) -> Watcher {
+  Watcher { run_length, is_smooth }
+}
 
 // Forgets the readings so far, since the signal is known to have moved.
 pub fn Watcher.interrupt(edit self) {
@@ -64,7 +77,7 @@ pub fn Watcher.interrupt(edit self) {
   @unbroken = proof_only([])
 }
 
-// Returns a comparison if this reading completes a steady run that follows one on another range.
+// Returns a comparison if this reading completes a usable run that follows one on another range.
 pub fn Watcher.add(edit self, observation: Observation, ranges: [Range]) -> Comparison? {
   proved require is_valid(observation, ranges) and @holds_only_valid(ranges)
 
@@ -75,7 +88,9 @@ pub fn Watcher.add(edit self, observation: Observation, ranges: [Range]) -> Comp
 
   claim @unbroken == old @unbroken + [observation]
   claim if result is some(found) {
-    ends_with_steady_runs(@unbroken, @run_length, found.before.range, found.after.range, ranges)
+    ends_with_usable_runs(
+      @unbroken, @run_length, found.before.range, found.after.range, ranges, @is_smooth,
+    )
   }
 
   @unbroken = proof_only(@unbroken + [observation])
@@ -87,13 +102,18 @@ pub fn Watcher.add(edit self, observation: Observation, ranges: [Range]) -> Comp
   @recent.push_back(observation)
   if @recent.size < @run_length or @previous.is_empty() { return none }
 
-  // Only the first run after a switch is tried, since the signal has moved if that isn't steady.
+  // Only the first run after a switch is tried, since the signal has moved if that isn't usable.
   before = replace(edit @previous, [])
   if before.size < @run_length { return none }
-  compare(before, (copy @recent).into_list(), ranges)
+  compare(before, (copy @recent).into_list(), ranges, @is_smooth)
 }
 
-fn compare(before: [Observation], after: [Observation], ranges: [Range]) -> Comparison? {
+fn compare(
+  before: [Observation],
+  after: [Observation],
+  ranges: [Range],
+  is_smooth: Bool,
+) -> Comparison? {
   require before.size >= 2, after.size >= 2
 
   // Every comparison is made here, so nothing is ever learned from a clipped or unsettled reading.
@@ -104,12 +124,24 @@ fn compare(before: [Observation], after: [Observation], ranges: [Range]) -> Comp
   }
 
   claim if result is not none {
-    spans_at_most(before, ranges[before[0].range].noise)
-      and spans_at_most(after, ranges[after[0].range].noise)
+    is_usable(before, ranges[before[0].range], is_smooth)
+      and is_usable(after, ranges[after[0].range], is_smooth)
   }
 
   old_range = ranges[before[0].range]
   new_range = ranges[after[0].range]
+  is_noisy = varies(before) or varies(after)
+
+  // Steady runs are followed by their lines too, since a signal is steadiest where it turns round.
+  if is_smooth
+      and is_noisy
+      and (is_steady(before, old_range) or is_straight(before, old_range))
+      and (is_steady(after, new_range) or is_straight(after, new_range))
+      and Line.through(before) is some(old_line)
+      and Line.through(after) is some(new_line) {
+    return compare_lines(old_line, new_line, old_range, new_range)
+  }
+
   if not is_steady(before, old_range) or not is_steady(after, new_range) { return none }
 
   // A slow drift passes for steady, and it's usually what caused the switch. Left in, it would bias
@@ -135,7 +167,7 @@ fn compare(before: [Observation], after: [Observation], ranges: [Range]) -> Comp
     before: Level { range: before[0].range, raw: old_run.mean_raw + old_shift },
     after: Level { range: after[0].range, raw: new_run.mean_raw + new_shift },
     variance: old_run.mean_variance + new_run.mean_variance + gap * gap * slope_variance,
-    is_noisy: varies(before) or varies(after),
+    is_noisy,
     scatter: if is_narrowing { old_run.scatter } else { new_run.scatter },
   }
 }
@@ -222,25 +254,30 @@ pub spec fn is_valid(observation: Observation, ranges: [Range]) -> Bool {
     and ranges[observation.range].low_limit < observation.raw < ranges[observation.range].high_limit
 }
 
-// Whether the last readings are a steady run on one range, and then a steady run on another.
-pub spec fn ends_with_steady_runs(
+// Whether the last readings are a usable run on one range, and then a usable run on another.
+pub spec fn ends_with_usable_runs(
   readings: [Observation],
   length: Int,
   before: Int,
   after: Int,
   ranges: [Range],
+  is_smooth: Bool,
 ) -> Bool {
   switch = readings.size - length
   before != after
     and 0 < length <= switch
-    and is_steady_on(readings[switch - length..switch], before, ranges)
-    and is_steady_on(readings[switch..], after, ranges)
+    and is_usable_on(readings[switch - length..switch], before, ranges, is_smooth)
+    and is_usable_on(readings[switch..], after, ranges, is_smooth)
 }
 
-spec fn is_steady_on(run: [Observation], range: Int, ranges: [Range]) -> Bool {
+spec fn is_usable_on(run: [Observation], range: Int, ranges: [Range], is_smooth: Bool) -> Bool {
   0 <= range < ranges.size
     and (every observation in run { observation.range == range })
-    and spans_at_most(run, ranges[range].noise)
+    and is_usable(run, ranges[range], is_smooth)
+}
+
+spec fn is_usable(run: [Observation], range: Range, is_smooth: Bool) -> Bool {
+  spans_at_most(run, range.noise) or (is_smooth and is_straight(run, range))
 }
 
 spec fn spans_at_most(run: [Observation], counts: F64) -> Bool {

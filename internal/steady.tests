@@ -142,3 +142,53 @@ test "on average a drift leaves no difference, however little of it the wider ra
   expect weight > 0.0
   expect (total / weight).abs() <= 4.0 / weight.sqrt() + 0.025 * F64(8 + pause)
 }
+
+// Returns the comparison of two runs of a smooth signal, which start 20 ms apart.
+fn smoothly(first: Size, before: [Int], after: [Int]) -> Comparison? {
+  var watcher = Watcher.new(RunLength(before.size), is_smooth: true)
+  _ = watcher.feed(first, before, 0s)
+  watcher.feed(if first == 0 { 1 } else { 0 }, after, 20ms).first()
+}
+
+test "straight runs are compared where their lines meet, each in its own counts" {
+  found = smoothly(0, [100, 120, 140], [55, 58, 61]) else panic("expected one")
+  expect found.before.raw.is_near(320.0, 1e-9) and found.after.raw.is_near(28.0, 1e-9)
+  expect found.travel.is_near(200.0, 1e-9) and found.scatter <= 1e-9
+}
+
+test "a straight run's differences from its line may span exactly the noise" {
+  (slope, off) = (each(-300..=300), each(-9, -8, 8, 9))
+  run = [-slope, off, slope]
+  expect (smoothly(0, run, [0, 0, 0]) is not none) == (off.abs() == 8)
+  expect (smoothly(0, [0, 0, 0], run) is not none) == (off.abs() == 8)
+}
+
+test "a steady run is compared even if it isn't straight" {
+  run = [0, 8, 0, 8]
+  expect not is_straight(
+    List.filled_by(4, i => Observation { raw: run[i], at: i * 1ms, range: 0, is_settled: true }),
+    two_ranges()[0],
+  )
+
+  expect smoothly(0, run, [0, 10, 20, 30]) is not none
+}
+
+test "a line goes by the readings' times, and not by their order" {
+  (raws, is_line) = each(([0, 50, 500], true), ([0, 250, 500], false))
+  times = [0ms, 1ms, 10ms]
+  run = List.filled_by(3, i => Observation {
+    raw: raws[i],
+    at: times[i],
+    range: 0,
+    is_settled: true,
+  })
+
+  expect is_straight(run, Range { ..two_ranges()[0], noise: 0.0 }) == is_line
+}
+
+test "a run that takes no time has no line, so it has to be steady" {
+  (last, is_compared) = each((501, true), (520, false))
+  var watcher = Watcher.new(3, is_smooth: true)
+  _ = watcher.feed(0, [500, 500, last], 0s, step: 0s)
+  expect watcher.feed(1, [50, 50, 50], 10ms).is_empty() != is_compared
+}

@@ -10,6 +10,7 @@ fn ranges_of(scales: [F64], settling: Duration = 2ms) -> List<Range> {
 fn two_ranges(settling: Duration = 2ms) -> List<Range> { ranges_of([0.0001, 0.001], settling) }
 
 const early = Settings { hold: 10ms, widen_at: 0.8 }
+const following = Settings { ..early, is_smooth: true }
 
 type Meter {
   selector: Selector,
@@ -90,4 +91,77 @@ test "a real mismatch is still learned where a noisy signal creeps past a mark" 
   meter.switch_to(0)
   _ = meter.run_to(1000, seconds => 2.62 + 0.005 * seconds)
   expect meter.comparisons() == [1, 1] and meter.apart() <= 0.001
+}
+
+fn rising(seconds: F64) -> F64 { 2.0 + seconds }
+
+// The second range reads 1% high.
+fn mismatched(settings: Settings, settling: Duration = 2ms) -> Meter {
+  var meter = Meter.new(two_ranges(settling), settings)
+  meter.true_scales[1] = 0.00099
+  meter.switch_to(0)
+  meter
+}
+
+test "a rising signal never clips, and the ranges are matched on its way" {
+  var meter = mismatched(following)
+  last = meter.run_to(3000, rising)
+  expect meter.clipped == 0 and meter.comparisons() == [1, 1]
+  expect last.status == :valid and 5.02 <= last.value <= 5.03
+}
+
+test "that takes both settings" {
+  (settings, clipped) = each((early, 0), (Settings { ..following, widen_at: none }, 1))
+  var meter = mismatched(settings)
+  expect meter.run_to(3000, rising).value.is_near(5.051, 1e-9)
+  expect meter.clipped == clipped and meter.comparisons() == [0, 0]
+}
+
+test "one reading that's off the line spoils the comparison" {
+  var meter = mismatched(following), valid = 0
+  while valid < 3 {
+    reading = meter.read(rising)
+    if reading.range == 1 and reading.status == :valid { valid += 1 }
+  }
+
+  _ = meter.read(seconds => rising(seconds) + 20.0 * 0.00099)
+  expect meter.run_to(3000, rising).value.is_near(5.051, 1e-9)
+  expect meter.comparisons() == [0, 0]
+}
+
+test "with no share, a smooth signal is compared when it narrows or is switched by hand" {
+  var meter = mismatched(Settings { ..following, widen_at: none })
+  _ = meter.run_to(100, rising)
+  meter.switch_to(1)
+  _ = meter.run_to(111, rising)
+  expect meter.comparisons() == [1, 1] and meter.apart() <= 0.001
+  expect meter.run_to(200, rising).range == 0 and meter.comparisons() == [2, 2]
+}
+
+// It grows from 0.5 V to 200 V in 10 s, and falls back the same way.
+fn sweeping(seconds: F64) -> F64 {
+  0.5 * 400.0.pow(1.0 - (1.0 - 2.0 * (seconds / 20.0 - (seconds / 20.0).floor())).abs())
+}
+
+fn swept(settings: Settings, seed: u32) -> Meter {
+  var meter = Meter.new(ranges_of([0.0001, 0.001, 0.01]), settings, noise: 0.7, seed: seed)
+  meter.true_scales = [0.0001, 0.001012, 0.00989]
+  _ = meter.run_to(39_999, sweeping)
+  meter
+}
+
+test "sweeps across three ranges match them all, without a clip" (seed: u32) {
+  var meter = swept(following, seed)
+  while meter.ms < 60_000 {
+    _ = meter.read(sweeping)
+    expect meter.apart() <= 0.002
+  }
+
+  expect meter.clipped == 0
+}
+
+test "with neither setting, they clip and teach nothing" {
+  var meter = swept(Settings { hold: 10ms }, 1)
+  _ = meter.run_to(60_000, sweeping)
+  expect meter.clipped == 6 and meter.apart().is_near(0.023, 0.0005)
 }

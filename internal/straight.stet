@@ -1,0 +1,126 @@
+// Compares two runs of a smooth signal, by following each one's line to a time between them.
+//
+// An even bend leaves both lines equally far from the signal there, so it cancels out. And each
+// range's movement is in its own counts, so it doesn't depend on the scales that are in question.
+
+part of steady
+
+// A reading, measured from the mean time and the mean reading of its run.
+data Point { seconds: F64, counts: F64 }
+
+// The least-squares line through a run. Its slope is in counts for each second.
+data Line {
+  range: Size,
+  start: Duration,
+  mean_seconds: F64,
+  mean_raw: F64,
+  points: List<Point>,
+  time_squares: F64,
+  slope: F64,
+}
+
+// Returns none if no time passed during the run.
+fn Line.through(run: [Observation]) -> Line? {
+  first = try run.first()
+  size = F64(run.size)
+
+  // Counting from the first reading keeps floats from losing the small differences of large ones.
+  offsets = run.map(observation => Point {
+    seconds: (observation.at - first.at).float_seconds(),
+    counts: F64(observation.raw) - F64(first.raw),
+  })
+
+  mean_seconds = offsets.sum(point => point.seconds) / size
+  mean_counts = offsets.sum(point => point.counts) / size
+  points = offsets.map(point => Point {
+    seconds: point.seconds - mean_seconds,
+    counts: point.counts - mean_counts,
+  })
+
+  time_squares = points.sum(point => point.seconds * point.seconds)
+  if time_squares == 0.0 { return none }
+  Line {
+    range: first.range,
+    start: first.at,
+    mean_seconds,
+    mean_raw: F64(first.raw) + mean_counts,
+    slope: points.sum(point => point.seconds * point.counts) / time_squares,
+    points,
+    time_squares,
+  }
+}
+
+fn Line.difference(self, point: Point) -> F64 { point.counts - @slope * point.seconds }
+
+// Whether a run's differences from its line span no more than its range's noise.
+fn is_straight(run: [Observation], range: Range) -> Bool {
+  line = Line.through(run) else return false
+  var lowest = 0.0, highest = 0.0, furthest = 0.0
+  for point in line.points {
+    lowest = min(lowest, line.difference(point))
+    highest = max(highest, line.difference(point))
+    furthest = max(furthest, point.counts.abs())
+  }
+
+  // Readings are whole numbers, so a tie does happen, and floats mustn't decide it.
+  highest - lowest <= range.noise + 1e-13 * furthest
+}
+
+// The variance of the readings around the line, in counts. Any two are on a line, so there it's
+// taken from the description.
+fn Line.scatter(self, range: Range) -> F64 {
+  if @points.size <= 2 { return (range.noise / 4.0).powi(2) }
+  @points.sum(point => @difference(point).powi(2)) / F64(@points.size - 2)
+}
+
+// Where a run leads, and how much the errors in its readings matter there.
+data Projection {
+  level: Level,
+  // These are in common units, and mean what they do in a Comparison.
+  variance: F64,
+  leverage: F64,
+}
+
+// Follows the line for some seconds from the middle of its run.
+fn Line.project(self, seconds: F64, range: Range) -> Projection {
+  size = F64(@points.size)
+  var travel = 0.0, squares = 0.0, total_weight = 0.0
+  for point in @points {
+    weight = seconds * point.seconds / @time_squares
+    travel += weight * point.counts
+    squares += weight * weight
+    total_weight += (1.0 / size + weight).abs()
+  }
+
+  scatter = @scatter(range)
+  variance = scatter / size + rounding_variance + (scatter + rounding_variance) * squares
+  Projection {
+    level: Level { range: @range, raw: @mean_raw + travel },
+    variance: variance * range.scale * range.scale,
+    leverage: (total_weight - 1.0) * range.scale,
+  }
+}
+
+fn compare_lines(before: Line, after: Line, old_range: Range, new_range: Range) -> Comparison {
+  claim result.before.range == before.range and result.after.range == after.range
+
+  is_narrowing = before.range > after.range
+  (finer, fine) = if is_narrowing { (after, new_range) } else { (before, old_range) }
+  (wider, wide) = if is_narrowing { (before, old_range) } else { (after, new_range) }
+  gap = (wider.start - finer.start).float_seconds() + wider.mean_seconds - finer.mean_seconds
+  (on_finer, on_wider) = (finer.project(gap / 2.0, fine), wider.project(-gap / 2.0, wide))
+
+  movement = (on_finer.level.raw - finer.mean_raw) * fine.scale
+    - (on_wider.level.raw - wider.mean_raw) * wide.scale
+  (first, second) = if is_narrowing { (on_wider, on_finer) } else { (on_finer, on_wider) }
+  Comparison {
+    before: first.level,
+    after: second.level,
+    variance: first.variance + second.variance,
+    is_noisy: true,
+    scatter: wider.scatter(wide),
+    travel: first.level.raw - before.mean_raw,
+    bend: finer.slope * gap * fine.scale - movement,
+    leverage: first.leverage + second.leverage,
+  }
+}
