@@ -94,6 +94,10 @@
   readings vary, the signal is within half the wider range's `noise` of the edge of fitting the range in question, and
   the two ranges already agree that closely. That goes for a switch that I chose myself too, but never for one to a
   wider range. If my signal is only ever there, a smaller mismatch isn't learned.
+- With `is_smooth`, any two runs whose readings vary are compared by their lines, even steady ones. Rounding and
+  nonlinearity count for more there, by as much as following the lines magnifies them, and so does noise.
+- A bend is allowed for as if it were even, and that may be out by twice the allowance. So if the bend is clearly more
+  than noise, a step that this and rounding could explain isn't learned from, or counted in `comparisons`.
 - Noise can also decide which reading reaches a mark. So a switch to a wider range isn't learned from if the readings
   vary, the run before it averages within `noise` of a mark that counts, and noise could explain the step. That's up to
   half the wider range's `noise`, or 8 standard deviations of the comparison if that's more.
@@ -107,7 +111,8 @@
   adds up to in that time is learned as a mismatch.
 - Calibrations that I put in the next run's ranges are a new description, so the tolerances count from them.
 - A valid value can move by a small step when a comparison is learned, which is `steady_readings` into the new range.
-- Two ranges stay exactly as described while they differ by no more than rounding, which is half a count of each.
+- Two ranges stay exactly as described while they differ by no more than rounding, which is half a count of each,
+  or than a bend could explain.
 - If the wider range has under about half a count of noise, it rounds a level the same way every time. So a level that
   has been learned from isn't learned from again, or counted in `comparisons`, unless its differences go beyond
   rounding. A step that rounding could explain may stay there. Levels within half a count of the wider range are the

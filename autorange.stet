@@ -8,7 +8,7 @@ pub module
 
 must only panic explicitly
 
-import ./internal/bias { is_biased }
+import ./internal/bias { is_biased, is_too_bent }
 import ./internal/headroom { Headroom, Observation, all_fit_from, has_fitted_since, would_fit }
 import ./internal/learning { Learner }
 import ./internal/ranges as hardware { Outlook, check_ranges, finest_with_room, mark_slack }
@@ -329,6 +329,7 @@ pub fn Selector.read(edit self, raw: Int, at: Duration) -> Reading fails Refusal
   match status {
     :valid => if @watcher.add(observation, @ranges) is some(comparison)
         and not is_biased(comparison, @learner.calibrations, @ranges, outlook)
+        and not is_too_bent(comparison, @learner.step(comparison), @ranges)
         and @repeats.admit(comparison, @learner, @ranges) {
       @learner.learn(comparison, @ranges)
     }

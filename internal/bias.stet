@@ -1,9 +1,10 @@
-// Finds the comparisons that noise has biased, by deciding which range came next, or when.
+// Finds the comparisons that are biased, by a bend or by noise that decided a switch.
 //
 // Near the edge of fitting a range, a noisy signal goes there when its readings happen to be low,
 // and to the next wider one when they happen to be high. Those errors never average away, and they
 // look just like a mismatch between the two. Likewise, a signal that creeps up to a mark leaves its
-// range on a reading that happens to be high.
+// range on a reading that happens to be high. And a signal that repeats bends the same way each
+// time.
 
 import ./estimate { outlier_limit }
 import ./learning { Calibration }
@@ -31,7 +32,9 @@ pub fn is_biased(
   // The level is taken from the finer range, or this test would pick readings by their noise too.
   wide = ranges[before.range]
   level = calibrations[before.range].raw(calibrations[after.range].value(after.raw))
-  if (before.raw - level).abs() > wide.noise / 2.0 { return false }
+  if (before.raw - level).abs() > wide.noise / 2.0 * (1.0 + comparison.leverage / wide.scale) {
+    return false
+  }
 
   // The edge of the next range doesn't count. There's no other to go to, and a signal that falls
   // slowly is only ever compared there.
@@ -40,6 +43,16 @@ pub fn is_biased(
   }
 
   false
+}
+
+// Whether the signal clearly bent, and by so much that the step may only be what's left of that.
+pub fn is_too_bent(comparison: Comparison, step: F64, ranges: [Range]) -> Bool {
+  require comparison.before.range < ranges.size, comparison.after.range < ranges.size
+
+  // The bend is judged by the step that the finer range's line leaves. The wider one's slope has
+  // most of the noise, so going by that would keep just the comparisons where it's out one way.
+  (step - comparison.bend).abs() > outlier_limit * comparison.variance.sqrt()
+    and comparison.could_explain(step, ranges)
 }
 
 // The largest step that noise could make, in common units. Any that got past this would be the most

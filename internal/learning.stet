@@ -239,8 +239,8 @@ fn Learner.recalibrate(edit self, group: Size, ranges: [Range]) {
   }
 }
 
-// Whether both ranges are still as described, and differ by no more than rounding. A quiet signal
-// is rounded the same way every time, so that would otherwise add up to a mismatch.
+// Whether both ranges are still as described, and differ by no more than rounding or a bend could
+// make them. Those can be the same every time, so they would otherwise add up to a mismatch.
 fn Learner.bears_out_description(self, comparison: Comparison, ranges: [Range]) -> Bool {
   require comparison.before.range < ranges.size, comparison.after.range < ranges.size
   require @calibrations.size == ranges.size
@@ -252,7 +252,8 @@ fn Learner.bears_out_description(self, comparison: Comparison, ranges: [Range]) 
   }
 
   difference = described_value(before, ranges) - described_value(after, ranges)
-  could_be_rounding(difference, ranges[before.range].scale, ranges[after.range].scale)
+  (first, second) = (ranges[before.range].scale, ranges[after.range].scale)
+  could_be_rounding(difference, first, second) or comparison.could_explain(difference, ranges)
 }
 
 // Levels are means of whole numbers, so a tie does happen, and floats mustn't decide it.

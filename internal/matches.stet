@@ -156,7 +156,9 @@ pub fn Step.counts(self) -> F64 {
   @signal.abs() / max(@wide_count, @comparison.variance.sqrt() / 3.0)
 }
 
-fn Step.nonlinearity(self) -> F64 { level_error * (@fine_count + @wide_count) }
+fn Step.nonlinearity(self) -> F64 {
+  level_error * (@fine_count + @wide_count + @comparison.leverage)
+}
 
 // Whether it's within a limit, apart from so many standard deviations of noise.
 fn Step.is_within(self, limit: F64, deviations: F64) -> Bool {

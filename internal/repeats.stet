@@ -59,7 +59,7 @@ pub fn Repeats.admit(edit self, comparison: Comparison, learner: Learner, ranges
   visit.mean_scatter += (comparison.scatter - visit.mean_scatter) / visit.runs
 
   // A large change shows at once, and a small one once it has added up to more than noise could.
-  rounding = 0.5 * fine_count + 0.5 * wide_count
+  rounding = 0.5 * fine_count + 0.5 * wide_count + 0.5 * comparison.leverage
   total = visit.unexplained + learner.step(comparison)
   excess = total - min(max(total, -rounding), rounding)
 

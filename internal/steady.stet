@@ -43,6 +43,15 @@ pub fn Comparison.wider(self) -> Level {
 // The two ranges, with the finer first.
 pub fn Comparison.pair(self) -> (Size, Size) { (@finer().range, @wider().range) }
 
+// Whether a step could be only rounding, and an error in the allowance for a bend. A sharp corner
+// between the runs can leave that out by up to twice its own size.
+pub fn Comparison.could_explain(self, step: F64, ranges: [Range]) -> Bool {
+  require @before.range < ranges.size, @after.range < ranges.size
+
+  rounding = 0.5 * (ranges[@before.range].scale + ranges[@after.range].scale + @leverage)
+  step.abs() <= rounding + 2.0 * @bend.abs()
+}
+
 pub spec fn Comparison.is_among(self, range_count: Int) -> Bool {
   @before.range < range_count and @after.range < range_count
 }

@@ -1,6 +1,7 @@
 // Runs a simulated voltmeter on signals that move across its ranges.
 
 import autorange { Range, Reading, Selector, Settings }
+import math { tau }
 import random
 
 fn ranges_of(scales: [F64], settling: Duration = 2ms) -> List<Range> {
@@ -138,10 +139,11 @@ test "with no share, a smooth signal is compared when it narrows or is switched 
   expect meter.run_to(200, rising).range == 0 and meter.comparisons() == [2, 2]
 }
 
+// Goes evenly from 0 to 1 and back in each cycle.
+fn triangle(cycles: F64) -> F64 { 1.0 - (1.0 - 2.0 * (cycles - cycles.floor())).abs() }
+
 // It grows from 0.5 V to 200 V in 10 s, and falls back the same way.
-fn sweeping(seconds: F64) -> F64 {
-  0.5 * 400.0.pow(1.0 - (1.0 - 2.0 * (seconds / 20.0 - (seconds / 20.0).floor())).abs())
-}
+fn sweeping(seconds: F64) -> F64 { 0.5 * 400.0.pow(triangle(seconds / 20.0)) }
 
 fn swept(settings: Settings, seed: u32) -> Meter {
   var meter = Meter.new(ranges_of([0.0001, 0.001, 0.01]), settings, noise: 0.7, seed: seed)
@@ -164,4 +166,73 @@ test "with neither setting, they clip and teach nothing" {
   var meter = swept(Settings { hold: 10ms }, 1)
   _ = meter.run_to(60_000, sweeping)
   expect meter.clipped == 6 and meter.apart().is_near(0.023, 0.0005)
+}
+
+// Runs on to a time, and returns the furthest that the scales were apart on the way.
+fn Meter.furthest_apart(edit self, last_ms: Int, signal: fn(F64) -> F64) -> F64 {
+  var furthest = @apart()
+  while @ms <= last_ms {
+    if @read(signal).status == :settling { furthest = max(furthest, @apart()) }
+  }
+
+  max(furthest, @apart())
+}
+
+fn sine(seconds: F64, peak: F64, period: F64) -> F64 { peak * (tau * seconds / period).sin() }
+
+// The longer periods bend by about as much as the noise can hide.
+test "a sine wave's bend doesn't add up to a mismatch" {
+  period = each(1.5, 2.0, 2.5, 3.0, 4.0)
+  var meter = Meter.new(two_ranges(20ms), following, noise: 0.7, seed: u32(each(0..4)))
+  _ = meter.run_to(15_000, seconds => sine(seconds, 3.0, period))
+  expect meter.furthest_apart(150_000, seconds => sine(seconds, 3.0, period)) <= 0.001
+}
+
+test "a mismatch that's larger than the bend could explain is learned from it" (seed: u32) {
+  var meter = Meter.new(two_ranges(20ms), following, noise: 0.7, seed: seed)
+  meter.true_scales = [0.0001 * 1.01, 0.001 * 0.99]
+  _ = meter.run_to(5000, seconds => sine(seconds, 3.0, 2.0))
+  expect meter.apart() <= 0.004
+}
+
+// The peaks are from just past the mark to well beyond it. The ranges have been matched already.
+test "nor does a sweep that turns round while the new range settles" {
+  peak = 2.625 + 0.01 * F64(each(0..12))
+  var meter = mismatched(following, 20ms)
+  _ = meter.run_to(20_000, seconds => 2.0 + triangle(seconds / 2.0))
+  expect meter.apart() <= 0.001
+  expect meter.furthest_apart(50_000, seconds => 2.0 + (peak - 2.0) * triangle(seconds / 0.5))
+    <= 0.001
+}
+
+type Choice = Int where 0 <= it < 3
+
+test "rounding alone never changes a calibration, on any quiet sweep" (
+  settling: Choice,
+  ratio: Choice,
+  period_ms: u16,
+) {
+  ranges = ranges_of([0.0001, [0.001, 0.0002, 0.0016][ratio]], [2ms, 20ms, 100ms][settling])
+  var meter = Meter.new(ranges, following)
+  period = 1.0 + F64(period_ms) / 8000.0
+  expect meter.furthest_apart(10_000, seconds => 2.0 + triangle(seconds / period)) == 0.0
+}
+
+test "a quiet sweep that repeats is only learned from once at each level" {
+  var meter = mismatched(following, each(2ms, 20ms))
+  _ = meter.run_to(40_000, seconds => 2.0 + triangle(seconds / 1.9))
+  expect 2 <= meter.comparisons()[0] <= 4
+}
+
+test "a signal that stands still is learned from as it is without the setting" {
+  var meters = [following, early].map(settings => mismatched(settings, 20ms))
+  for edit meter in meters {
+    for volts in [2.5, 0.0103, -1.0] {
+      meter.switch_to(1)
+      _ = meter.run_to(meter.ms + 100, _seconds => volts)
+    }
+  }
+
+  expect meters[0].comparisons()[0] > 0
+  expect meters[0].selector.calibrations() == meters[1].selector.calibrations()
 }
