@@ -94,10 +94,13 @@
   readings vary, the signal is within half the wider range's `noise` of the edge of fitting the range in question, and
   the two ranges already agree that closely. That goes for a switch that I chose myself too, but never for one to a
   wider range. If my signal is only ever there, a smaller mismatch isn't learned.
-- With `is_smooth`, any two runs whose readings vary are compared by their lines, even steady ones. Rounding and
+- With `is_smooth`, runs are compared by their lines, even steady ones, since a signal is steadiest where it turns.
+  Rounding and
   nonlinearity count for more there, by as much as following the lines magnifies them, and so does noise.
 - A bend is allowed for as if it were even, and that may be out by twice the allowance. So if the bend is clearly more
   than noise, a step that this and rounding could explain isn't learned from, or counted in `comparisons`.
+- The same goes for a bend that could have reversed between the runs, and so left their slopes alike. That's put at 5.5%
+  of the signal's movement across the switch, or less if the finer run is too straight for that.
 - Noise can also decide which reading reaches a mark. So a switch to a wider range isn't learned from if the readings
   vary, the run before it averages within `noise` of a mark that counts, and noise could explain the step. That's up to
   half the wider range's `noise`, or 8 standard deviations of the comparison if that's more.

@@ -45,14 +45,16 @@ pub fn is_biased(
   false
 }
 
-// Whether the signal clearly bent, and by so much that the step may only be what's left of that.
+// Whether the signal may have bent by more than its noise, and the step may only be what's left of
+// that.
 pub fn is_too_bent(comparison: Comparison, step: F64, ranges: [Range]) -> Bool {
   require comparison.before.range < ranges.size, comparison.after.range < ranges.size
 
   // The bend is judged by the step that the finer range's line leaves. The wider one's slope has
   // most of the noise, so going by that would keep just the comparisons where it's out one way.
-  (step - comparison.bend).abs() > outlier_limit * comparison.variance.sqrt()
-    and comparison.could_explain(step, ranges)
+  deviation = comparison.variance.sqrt()
+  is_bent = max(step.abs(), (step - comparison.bend).abs()) > outlier_limit * deviation
+  (is_bent or comparison.hidden_bend > 2.0 * deviation) and comparison.could_explain(step, ranges)
 }
 
 // The largest step that noise could make, in common units. Any that got past this would be the most

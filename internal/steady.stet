@@ -27,8 +27,10 @@ pub data Comparison {
   travel: F64 = 0.0,
   // How much allowing for a bend raised the wider range's value above the finer one's.
   bend: F64 = 0.0,
+  // How much a bend that reverses between the runs could have added, without showing in the slopes.
+  hidden_bend: F64 = 0.0,
   // If each reading may be a count out, steady levels may differ by a count of each range. Lines
-  // may differ by this much more. Like the bend, it's in common units.
+  // may differ by this much more. Like the bends, it's in common units.
   leverage: F64 = 0.0,
 }
 
@@ -49,7 +51,7 @@ pub fn Comparison.could_explain(self, step: F64, ranges: [Range]) -> Bool {
   require @before.range < ranges.size, @after.range < ranges.size
 
   rounding = 0.5 * (ranges[@before.range].scale + ranges[@after.range].scale + @leverage)
-  step.abs() <= rounding + 2.0 * @bend.abs()
+  step.abs() <= rounding + 2.0 * @bend.abs() + @hidden_bend
 }
 
 pub spec fn Comparison.is_among(self, range_count: Int) -> Bool {
@@ -143,12 +145,11 @@ fn compare(
 
   // Steady runs are followed by their lines too, since a signal is steadiest where it turns round.
   if is_smooth
-      and is_noisy
       and (is_steady(before, old_range) or is_straight(before, old_range))
       and (is_steady(after, new_range) or is_straight(after, new_range))
       and Line.through(before) is some(old_line)
       and Line.through(after) is some(new_line) {
-    return compare_lines(old_line, new_line, old_range, new_range)
+    return compare_lines(old_line, new_line, old_range, new_range, is_noisy)
   }
 
   if not is_steady(before, old_range) or not is_steady(after, new_range) { return none }

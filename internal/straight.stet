@@ -73,6 +73,28 @@ fn Line.scatter(self, range: Range) -> F64 {
   @points.sum(point => @difference(point).powi(2)) / F64(@points.size - 2)
 }
 
+// A bend that reverses leaves two runs with the same slope, though the signal was steeper between
+// them. This is the share of its movement that a sine wave hides, if its period is eight gaps. The
+// README asks for ten, which leaves room for noise.
+const max_hidden_share = 0.055
+
+// The most counts that such a bend could add across a gap. It would also curve this run, so it's no
+// more than the differences from the line could hide. Those count twice, since noise may cancel
+// them.
+fn Line.hidden_bend(self, gap: F64) -> F64 {
+  by_speed = max_hidden_share * (@slope * gap).abs()
+
+  // This is how much of a parabola no line could take up. With two times, a line takes it all.
+  size = F64(@points.size)
+  curve_squares = @points.sum(point => point.seconds.powi(4))
+    - @points.sum(point => point.seconds.powi(3)).powi(2) / @time_squares
+    - @time_squares.powi(2) / size
+  if curve_squares <= 1e-9 * @time_squares.powi(2) { return by_speed }
+
+  squares = @points.sum(point => @difference(point).powi(2) + rounding_variance)
+  min(by_speed, 2.0 * gap * gap / 3.0 * (squares / curve_squares).sqrt())
+}
+
 // Where a run leads, and how much the errors in its readings matter there.
 data Projection {
   level: Level,
@@ -101,7 +123,13 @@ fn Line.project(self, seconds: F64, range: Range) -> Projection {
   }
 }
 
-fn compare_lines(before: Line, after: Line, old_range: Range, new_range: Range) -> Comparison {
+fn compare_lines(
+  before: Line,
+  after: Line,
+  old_range: Range,
+  new_range: Range,
+  is_noisy: Bool,
+) -> Comparison {
   claim result.before.range == before.range and result.after.range == after.range
 
   is_narrowing = before.range > after.range
@@ -117,10 +145,11 @@ fn compare_lines(before: Line, after: Line, old_range: Range, new_range: Range) 
     before: first.level,
     after: second.level,
     variance: first.variance + second.variance,
-    is_noisy: true,
+    is_noisy,
     scatter: wider.scatter(wide),
     travel: first.level.raw - before.mean_raw,
     bend: finer.slope * gap * fine.scale - movement,
+    hidden_bend: finer.hidden_bend(gap) * fine.scale,
     leverage: first.leverage + second.leverage,
   }
 }

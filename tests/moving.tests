@@ -224,7 +224,7 @@ test "a quiet sweep that repeats is only learned from once at each level" {
   expect 2 <= meter.comparisons()[0] <= 4
 }
 
-test "a signal that stands still is learned from as it is without the setting" {
+test "a signal that stands still is learned from much as it is without the setting" {
   var meters = [following, early].map(settings => mismatched(settings, 20ms))
   for edit meter in meters {
     for volts in [2.5, 0.0103, -1.0] {
@@ -233,6 +233,51 @@ test "a signal that stands still is learned from as it is without the setting" {
     }
   }
 
-  expect meters[0].comparisons()[0] > 0
-  expect meters[0].selector.calibrations() == meters[1].selector.calibrations()
+  expect meters[0].comparisons() == meters[1].comparisons() and meters[0].apart() <= 0.0005
+}
+
+// Switches to the wider range by hand every 300 ms or so, and lets it narrow again.
+fn Meter.switch_by_hand(edit self, times: Int, signal: fn(F64) -> F64) -> F64 {
+  var furthest = 0.0
+  for _ in 0..times {
+    @switch_to(1)
+    furthest = max(furthest, @furthest_apart(@ms + 275 + @rng.below(50), signal))
+  }
+
+  furthest
+}
+
+// The slopes are the same on each side of a zero crossing, and both may be 0 around a peak.
+test "a quiet sine wave changes no calibration, wherever in its cycle the switches come" (
+  settling: Choice,
+  peak: u8,
+  slowness: u8,
+  seed: u32,
+) {
+  settling_ms = [100, 20, 2][settling]
+  period = 0.01 * F64(settling_ms + 8) * (1.0 + F64(slowness) / 32.0)
+  var meter = Meter.new(two_ranges(settling_ms * 1ms), following, seed: seed)
+  expect meter.switch_by_hand(40, seconds => sine(seconds, 0.3 + F64(peak) / 50.0, period)) == 0.0
+}
+
+test "nor does one that looks as if it stands still on both sides of a switch" {
+  var meter = Meter.new(two_ranges(100ms), following)
+  _ = meter.switch_by_hand(500, seconds => sine(seconds, 0.36, 4.59))
+  expect meter.comparisons()[0] > 0 and meter.apart() == 0.0
+}
+
+test "a noisy one that crosses zero while a range settles doesn't add up to a mismatch" {
+  (settling, period) = each((20ms, 0.43), (50ms, 0.69), (100ms, 1.12))
+  var meter = Meter.new(two_ranges(settling), following, noise: 0.7, seed: u32(each(0..3)))
+  expect meter.switch_by_hand(200, seconds => sine(seconds, 1.5, period)) <= 0.001
+}
+
+// It may be the wider range's line that's wrong, and not the finer one's.
+test "a sweep that turns round just before the second run isn't taken for a mismatch" {
+  var meter = mismatched(following, 100ms)
+  _ = meter.run_to(1000, rising)
+  matched = meter.apart()
+  peak = 2.69 + 0.005 * F64(each(0..8))
+  _ = meter.run_to(20_000, seconds => peak - 2.0 * (1.0 - triangle(seconds / 4.0)))
+  expect matched <= 0.001 and meter.apart() <= 0.003
 }
