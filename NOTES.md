@@ -36,9 +36,10 @@
 - Where small comparisons are all that two ranges have had, they go on being learned, since coarse hardware has no
   others. Their noise, rounding and nonlinearity can't be told from a mismatch. Nor can a signal that steps during the
   first switch between two ranges, if their tolerances could explain it.
-- Two ranges are matched at the largest signal that they've learned from, unless it counts as the same as 0. Its size
-  is in counts of the wider range, and a comparison that's in doubt by over 3 counts is worth that much less. Ranges
-  that are matched through others are as well matched as the smallest link.
+- Two ranges are matched at the largest signal that they've learned from, unless it counts as the same as 0. Its size is
+  in counts of the wider range, and a comparison that's in doubt by over 3 counts is worth that much less. Between
+  lines, the doubt is that of about 0.7 counts of noise, whatever the runs show. Ranges that are matched through others
+  are as well matched as the smallest link.
 - A comparison is small beside a match if it has a ninth of the counts or fewer, which leaves room for error in a tenth.
   It's ignored, and isn't counted in `comparisons`, if its step is within a count and a half of the wider range, apart
   from noise, and its own ranges' match is of 300 counts or more. Otherwise it's learned, with the match held still.
@@ -95,8 +96,7 @@
   the two ranges already agree that closely. That goes for a switch that I chose myself too, but never for one to a
   wider range. If my signal is only ever there, a smaller mismatch isn't learned.
 - With `is_smooth`, runs are compared by their lines, even steady ones, since a signal is steadiest where it turns.
-  Rounding and
-  nonlinearity count for more there, by as much as following the lines magnifies them, and so does noise.
+  Rounding and nonlinearity count for more there, by as much as following the lines magnifies them, and so does noise.
 - A bend is allowed for as if it were even, and that may be out by twice the allowance. So if the bend is clearly more
   than noise, a step that this and rounding could explain isn't learned from, or counted in `comparisons`.
 - The same goes for a bend that could have reversed between the runs, and so left their slopes alike. That's put at 5.5%

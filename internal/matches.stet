@@ -153,7 +153,11 @@ fn Matches.counts_between(self, pair: (Size, Size)) -> F64? {
 // The size of the signal, in counts of the wider range. One that's in doubt by many counts, as it
 // is across a pause, is worth only as much as a smaller one.
 pub fn Step.counts(self) -> F64 {
-  @signal.abs() / max(@wide_count, @comparison.variance.sqrt() / 3.0)
+  // Lines magnify their noise, and a small signal's run may happen to look far quieter than a large
+  // one's. So they go by their leverage, a third of which is about 0.7 counts of noise's worth.
+  Comparison { variance, leverage, .. } = @comparison
+  deviation = if leverage > 0.0 { leverage / 3.0 } else { variance.sqrt() }
+  @signal.abs() / max(@wide_count, deviation / 3.0)
 }
 
 fn Step.nonlinearity(self) -> F64 {

@@ -22,6 +22,9 @@ type Rig {
   noise: F64,
   rng: random.Rng,
   ms: Int = 0,
+  // How far the signal moves for each reading, and how many readings' time a switch takes.
+  speed: F64 = 0.0,
+  pause_ms: Int = 0,
 }
 
 // The hardware starts out exactly as described, and the finest range has a scale of 1.
@@ -45,14 +48,17 @@ fn Rig.new(count: Int, ratio: Int, zero_tolerance: F64, noise: F64, seed: u32 = 
 
 fn Rig.up_to(edit self, most: F64) -> F64 { most * (2.0 * @rng.float() - 1.0) }
 
-// Switches to one range and then to another, with a steady signal.
+// Switches to one range and then to another, with a signal that passes a level between the runs.
 fn Rig.compare(edit self, from: Size, to: Size, signal: F64, times: Int = 1) {
   for _ in 0..times {
+    middle = @ms + 8 + @pause_ms / 2
     for range in [from, to] {
       @selector.switched(range, @ms * 1ms)
+      if range == to { @ms += @pause_ms }
       for _ in 0..8 {
         @ms += 1
-        _ = @selector.read(@converters[range].raw(signal, @noise * @rng.normal()), @ms * 1ms)
+        moved = signal + @speed * F64(@ms - middle)
+        _ = @selector.read(@converters[range].raw(moved, @noise * @rng.normal()), @ms * 1ms)
       }
     }
 
@@ -141,6 +147,45 @@ test "small signals never undo what a large comparison has shown" (
   earlier_rests: u8,
 ) {
   expect_matches_to_last(hardware, size, is_negative, is_unmatched, earlier_rests)
+}
+
+// A line magnifies nonlinearity, so the match may itself be some counts out. It mustn't get worse.
+fn expect_moving_match_to_last(
+  hardware: Hardware,
+  pause: Choice,
+  speed: u8,
+  is_large_moving: Bool,
+) {
+  var rig = Hardware { ..hardware, count: 2 }.rig()
+  rig.selector = Selector.new(rig.ranges, Settings { hold: 1h, is_smooth: true })
+  rig.pause_ms = [2, 20, 100][pause]
+  pace = F64(speed) / 16.0
+  if is_large_moving { rig.speed = pace }
+  rig.compare(0, 1, 25_000.0, times: 5)
+  if rig.selector.calibrations()[0].comparisons == 0 { return }
+
+  matched = rig.seam(0, 25_000.0)
+  top = 2500.0 * 0.03.pow(rig.rng.float())
+  levels = List.filled_by(2 + rig.rng.below(3), _ => rig.up_to(top))
+  for _ in 0..600 {
+    rig.speed = if rig.rng.chance(0.5) { pace } else { -pace }
+    rig.rest(levels)
+    expect rig.seam(0, 25_000.0).abs() <= max(2.0, matched.abs() + 0.5)
+  }
+}
+
+test "nor do small signals that move" (
+  hardware: Hardware,
+  pause: Choice,
+  speed: u8,
+  is_large_moving: Bool,
+) {
+  expect_moving_match_to_last(hardware, pause, speed, is_large_moving)
+}
+
+test "nor does a small one whose runs happen to look quiet, across a long switch" {
+  hardware = Hardware { count: 2, ratio: 15, zero_tolerance: 1, noise: 2, seed: 9 }
+  expect_moving_match_to_last(hardware, 2, 0, false)
 }
 
 test "they don't when they contradict each other so often that it passes for a drift" {
