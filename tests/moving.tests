@@ -281,3 +281,66 @@ test "a sweep that turns round just before the second run isn't taken for a mism
   _ = meter.run_to(20_000, seconds => peak - 2.0 * (1.0 - triangle(seconds / 4.0)))
   expect matched <= 0.001 and meter.apart() <= 0.003
 }
+
+fn to_and_fro(seconds: F64) -> F64 { 2.0 + triangle(seconds / 2.0) }
+
+test "moving comparisons share a mismatch by the tolerances, and stay within them" {
+  (tolerance, share) = each((0.02, 0.5), (0.01, 0.2), (0.0, 0.0))
+  var ranges = two_ranges()
+  ranges[0].scale_tolerance = tolerance
+  var meter = Meter.new(ranges, following, noise: 0.7)
+  meter.true_scales[1] = 0.00099
+  _ = meter.run_to(60_000, to_and_fro)
+  learned = meter.selector.calibrations()
+  expect (learned[0].scale / 0.0001 - 1.0).is_near(0.01 * share, 0.05 * share * 0.01)
+  expect meter.apart() <= 0.001
+}
+
+test "a stray one is ignored, and a drift is followed" {
+  var meter = mismatched(following)
+  meter.noise = 0.7
+  _ = meter.run_to(20_000, to_and_fro)
+  learned = copy meter.selector.calibrations()
+  meter.true_scales[1] = 0.001
+  _ = meter.run_to(21_000, to_and_fro)
+  expect meter.selector.calibrations() == learned
+  _ = meter.run_to(40_000, to_and_fro)
+  expect meter.apart() <= 0.001
+}
+
+test "readings needn't come at an even pace" (seed: u32) {
+  var meter = mismatched(following)
+  meter.rng = random.new(seed)
+  while meter.ms < 3000 {
+    _ = meter.read(rising)
+    meter.ms += meter.rng.below(2 + 3 * meter.range)
+  }
+
+  expect meter.comparisons() == [1, 1] and meter.apart() <= 0.001
+}
+
+// The readings are on a line of any steepness, at any pace, and two runs may be ages apart.
+test "no straight runs upset the arithmetic, on the largest and smallest ranges" (
+  runs: List<(Choice, Choice, i32, Choice)>,
+  size: Choice,
+) {
+  limit = 1 << 48
+  finest = [1e-30, 1.0, 1e29][size]
+  ranges = [finest, 9.0 * finest].map(scale => Range {
+    scale,
+    low_limit: -limit,
+    high_limit: limit,
+    settling: 0s,
+  })
+
+  var selector = Selector.new(ranges, following), now = 0s
+  for i, (pause, pace, level, steepness) in runs.first_items(40) {
+    selector.switched(i % 2, now)
+    now += [1us, 1s, 1_000_000h][pause]
+    for step in 0..8 {
+      raw = (Int(level) * 50_000 + step * [0, 9, 9 << 40][steepness]) / [1, 9][i % 2]
+      now += [1us, 1ms, 1000h][pace]
+      expect selector.read(raw, now).value.is_finite()
+    }
+  }
+}
