@@ -90,7 +90,14 @@ pub fn finest_with_room(ranges: [Range], raw: Int, taken_on: Size, outlook: Outl
 }
 
 // Whether the signal behind a reading is sure to stay inside a narrower range's limits and marks.
-pub fn has_room(ranges: [Range], target: Size, raw: Int, taken_on: Size, outlook: Outlook) -> Bool {
+// It runs for each range at each reading, so it's inlined.
+pub inline fn has_room(
+  ranges: [Range],
+  target: Size,
+  raw: Int,
+  taken_on: Size,
+  outlook: Outlook,
+) -> Bool {
   require target < taken_on < ranges.size
 
   ranges[target].has_room_for(raw, ranges[taken_on], outlook)
