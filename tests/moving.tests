@@ -344,3 +344,11 @@ test "no straight runs upset the arithmetic, on the largest and smallest ranges"
     }
   }
 }
+
+test "a ramp is learned from at the speeds that the README gives" {
+  (settling, speed) = each((2ms, 0.1), (2ms, 10.0), (2ms, 200.0), (20ms, 1.0), (20ms, 50.0))
+  var meter = mismatched(following, settling)
+  meter.noise = each(0.0, 0.7)
+  while meter.read(seconds => speed * seconds).value < 20.0 {}
+  expect meter.clipped == 0 and meter.comparisons() == [1, 1] and meter.apart() <= 0.002
+}
