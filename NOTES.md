@@ -4,6 +4,13 @@
 - **Should a list be refused if darkness ends on a range that's too fine, and not one that's too wide?** A one-sided
   sensor may narrow to a range whose low limit is above its zero, and then stay there, clipped. That's off the finest
   range that reaches down to zero, so by the ticket's words it's refused with `is_never_negative`.
+- **Should a signal that's nearly steady be treated as smooth, without `is_smooth`?** At about 1.5 counts a reading, a
+  run only passes for steady when noise flattens it. With 100 ms of settling, narrowing then parts the scales by 0.1 to
+  0.2%, which strains rule 12. That was so before, and has to stay with both settings off, so only `is_smooth` cures it.
+  The same goes for a signal that turns round just as it narrows.
+- **Is darkness the described zero, or anywhere within `zero_tolerance` of it?** Lists are refused by the zero, rounded,
+  as they already were for neighbors. A sensor whose zero is really higher can still stick on a list that only just
+  passes.
 
 ## Rules that must always hold
 1. A clipped or unsettled reading is never marked valid.
@@ -103,7 +110,8 @@
   of the signal's movement across the switch, or less if the finer run is too straight for that.
 - Noise can also decide which reading reaches a mark. So a switch to a wider range isn't learned from if the readings
   vary, the run before it averages within `noise` of a mark that counts, and noise could explain the step. That's up to
-  half the wider range's `noise`, or 8 standard deviations of the comparison if that's more.
+  half the wider range's `noise`, or 8 standard deviations of the comparison if that's more. Without `is_smooth`, twice
+  the bend that the two runs' slopes show is added to that.
 - Telling an error in scale from one in zero takes comparisons at clearly different signals. Two signals count as the
   same if they're within 16 standard deviations of a comparison, which is about 6 counts of the wider range when it's
   quiet.

@@ -25,8 +25,11 @@ pub fn is_biased(
   if not is_noisy { return false }
   if after.range >= before.range {
     step = calibrations[after.range].value(after.raw) - calibrations[before.range].value(before.raw)
+
+    // A signal that's this slow at a mark may also be turning round there.
     return is_near_mark(ranges, before.range, before.raw - comparison.travel, outlook)
-      and step.abs() <= most_from_noise(comparison, ranges[after.range])
+      and step.abs()
+        <= most_from_noise(comparison, ranges[after.range]) + 2.0 * comparison.ignored_bend
   }
 
   // The level is taken from the finer range, or this test would pick readings by their noise too.
@@ -51,7 +54,8 @@ pub fn is_too_bent(comparison: Comparison, step: F64, ranges: [Range]) -> Bool {
   require comparison.before.range < ranges.size, comparison.after.range < ranges.size
 
   // The bend is judged by the step that the finer range's line leaves. The wider one's slope has
-  // most of the noise, so going by that would keep just the comparisons where it's out one way.
+  // most of the noise, so going by that would keep just the comparisons where it's out one way. The
+  // step itself counts too, since after a late corner it's the allowance that's wrong.
   deviation = comparison.variance.sqrt()
   is_bent = max(step.abs(), (step - comparison.bend).abs()) > outlier_limit * deviation
   (is_bent or comparison.hidden_bend > 2.0 * deviation) and comparison.could_explain(step, ranges)

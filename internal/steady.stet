@@ -22,6 +22,9 @@ pub data Comparison {
   is_noisy: Bool = false,
   // The variance of the wider range's readings, in counts.
   scatter: F64 = 0.0,
+  // How much an even bend would add to a difference between steady levels, which don't allow for
+  // one.
+  ignored_bend: F64 = 0.0,
   // The rest are 0 unless the levels are where two lines lead. This is how many counts the first
   // line moved from the mean of its run.
   travel: F64 = 0.0,
@@ -179,7 +182,14 @@ fn compare(
     variance: old_run.mean_variance + new_run.mean_variance + gap * gap * slope_variance,
     is_noisy,
     scatter: if is_narrowing { old_run.scatter } else { new_run.scatter },
+    ignored_bend: (change_in_slope(old_run, new_run) * gap / 2.0).abs(),
   }
+}
+
+// A run that takes no time shows no change.
+fn change_in_slope(before: Summary, after: Summary) -> F64 {
+  if before.slope_weight == 0.0 or after.slope_weight == 0.0 { return 0.0 }
+  after.weighted_slope / after.slope_weight - before.weighted_slope / before.slope_weight
 }
 
 fn is_steady(run: [Observation], range: Range) -> Bool {

@@ -352,3 +352,10 @@ test "a ramp is learned from at the speeds that the README gives" {
   while meter.read(seconds => speed * seconds).value < 20.0 {}
   expect meter.clipped == 0 and meter.comparisons() == [1, 1] and meter.apart() <= 0.002
 }
+
+// The runs on each side of the peak are both steady.
+test "without the smooth setting, a peak that just reaches a mark isn't taken for a mismatch" {
+  (settling, period) = each((2ms, 1.0), (20ms, 2.0), (20ms, 3.0), (100ms, 5.0))
+  var meter = Meter.new(two_ranges(settling), early, noise: each(0.0, 0.7))
+  expect meter.furthest_apart(60_000, seconds => sine(seconds, 2.6215, period)) == 0.0
+}
