@@ -9,14 +9,9 @@ pub type Share = F64 where 0.0 < it < 1.0
 pub const mark_slack = 0.000_001
 
 fn Range.mark(self, limit: Count, share: Share) -> Position {
-  claim if F64(limit).abs() <= 5e9 and @zero.abs() <= 5e9 { result.abs() <= 5.1e9 } by {
-    is_between_ends(@zero, F64(limit), share)
-  }
+  claim if F64(limit).abs() <= 5e9 and @zero.abs() <= 5e9 { result.abs() <= 5.1e9 }
 
-  span = F64(limit) - @zero
-  prove span.abs() <= 2.0 * F64(max_count)
-  prove (share * span).abs() <= 2.0 * F64(max_count)
-  @zero + share * span
+  @zero + share * (F64(limit) - @zero)
 }
 
 // Returns the limit whose mark a reading is at or beyond.

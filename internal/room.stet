@@ -122,19 +122,6 @@ proof fn is_really_inside(
   }
 }
 
-proof fn is_between_ends(zero: F64, limit: F64, share: Share) {
-  require zero.abs() <= 5e9, limit.abs() <= 5e9
-
-  claim (zero + share * (limit - zero)).abs() <= 5.1e9
-
-  span = limit - zero
-  if span >= 0.0 {
-    prove 0.0 <= share * span <= span + 1.0
-  } else {
-    prove span - 1.0 <= share * span <= 0.0
-  }
-}
-
 proof fn is_between_extremes(range: Range, raw: Position, deviation: Deviation) {
   require raw.abs() <= 5.1e9, range.is_modest(), range.allows(deviation)
 
