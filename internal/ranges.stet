@@ -101,7 +101,7 @@ pub inline fn has_room(
   require target < taken_on < ranges.size
 
   ranges[target].has_room_for(raw, ranges[taken_on], outlook)
-    and is_short_of_marks(ranges, target, raw, taken_on, outlook)
+    and (outlook.widen_at is none or is_short_of_marks(ranges, target, raw, taken_on, outlook))
 }
 
 pub fn Range.clips(self, raw: Int) -> Bool { raw <= @low_limit or raw >= @high_limit }
