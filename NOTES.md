@@ -107,7 +107,8 @@
 - A bend is allowed for as if it were even, and that may be out by twice the allowance. So if the bend is clearly more
   than noise, a step that this and rounding could explain isn't learned from, or counted in `comparisons`.
 - The same goes for a bend that could have reversed between the runs, and so left their slopes alike. That's put at 5.5%
-  of the signal's movement across the switch, or less if the finer run is too straight for that.
+  of the signal's movement across the switch, or less if the finer run is too straight for that. Such a comparison is
+  still counted if it leaves both ranges as described.
 - Noise can also decide which reading reaches a mark. So a switch to a wider range isn't learned from if the readings
   vary, the run before it averages within `noise` of a mark that counts, and noise could explain the step. That's up to
   half the wider range's `noise`, or 8 standard deviations of the comparison if that's more. Without `is_smooth`, twice

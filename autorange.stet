@@ -329,7 +329,7 @@ pub fn Selector.read(edit self, raw: Int, at: Duration) -> Reading fails Refusal
   match status {
     :valid => if @watcher.add(observation, @ranges) is some(comparison)
         and not is_biased(comparison, @learner.calibrations, @ranges, outlook)
-        and not is_too_bent(comparison, @learner.step(comparison), @ranges)
+        and not is_too_bent(comparison, @learner, @ranges)
         and @repeats.admit(comparison, @learner, @ranges) {
       @learner.learn(comparison, @ranges)
     }

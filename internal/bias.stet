@@ -7,7 +7,7 @@
 // time.
 
 import ./estimate { outlier_limit }
-import ./learning { Calibration }
+import ./learning { Calibration, Learner }
 import ./ranges { Outlook, Range, has_room, is_near_mark }
 import ./steady { Comparison }
 
@@ -50,15 +50,22 @@ pub fn is_biased(
 
 // Whether the signal may have bent by more than its noise, and the step may only be what's left of
 // that.
-pub fn is_too_bent(comparison: Comparison, step: F64, ranges: [Range]) -> Bool {
+pub fn is_too_bent(comparison: Comparison, learner: Learner, ranges: [Range]) -> Bool {
   require comparison.before.range < ranges.size, comparison.after.range < ranges.size
+  require learner.calibrations.size == ranges.size
+
+  step = learner.step(comparison)
+  if not comparison.could_explain(step, ranges) { return false }
 
   // The bend is judged by the step that the finer range's line leaves. The wider one's slope has
   // most of the noise, so going by that would keep just the comparisons where it's out one way. The
   // step itself counts too, since after a late corner it's the allowance that's wrong.
   deviation = comparison.variance.sqrt()
-  is_bent = max(step.abs(), (step - comparison.bend).abs()) > outlier_limit * deviation
-  (is_bent or comparison.hidden_bend > 2.0 * deviation) and comparison.could_explain(step, ranges)
+  if max(step.abs(), (step - comparison.bend).abs()) > outlier_limit * deviation { return true }
+
+  // Any fast ramp could hide a bend. If it bears out the description it moves nothing, so it's
+  // kept.
+  comparison.hidden_bend > 2.0 * deviation and not learner.bears_out_description(comparison, ranges)
 }
 
 // The largest step that noise could make, in common units. Any that got past this would be the most

@@ -89,11 +89,14 @@ fn Learner.measure(edit self, step: Step, is_confirmed: Bool, held: [Step], rang
   is_borne_out = @bears_out_description(comparison, ranges)
   surprise = if is_borne_out { 0.0 } else { @value(before) - @value(after) }
 
+  // Where a hidden bend could have made up for a mismatch, it's weak evidence that there's none.
+  doubt = if is_borne_out { variance + comparison.hidden_bend.powi(2) } else { variance }
+
   (group, joining) = (@groups[before.range], @groups[after.range])
   groups = @groups.map(other => if other == joining { group } else { other })
   is_linked = List.filled_by(@errors.means.size, i => groups[i / 2] == group)
   if is_confirmed { @errors.make_room_for(weights, surprise) }
-  if not @errors.measure(weights, surprise, variance, is_linked) {
+  if not @errors.measure(weights, surprise, doubt, is_linked) {
     _ = @strays.get_or_insert(comparison.pair(), (comparison.finer().raw, comparison.wider().raw))
     return
   }
@@ -241,7 +244,7 @@ fn Learner.recalibrate(edit self, group: Size, ranges: [Range]) {
 
 // Whether both ranges are still as described, and differ by no more than rounding or a bend could
 // make them. Those can be the same every time, so they would otherwise add up to a mismatch.
-fn Learner.bears_out_description(self, comparison: Comparison, ranges: [Range]) -> Bool {
+pub fn Learner.bears_out_description(self, comparison: Comparison, ranges: [Range]) -> Bool {
   require comparison.before.range < ranges.size, comparison.after.range < ranges.size
   require @calibrations.size == ranges.size
 

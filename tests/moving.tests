@@ -353,6 +353,14 @@ test "a ramp is learned from at the speeds that the README gives" {
   expect meter.clipped == 0 and meter.comparisons() == [1, 1] and meter.apart() <= 0.002
 }
 
+test "a fast ramp on hardware that's as described is counted, and changes nothing" {
+  var meter = Meter.new(two_ranges(each(2ms, 20ms, 100ms)), following, noise: each(0.0, 0.7))
+  meter.switch_to(0)
+  speed = each(1.0, 5.0, 20.0)
+  while meter.read(seconds => speed * seconds).value < 20.0 {}
+  expect meter.comparisons() == [1, 1] and meter.apart() == 0.0
+}
+
 // The runs on each side of the peak are both steady.
 test "without the smooth setting, a peak that just reaches a mark isn't taken for a mismatch" {
   (settling, period) = each((2ms, 1.0), (20ms, 2.0), (20ms, 3.0), (100ms, 5.0))
