@@ -1,7 +1,6 @@
 // Compares the selector's choices with a plain version that keeps every reading and every switch,
 // and looks through them all each time. It uses whole numbers, and none of the package's helpers.
 
-import arrays
 import autorange { BadRanges, Range, Selector, Settings, Status, Widening }
 
 const hold_ms = 4
@@ -399,12 +398,11 @@ test "it agrees on which lists could keep darkness off their finest range" {
   (widening, ratio): (Widening, Choice) = (each(:next, :widest), each(0, 2))
   var trapped = 0
   for number in 0..shapes.size.pow(3) {
-    ranges = arrays.map([0, 1, 2, 3], place => Drawn {
-      shape: number / shapes.size.pow(place) % shapes.size,
-      ratio: if place == 1 { 2 } else { ratio },
-      zero_tolerance: 0,
-      scale_tolerance: 0,
-    })
+    var ranges = [Drawn { shape: 0, ratio, zero_tolerance: 0, scale_tolerance: 0 }; 4]
+    ranges[1].ratio = 2
+    for place in 0..3 {
+      ranges[place].shape = number / shapes.size.pow(place) % shapes.size
+    }
 
     drawn = DrawnSetup { ranges, count: 1, headroom: 0, widening, is_never_negative: true }
     if drawn.setup().checked_refusal() is some(:missed_in_the_dark(_)) { trapped += 1 }
