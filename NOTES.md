@@ -1,16 +1,9 @@
 # Notes
 
 ## Open questions
-- **Should a list be refused if darkness ends on a range that's too fine, and not one that's too wide?** A one-sided
-  sensor may narrow to a range whose low limit is above its zero, and then stay there, clipped. That's off the finest
-  range that reaches down to zero, so by the ticket's words it's refused with `is_never_negative`.
-- **Should a signal that's nearly steady be treated as smooth, without `is_smooth`?** At about 1.5 counts a reading, a
-  run only passes for steady when noise flattens it. With 100 ms of settling, narrowing then parts the scales by 0.1 to
-  0.2%, which strains rule 12. That was so before, and has to stay with both settings off, so only `is_smooth` cures it.
-  The same goes for a signal that turns round just as it narrows.
-- **Is darkness the described zero, or anywhere within `zero_tolerance` of it?** Lists are refused by the zero, rounded,
-  as they already were for neighbors. A sensor whose zero is really higher can still stick on a list that only just
-  passes.
+- **Should the wait to narrow survive a change of `headroom`, `widen_at` or `is_never_negative`?** The ticket only says
+  that it survives a shorter hold. Earlier readings aren't kept, so they can't be judged by the new settings, and rules
+  3 and 11 need that. So the wait starts again, even if the change only gives more room, which costs one hold at most.
 
 ## Rules that must always hold
 1. A clipped or unsettled reading is never marked valid.
@@ -30,8 +23,27 @@
 12. Hardware that's exactly as described keeps reading true while a smooth signal moves across its ranges, to within
     what its comparisons can show. Neither a bend nor the noise that carries a reading past a mark adds up to a
     mismatch.
+13. A change of settings never changes a calibration, or loses anything that has been learned.
+14. Settings that are refused, or are the ones already in force, change nothing, however often I give them.
 
 ## Other rules
+- New settings apply to every reading that's passed in after them, whenever it was taken. The ranges and the reported
+  switches stay, and nothing settles again. They're refused if a new selector would refuse them, for the same reason.
+- A change of settings never makes a request. One to widen stands, and so does a new selector's first. One to narrow is
+  withdrawn if its range hasn't had room for the new hold, by the new settings.
+- The time already waited counts toward a new hold, whether that's shorter or longer. A change of `headroom`, `widen_at`
+  or `is_never_negative` starts the wait again.
+- If `steady_readings` or `is_smooth` changes, readings that were passed in before that aren't compared. Otherwise a
+  comparison that's under way goes on.
+- Whether noise may have decided a switch goes by the marks and the room that the run before it was passed in under,
+  even if the settings have changed since (rules 7 and 12). If they changed during that run, each of them counts.
+- With `is_never_negative`, a list is also refused if darkness would end, clipped, on a range that's too fine, whose low
+  limit is above its zero.
+- Darkness is the described zero, rounded, and not all that's within `zero_tolerance` of it. So rule 10 can fail for a
+  sensor whose zero is really higher, on a list that only just passes.
+- A nearly steady signal is only treated as smooth with `is_smooth`. Without it, one that moves about 1.5 counts a
+  reading, or turns round just as it narrows, can part the scales by 0.1 to 0.2% with 100 ms of settling, despite rule
+  12.
 - With `widen_at`, each range has two marks, that share of the way from its described zero to each limit. A valid
   reading on the latest range that's at or beyond one asks for the nearest wider range that would help a clip at that
   end, whatever `widening` is. If none would, that mark doesn't count.
@@ -80,8 +92,8 @@
   stops narrowing to it, and a clip there doesn't ask for a wider range. Any other range is treated as without the
   setting.
 - With that setting, a list is refused unless each range that reaches down to zero has room for what the next wider one
-  reads in the dark, which is its zero, rounded. Readings under that don't count, since a faint signal would be stuck.
-  It's also refused if darkness, starting on any range, could stay off the finest one that reaches down to zero.
+  reads in the dark. Readings under that don't count, since a faint signal would be stuck. It's also refused if
+  darkness, starting on any range, could stay off the finest one that reaches down to zero.
 - A reading that's both unsettled and at a limit is marked settling, and doesn't cause a switch.
 - A reading with exactly the time of a switch, passed in after the switch was reported, is scaled by the new range and
   marked settling, even if the settling time is 0.
@@ -89,8 +101,8 @@
 - Every reported switch, even to the same range, starts the settling and hold times again and clears the request.
 - Nothing is requested until the readings have caught up with the last reported switch.
 - A request to widen stands until a switch is reported. It only moves to another wider range if the signal then clips at
-  the bottom, and the requested range wouldn't help with that. A request to narrow is changed or withdrawn by a later
-  peak.
+  the bottom, and the requested range wouldn't help with that, so a change of `widening` doesn't move it. A request to
+  narrow is changed or withdrawn by a later peak.
 - A request that a mark made stands until a switch is reported, or a clip asks for the range that it would have asked
   for alone. Reaching a mark never changes a standing request to widen.
 - Narrowing goes straight to the finest range that has had room for the whole hold time. A pause between two readings
