@@ -72,7 +72,8 @@ fn Settings.outlook(self) -> Outlook {
 
 pub type Selector {
   ranges: List<Range>,
-  settings: Settings,
+  // The settings in force. To change some of them, start from these.
+  pub readonly settings: Settings,
   timeline: Timeline,
   headroom: Headroom,
   watcher: Watcher,
@@ -85,13 +86,13 @@ pub type Selector {
   // Whether a mark has asked for a wider range since the last switch, and no clip has yet.
   is_early: Bool = false,
 }
-  claim every method {
-    identical(@ranges, old @ranges) and identical(@settings, old @settings)
-  }
+  claim every method { identical(@ranges, old @ranges) }
+  claim every method except [change_settings] { identical(@settings, old @settings) }
+  claim every method except [read, change_settings] { identical(@watcher, old @watcher) }
+
+  // Only a reading can change a calibration, or anything else that has been learned.
   claim every method except [read] {
-    identical(@watcher, old @watcher)
-      and identical(@repeats, old @repeats)
-      and identical(@learner, old @learner)
+    identical(@repeats, old @repeats) and identical(@learner, old @learner)
   }
   claim @watcher.run_length == @settings.steady_readings
   claim @watcher.is_smooth == @settings.is_smooth
@@ -134,8 +135,7 @@ pub fn Selector.new(take ranges: List<Range>, settings: Settings) -> Selector fa
     result.switches().is_empty() and result.requested == (old ranges).size - 1
   }
 
-  check_ranges(ranges, settings.outlook())
-  check_darkness(ranges, settings)
+  check_usable(ranges, settings)
   Selector {
     timeline: Timeline.new(ranges.size),
     headroom: Headroom.new(ranges),
@@ -146,6 +146,30 @@ pub fn Selector.new(take ranges: List<Range>, settings: Settings) -> Selector fa
     ranges,
     settings,
   }
+}
+
+// Replaces the settings, for every reading that's passed in from now on. It keeps the switches and
+// all that has been learned, and fails if `Selector.new` would refuse the ranges with these.
+pub fn Selector.change_settings(edit self, settings: Settings) fails BadRanges {
+  if settings == @settings { return }
+  check_usable(@ranges, settings)
+
+  // The readings so far aren't kept, so there's no telling whether they'd still have had room.
+  if settings.outlook() != @settings.outlook() { @headroom.restart() }
+  if @requested is some(target)
+      and @timeline.in_force is some(switch)
+      and target < switch.range
+      and @timeline.now is some(now)
+      and not @headroom.allows(target, now, settings.hold) {
+    @requested = none
+  }
+
+  if settings.steady_readings != @settings.steady_readings
+      or settings.is_smooth != @settings.is_smooth {
+    @watcher = Watcher.new(settings.steady_readings, settings.is_smooth)
+  }
+
+  @settings = settings
 }
 
 // Reports that the hardware changed range, whether or not the selector asked for it. Call this
@@ -380,6 +404,12 @@ fn early_range(ranges: [Range], current: Size, raw: Int, settings: Settings) -> 
 
   limit = try ranges[current].limit_neared_by(raw, try settings.widen_at)
   wider_range(ranges, current, limit, Settings { ..settings, widening: :next })
+}
+
+// Refuses a list that can't be used with these settings.
+fn check_usable(ranges: [Range], settings: Settings) fails BadRanges {
+  check_ranges(ranges, settings.outlook())
+  check_darkness(ranges, settings)
 }
 
 // Refuses a list unless darkness leads from every range to the finest that reaches down to zero. A

@@ -46,7 +46,16 @@ pub fn Headroom.record(edit self, observation: Observation, ranges: [Range], out
 
 // Returns the narrowest range that has had room for every reading over the whole hold time.
 pub fn Headroom.narrowest(self, now: Duration, hold: Duration) -> Size? {
-  @fits_since.find_where(start => start is some(since) and now - since >= hold)
+  @fits_since.find_where(start => has_lasted(start, now, hold))
+}
+
+// Whether one range has had room for every reading over the whole hold time.
+pub fn Headroom.allows(self, target: Size, now: Duration, hold: Duration) -> Bool {
+  target < @fits_since.size and has_lasted(@fits_since[target], now, hold)
+}
+
+fn has_lasted(start: Duration?, now: Duration, hold: Duration) -> Bool {
+  start is some(since) and now - since >= hold
 }
 
 fn fits(observation: Observation, ranges: [Range], target: Size, outlook: Outlook) -> Bool {

@@ -1,0 +1,204 @@
+// Changes the settings of a selector that's running.
+
+import autorange { Range, Reading, Selector, Settings }
+
+fn signed(scales: [F64], low_limit: Int = -32_768, high_limit: Int = 32_767) -> List<Range> {
+  scales.map(scale => Range { scale, low_limit, high_limit, settling: 2ms })
+}
+
+fn two_ranges() -> List<Range> { signed([0.0001, 0.001]) }
+fn three_ranges() -> List<Range> { signed([0.0001, 0.001, 0.01]) }
+
+const usual = Settings { hold: 10ms }
+
+// Returns a selector that was switched to a range at 0s.
+fn started_on(
+  range: Int,
+  settings: Settings = usual,
+  take ranges: List<Range> = two_ranges(),
+) -> Selector {
+  var selector = Selector.new(ranges, settings)
+  selector.switched(range, 0s)
+  selector
+}
+
+// Passes in the same reading once a millisecond, from one time up to and including another.
+fn Selector.hold_at(edit self, raw: Int, from_ms: Int, to_ms: Int) {
+  for ms in from_ms..=to_ms { _ = @read(raw, ms * 1ms) }
+}
+
+fn Selector.comparisons(self) -> List<Size> {
+  @calibrations().map(calibration => calibration.comparisons)
+}
+
+test "the time already waited counts toward a shorter hold" {
+  var selector = started_on(1, Settings { hold: 1s })
+  selector.hold_at(1000, 0, 50)
+  expect selector.requested is none
+  selector.change_settings(Settings { ..selector.settings, hold: 10ms })
+  expect selector.settings == usual and selector.requested is none
+  expect selector.read(1000, 51ms).status == :valid and selector.requested == 0
+}
+
+test "a longer hold withdraws a request to narrow, until the wait has lasted that long" {
+  var selector = started_on(1)
+  selector.hold_at(1000, 0, 22)
+  selector.change_settings(Settings { hold: 20ms })
+  expect selector.requested == 0
+  selector.change_settings(Settings { hold: 21ms })
+  expect selector.requested is none
+  selector.hold_at(1000, 23, 23)
+  expect selector.requested == 0
+}
+
+test "a longer hold reaches back to a peak that the shorter one had let go" {
+  var selector = started_on(1)
+  selector.hold_at(30_000, 0, 9)
+  selector.hold_at(1000, 10, 30)
+  expect selector.requested == 0
+  selector.change_settings(Settings { hold: 100ms })
+  selector.hold_at(1000, 31, 109)
+  expect selector.requested is none
+  selector.hold_at(1000, 110, 110)
+  expect selector.requested == 0
+}
+
+// A reading of 2,800 only has room with the usual settings.
+test "a peak that the new settings have no room for isn't narrowed on" {
+  var selector = started_on(1)
+  selector.hold_at(2800, 0, 20)
+  expect selector.requested == 0
+  selector.change_settings(
+    each(Settings { ..usual, headroom: 0.5 }, Settings { ..usual, widen_at: 0.8 })
+  )
+  for ms in 21..=31 {
+    expect selector.requested is none
+    selector.hold_at(1000, ms, ms)
+  }
+
+  expect selector.requested == 0
+}
+
+test "nor is one under the bottom, once the signal may be negative" {
+  var ranges = two_ranges()
+  ranges[0].low_limit = -1000
+  var selector = started_on(1, Settings { ..usual, is_never_negative: true }, ranges)
+  selector.hold_at(-500, 0, 20)
+  expect selector.requested == 0
+  selector.change_settings(usual)
+  expect selector.requested is none
+  selector.hold_at(0, 21, 30)
+  expect selector.requested is none
+}
+
+test "the settings that have no say in narrowing leave the wait and its request alone" {
+  changed = each(
+    Settings { ..usual, widening: :widest },
+    Settings { ..usual, steady_readings: 4 },
+    Settings { ..usual, is_smooth: true },
+  )
+
+  var selector = started_on(1)
+  selector.hold_at(1000, 0, 11)
+  selector.change_settings(changed)
+  selector.hold_at(1000, 12, 12)
+  expect selector.requested == 0
+  selector.change_settings(usual)
+  expect selector.requested == 0
+}
+
+test "a share applies from the next reading, and its request outlasts it" {
+  var selector = started_on(0)
+  expect selector.read(27_000, 5ms).status == :valid and selector.requested is none
+  selector.change_settings(Settings { ..usual, widen_at: 0.8 })
+  expect selector.read(27_000, 6ms).status == :valid and selector.requested == 1
+  selector.change_settings(usual)
+  expect selector.requested == 1
+  expect selector.read(100, 7ms).status == :valid and selector.requested == 1
+}
+
+test "a new selector's first request stands, and a clip goes by the latest settings" {
+  var selector = Selector.new(three_ranges(), usual)
+  selector.change_settings(Settings { ..usual, widening: :widest })
+  expect selector.requested == 2
+  selector.switched(0, 0s)
+  selector.change_settings(Settings { ..usual, widening: :next })
+  expect selector.read(32_767, 5ms).status == :clipped and selector.requested == 1
+}
+
+test "buffered readings keep their ranges and their settling times" {
+  var selector = started_on(0)
+  selector.switched(1, 10ms)
+  selector.change_settings(Settings { ..usual, is_smooth: true })
+  expect selector.read(15_000, 9ms) == Reading { value: 1.5, status: :valid, range: 0 }
+  expect selector.read(1500, 11ms).status == :settling
+  expect selector.read(1500, 12ms) == Reading { value: 1.5, status: :valid, range: 1 }
+}
+
+// It has had four of the eight readings that it needs on the second range, by 25ms.
+fn halfway_through_a_comparison() -> Selector {
+  var selector = started_on(0)
+  selector.hold_at(20_000, 0, 19)
+  selector.switched(1, 20ms)
+  selector.hold_at(2020, 20, 25)
+  selector
+}
+
+test "a comparison that's under way goes on, and what it taught outlasts the next change" {
+  var changed = halfway_through_a_comparison(), unchanged = halfway_through_a_comparison()
+  changed.change_settings(
+    each(
+      Settings { ..usual, widening: :widest },
+      Settings { hold: 1s, headroom: 0.2, is_never_negative: true, widen_at: 0.9 },
+    )
+  )
+  changed.hold_at(2020, 26, 29)
+  unchanged.hold_at(2020, 26, 29)
+  expect changed.comparisons() == [1, 1] and changed.calibrations() == unchanged.calibrations()
+  changed.change_settings(Settings { ..changed.settings, is_smooth: true, steady_readings: 16 })
+  expect changed.calibrations() == unchanged.calibrations()
+}
+
+test "it's dropped if the kind or the length of a run changes, and the next one is made" {
+  var selector = halfway_through_a_comparison()
+  selector.change_settings(
+    each(Settings { ..usual, is_smooth: true }, Settings { ..usual, steady_readings: 4 })
+  )
+  selector.hold_at(2020, 26, 30)
+  expect selector.read(2020, 31ms).value.is_near(2.02, 1e-12) and selector.comparisons() == [0, 0]
+
+  selector.hold_at(2020, 32, 39)
+  selector.switched(0, 40ms)
+  last_ms = 41 + selector.settings.steady_readings
+  selector.hold_at(20_000, 40, last_ms - 1)
+  expect selector.comparisons() == [0, 0]
+  selector.hold_at(20_000, last_ms, last_ms)
+  expect selector.comparisons() == [1, 1]
+}
+
+test "settings that leave a range that could never be used are refused, all together" {
+  early = Settings { ..usual, widen_at: 0.8 }
+  var selector = started_on(0, early, signed([1.0, 200.0], -1000, 1000))
+  expect selector.change_settings(Settings { hold: 20ms, widen_at: 0.5 }) fails :never_selected(0)
+  expect selector.settings == early
+  expect selector.read(600, 5ms).status == :valid and selector.requested is none
+  expect selector.read(800, 6ms).status == :valid and selector.requested == 1
+}
+
+test "so are ones with which darkness would end on too fine a range" {
+  var ranges = signed([1.0, 16.0], 0, 65_535)
+  ranges[0].low_limit = 40
+  var selector = started_on(1, usual, ranges)
+  dark = Settings { ..usual, is_never_negative: true }
+  expect selector.change_settings(dark) fails :missed_in_the_dark(1)
+}
+
+test "the settings that are in force change nothing, however often they're given" {
+  var selector = started_on(1)
+  for ms in 0..=30 {
+    selector.change_settings(usual)
+    _ = selector.read(1000, ms * 1ms)
+    selector.change_settings(usual)
+    expect selector.requested == if ms < 12 { none } else { 0 }
+  }
+}
