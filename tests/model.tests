@@ -3,8 +3,6 @@
 
 import autorange { BadRanges, Range, Selector, Settings, Status, Widening }
 
-const hold_ms = 4
-
 // A zero and its tolerance are in quarters of a count, and a scale's tolerance is in sixteenths.
 // Floats hold those exactly, so the two versions have to agree even on a tie.
 data PlainRange {
@@ -67,22 +65,25 @@ fn PlainRange.reaches_below(self, other: PlainRange) -> Bool {
 // The headroom and the share are in eighths.
 data Setup {
   ranges: List<PlainRange>,
+  hold_ms: Int = 4,
   headroom: Int = 0,
   widening: Widening = :next,
   is_never_negative: Bool = false,
   share: Int? = none,
 }
 
-fn Setup.selector(self) -> Selector {
-  settings = Settings {
-    hold: hold_ms * 1ms,
+fn Setup.settings(self) -> Settings {
+  Settings {
+    hold: @hold_ms * 1ms,
     headroom: F64(@headroom) / 8.0,
     widening: @widening,
     is_never_negative: @is_never_negative,
     widen_at: @share.map(share => F64(share) / 8.0),
   }
+}
 
-  Selector.new(@ranges.map(range => range.described()), settings)
+fn Setup.selector(self) -> Selector {
+  Selector.new(@ranges.map(range => range.described()), @settings())
 }
 
 fn Setup.ignores_bottom(self, index: Int) -> Bool {
@@ -154,10 +155,19 @@ fn Setup.edges(self, index: Int) -> List<Int> {
 
 data Switch { range: Int, ms: Int }
 
-// `switch_count` is the number of switches that had been reported at the time.
-data Logged { raw: Int, ms: Int, range: Int, status: Status, switch_count: Int }
+// `switch_count` is the number of switches that had been reported at the time, and `setup` has the
+// settings that were in force.
+data Logged { raw: Int, ms: Int, range: Int, status: Status, switch_count: Int, setup: Setup }
 
-type Model { setup: Setup, switches: List<Switch> = [], log: List<Logged> = [] }
+type Model {
+  setup: Setup,
+  switches: List<Switch> = [],
+  log: List<Logged> = [],
+  // Where in the log the settings that decide what fits last changed.
+  first_judged: Int = 0,
+  // The longest hold that has been in force since the last reading.
+  longest_hold_ms: Int = 0,
+}
 
 fn Model.now(self) -> Int { @log.last()?.ms else 0 }
 
@@ -166,6 +176,15 @@ fn Model.switch(edit self, range: Int, ms: Int) -> Bool {
   if @log.any(entry => entry.ms > ms) or @switches.any(switch => switch.ms > ms) { return false }
   @switches.push(Switch { range, ms })
   true
+}
+
+fn Model.change(edit self, setup: Setup) {
+  if Setup { ..setup, hold_ms: @setup.hold_ms, widening: @setup.widening } != @setup {
+    @first_judged = @log.size
+  }
+
+  @longest_hold_ms = max(@longest_hold_ms, setup.hold_ms)
+  @setup = setup
 }
 
 fn Model.in_force(self, ms: Int) -> Switch? { @switches.last_where(switch => switch.ms <= ms) }
@@ -182,28 +201,63 @@ fn Model.read(edit self, raw: Int, ms: Int) -> Logged? {
     :valid
   }
 
-  entry = Logged { raw, ms, range: switch.range, status, switch_count: @switches.size }
+  entry = Logged {
+    raw,
+    ms,
+    range: switch.range,
+    status,
+    switch_count: @switches.size,
+    setup: @setup,
+  }
+
   @log.push(entry)
+  @longest_hold_ms = @setup.hold_ms
   entry
+}
+
+// The readings on the latest range since the switch to it was reported, from some point in the log.
+fn Model.since_switch(self, from: Int = 0) -> List<Logged> {
+  last = @switches.last() else return []
+  @log[from..].filter(entry => entry.switch_count == @switches.size and entry.ms >= last.ms)
+}
+
+fn Logged.asks_by_clip(self) -> Int? {
+  if @status == :clipped { @setup.widened(@range, [@raw]) } else { none }
 }
 
 fn Model.requested(self) -> Int? {
   last = @switches.last() else return @setup.ranges.size - 1
-  since_switch = @log.filter(entry => entry.switch_count == @switches.size and entry.ms >= last.ms)
-  clips = since_switch.filter(entry => entry.status == :clipped).map(entry => entry.raw)
-  if @setup.widened(last.range, clips) is some(wider) { return wider }
-  for entry in since_switch.filter(entry => entry.status == :valid) {
-    if @setup.widened_early(last.range, entry.raw) is some(wider) { return wider }
+  (ranges, since_switch) = (@setup.ranges, @since_switch())
+  clips = since_switch.filter(entry => entry.asks_by_clip() is not none)
+  if clips.first()?.asks_by_clip() is some(wider) {
+    if ranges[wider].reaches_below(ranges[last.range]) { return wider }
+    return clips.first_where(clip => clip.raw <= ranges[last.range].low)?.asks_by_clip() else wider
   }
 
-  for target in 0..last.range {
-    fitted = since_switch.map(
-      entry => entry.status != :settling and @setup.fits(entry.raw, entry.range, target)
-    )
+  for entry in since_switch.filter(entry => entry.status == :valid) {
+    if entry.setup.widened_early(last.range, entry.raw) is some(wider) { return wider }
+  }
 
-    for start, first in since_switch {
-      if @now() - first.ms >= hold_ms and not fitted[start..].has(false) { return target }
+  // Only a reading makes a request to narrow, and any change since then may have withdrawn it.
+  read_hold_ms = try since_switch.last()?.setup.hold_ms
+  for target in 0..last.range {
+    waited_ms = @waited_ms(target) else continue
+    if waited_ms >= read_hold_ms {
+      return if waited_ms >= @longest_hold_ms { target } else { none }
     }
+  }
+
+  none
+}
+
+// How long every reading has fitted a range, or none if the last one didn't.
+fn Model.waited_ms(self, target: Int) -> Int? {
+  judged = @since_switch(from: @first_judged)
+  fitted =
+    judged.map(entry => entry.status != :settling and @setup.fits(entry.raw, entry.range, target))
+
+  for start, first in judged {
+    if not fitted[start..].has(false) { return @now() - first.ms }
   }
 
   none
@@ -260,9 +314,13 @@ fn read_both(edit selector: Selector, edit model: Model, raw: Int, delay: Delay)
   expect selector.requested == model.requested()
 }
 
-// Each range has its own list of the raw readings that a step can pick.
 fn expect_to_agree(setup: Setup, raws: [List<Int>], steps: [Step]) {
   var selector = setup.selector(), model = Model { setup }
+  step_both(edit selector, edit model, raws, steps)
+}
+
+// Each range has its own list of the raw readings that a step can pick.
+fn step_both(edit selector: Selector, edit model: Model, raws: [List<Int>], steps: [Step]) {
   for step in steps {
     match step {
       :readings(pick, delay, repeats) => for _ in 0..repeats {
@@ -308,6 +366,9 @@ const shapes = [
   (20, 170, 0),
 ]
 
+const headrooms = [1, 0, 4]
+const shares = [6, 7, 3]
+
 type Shape = Int where 0 <= it < shapes.size
 type Choice = Int where 0 <= it < 3
 
@@ -340,10 +401,10 @@ fn DrawnSetup.setup(self) -> Setup {
 
   Setup {
     ranges,
-    headroom: [1, 0, 4][@headroom],
+    headroom: headrooms[@headroom],
     widening: @widening,
     is_never_negative: @is_never_negative,
-    share: @share.map(choice => [6, 7, 3][choice]),
+    share: @share.map(choice => shares[choice]),
   }
 }
 
@@ -367,7 +428,11 @@ fn Setup.missed_in_the_dark(self) -> Int? {
     var model = Model { setup: self }, range = start
     for _ in 0..@ranges.size {
       _ = model.switch(range, model.now())
-      for _ in 0..2 { _ = model.read(@ranges[range].dark(), model.now() + hold_ms) }
+      pause_ms = max(@hold_ms, @ranges[range].settling_ms)
+      for _ in 0..2 {
+        _ = model.read(@ranges[range].dark(), model.now() + pause_ms)
+      }
+
       range = model.requested() else range
     }
 
@@ -377,19 +442,17 @@ fn Setup.missed_in_the_dark(self) -> Int? {
   none
 }
 
+fn Setup.refusal(self) -> BadRanges? {
+  if @never_selected() is some(target) { return :never_selected(target) }
+  if @missed_in_the_dark() is some(finest) { return :missed_in_the_dark(finest) }
+  none
+}
+
 // Returns why the list is refused, once both versions have agreed on that.
 fn Setup.checked_refusal(self) -> BadRanges? {
-  expected: BadRanges? = if @never_selected() is some(target) {
-    :never_selected(target)
-  } else if @missed_in_the_dark() is some(finest) {
-    :missed_in_the_dark(finest)
-  } else {
-    none
-  }
-
   var refusal: BadRanges? = none
   _ = @selector() catch e { refusal = e }
-  expect refusal == expected
+  expect refusal == @refusal()
   refusal
 }
 
@@ -432,4 +495,80 @@ test "it agrees for any limits, zeros, tolerances and settings" (
 
   start: List<Step> = [:obey(0)]
   expect_to_agree(setup, raws, start + steps)
+}
+
+// It keeps the settings that it doesn't name.
+data Change {
+  hold: Choice? = none,
+  headroom: Choice? = none,
+  widening: Widening? = none,
+  is_never_negative: Bool? = none,
+  share: Choice? = none,
+  drops_share: Bool = false,
+}
+
+fn Setup.changed(self, change: Change) -> Setup {
+  share = change.share.map(choice => shares[choice]) else @share
+  Setup {
+    ranges: @ranges,
+    hold_ms: change.hold.map(choice => [1, 4, 9][choice]) else @hold_ms,
+    headroom: change.headroom.map(choice => headrooms[choice]) else @headroom,
+    widening: change.widening else @widening,
+    is_never_negative: change.is_never_negative else @is_never_negative,
+    share: if change.drops_share { none } else { share },
+  }
+}
+
+fn change_both(edit selector: Selector, edit model: Model, change: Change) {
+  setup = model.setup.changed(change)
+  var refusal: BadRanges? = none
+  selector.change_settings(setup.settings()) catch e { refusal = e }
+  expect refusal == setup.refusal()
+  if refusal is none { model.change(setup) }
+  expect selector.settings == model.setup.settings() and selector.requested == model.requested()
+}
+
+type Changes = List<(Change, List<Step>)> where it.size <= 8
+
+test "it agrees while the settings change" (drawn: DrawnSetup, changes: Changes) {
+  setup = drawn.setup()
+  if setup.refusal() is not none { return }
+
+  raws = List.filled_by(setup.ranges.size, index => setup.edges(index))
+  var selector = setup.selector(), model = Model { setup }
+  for (change, steps) in changes {
+    change_both(edit selector, edit model, change)
+    start: List<Step> = [:obey(0)]
+    step_both(edit selector, edit model, raws, steps.first_items(6) + start)
+  }
+}
+
+// Drawn steps seldom leave a request standing across a change of just one setting.
+test "it agrees when one setting changes while any edge is held" {
+  change = each(
+    Change { hold: 0 },
+    Change { hold: 2 },
+    Change { headroom: 1 },
+    Change { headroom: 2 },
+    Change { widening: :widest },
+    Change { is_never_negative: true },
+    Change { share: 2 },
+    Change { drops_share: true },
+  )
+
+  var ranges = [Drawn { shape: 0, ratio: 1, zero_tolerance: 0, scale_tolerance: 0 }; 4]
+  ranges[0].shape = each(0, 7)
+  ranges[1].shape = each(0, 1)
+  drawn = DrawnSetup { ranges, count: 0, headroom: 0, widening: :next, is_never_negative: false }
+  setup = Setup { ..drawn.setup(), share: 6 }
+  raws = List.filled_by(4, index => setup.edges(index))
+  for range in 0..4 {
+    for pick in 0..raws[range].size {
+      var selector = setup.selector(), model = Model { setup }
+      step_both(edit selector, edit model, raws, [:force(range, 0), :readings(pick, 1, 8)])
+      change_both(edit selector, edit model, change)
+      next = (pick + 1) % raws[range].size
+      step_both(edit selector, edit model, raws, [:readings(pick, 1, 6), :readings(next, 2, 6)])
+    }
+  }
 }

@@ -117,6 +117,18 @@ test "a share applies from the next reading, and its request outlasts it" {
   expect selector.read(100, 7ms).status == :valid and selector.requested == 1
 }
 
+test "a clip still replaces a mark's request, and then that stands whatever the settings" {
+  var selector = started_on(0, Settings { ..usual, widen_at: 0.8 }, three_ranges())
+  selector.hold_at(27_000, 5, 5)
+  selector.change_settings(Settings { ..usual, widening: :widest })
+  expect selector.requested == 1
+  selector.hold_at(32_767, 6, 6)
+  expect selector.requested == 2
+  selector.change_settings(usual)
+  selector.hold_at(32_767, 7, 7)
+  expect selector.requested == 2
+}
+
 test "a new selector's first request stands, and a clip goes by the latest settings" {
   var selector = Selector.new(three_ranges(), usual)
   selector.change_settings(Settings { ..usual, widening: :widest })
