@@ -11,6 +11,7 @@ must only panic explicitly
 import ./internal/bias { is_biased, is_too_bent }
 import ./internal/headroom { Headroom, Observation, all_fit_from, has_fitted_since, would_fit }
 import ./internal/learning { Learner }
+import ./internal/outlooks { Outlooks }
 import ./internal/ranges as hardware { Outlook, check_ranges, finest_with_room, mark_slack }
 import ./internal/repeats { Repeats }
 import ./internal/steady { Watcher, ends_with_usable_runs }
@@ -77,6 +78,7 @@ pub type Selector {
   timeline: Timeline,
   headroom: Headroom,
   watcher: Watcher,
+  outlooks: Outlooks,
   repeats: Repeats,
   learner: Learner,
   // The range that the hardware should be switched to, or none if it should stay where it is. A
@@ -140,6 +142,7 @@ pub fn Selector.new(take ranges: List<Range>, settings: Settings) -> Selector fa
     timeline: Timeline.new(ranges.size),
     headroom: Headroom.new(ranges),
     watcher: Watcher.new(settings.steady_readings, settings.is_smooth),
+    outlooks: Outlooks.new(settings.outlook()),
     repeats: Repeats.new(),
     learner: Learner.new(ranges),
     requested: ranges.size - 1,
@@ -154,8 +157,12 @@ pub fn Selector.change_settings(edit self, settings: Settings) fails BadRanges {
   if settings == @settings { return }
   check_usable(@ranges, settings)
 
-  // The readings so far aren't kept, so there's no telling whether they'd still have had room.
-  if settings.outlook() != @settings.outlook() { @headroom.restart() }
+  if settings.outlook() != @settings.outlook() {
+    // The readings so far aren't kept, so there's no telling whether they'd still have had room.
+    @headroom.restart()
+    @outlooks.change(settings.outlook(), settings.steady_readings)
+  }
+
   if @requested is some(target)
       and @timeline.in_force is some(switch)
       and target < switch.range
@@ -351,11 +358,17 @@ pub fn Selector.read(edit self, raw: Int, at: Duration) -> Reading fails Refusal
   }
 
   match status {
-    :valid => if @watcher.add(observation, @ranges) is some(comparison)
-        and not is_biased(comparison, @learner.calibrations, @ranges, outlook)
-        and not is_too_bent(comparison, @learner, @ranges)
-        and @repeats.admit(comparison, @learner, @ranges) {
-      @learner.learn(comparison, @ranges)
+    :valid => {
+      @outlooks.count_reading()
+      if @watcher.add(observation, @ranges) is some(comparison)
+          and not @outlooks.any_in_earlier_run(
+            @settings.steady_readings,
+            earlier => is_biased(comparison, @learner.calibrations, @ranges, earlier),
+          )
+          and not is_too_bent(comparison, @learner, @ranges)
+          and @repeats.admit(comparison, @learner, @ranges) {
+        @learner.learn(comparison, @ranges)
+      }
     }
     :clipped => @watcher.interrupt()
     :settling => {}
