@@ -68,7 +68,8 @@ fn Settings.outlook(self) -> Outlook {
   claim result.headroom == @headroom and result.is_never_negative == @is_never_negative
   claim identical(result.widen_at, @widen_at)
 
-  Outlook { headroom: @headroom, is_never_negative: @is_never_negative, widen_at: @widen_at }
+  // A headroom of -0 becomes 0, so that outlooks which are equal are the same in every bit.
+  Outlook { headroom: @headroom.abs(), is_never_negative: @is_never_negative, widen_at: @widen_at }
 }
 
 pub type Selector {
@@ -110,6 +111,10 @@ pub type Selector {
   // Nor does any other, for as long as rounding explains every comparison.
   claim @learner.is_sound(@ranges)
 
+  claim if @narrowing_to() is some(target) and @timeline.now is some(now) {
+    @headroom.allows(target, now, @settings.hold)
+  }
+
   // A narrower range is requested only if it has had room for the whole hold time.
   claim if @narrowing_to() is some(target) and @timeline.now is some(now) {
     any since: Duration {
@@ -137,6 +142,11 @@ pub fn Selector.new(take ranges: List<Range>, settings: Settings) -> Selector fa
     result.switches().is_empty() and result.requested == (old ranges).size - 1
   }
 
+  claim succeeds == (check_usable(old ranges, settings) succeeds)
+  claim if fails reason {
+    check_usable(old ranges, settings) fails same and same == reason
+  }
+
   check_usable(ranges, settings)
   Selector {
     timeline: Timeline.new(ranges.size),
@@ -154,14 +164,61 @@ pub fn Selector.new(take ranges: List<Range>, settings: Settings) -> Selector fa
 // Replaces the settings, for every reading that's passed in from now on. It keeps the switches and
 // all that has been learned, and fails if `Selector.new` would refuse the ranges with these.
 pub fn Selector.change_settings(edit self, settings: Settings) fails BadRanges {
+  spec before = old @settings
+  spec is_room_the_same = settings.headroom == before.headroom
+    and settings.widen_at == before.widen_at
+    and settings.is_never_negative == before.is_never_negative
+
+  // Other settings are refused by the same check as in `Selector.new`, for the same reason.
+  claim if settings == before {
+    succeeds
+  } else {
+    succeeds == (check_usable(@ranges, settings) succeeds)
+  }
+
+  claim if fails reason {
+    check_usable(@ranges, settings) fails same and same == reason
+  }
+
+  claim if fails or settings == before { identical(self, old self) }
+  claim if succeeds { @settings == settings }
+
+  // It isn't a switch, and the only request that it can change is one to narrow.
+  claim identical(@timeline, old @timeline) and @is_early == old @is_early
+  claim @requested == old @requested
+    or (@requested is none and (old self).narrowing_to() is not none)
+  claim @headroom.seen == old @headroom.seen
+
+  // The time already waited counts, and only a longer hold can then withdraw a request.
+  claim if is_room_the_same { identical(@headroom, old @headroom) }
+  claim if is_room_the_same and settings.hold <= before.hold { @requested == old @requested }
+
+  // Earlier readings are kept for a comparison unless the runs have changed.
+  claim if succeeds {
+    if settings.steady_readings == before.steady_readings
+        and settings.is_smooth == before.is_smooth {
+      identical(@watcher, old @watcher)
+    } else {
+      @watcher.unbroken.is_empty()
+    }
+  }
+
   if settings == @settings { return }
   check_usable(@ranges, settings)
 
+  prove if is_room_the_same { identical(settings.outlook(), before.outlook()) }
   if settings.outlook() != @settings.outlook() {
     // The readings so far aren't kept, so there's no telling whether they'd still have had room.
     @headroom.restart()
+    prove @headroom.is_sound(@ranges, settings.outlook())
+    prove @headroom.is_complete(@ranges, settings.outlook())
     @outlooks.change(settings.outlook(), settings.steady_readings)
+  } else {
+    prove identical(settings.outlook(), before.outlook())
   }
+
+  prove @headroom.is_sound(@ranges, settings.outlook())
+  prove @headroom.is_complete(@ranges, settings.outlook())
 
   if @requested is some(target)
       and @timeline.in_force is some(switch)
@@ -361,10 +418,8 @@ pub fn Selector.read(edit self, raw: Int, at: Duration) -> Reading fails Refusal
     :valid => {
       @outlooks.count_reading()
       if @watcher.add(observation, @ranges) is some(comparison)
-          and not @outlooks.any_in_earlier_run(
-            @settings.steady_readings,
-            earlier => is_biased(comparison, @learner.calibrations, @ranges, earlier),
-          )
+          and not @outlooks.of_earlier_run(@settings.steady_readings)
+            .any(earlier => is_biased(comparison, @learner.calibrations, @ranges, earlier))
           and not is_too_bent(comparison, @learner, @ranges)
           and @repeats.admit(comparison, @learner, @ranges) {
         @learner.learn(comparison, @ranges)

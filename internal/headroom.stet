@@ -17,6 +17,7 @@ pub fn Headroom.new(ranges: [Range]) -> Headroom { Headroom { fits_since: ranges
 
 pub fn Headroom.restart(edit self) {
   claim @counted.is_empty() and @seen == old @seen
+  claim every start in @fits_since { start is none }
 
   for edit since in @fits_since { since = none }
   @counted = proof_only([])

@@ -27,17 +27,14 @@ pub fn Outlooks.change(edit self, outlook: Outlook, run_length: RunLength) {
   }
 }
 
-// Whether a test holds of any outlook that was in force during the earlier of the last two runs.
-pub fn Outlooks.any_in_earlier_run(
-  self,
-  run_length: RunLength,
-  holds: fn(Outlook) -> Bool,
-) -> Bool {
+// Returns each outlook that was in force during the earlier of the last two runs.
+pub fn Outlooks.of_earlier_run(self, run_length: RunLength) -> List<Outlook> {
+  var found = List<Outlook>()
   for i in reverse 0..@periods.size {
     age = @readings - @periods[i].start
-    if age > run_length and holds(@periods[i].outlook) { return true }
+    if age > run_length { found.push(@periods[i].outlook) }
     if age / 2 >= run_length { break }
   }
 
-  false
+  found
 }

@@ -21,9 +21,9 @@ test "it finds just the outlooks of the earlier run, and keeps no more than two 
         log.push(current)
         if log.size < 2 * run_length { continue }
         earlier_run = log.last_items(2 * run_length)[..run_length]
+        found = outlooks.of_earlier_run(run_length)
         for choice in 0..4 {
-          expect outlooks.any_in_earlier_run(run_length, outlook => outlook == outlook_of(choice))
-            == earlier_run.has(choice)
+          expect found.has(outlook_of(choice)) == earlier_run.has(choice)
         }
       }
     }
