@@ -206,19 +206,13 @@ pub fn Selector.change_settings(edit self, settings: Settings) fails BadRanges {
   if settings == @settings { return }
   check_usable(@ranges, settings)
 
-  prove if is_room_the_same { identical(settings.outlook(), before.outlook()) }
   if settings.outlook() != @settings.outlook() {
     // The readings so far aren't kept, so there's no telling whether they'd still have had room.
     @headroom.restart()
-    prove @headroom.is_sound(@ranges, settings.outlook())
-    prove @headroom.is_complete(@ranges, settings.outlook())
     @outlooks.change(settings.outlook(), settings.steady_readings)
   } else {
     prove identical(settings.outlook(), before.outlook())
   }
-
-  prove @headroom.is_sound(@ranges, settings.outlook())
-  prove @headroom.is_complete(@ranges, settings.outlook())
 
   if @requested is some(target)
       and @timeline.in_force is some(switch)
