@@ -24,8 +24,8 @@ every 12-bit and 16-bit meter could be matched to within 2.5 counts of the wider
   NOTES.md put it at 0.1 to 0.2% with 100 ms of settling. These go well past that, even with short settling.
 - The program learns a mismatch that isn't there, and marks the values valid. The second row is no better after 1,000
   comparisons. With `is_smooth`, all three read exactly 20.
-- It takes a switch near a peak or a trough. With 100 ms of settling, 0.4 to 1% of a grid of 6,528 waves and holds ended
-  over 0.25% apart, and 6 to 16% did with a third range of 0.01.
+- These are the worst of a grid of 6,528 waves and holds. With 100 ms of settling, 0.4 to 1% of that grid ended over
+  0.25% apart, and 6 to 16% did with a third range of 0.01.
 
 **2. With `is_never_negative`, the next run can refuse the calibrations that this run learned.**
 - Input: scales 1 and 16, limits 0 and 65,535, the default zero of 0, and
@@ -41,7 +41,7 @@ every 12-bit and 16-bit meter could be matched to within 2.5 counts of the wider
 ### For the owner to decide
 The README or NOTES.md names each of these, except the last.
 - **A step during the first switch is learned.** With a hold of 10 ms, give 2 V for 13 readings and then 2.06 V, as
-  moving a probe might. The scales end 2.9% apart, and 2.06 V reads a valid 2.030 until another switch puts it right.
+  moving a probe might. The scales end 2.9% apart, and 2.06 V still reads a valid 2.030 a second later.
 - **A one-sided sensor can narrow from valid readings to clipped ones, and stay.** Scales 1 and 100, low limits 2,000
   and 0, high limits 65,535, zero tolerances of 20 and a hold of 10 ms. A steady 1,500 is valid on range 1, is sent to
   range 0, and is still clipped there 5 s later, with nothing requested.
