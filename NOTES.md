@@ -1,10 +1,5 @@
 # Notes
 
-## Open questions
-- **Should the wait to narrow survive a change of `headroom`, `widen_at` or `is_never_negative`?** The ticket only says
-  that it survives a shorter hold. Earlier readings aren't kept, so they can't be judged by the new settings, and rules
-  3 and 11 need that. So the wait starts again, even if the change only gives more room, which costs one hold at most.
-
 ## Rules that must always hold
 1. A clipped or unsettled reading is never marked valid.
 2. A clipped or unsettled reading is never used for calibration.
@@ -31,8 +26,9 @@
   switches stay, and nothing settles again. They're refused if a new selector would refuse them, for the same reason.
 - A change of settings never makes a request. One to widen stands, and so does a new selector's first. One to narrow is
   withdrawn if its range hasn't had room for the new hold, by the new settings.
-- The time already waited counts toward a new hold, whether that's shorter or longer. A change of `headroom`, `widen_at`
-  or `is_never_negative` starts the wait again.
+- The time already waited counts toward a new hold, whether that's shorter or longer.
+- A change of `headroom`, `widen_at` or `is_never_negative` starts the wait to narrow again, even if it only gives more
+  room. Earlier readings aren't kept, so they can't be judged by the new settings, as rules 3 and 11 would need.
 - If `steady_readings` or `is_smooth` changes, readings that were passed in before that aren't compared. Otherwise a
   comparison that's under way goes on.
 - Whether noise may have decided a switch goes by the marks and the room that the run before it was passed in under,
