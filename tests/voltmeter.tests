@@ -39,6 +39,10 @@ pub fn Meter.switch_to(edit self, range: Size) {
 // The signal is in volts, at a time in seconds.
 pub fn Meter.read(edit self, signal: fn(F64) -> F64) -> Reading {
   if @selector.requested is some(range) { @switch_to(range) }
+  @read_on_same_range(signal)
+}
+
+pub fn Meter.read_on_same_range(edit self, signal: fn(F64) -> F64) -> Reading {
   counts = signal(F64(@ms) / 1000.0) / @true_scales[@range] + @noise * @rng.normal()
   reading = @selector.read(counts.round().to_int_clamped(-32_768, 32_767), @ms * 1ms)
   if reading.status == :clipped { @clipped += 1 }
