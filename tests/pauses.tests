@@ -54,3 +54,31 @@ test "so does one that reads slowly but evenly" (seed: u32) {
 
   expect meter.apart() <= 0.0005
 }
+
+// A pause is 10^(this / 100) ms, which is from a millisecond to over a day.
+type PauseSize = Int where 0 <= it <= 800
+
+// The pause may come before any reading of either run, or be the settling time.
+type Place = Int where 0 <= it < 20
+
+test "no pause makes a perfect meter read wrong, wherever in a comparison it comes" (
+  size: PauseSize,
+  place: Place?,
+  is_smooth: Bool,
+  seed: u32,
+) {
+  pause_ms = 10.0.pow(F64(size) / 100.0).to_int_clamped(1, 100_000_000)
+  settling_ms = if place is none { pause_ms } else { 2 }
+  settings = Settings { hold: 1000h, is_smooth }
+  var meter = Meter.new(two_ranges(settling_ms * 1ms), settings, noise: 0.7, seed: seed)
+  for turn in 0..40 {
+    meter.switch_to(turn % 2)
+    meter.ms += max(settling_ms - 2, 0)
+    for reading in 0..10 {
+      if place == 10 * (turn % 2) + reading { meter.ms += pause_ms }
+      _ = meter.read(_seconds => 2.5)
+    }
+
+    expect meter.apart() <= 0.001
+  }
+}
