@@ -20,6 +20,7 @@
     mismatch.
 13. A change of settings never changes a calibration, or loses anything that has been learned.
 14. Settings that are refused, or are the ones already in force, change nothing, however often I give them.
+15. Hardware that's exactly as described keeps reading true, however long I pause between readings.
 
 ## Other rules
 - New settings apply to every reading that's passed in after them, whenever it was taken. The ranges and the reported

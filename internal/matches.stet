@@ -150,8 +150,8 @@ fn Matches.counts_between(self, pair: (Size, Size)) -> F64? {
   if counts > 0.0 { counts } else { none }
 }
 
-// The size of the signal, in counts of the wider range. One that's in doubt by many counts, as it
-// is across a pause, is worth only as much as a smaller one.
+// The size of the signal, in counts of the wider range. One that's in doubt by many counts is worth
+// only as much as a smaller one.
 pub fn Step.counts(self) -> F64 {
   // Lines magnify their noise, and a small signal's run may happen to look far quieter than a large
   // one's. So they go by their leverage, a third of which is about 0.7 counts of noise's worth.

@@ -119,7 +119,21 @@ pub fn Watcher.add(edit self, observation: Observation, ranges: [Range]) -> Comp
   // Only the first run after a switch is tried, since the signal has moved if that isn't usable.
   before = replace(edit @previous, [])
   if before.size < @run_length { return none }
-  compare(before, (copy @recent).into_list(), ranges, @is_smooth)
+  after = (copy @recent).into_list()
+  if not is_wait_short(before, after) { return none }
+  compare(before, after, ranges, @is_smooth)
+}
+
+// Readings can't show what happened in a wait that's this many times as long as their run.
+const max_wait_in_runs = 30
+
+// No wait is short beside a run that takes no time.
+fn is_wait_short(before: [Observation], after: [Observation]) -> Bool {
+  require before.size >= 2, after.size >= 2
+
+  (old_end, new_end) = (before[before.size - 1].at, after[after.size - 1].at)
+  wait = after[0].at - old_end
+  wait < max_wait_in_runs * min(old_end - before[0].at, new_end - after[0].at)
 }
 
 fn compare(
@@ -162,7 +176,6 @@ fn compare(
   old_run = summarize(before, old_range)
   new_run = summarize(after, new_range)
   slope_weight = old_run.slope_weight + new_run.slope_weight
-  if slope_weight == 0.0 { return none }  // No time passed, so any drift would be invisible.
   slope = (old_run.weighted_slope + new_run.weighted_slope) / slope_weight
   slope_variance = (old_run.weighted_variance + new_run.weighted_variance) / slope_weight.powi(2)
   gap = (after[0].at - before[0].at).float_seconds() + new_run.mean_seconds - old_run.mean_seconds
@@ -186,9 +199,7 @@ fn compare(
   }
 }
 
-// A run that takes no time shows no change.
 fn change_in_slope(before: Summary, after: Summary) -> F64 {
-  if before.slope_weight == 0.0 or after.slope_weight == 0.0 { return 0.0 }
   after.weighted_slope / after.slope_weight - before.weighted_slope / before.slope_weight
 }
 
@@ -240,7 +251,7 @@ fn summarize(run: [Observation], range: Range) -> Summary {
 
   // Noise is measured from the line, or a comparison would count for less the more drift it found.
   // Any two readings are on a line, so there the drift can't be told from noise.
-  noise = if run.size > 2 and time_squares > 0.0 {
+  noise = if run.size > 2 {
     max(count_squares - products * products / time_squares, 0.0) / (size - 2.0)
   } else {
     scatter

@@ -90,12 +90,13 @@ test "a slow drift isn't mistaken for a mismatch" {
   expect widened.before.raw == 500.0 and (10.0 * widened.after.raw).is_near(500.0, 2.5)
 }
 
-test "runs that are far apart in time count for next to nothing" {
-  var watcher = Watcher.new(3)
-  _ = watcher.feed(1, [50, 50, 50], 0s)
-  [near] = watcher.feed(0, [500, 500, 500], 3ms) else panic("expected one")
-  [far] = watcher.feed(1, [50, 50, 50], 1h) else panic("expected one")
-  expect near.variance.sqrt() < 5.0 and far.variance.sqrt() > 100_000.0
+test "the wait between two runs has to be under 30 times as long as the shorter one" {
+  (old_step, new_step) = each((1ms, 1ms), (1ms, 1h), (1h, 1ms), (1h, 1h))
+  (short_by, is_compared) = each((1us, true), (0us, false))
+  var watcher = Watcher.new(3, is_smooth: each(false, true))
+  _ = watcher.feed(1, [50, 50, 50], -2 * old_step, old_step)
+  wait = 60 * min(old_step, new_step) - short_by
+  expect watcher.feed(0, [500, 500, 500], wait, new_step).is_empty() != is_compared
 }
 
 test "runs that take no time aren't known to be steady" {
@@ -186,9 +187,8 @@ test "a line goes by the readings' times, and not by their order" {
   expect is_straight(run, Range { ..two_ranges()[0], noise: 0.0 }) == is_line
 }
 
-test "a run that takes no time has no line, so it has to be steady" {
-  (last, is_compared) = each((501, true), (520, false))
-  var watcher = Watcher.new(3, is_smooth: true)
-  _ = watcher.feed(0, [500, 500, last], 0s, step: 0s)
-  expect watcher.feed(1, [50, 50, 50], 10ms).is_empty() != is_compared
+test "a run that takes no time isn't compared, even if it's steady" {
+  var watcher = Watcher.new(3, is_smooth: each(false, true))
+  _ = watcher.feed(0, [500, 500, each(501, 520)], 0s, step: 0s)
+  expect watcher.feed(1, [50, 50, 50], each(0ms, 10ms)).is_empty()
 }

@@ -289,14 +289,19 @@ test "a signal that moves during a small comparison now and then isn't taken for
   }
 }
 
-test "a large comparison across a long pause doesn't outweigh good small ones" {
+test "a large comparison that's in great doubt doesn't outweigh good small ones" {
   var rig = Rig.new(2, 10, 2.0, noise: 0.0)
-  for (range, raw) in [(1, 2530), (0, 25_000)] {
+  rig.ranges[1].noise = 400.0
+  rig.selector = Selector.new(rig.ranges, rig.selector.settings)
+  for (range, raw, scatter) in [(1, 2530, 160), (0, 25_000, 0)] {
     rig.selector.switched(range, rig.ms * 1ms)
-    for ms in 1..=8 { _ = rig.selector.read(raw, (rig.ms + ms) * 1ms) }
-    rig.ms += 15_000
+    for i in 0..8 {
+      rig.ms += 1
+      _ = rig.selector.read(raw + scatter * [1, -1, -1, 1][i % 4], rig.ms * 1ms)
+    }
   }
 
+  _ = rig.selector.read(32_767, rig.ms * 1ms)
   expect rig.seam(0, 25_000.0).abs() > 10.0
   rig.noise = 0.7
   for _ in 0..100 {

@@ -210,11 +210,11 @@ test "a meter that drifts to the edge of its tolerances and back reads true agai
   expect 19.99 <= meter.run_to(400, varying) <= 20.01
 }
 
-// The widest of three ranges is compared just once, and the longer the pause, the less that says.
-fn Meter.link_widest(edit self, pause_ms: Int) {
+// The widest of three ranges is compared just once. The more that its readings scatter, in volts,
+// the less that says.
+fn Meter.link_widest(edit self, scatter: F64) {
   @switch_to(2)
-  _ = @hold(20.0, 10)
-  @ms += pause_ms
+  for i in 0..10 { _ = @read(20.0 + scatter * [1.0, -1.0, -1.0, 1.0][i % 4]) }
   @switch_to(1)
   _ = @hold(20.0, 10)
 }
@@ -235,7 +235,7 @@ type Steps = Int where 1 <= it <= 8
 type LinkedTolerance = Int where 0 <= it < 4
 
 test "it comes back from its tolerances across a link that's weak or stale" (
-  pause_ms: u16,
+  scatter: u16,
   steps: Steps,
   tolerance: LinkedTolerance,
   is_upward: Bool,
@@ -243,8 +243,9 @@ test "it comes back from its tolerances across a link that's weak or stale" (
   var ranges = ranges_of([0.0001, 0.001, 0.01])
   ranges[0].scale_tolerance = 0.005
   ranges[2].scale_tolerance = [0.0, 0.002, 0.02, 0.1][tolerance]
+  ranges[2].noise = 2000.0
   var meter = Meter.new(ranges)
-  meter.link_widest(pause_ms)
+  meter.link_widest(F64(scatter) / 8000.0)
 
   sign = if is_upward { 1.0 } else { -1.0 }
   for step in 0..steps { meter.run_drifted(sign * F64(step) / F64(steps), 20) }
@@ -265,7 +266,7 @@ test "a link that was stale from the start misleads only until it's compared aga
   ranges[0].scale_tolerance = each(0.02, 0.005)
   ranges[2].scale_tolerance = 0.0
   var meter = Meter.new(ranges)
-  meter.link_widest(0)
+  meter.link_widest(0.0)
   meter.run_drifted(-1.0, 200)
   meter.run_drifted(0.0, 200)
   drift = ranges[0].scale_tolerance + ranges[1].scale_tolerance
