@@ -134,6 +134,8 @@
 - A valid value can move by a small step when a comparison is learned, which is `steady_readings` into the new range.
 - Two ranges stay exactly as described while they differ by no more than rounding, which is half a count of each,
   or than a bend could explain.
+- A wait of several runs magnifies the noise in a drift. So they also stay as described if the drift could be noise, and
+  the runs agree to within a count and a half of each before it's taken out. A smaller mismatch isn't learned there.
 - If the wider range has under about half a count of noise, it rounds a level the same way every time. So a level that
   has been learned from isn't learned from again, or counted in `comparisons`, unless its differences go beyond
   rounding. A step that rounding could explain may stay there. Levels within half a count of the wider range are the

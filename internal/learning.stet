@@ -243,7 +243,8 @@ fn Learner.recalibrate(edit self, group: Size, ranges: [Range]) {
 }
 
 // Whether both ranges are still as described, and differ by no more than rounding or a bend could
-// make them. Those can be the same every time, so they would otherwise add up to a mismatch.
+// make them. Those can be the same every time, so they would otherwise add up to a mismatch. Nor
+// is it one if they only differ by the noise in a drift.
 pub fn Learner.bears_out_description(self, comparison: Comparison, ranges: [Range]) -> Bool {
   require comparison.before.range < ranges.size, comparison.after.range < ranges.size
   require @calibrations.size == ranges.size
@@ -256,7 +257,9 @@ pub fn Learner.bears_out_description(self, comparison: Comparison, ranges: [Rang
 
   difference = described_value(before, ranges) - described_value(after, ranges)
   (first, second) = (ranges[before.range].scale, ranges[after.range].scale)
-  could_be_rounding(difference, first, second) or comparison.could_explain(difference, ranges)
+  could_be_rounding(difference, first, second)
+    or comparison.could_explain(difference, ranges)
+    or comparison.could_be_still(difference, ranges)
 }
 
 // Levels are means of whole numbers, so a tie does happen, and floats mustn't decide it.

@@ -25,6 +25,9 @@ pub data Comparison {
   // How much an even bend would add to a difference between steady levels, which don't allow for
   // one.
   ignored_bend: F64 = 0.0,
+  // How much taking out a drift raised the first level's value above the second's, if that drift
+  // may only be noise which a long gap has magnified.
+  doubtful_drift: F64? = none,
   // The rest are 0 unless the levels are where two lines lead. This is how many counts the first
   // line moved from the mean of its run.
   travel: F64 = 0.0,
@@ -55,6 +58,15 @@ pub fn Comparison.could_explain(self, step: F64, ranges: [Range]) -> Bool {
 
   rounding = 0.5 * (ranges[@before.range].scale + ranges[@after.range].scale + @leverage)
   step.abs() <= rounding + 2.0 * @bend.abs() + @hidden_bend
+}
+
+// Whether the signal may have stood still, on ranges that agree to within 1.5 counts of each. The
+// difference is how far the first level's value is above the second's.
+pub fn Comparison.could_be_still(self, difference: F64, ranges: [Range]) -> Bool {
+  require @before.range < ranges.size, @after.range < ranges.size
+
+  drift = @doubtful_drift else return false
+  (difference - drift).abs() <= 1.5 * (ranges[@before.range].scale + ranges[@after.range].scale)
 }
 
 pub spec fn Comparison.is_among(self, range_count: Int) -> Bool {
@@ -189,15 +201,25 @@ fn compare(
     (0.0, -slope * gap / new_range.scale)
   }
 
+  mean_variance = old_run.mean_variance + new_run.mean_variance
+  drift_variance = gap * gap * slope_variance
+  is_drift_doubtful = is_noisy
+    and drift_variance > mean_variance
+    and slope.abs() <= drift_limit * slope_variance.sqrt()
+
   Comparison {
     before: Level { range: before[0].range, raw: old_run.mean_raw + old_shift },
     after: Level { range: after[0].range, raw: new_run.mean_raw + new_shift },
-    variance: old_run.mean_variance + new_run.mean_variance + gap * gap * slope_variance,
+    variance: mean_variance + drift_variance,
     is_noisy,
     scatter: if is_narrowing { old_run.scatter } else { new_run.scatter },
     ignored_bend: (change_in_slope(old_run, new_run) * gap / 2.0).abs(),
+    doubtful_drift: if is_drift_doubtful { slope * gap } else { none },
   }
 }
+
+// A drift of up to this many standard deviations may be noise, since a short run can look quiet.
+const drift_limit = 6.0
 
 fn change_in_slope(before: Summary, after: Summary) -> F64 {
   after.weighted_slope / after.slope_weight - before.weighted_slope / before.slope_weight

@@ -82,3 +82,15 @@ test "no pause makes a perfect meter read wrong, wherever in a comparison it com
     expect meter.apart() <= 0.001
   }
 }
+
+test "a mismatch is learned across the longest wait that the README allows, and no longer" {
+  (settling_ms, apart) = each((208, 0.0), (209, 0.002))
+  var meter = Meter.new(two_ranges(settling_ms * 1ms), usual, noise: each(0.0, 0.7))
+  meter.true_scales[1] = 0.001002
+  for _ in 0..100 {
+    meter.switch_to(1)
+    _ = meter.run_to(meter.ms + 500, _seconds => 2.5)
+  }
+
+  expect meter.apart().is_near(apart, 0.0005)
+}
