@@ -38,9 +38,11 @@
   limit is above its zero.
 - Darkness is the described zero, rounded, and not all that's within `zero_tolerance` of it. So rule 10 can fail for a
   sensor whose zero is really higher, on a list that only just passes.
-- A nearly steady signal is only treated as smooth with `is_smooth`. Without it, one that moves about 1.5 counts a
-  reading, or turns round just as it narrows, can part the scales by 0.1 to 0.2% with 100 ms of settling, despite rule
-  12.
+- Steady runs show a bend if their slopes differ by more than rounding could make them, and by more than 3 standard
+  deviations of their noise. A step of up to twice what an even bend would leave, with rounding, then isn't learned from
+  or counted in `comparisons`. A larger one is learned whole. Noise alone loses about one comparison in 100 that way.
+- A bend that the readings don't show is learned as a mismatch despite rule 12, as the owner has accepted. README.md
+  gives the measured limits, with `is_smooth` and without.
 - With `widen_at`, each range has two marks, that share of the way from its described zero to each limit. A valid
   reading on the latest range that's at or beyond one asks for the nearest wider range that would help a clip at that
   end, whatever `widening` is. If none would, that mark doesn't count.

@@ -56,6 +56,7 @@ pub fn is_too_bent(comparison: Comparison, learner: Learner, ranges: [Range]) ->
 
   step = learner.step(comparison)
   if not comparison.could_explain(step, ranges) { return false }
+  if comparison.is_ignored_bend_clear { return true }
 
   // The bend is judged by the step that the finer range's line leaves. The wider one's slope has
   // most of the noise, so going by that would keep just the comparisons where it's out one way. The

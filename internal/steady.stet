@@ -23,8 +23,9 @@ pub data Comparison {
   // The variance of the wider range's readings, in counts.
   scatter: F64 = 0.0,
   // How much an even bend would add to a difference between steady levels, which don't allow for
-  // one.
+  // one, and whether that bend is more than rounding or noise.
   ignored_bend: F64 = 0.0,
+  is_ignored_bend_clear: Bool = false,
   // How much taking out a drift raised the first level's value above the second's, if that drift
   // may only be noise which a long gap has magnified.
   doubtful_drift: F64? = none,
@@ -51,13 +52,14 @@ pub fn Comparison.wider(self) -> Level {
 // The two ranges, with the finer first.
 pub fn Comparison.pair(self) -> (Size, Size) { (@finer().range, @wider().range) }
 
-// Whether a step could be only rounding, and an error in the allowance for a bend. A sharp corner
-// between the runs can leave that out by up to twice its own size.
+// Whether a step could be only rounding, and a bend or an error in the allowance for one. A sharp
+// corner between the runs can make either of those twice the size of an even bend.
 pub fn Comparison.could_explain(self, step: F64, ranges: [Range]) -> Bool {
   require @before.range < ranges.size, @after.range < ranges.size
 
   rounding = 0.5 * (ranges[@before.range].scale + ranges[@after.range].scale + @leverage)
-  step.abs() <= rounding + 2.0 * @bend.abs() + @hidden_bend
+  bend = if @is_ignored_bend_clear { @ignored_bend } else { @bend.abs() }
+  step.abs() <= rounding + 2.0 * bend + @hidden_bend
 }
 
 // Whether the signal may have stood still, on ranges that agree to within 1.5 counts of each. The
@@ -214,6 +216,7 @@ fn compare(
     is_noisy,
     scatter: if is_narrowing { old_run.scatter } else { new_run.scatter },
     ignored_bend: (change_in_slope(old_run, new_run) * gap / 2.0).abs(),
+    is_ignored_bend_clear: show_a_bend(old_run, new_run),
     doubtful_drift: if is_drift_doubtful { slope * gap } else { none },
   }
 }
@@ -223,6 +226,16 @@ const drift_limit = 6.0
 
 fn change_in_slope(before: Summary, after: Summary) -> F64 {
   after.weighted_slope / after.slope_weight - before.weighted_slope / before.slope_weight
+}
+
+// Noise alone makes slopes differ by this many standard deviations in about one comparison in 100.
+const bend_limit = 3.0
+
+// A wide range may see nothing of an even drift, or a whole count of it at once. That's no bend.
+fn show_a_bend(before: Summary, after: Summary) -> Bool {
+  variance = [before, after].sum(run => run.weighted_variance / run.slope_weight.powi(2))
+  change_in_slope(before, after).abs()
+    > max(before.rounding_slope + after.rounding_slope, bend_limit * variance.sqrt())
 }
 
 fn is_steady(run: [Observation], range: Range) -> Bool {
@@ -247,6 +260,8 @@ data Summary {
   weighted_slope: F64,
   // The variance of the weighted slope.
   weighted_variance: F64,
+  // The most that rounding could add to the slope.
+  rounding_slope: F64,
 }
 
 // The variance, in counts, that comes from rounding to a whole number.
@@ -260,10 +275,11 @@ fn summarize(run: [Observation], range: Range) -> Summary {
   mean_raw = run.sum(observation => F64(observation.raw)) / size
   mean_seconds = run.sum(observation => (observation.at - origin).float_seconds()) / size
 
-  var time_squares = 0.0, count_squares = 0.0, products = 0.0
+  var time_sizes = 0.0, time_squares = 0.0, count_squares = 0.0, products = 0.0
   for observation in run {
     time = (observation.at - origin).float_seconds() - mean_seconds
     counts = F64(observation.raw) - mean_raw
+    time_sizes += time.abs()
     time_squares += time * time
     count_squares += counts * counts
     products += time * counts
@@ -291,6 +307,7 @@ fn summarize(run: [Observation], range: Range) -> Summary {
     slope_weight,
     weighted_slope: products / range.scale,
     weighted_variance: slope_weight * (noise + rounding_variance),
+    rounding_slope: 0.5 * time_sizes / time_squares * range.scale,
   }
 }
 
