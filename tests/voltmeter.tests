@@ -56,6 +56,20 @@ pub fn Meter.run_to(edit self, last_ms: Int, signal: fn(F64) -> F64) -> Reading 
   @read(signal)
 }
 
+// Takes a number of readings of a steady signal, and returns the last one's value.
+pub fn Meter.hold(edit self, volts: F64, readings: Int) -> F64 {
+  last = @run_to(@ms + readings - 1, _seconds => volts)
+  expect last.status == :valid
+  last.value
+}
+
+// Reads 20 V and then a low level, and returns what the 20 V read as.
+pub fn Meter.cycle(edit self, low_volts: F64) -> F64 {
+  high_value = @hold(20.0, 10)
+  _ = @hold(low_volts, 30)
+  high_value
+}
+
 // The spread of each learned scale divided by its true one, so that 0.01 is 1%.
 pub fn Meter.apart(self) -> F64 {
   learned = @selector.calibrations()
