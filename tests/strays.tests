@@ -56,3 +56,59 @@ test "a stray on one pair of ranges doesn't let in a lone one on another" {
   meter.compare(1, 25_000.0, step: 0.008)
   expect meter.hold(200.0, 10) == 200.0
 }
+
+// No two of these steps agree, and each of these levels is large enough to check the others.
+const steps = [0.0, 0.005, -0.005, 0.01, -0.01, 0.02, -0.02]
+const large_levels = [25_000.0, 15_000.0, -20_000.0]
+
+type Pair = Int where 0 <= it < 3
+type StepChoice = Int where 0 <= it < steps.size
+type LevelChoice = Int where 0 <= it < large_levels.size
+
+test "no strays move a perfect meter, unless two running on one pair agree" (
+  trials: List<(Pair, LevelChoice, StepChoice)>,
+) {
+  var meter = matched(4, large_levels), last_steps = [0.0; 3]
+  for (finer, level, choice) in trials {
+    step = if steps[choice] == last_steps[finer] { 0.0 } else { steps[choice] }
+    meter.compare(finer, large_levels[level], step)
+    last_steps[finer] = step
+    expect meter.apart() == 0.0
+  }
+}
+
+test "a real change in one pair doesn't let in a lone stray on two other ranges" {
+  var meter = matched(4)
+  meter.true_scales[0] *= 1.01
+  for _ in 0..5 { meter.compare(0, 25_000.0) }
+  learned = copy meter.selector.calibrations()
+  meter.compare(2, 25_000.0, step: each(0.003, -0.008))
+  expect meter.seam(0, 25_000.0) <= 1.0 and meter.selector.calibrations() == learned
+}
+
+// The step between a range and the next at a level of the finer, in counts of the wider.
+fn Meter.seam(self, finer: Size, counts: F64) -> F64 {
+  volts = counts * @true_scales[finer]
+  values = [finer, finer + 1].map(range => {
+    learned = @selector.calibrations()[range]
+    (volts / @true_scales[range] + @true_zeros[range] - learned.zero) * learned.scale
+  })
+
+  (values[1] - values[0]).abs() / @true_scales[finer + 1]
+}
+
+test "a real change of scale is followed by its second comparison, whatever the levels" {
+  var meter = matched(2, large_levels)
+  meter.true_scales[1] *= each(0.99, 0.997, 1.003, 1.01)
+  levels = [each(25_000.0, 10_000.0), each(25_000.0, 10_000.0, -20_000.0)]
+  for level in levels { meter.compare(0, level) }
+  expect meter.seam(0, levels[1]) <= 1.0
+}
+
+test "so is a change in every range at once" {
+  var meter = matched(4)
+  for i, edit scale in meter.true_scales { scale *= [1.0, 1.008, 1.002, 0.995][i] }
+  order: [Size; 3] = [2, 1, 0]
+  for turn in 0..6 { meter.compare(order[turn % 3], 25_000.0) }
+  for finer in order { expect meter.seam(finer, 25_000.0) <= 1.0 }
+}

@@ -13,6 +13,7 @@ pub fn two_ranges(settling: Duration = 2ms) -> List<Range> { ranges_of([0.0001, 
 pub data Meter {
   selector: Selector,
   true_scales: List<F64>,
+  true_zeros: List<F64>,
   // The standard deviation of a reading before it's rounded, in counts.
   noise: F64,
   rng: random.Rng,
@@ -26,6 +27,7 @@ pub fn Meter.new(ranges: [Range], settings: Settings, noise: F64 = 0.0, seed: u3
   Meter {
     selector: Selector.new(copy ranges, settings),
     true_scales: ranges.map(range => range.scale),
+    true_zeros: ranges.map(range => range.zero),
     noise,
     rng: random.new(seed),
   }
@@ -43,7 +45,7 @@ pub fn Meter.read(edit self, signal: fn(F64) -> F64) -> Reading {
 }
 
 pub fn Meter.read_on_same_range(edit self, signal: fn(F64) -> F64) -> Reading {
-  counts = signal(F64(@ms) / 1000.0) / @true_scales[@range] + @noise * @rng.normal()
+  counts = signal(F64(@ms) / 1000.0) / @true_scales[@range] + @true_zeros[@range] + @noise * @rng.normal()
   reading = @selector.read(counts.round().to_int_clamped(-32_768, 32_767), @ms * 1ms)
   if reading.status == :clipped { @clipped += 1 }
   @ms += 1
