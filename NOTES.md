@@ -127,9 +127,14 @@
 - Telling an error in scale from one in zero takes comparisons at clearly different signals. Two signals count as the
   same if they're within 16 standard deviations of a comparison, which is about 6 counts of the wider range when it's
   quiet.
-- A comparison that contradicts what has been learned is ignored as a stray one. The next one of those two ranges, at
-  a signal that's at least half as large, checks it. If that's out by the same share of its signal, to within a quarter,
-  it's believed. Smaller comparisons between the two make no difference to that.
+- A comparison that contradicts what has been learned is ignored as a stray one, and makes nothing less certain. The next
+  one of those two ranges, at a signal that's at least half as large, checks it. If that's out by the same share of its
+  signal, to within a quarter or their noise, it's believed. Otherwise the first is forgotten.
+- So that a real change is still followed, a stray is also believed in three other cases. A smaller comparison before
+  the check is clearly out by the same share. Or the two have the same step, which the zeros could explain. Or the check
+  only disagrees by what the zeros could explain, and the next comparison within a quarter of the stray's signal agrees.
+- Certainty fades a little with each comparison that's learned, so that a drift can be followed. After 1,000 of other
+  pairs, a step of up to about 0.35% no longer contradicts a pair that has had none, with the default tolerances.
 - A drift of under about a count of the finer range in a run can go unseen. If settling takes many readings, what it
   adds up to in that time is learned as a mismatch.
 - Calibrations that I put in the next run's ranges are a new description, so the tolerances count from them.

@@ -28,14 +28,14 @@ fn first_covariance(i: Int, j: Int) -> F64 {
 pub const outlier_limit = 4.0
 
 // The share of its certainty that the filter gives up after each measurement, so that it can follow
-// a drift. This also keeps every variance well above its rounding error. It gives up more after a
-// stray measurement, so that it yields if they keep coming.
+// a drift. This also keeps every variance well above its rounding error. It gives up more once a
+// change is confirmed.
 const usual_doubt = 0.000_001
-const doubt_after_outlier = 0.01
+const doubt_after_change = 0.03
 
 // Takes a measurement of a weighted sum of the unknowns, which came out higher than the means
-// predict by `surprise`. Returns false if it was ignored as a stray one. An unknown is linked if a
-// chain of measurements ties it to this one.
+// predict by `surprise`. Returns false, and changes nothing, if it's a stray one. An unknown is
+// linked if a chain of measurements ties it to this one.
 pub fn Estimate.measure(
   edit self,
   weights: [F64],
@@ -46,13 +46,11 @@ pub fn Estimate.measure(
   require weights.size == @means.size, is_linked.size == @means.size
 
   claim @means.size == old @means.size
+  claim result or identical(self, old self)
 
   leverage = @covariance.map(row => dot(row, weights))
   expected = dot(leverage, weights) + variance
-  if surprise * surprise > outlier_limit * outlier_limit * expected {
-    @doubt(doubt_after_outlier)
-    return false
-  }
+  if surprise * surprise > outlier_limit * outlier_limit * expected { return false }
 
   // A forced shift that this measurement sees is corrected along with the means.
   seen = dot(weights, @forced)
@@ -93,12 +91,15 @@ pub fn Estimate.apply(edit self, changes: [Change]) {
 
 // Gives up enough certainty that a measurement with this surprise won't be taken for a stray one.
 pub fn Estimate.make_room_for(edit self, weights: [F64], surprise: F64) {
+  require weights.size == @means.size
+
   claim @means.size == old @means.size
 
   // This is the variance that the sum had before any measurement.
   first_variance = dot(weights, weights)
   wanted = (surprise / (outlier_limit - 1.0)).powi(2)
-  @doubt(if wanted < first_variance { wanted / first_variance } else { 1.0 })
+  if @variance_of(weights) >= wanted { return }
+  @doubt(min(doubt_after_change + wanted / first_variance, 1.0))
 }
 
 // How uncertain a weighted sum of the unknowns is.

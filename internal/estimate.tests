@@ -10,6 +10,7 @@ test "what a limit forced is given back, but only by a measurement that's linked
   expect estimate.measure([0.0, 0.0, 1.0, -1.0], 0.5, 1e-6, second_pair)
   expect estimate.means[..2] == held[..2]
 
+  estimate.make_room_for(weights, -dot(weights, estimate.means))
   for _ in 0..100 {
     _ = estimate.measure(weights, -dot(weights, estimate.means), 1e-6, first_pair)
   }

@@ -8,6 +8,7 @@ import ./estimate { Change, Estimate, outlier_limit }
 import ./matches { Matches, Step }
 import ./ranges { Range, Scale }
 import ./steady { Comparison, Level }
+import ./strays { Sides, Strays }
 
 // The best estimate of a range's scale and zero, and how many comparisons have gone into it.
 pub data Calibration { scale: F64, zero: F64, comparisons: Size = 0 }
@@ -24,9 +25,7 @@ pub type Learner {
   groups: List<Size>,
   // The last new signal that each pair of ranges was compared at, by the narrower and the wider.
   signals: Map<(Size, Size), F64> = Map(),
-  // The finer and the wider level of a comparison of each pair that was ignored as a stray one, and
-  // that no other has checked yet.
-  strays: Map<(Size, Size), (F64, F64)> = Map(),
+  strays: Strays = Strays.new(),
   matches: Matches,
   // Every comparison so far, whether or not it was learned from.
   pub readonly compared: ProofOnly<List<Comparison>> = proof_only([]),
@@ -54,14 +53,11 @@ pub fn Learner.learn(edit self, comparison: Comparison, ranges: [Range]) {
 
   @compared = proof_only(@compared + [comparison])
   if not is_plausible(comparison, ranges) { return }
-  stray = @stray_checked_by(comparison, ranges)
-  if stray is not none { _ = @strays.swap_remove(comparison.pair()) }
-
   step = @step_of(comparison, ranges)
+  is_confirmed = @strays.check(step, @sides(comparison, ranges))
   @matches.watch(step)
   if @matches.can_ignore(step) { return }
 
-  is_confirmed = stray is some(earlier) and @agree(earlier, comparison, ranges)
   held =
     @matches.held_against(step).map(matched => Step { ..matched, size: @step(matched.comparison) })
   if held.is_empty() { return @measure(step, is_confirmed, held, ranges) }
@@ -97,7 +93,7 @@ fn Learner.measure(edit self, step: Step, is_confirmed: Bool, held: [Step], rang
   is_linked = List.filled_by(@errors.means.size, i => groups[i / 2] == group)
   if is_confirmed { @errors.make_room_for(weights, surprise) }
   if not @errors.measure(weights, surprise, doubt, is_linked) {
-    _ = @strays.get_or_insert(comparison.pair(), (comparison.finer().raw, comparison.wider().raw))
+    @strays.add(step)
     return
   }
 
@@ -127,38 +123,21 @@ pub fn Learner.is_sure_of(self, comparison: Comparison, ranges: [Range]) -> Bool
   signal = described_value(comparison.finer(), ranges)
   weights = @weights(comparison, @signal_near(signal, comparison.variance) else signal, ranges)
   @errors.variance_of(weights) <= 2.0 * comparison.variance
-    and @stray_checked_by(comparison, ranges) is none
+    and not @strays.would_be_checked_by(@step_of(comparison, ranges))
 }
 
-// A much smaller signal can't say whether a stray comparison was right. Many of them can make the
-// filter sure of a wrong scale, since no converter is linear to a small fraction of a count.
-fn Learner.stray_checked_by(self, comparison: Comparison, ranges: [Range]) -> Comparison? {
+fn Learner.sides(self, comparison: Comparison, ranges: [Range]) -> Sides {
   require comparison.before.range < ranges.size, comparison.after.range < ranges.size
-
-  claim if result is some(stray) {
-    stray.before.range < ranges.size and stray.after.range < ranges.size
-  }
-
-  (finer_raw, wider_raw) = try @strays.get(comparison.pair())
-  finer = Level { ..comparison.finer(), raw: finer_raw }
-  if 2.0 * described_value(comparison.finer(), ranges).abs()
-      < described_value(finer, ranges).abs() {
-    return none
-  }
-
-  Comparison { ..comparison, before: finer, after: Level { ..comparison.wider(), raw: wider_raw } }
-}
-
-// Whether two comparisons have steps of the same share of their signals, to within a quarter.
-fn Learner.agree(self, first: Comparison, second: Comparison, ranges: [Range]) -> Bool {
-  require first.before.range < ranges.size, first.after.range < ranges.size
-  require second.before.range < ranges.size, second.after.range < ranges.size
   require @calibrations.size == ranges.size
 
-  // The shares are cross-multiplied, since a signal may be 0.
-  earlier = @step(first) * described_value(second.finer(), ranges)
-  later = @step(second) * described_value(first.finer(), ranges)
-  (earlier - later).abs() < 0.25 * later.abs()
+  (finer, wider) = comparison.pair()
+  var most_from_zeros = 0.0
+  for index in [finer, wider] {
+    (learned, range) = (@calibrations[index], ranges[index])
+    most_from_zeros += (range.zero_tolerance + (learned.zero - range.zero).abs()) * learned.scale
+  }
+
+  Sides { finer: @calibrations[finer], wider: @calibrations[wider], most_from_zeros }
 }
 
 // How far the wider range's value is above the finer one's.

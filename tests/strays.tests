@@ -112,3 +112,16 @@ test "so is a change in every range at once" {
   for turn in 0..6 { meter.compare(order[turn % 3], 25_000.0) }
   for finer in order { expect meter.seam(finer, 25_000.0) <= 1.0 }
 }
+
+// Its steps aren't the same share of each signal, and there may be none at one of the levels.
+test "a real change of zero is followed too, with a change of scale or without" {
+  var ranges = two_ranges()
+  ranges[1].zero_tolerance = 10.0
+  var meter = Meter.new(ranges, Settings { hold: 1h }, noise: each(0.0, 0.7))
+  levels = [25_000.0, each(0.0, 9000.0, 15_000.0, -25_000.0)]
+  for turn in 0..100 { meter.compare(0, levels[turn % 2]) }
+  meter.true_zeros[1] = each(5.0, -9.0)
+  meter.true_scales[1] *= each(1.0, 1.002, 0.995)
+  for turn in 0..20 { meter.compare(0, levels[turn % 2]) }
+  for level in levels { expect meter.seam(0, level) <= 2.0 }
+}

@@ -45,7 +45,8 @@ pub fn Meter.read(edit self, signal: fn(F64) -> F64) -> Reading {
 }
 
 pub fn Meter.read_on_same_range(edit self, signal: fn(F64) -> F64) -> Reading {
-  counts = signal(F64(@ms) / 1000.0) / @true_scales[@range] + @true_zeros[@range] + @noise * @rng.normal()
+  counts =
+    signal(F64(@ms) / 1000.0) / @true_scales[@range] + @true_zeros[@range] + @noise * @rng.normal()
   reading = @selector.read(counts.round().to_int_clamped(-32_768, 32_767), @ms * 1ms)
   if reading.status == :clipped { @clipped += 1 }
   @ms += 1
