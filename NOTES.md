@@ -133,6 +133,8 @@
 - So that a real change is still followed, a stray is also believed in three other cases. A smaller comparison before
   the check is clearly out by the same share. Or the two have the same step, which the zeros could explain. Or the check
   only disagrees by what the zeros could explain, and the next comparison within a quarter of the stray's signal agrees.
+- Once a change is believed, either of its ranges may be the one that moved. So the next comparison of either with a
+  third range needs no check, and nor does that of a pair with a stray of its own. Other matches are as sure as before.
 - Certainty fades a little with each comparison that's learned, so that a drift can be followed. After 1,000 of other
   pairs, a step of up to about 0.35% no longer contradicts a pair that has had none, with the default tolerances.
 - A drift of under about a count of the finer range in a run can go unseen. If settling takes many readings, what it

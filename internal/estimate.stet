@@ -90,8 +90,9 @@ pub fn Estimate.apply(edit self, changes: [Change]) {
 }
 
 // Gives up enough certainty that a measurement with this surprise won't be taken for a stray one.
-pub fn Estimate.make_room_for(edit self, weights: [F64], surprise: F64) {
-  require weights.size == @means.size
+// It stays as certain as it was of the sums that are kept.
+pub fn Estimate.make_room_for(edit self, weights: [F64], surprise: F64, kept: [List<F64>] = []) {
+  require weights.size == @means.size, every sum in kept { sum.size == @means.size }
 
   claim @means.size == old @means.size
 
@@ -99,7 +100,13 @@ pub fn Estimate.make_room_for(edit self, weights: [F64], surprise: F64) {
   first_variance = dot(weights, weights)
   wanted = (surprise / (outlier_limit - 1.0)).powi(2)
   if @variance_of(weights) >= wanted { return }
+  variances = kept.map(sum => @variance_of(sum))
   @doubt(min(doubt_after_change + wanted / first_variance, 1.0))
+  for i, sum in kept {
+    leverage = @covariance.map(row => dot(row, sum))
+    expected = dot(leverage, sum) + variances[i]
+    if expected > 0.0 { @update(leverage, expected, 0.0) }
+  }
 }
 
 // How uncertain a weighted sum of the unknowns is.

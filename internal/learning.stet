@@ -91,7 +91,10 @@ fn Learner.measure(edit self, step: Step, is_confirmed: Bool, held: [Step], rang
   (group, joining) = (@groups[before.range], @groups[after.range])
   groups = @groups.map(other => if other == joining { group } else { other })
   is_linked = List.filled_by(@errors.means.size, i => groups[i / 2] == group)
-  if is_confirmed { @errors.make_room_for(weights, surprise) }
+  if is_confirmed {
+    @errors.make_room_for(weights, surprise, @untouched_by(comparison, ranges))
+  }
+
   if not @errors.measure(weights, surprise, doubt, is_linked) {
     @strays.add(step)
     return
@@ -113,6 +116,24 @@ fn Learner.measure(edit self, step: Step, is_confirmed: Bool, held: [Step], rang
 
   @calibrations[before.range].comparisons += 1
   @calibrations[after.range].comparisons += 1
+}
+
+// The weights of the matches that a change in two ranges casts no doubt on. They're of two others,
+// which have shown no sign of a change themselves.
+fn Learner.untouched_by(self, changed: Comparison, ranges: [Range]) -> List<List<F64>> {
+  require @calibrations.size == ranges.size
+
+  claim every weights in result { weights.size == @errors.means.size }
+
+  suspects = [changed.before.range, changed.after.range]
+  var found = List<List<F64>>()
+  for matched in @matches.all() {
+    pair = matched.comparison.pair()
+    if suspects.has(pair.0) or suspects.has(pair.1) or @strays.has_unchecked(pair) { continue }
+    found.push(@weights(matched.comparison, matched.signal, ranges))
+  }
+
+  found
 }
 
 // Whether the difference at a comparison's signal is already known about as well as it would show.

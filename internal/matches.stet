@@ -93,10 +93,17 @@ pub fn Matches.held_against(self, step: Step) -> List<Step> {
   // Even a large step or a drift mustn't disturb a much better match than its own pair has had,
   // since it may only be putting right what small ones got wrong.
   own_counts = @counts_between(step.comparison.pair()) else 0.0
-  @largest.values().map(found => found.step).filter(matched => {
+  @all().filter(matched => {
     (step.counts() <= small_share * matched.counts() and not is_drift)
       or 2.0 * own_counts <= matched.counts()
   })
+}
+
+// The match of each pair that has one.
+pub fn Matches.all(self) -> List<Step> {
+  claim every matched in result { matched.comparison.is_among(@range_count) }
+
+  @largest.values().map(found => found.step)
 }
 
 // Records a step that has been learned, and what's left of it. After a drift, its pair's earlier
