@@ -156,3 +156,26 @@ test "noise in the dark doesn't move it off that range" (offset: u8, light: u8, 
   _ = sensor.hold(F64(light), 20)
   for _ in 0..200 { expect sensor.hold(F64(light), 1).range == 0 }
 }
+
+// The second range can't tell the first one's bottom from its own, and the third reaches below it.
+fn mixed_bottoms(low_limit: Int) -> List<Range> {
+  var ranges = dark_offset([1.0, 16.0, 256.0], zero: 0.0)
+  for edit range in ranges { range.high_limit = 4095 }
+  ranges[0].low_limit = low_limit
+  ranges[2].zero = 16.0
+  ranges
+}
+
+test "a list is refused if darkness would go round its ranges forever" {
+  expect Sensor.new(mixed_bottoms(40), is_never_negative: true) fails _
+  var selector = Sensor.new(mixed_bottoms(40), is_never_negative: false).selector
+  expect selector.change_settings(Settings { ..selector.settings, is_never_negative: true }) fails _
+}
+
+test "it's accepted once its finest range reaches down to zero" {
+  var sensor = Sensor.new(mixed_bottoms(0), is_never_negative: true)
+  _ = sensor.hold(32.0, 50)
+  for _ in 0..200 {
+    expect sensor.hold(32.0, 1) == Reading { value: 32.0, status: :valid, range: 0 }
+  }
+}
