@@ -21,6 +21,7 @@
 13. A change of settings never changes a calibration, or loses anything that has been learned.
 14. Settings that are refused, or are the ones already in force, change nothing, however often I give them.
 15. Hardware that's exactly as described keeps reading true, however long I pause between readings.
+16. On any list that's accepted, a signal that never changes comes to rest on one range.
 
 ## Other rules
 - New settings apply to every reading that's passed in after them, whenever it was taken. The ranges and the reported
@@ -93,7 +94,10 @@
 - With that setting, a list is refused unless each range that reaches down to zero has room for what the next wider one
   reads in the dark. Readings under that don't count, since a faint signal would be stuck. It's also refused if
   darkness, starting on any range, could stay off the finest one that reaches down to zero.
-- A reading that's both unsettled and at a limit is marked settling, and doesn't cause a switch.
+- With any settings, a list is refused if any steady signal could go round its ranges forever, and not only darkness
+  (rule 16). Like narrowing, that allows for the tolerances and for rounding either way. With `is_never_negative`,
+  negative signals don't count.
+ and at a limit is marked settling, and doesn't cause a switch.
 - A reading with exactly the time of a switch, passed in after the switch was reported, is scaled by the new range and
   marked settling, even if the settling time is 0.
 - Of two switches with the same time, the one that was reported last counts.

@@ -12,7 +12,9 @@ import ./internal/bias { is_biased, is_too_bent }
 import ./internal/headroom { Headroom, Observation, all_fit_from, has_fitted_since, would_fit }
 import ./internal/learning { Learner }
 import ./internal/outlooks { Outlooks }
-import ./internal/ranges as hardware { Outlook, check_ranges, finest_with_room, mark_slack }
+import ./internal/ranges as hardware {
+  Outlook, check_ranges, check_rest, finest_with_room, mark_slack,
+}
 import ./internal/repeats { Repeats }
 import ./internal/steady { Watcher, ends_with_usable_runs }
 import ./internal/timeline { Switch, Timeline, is_in_force }
@@ -472,13 +474,17 @@ fn early_range(ranges: [Range], current: Size, raw: Int, settings: Settings) -> 
 fn check_usable(ranges: [Range], settings: Settings) fails BadRanges {
   check_ranges(ranges, settings.outlook())
   check_darkness(ranges, settings)
+  check_rest(ranges, settings.outlook(), (range, raw) => next_range(ranges, range, raw, settings))
 }
 
 // Refuses a list unless darkness leads from every range to the finest that reaches down to zero. A
 // range that doesn't reach that far could otherwise hold it up, or keep sending it back.
 fn check_darkness(ranges: [Range], settings: Settings) fails BadRanges {
   finest = ranges.find_where(range => range.covers_bottom(settings.is_never_negative)) else return
-  next = List.filled_by(ranges.size, index => next_in_the_dark(ranges, index, settings))
+  next = List.filled_by(
+    ranges.size,
+    index => next_range(ranges, index, dark_reading(ranges[index]), settings),
+  )
   for start in 0..ranges.size {
     var range = start
     for _ in 0..ranges.size {
@@ -489,19 +495,24 @@ fn check_darkness(ranges: [Range], settings: Settings) fails BadRanges {
   }
 }
 
-// Returns the range that darkness leads to, which is the current one if nothing is requested.
-fn next_in_the_dark(ranges: [Range], current: Size, settings: Settings) -> Size {
+fn dark_reading(range: Range) -> Int {
+  (range.zero + 0.5).floor().to_int_clamped(Int.min_value(), Int.max_value())
+}
+
+// Returns the range that a steady reading leads to, which is the current one if nothing is
+// requested.
+fn next_range(ranges: [Range], current: Size, raw: Int, settings: Settings) -> Size {
   require current < ranges.size
 
   claim result < ranges.size
 
-  range = ranges[current]
-  raw = (range.zero + 0.5).floor().to_int_clamped(Int.min_value(), Int.max_value())
-  if range.clips(raw) and wider_range(ranges, current, raw, settings) is some(wider) {
-    return wider
+  wider = if ranges[current].clips(raw) {
+    wider_range(ranges, current, raw, settings)
+  } else {
+    early_range(ranges, current, raw, settings)
   }
 
-  finest_with_room(ranges, raw, current, settings.outlook()) else current
+  wider else finest_with_room(ranges, raw, current, settings.outlook()) else current
 }
 
 // The claims above are written in terms of these definitions, which are never compiled.

@@ -1,6 +1,6 @@
 // Describes the hardware's ranges, and says what a raw reading means on one of them.
 
-part marks, room
+part marks, rest, room
 
 // Up to this size, a float's rounding is far smaller than one count.
 const max_count = 1 << 48
@@ -48,6 +48,7 @@ pub type BadRanges =
   | not_wider_than_previous(Size)
   | never_selected(Size)
   | missed_in_the_dark(Size)
+  | never_at_rest(Size)
 
 pub BadRanges is Shown {
   fn text(self) -> Text {
@@ -60,6 +61,8 @@ pub BadRanges is Shown {
         "no reading on range {index + 1} is sure to fit range {index}: check their tolerances"
       :missed_in_the_dark(index) =>
         "darkness could stay off range {index}, which is the finest that reaches down to zero"
+      :never_at_rest(index) =>
+        "a steady signal could keep being sent to range {index}, and clipping at its bottom"
     }
   }
 }
@@ -160,6 +163,11 @@ pub fn Range.reaches_below(self, other: Range) -> Bool {
   bottom < other.nominal_value(other.low_limit)
 }
 
+// Whether this range is one-sided, and can't tell a narrower one's bottom from its own.
+fn Range.shares_bottom_with(self, narrower: Range) -> Bool {
+  @is_one_sided() and not @reaches_below(narrower)
+}
+
 // Whether moving from the other range to this wider one could end the clipping of a reading.
 pub fn Range.relieves(self, other: Range, raw: Int, is_never_negative: Bool) -> Bool {
   raw >= other.high_limit or (not other.covers_bottom(is_never_negative) and @reaches_below(other))
@@ -193,7 +201,7 @@ internal fn Range.has_room_for(self, raw: Int, taken_on: Range, outlook: Outlook
   if @covers_bottom(outlook.is_never_negative) { return true }
 
   // Without this, a faint signal would keep a one-sided sensor on a range that reads it as 0.
-  if taken_on.is_one_sided() and not taken_on.reaches_below(self) { return true }
+  if taken_on.shares_bottom_with(self) { return true }
 
   raw > taken_on.low_limit and @stays_over(F64(@low_limit), raw, taken_on, outlook.headroom)
 }
@@ -223,24 +231,39 @@ fn is_reachable(ranges: [Range], target: Size, outlook: Outlook) -> Bool {
   require target + 1 < ranges.size
 
   (narrow, wider) = (ranges[target], ranges[target + 1])
-  var low = wider.low_limit, high = wider.high_limit
-  while high - low > 1 {
-    decreases high - low
-
-    middle = low + (high - low) / 2
-    is_under = narrow.has_room_above(middle, wider, outlook.headroom)
-      and narrow.stays_under_mark(middle, wider, outlook)
-    if is_under { low = middle } else { high = middle }
-  }
+  raw = highest_under_top(narrow, wider, outlook)
 
   // If only noise under the wider range's zero fits, a faint signal would stay on that range.
-  if narrow.covers_bottom(outlook.is_never_negative) and F64(low) + 0.5 <= wider.zero {
+  if narrow.covers_bottom(outlook.is_never_negative) and F64(raw) + 0.5 <= wider.zero {
     return false
   }
 
   // A reading that's at the wider range's own mark leads away from this one.
-  has_room(ranges, target, low, target + 1, outlook)
-    and not is_at_bottom_mark(ranges, target + 1, low, outlook)
+  has_room(ranges, target, raw, target + 1, outlook)
+    and not is_at_bottom_mark(ranges, target + 1, raw, outlook)
+}
+
+// Returns the highest reading on the wider range that's sure to be under the narrow one's top and
+// its mark, or the low limit if there's none.
+fn highest_under_top(narrow: Range, wider: Range, outlook: Outlook) -> Count {
+  last_of(wider.low_limit, wider.high_limit, raw => {
+    narrow.has_room_above(raw, wider, outlook.headroom)
+      and narrow.stays_under_mark(raw, wider, outlook)
+  })
+}
+
+// Returns the last reading between two others that passes a test, or `from` if none does. Those
+// that pass have to come first.
+fn last_of(from: Count, to: Count, passes: fn(Count) -> Bool) -> Count {
+  var low = from, high = to
+  while high - low > 1 {
+    decreases high - low
+
+    middle = low + (high - low) / 2
+    if passes(middle) { low = middle } else { high = middle }
+  }
+
+  low
 }
 
 fn Range.is_wider_than(self, other: Range) -> Bool {

@@ -91,4 +91,5 @@ test "a refusal names the ranges that are at fault" {
   expect "{BadRanges.not_wider_than_previous(2)}".starts_with("range 2 needs a larger scale")
   expect "{BadRanges.never_selected(2)}".starts_with("no reading on range 3 is sure to fit range 2")
   expect "{BadRanges.missed_in_the_dark(2)}".starts_with("darkness could stay off range 2")
+  expect "{BadRanges.never_at_rest(2)}".contains("keep being sent to range 2")
 }

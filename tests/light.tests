@@ -167,9 +167,12 @@ fn mixed_bottoms(low_limit: Int) -> List<Range> {
 }
 
 test "a list is refused if darkness would go round its ranges forever" {
-  expect Sensor.new(mixed_bottoms(40), is_never_negative: true) fails _
+  expect Sensor.new(mixed_bottoms(40), is_never_negative: true) fails :never_at_rest(0)
   var selector = Sensor.new(mixed_bottoms(40), is_never_negative: false).selector
-  expect selector.change_settings(Settings { ..selector.settings, is_never_negative: true }) fails _
+  expect selector.change_settings(Settings {
+    ..selector.settings,
+    is_never_negative: true,
+  }) fails :never_at_rest(0)
 }
 
 test "it's accepted once its finest range reaches down to zero" {

@@ -442,9 +442,51 @@ fn Setup.missed_in_the_dark(self) -> Int? {
   none
 }
 
+// The ranges that a signal could be sent to from one of them. It tries every reading that the
+// signal could give there.
+fn Setup.sent_from(self, current: Int, signal: Int) -> Set<Int> {
+  range = @ranges[current]
+  var sent = Set<Int>()
+  for raw in range.low..=range.high {
+    (least, greatest) = range.extremes(raw)
+    if raw > range.low and signal <= least { break }
+    if raw < range.high and signal > greatest { continue }
+    is_valid = range.low < raw < range.high
+    wider = if is_valid { @widened_early(current, raw) } else { @widened(current, [raw]) }
+    finer = List.filled_by(Size(current), target => @fits(raw, current, target)).find(true)
+    if (wider else finer) is some(next) { sent.add(next) }
+  }
+
+  sent
+}
+
+// Returns the finest range that a steady signal could clip at the bottom of, and then come back to.
+// It tries the greatest signal behind every reading of every range.
+fn Setup.never_at_rest(self) -> Int? {
+  for start, trap in @ranges {
+    if @widened(start, [trap.low]) is none { continue }
+    for range in @ranges {
+      for raw in range.low..range.high {
+        signal = range.extremes(raw).1
+        if signal > trap.extremes(trap.low).1 { break }
+        if @is_never_negative and signal < 0 { continue }
+        var reached = @sent_from(start, signal)
+        for i in 0..@ranges.size {
+          reached.add_all(@sent_from(reached.keys().get(i) else break, signal))
+        }
+
+        if reached.has(start) { return start }
+      }
+    }
+  }
+
+  none
+}
+
 fn Setup.refusal(self) -> BadRanges? {
   if @never_selected() is some(target) { return :never_selected(target) }
   if @missed_in_the_dark() is some(finest) { return :missed_in_the_dark(finest) }
+  if @never_at_rest() is some(trap) { return :never_at_rest(trap) }
   none
 }
 
@@ -459,7 +501,7 @@ fn Setup.checked_refusal(self) -> BadRanges? {
 // Few drawn lists trap the darkness, so this tries all those of three shapes.
 test "it agrees on which lists could keep darkness off their finest range" {
   (widening, ratio): (Widening, Choice) = (each(:next, :widest), each(0, 2))
-  var trapped = 0
+  var trapped = 0, restless = 0
   for number in 0..shapes.size.pow(3) {
     var ranges = [Drawn { shape: 0, ratio, zero_tolerance: 0, scale_tolerance: 0 }; 4]
     ranges[1].ratio = 2
@@ -468,10 +510,12 @@ test "it agrees on which lists could keep darkness off their finest range" {
     }
 
     drawn = DrawnSetup { ranges, count: 1, headroom: 0, widening, is_never_negative: true }
-    if drawn.setup().checked_refusal() is some(:missed_in_the_dark(_)) { trapped += 1 }
+    refusal = drawn.setup().checked_refusal()
+    if refusal is some(:missed_in_the_dark(_)) { trapped += 1 }
+    if refusal is some(:never_at_rest(_)) { restless += 1 }
   }
 
-  expect trapped > 0
+  expect trapped > 0 and restless > 0
 }
 
 test "it agrees for any limits, zeros, tolerances and settings" (

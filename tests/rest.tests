@@ -74,3 +74,26 @@ test "on any list that's accepted, a signal that never changes comes to rest" (s
     }
   }
 }
+
+fn one_sided(scale: F64, low_limit: Int = 0) -> Range {
+  Range { scale, low_limit, high_limit: 4095, settling: 0s }
+}
+
+// The widest range's tighter zero lets it tell the first one's bottom from its own.
+test "darkness can go round without the never-negative setting" {
+  ranges = [one_sided(1.0, 40), one_sided(16.0), Range { ..one_sided(32.0), zero_tolerance: 0.0 }]
+  expect Selector.new(ranges, Settings { hold: 1s }) fails :never_at_rest(0)
+}
+
+// The two widest ranges find no room for a signal of 40 on the first, and it clips on the second.
+test "a faint signal can go round where darkness comes to rest" {
+  ranges = [
+    Range { ..one_sided(0.5), high_limit: 110 },
+    one_sided(1.0, 40),
+    Range { ..one_sided(2.0), zero_tolerance: 20.0 },
+    Range { ..one_sided(4.0), zero: 16.0 },
+  ]
+
+  settings = Settings { hold: 1s, is_never_negative: true }
+  expect Selector.new(ranges, settings) fails :never_at_rest(1)
+}
