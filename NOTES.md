@@ -22,6 +22,7 @@
 14. Settings that are refused, or are the ones already in force, change nothing, however often I give them.
 15. Hardware that's exactly as described keeps reading true, however long I pause between readings.
 16. On any list that's accepted, a signal that never changes comes to rest on one range.
+17. Saving and starting again never changes what has been learned, or what is learned next, however often I do it.
 
 ## Other rules
 - New settings apply to every reading that's passed in after them, whenever it was taken. The ranges and the reported
@@ -143,7 +144,7 @@
   pairs, a step of up to about 0.35% no longer contradicts a pair that has had none, with the default tolerances.
 - A drift of under about a count of the finer range in a run can go unseen. If settling takes many readings, what it
   adds up to in that time is learned as a mismatch.
-- Calibrations that I put in the next run's ranges are a new description, so the tolerances count from them.
+- A comparison that's under way when I save isn't kept, since its readings aren't.
 - A valid value can move by a small step when a comparison is learned, which is `steady_readings` into the new range.
 - Two ranges stay exactly as described while they differ by no more than rounding, which is half a count of each,
   or than a bend could explain.

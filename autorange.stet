@@ -16,6 +16,7 @@ import ./internal/ranges as hardware {
   Outlook, check_ranges, check_rest, finest_with_room, mark_slack,
 }
 import ./internal/repeats { Repeats }
+import ./internal/saving { Learned }
 import ./internal/steady { Watcher, ends_with_usable_runs }
 import ./internal/timeline { Switch, Timeline, is_in_force }
 
@@ -30,6 +31,7 @@ pub type Share = hardware.Share
 pub type RunLength = steady.RunLength
 pub type Calibration = learning.Calibration
 pub type BadRanges = hardware.BadRanges
+pub type BadSave = saving.BadSave
 pub type Refusal = timeline.Refusal
 
 // A reading that's both unsettled and at a limit is `settling`, since it doesn't even show that the
@@ -161,6 +163,23 @@ pub fn Selector.new(take ranges: List<Range>, settings: Settings) -> Selector fa
     ranges,
     settings,
   }
+}
+
+// Returns all that has been learned, as bytes to keep for `Selector.resume`. The settings,
+// switches, readings and waits aren't in them.
+pub fn Selector.save(self) -> List<u8> {
+  Learned { knowledge: @learner.knowledge(), repeats: @repeats }.encode(@ranges)
+}
+
+// Makes a new selector that goes on learning from what another saved. The ranges need the scales,
+// zeros and tolerances that the other was given, and not the ones that it learned.
+pub fn Selector.resume(take ranges: List<Range>, settings: Settings, saved: [u8]) -> Selector
+    fails BadRanges | BadSave {
+  var selector = Selector.new(ranges, settings)
+  Learned { knowledge, repeats } = Learned.decode(saved, selector.ranges)
+  selector.learner = Learner.resume(knowledge, selector.ranges) else fail BadSave.unreadable
+  selector.repeats = repeats
+  selector
 }
 
 // Replaces the settings, for every reading that's passed in from now on. It keeps the switches and

@@ -1,5 +1,7 @@
 // A Kalman filter over unknowns that are each known to be between -1 and 1.
 
+import bytes { Bytes }
+
 pub type Estimate {
   pub readonly means: List<F64>,
   // How far the limits have moved each mean from where the measurements alone would put it.
@@ -8,6 +10,8 @@ pub type Estimate {
 }
   claim @forced.size == @means.size and @covariance.size == @means.size
   claim every row in @covariance { row.size == @means.size }
+
+pub Estimate is Bytes
 
 pub fn Estimate.new(size: Size) -> Estimate {
   claim result.means.size == size

@@ -27,7 +27,9 @@ pub type Learner {
   signals: Map<(Size, Size), F64> = Map(),
   strays: Strays = Strays.new(),
   matches: Matches,
-  // Every comparison so far, whether or not it was learned from.
+  // The calibrations that an earlier run left, if there was one.
+  inherited: ProofOnly<List<Calibration>> = proof_only([]),
+  // Every comparison of this run, whether or not it was learned from.
   pub readonly compared: ProofOnly<List<Comparison>> = proof_only([]),
 }
   claim @errors.means.size == 2 * @calibrations.size
@@ -41,6 +43,56 @@ pub fn Learner.new(ranges: [Range]) -> Learner {
     errors: Estimate.new(2 * ranges.size),
     groups: List.filled_by(ranges.size, i => i),
     matches: Matches.new(ranges.size),
+  }
+}
+
+// All of a learner's fields that aren't only for proofs.
+pub data Knowledge {
+  calibrations: List<Calibration>,
+  errors: Estimate,
+  groups: List<Size>,
+  signals: Map<(Size, Size), F64>,
+  strays: Strays,
+  matches: Matches,
+}
+
+pub fn Learner.knowledge(self) -> Knowledge {
+  // This names every field, so that a new one can't be left out by mistake.
+  Learner { calibrations, errors, groups, signals, strays, matches, inherited: _, compared: _ } =
+    self
+  Knowledge { calibrations, errors, groups, signals, strays, matches }
+}
+
+// Returns none if the knowledge breaks a rule that every learner of these ranges keeps.
+pub fn Learner.resume(take knowledge: Knowledge, ranges: [Range]) -> Learner? {
+  claim if result is some(learner) {
+    learner.is_sound(ranges) and identical(learner.knowledge(), old knowledge)
+  }
+
+  Knowledge { calibrations, errors, groups, signals, strays, matches } = take knowledge
+  if calibrations.size != ranges.size
+      or errors.means.size != 2 * ranges.size
+      or groups.size != ranges.size
+      or matches.range_count != ranges.size {
+    return none
+  }
+
+  for i, learned in calibrations {
+    range = ranges[i]
+    if not learned.is_allowed_by(range) { return none }
+    if learned.comparisons > 0 { continue }
+    if learned.scale != range.scale or learned.zero != range.zero { return none }
+    if groups[..i].has(groups[i]) or groups[i + 1..].has(groups[i]) { return none }
+  }
+
+  Learner {
+    inherited: proof_only(calibrations),
+    calibrations,
+    errors,
+    groups,
+    signals,
+    strays,
+    matches,
   }
 }
 
@@ -392,6 +444,12 @@ fn Calibration.set_errors(edit self, scale_error: F64, zero_error: F64, range: R
   @zero = zero.clamp(range.zero - range.zero_tolerance, range.zero + range.zero_tolerance)
 }
 
+fn Calibration.is_allowed_by(self, range: Range) -> Bool {
+  scale_leeway = range.scale * range.scale_tolerance
+  range.scale - scale_leeway <= @scale <= range.scale + scale_leeway
+    and range.zero - range.zero_tolerance <= @zero <= range.zero + range.zero_tolerance
+}
+
 // The last part says that a range isn't linked to any other until it has been compared.
 pub spec fn Learner.is_sound(self, ranges: [Range]) -> Bool {
   @is_within_tolerances(ranges)
@@ -408,20 +466,28 @@ spec fn Learner.leaves_uncompared_alone(self, ranges: [Range]) -> Bool {
   every i in 0..ranges.size { @has_compared(i) or @is_as_described(i, ranges) }
 }
 
-// Whether all the ranges are exactly as described, if rounding explains every comparison.
+// Whether all the ranges are exactly as described, if they began so and rounding explains every
+// comparison.
 spec fn Learner.keeps_a_true_description(self, ranges: [Range]) -> Bool {
-  if every comparison in @compared { is_within_rounding(comparison, ranges) } {
+  began_as_described = every i, first in @inherited {
+    ranges.get(i) is some(range) and first.scale == range.scale and first.zero == range.zero
+  }
+
+  if began_as_described
+      and every comparison in @compared { is_within_rounding(comparison, ranges) } {
     every i in 0..ranges.size { @is_as_described(i, ranges) }
   }
 }
 
-// Whether a range was in a comparison, and its calibration counts one.
+// Whether a range was in a comparison, in this run or an earlier one, and its calibration counts
+// one.
 spec fn Learner.has_compared(self, index: Int) -> Bool {
   @calibrations.get(index) is some(learned)
     and learned.comparisons > 0
-    and any comparison in @compared {
-      comparison.before.range == index or comparison.after.range == index
-    }
+    and ((@inherited.get(index) is some(first) and first.comparisons > 0)
+      or any comparison in @compared {
+        comparison.before.range == index or comparison.after.range == index
+      })
 }
 
 spec fn Learner.is_as_described(self, index: Int, ranges: [Range]) -> Bool {

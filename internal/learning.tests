@@ -382,3 +382,17 @@ test "it's believed if it agrees, at any signal that's large enough to check the
   learner.learn(changed, three_ranges())
   expect learner.step(changed).abs() <= 30.0
 }
+
+test "knowledge that no learner of these ranges could have is refused" {
+  var knowledge = Learner.new(three_ranges()).knowledge()
+  expect Learner.resume(knowledge, three_ranges()) is not none
+  match each(0..5) {
+    0 => knowledge.errors = Estimate.new(4)
+    1 => knowledge.matches = Matches.new(2)
+    2 => knowledge.groups[2] = 0
+    3 => knowledge.calibrations[0].zero = 1.0
+    else => knowledge.calibrations[0] = Calibration { scale: 1.03, zero: 0.0, comparisons: 1 }
+  }
+
+  expect Learner.resume(knowledge, three_ranges()) is none
+}

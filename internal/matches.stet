@@ -4,6 +4,7 @@
 // A converter that's a count from linear has the same error each time that it comes back to a
 // level. The filter would take that for a mismatch, and a count in 20 is 5% of the scale.
 
+import bytes { Bytes }
 import ./estimate { outlier_limit }
 import ./steady { Comparison }
 
@@ -46,6 +47,8 @@ pub type Matches {
   streaks: Map<(Size, Size), Streak> = Map(),
 }
   claim every _, found in @largest { found.step.comparison.is_among(@range_count) }
+
+pub Matches is Bytes
 
 pub fn Matches.new(range_count: Size) -> Matches { Matches { range_count } }
 

@@ -4,6 +4,7 @@
 // each comparison as new evidence, so it would learn that rounding as a mismatch, and grow so sure
 // of it that it took a better comparison for a stray one.
 
+import bytes { Bytes }
 import ./estimate { outlier_limit }
 import ./learning { Learner }
 import ./ranges { Range }
@@ -33,6 +34,8 @@ data Visit {
 // The level that was compared last is at the end.
 pub type Repeats { visits: List<Visit> = [] }
   claim @visits.size <= max_visits
+
+pub Repeats is Bytes
 
 pub fn Repeats.new() -> Repeats { Repeats {} }
 

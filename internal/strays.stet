@@ -1,6 +1,7 @@
 // Remembers the comparisons that were ignored for contradicting what has been learned, until a
 // later one shows whether the hardware really changed, or the signal only stepped during a switch.
 
+import bytes { Bytes }
 import ./estimate { outlier_limit }
 import ./learning { Calibration }
 import ./matches { Step }
@@ -16,6 +17,8 @@ data Stray {
 
 // A pair is the finer range and the wider. No two of its strays are at the same level.
 pub type Strays { waiting: Map<(Size, Size), List<Stray>> = Map() }
+
+pub Strays is Bytes
 
 pub fn Strays.new() -> Strays { Strays {} }
 

@@ -1,20 +1,14 @@
 // Stops a voltmeter, and starts a new run from what it had learned.
 
 import autorange { Range, Selector, Settings }
+import io
+import system { FakeDisk }
 import ./voltmeter { Meter, ranges_of, two_ranges }
 
 const usual = Settings { hold: 10ms }
 
-// Keeps what was learned as the README says to.
 fn Meter.restart(edit self, ranges: [Range] = two_ranges()) {
-  learned = @selector.calibrations()
-  kept = List.filled_by(ranges.size, i => Range {
-    ..ranges[i],
-    scale: learned[i].scale,
-    zero: learned[i].zero,
-  })
-
-  @selector = Selector.new(kept, @selector.settings)
+  @selector = Selector.resume(copy ranges, @selector.settings, @selector.save())
   @ms = 0
 }
 
@@ -40,6 +34,63 @@ test "small signals don't undo a match after a restart" {
   }
 
   expect meters[1].selector.calibrations() == meters[0].selector.calibrations()
+}
+
+fn calibrated() -> Meter {
+  var meter = Meter.new(two_ranges(), usual)
+  meter.true_scales[1] = 0.00101
+  for _ in 0..5 { _ = meter.cycle(2.5) }
+  meter
+}
+
+test "a run that starts from a file reads as the last one did"
+    with Fs, Disk, FileInfo, FileControl = FakeDisk.new() {
+  var meter = calibrated()
+  before = meter.hold(20.0, 10)
+  expect before.is_near(19.901, 0.0005)
+  io.save("learned.bin", meter.selector.save())
+
+  meter.selector = Selector.resume(two_ranges(5ms), Settings { hold: 1s }, io.read("learned.bin"))
+  expect meter.selector.requested == 1
+  meter.ms = each(0, -1_000_000, 1_000_000)
+  for _ in 0..5 { expect meter.read(_seconds => 20.0).status == :settling }
+  expect meter.hold(20.0, 1) == before
+}
+
+test "it's refused if the ranges differ in number, scales, zeros or tolerances" {
+  var ranges = two_ranges()
+  match each(0..6) {
+    0 => ranges = ranges_of([0.0001, 0.001, 0.01])
+    1 => ranges = ranges_of([0.0001])
+    2 => ranges[1].scale = 0.002
+    3 => ranges[0].zero = 0.5
+    4 => ranges[1].scale_tolerance = 0.03
+    else => ranges[0].zero_tolerance = 3.0
+  }
+
+  expect Selector.resume(ranges, usual, calibrated().selector.save()) fails :other_ranges
+}
+
+test "their limits and noise may differ, so long as a new selector would accept them" {
+  saved = calibrated().selector.save()
+  var ranges =
+    two_ranges().map(range => Range { ..range, low_limit: -1, high_limit: 4095, noise: 3.0 })
+  expect Selector.resume(ranges, usual, saved).save() == saved
+  ranges[0].low_limit = 4095
+  expect Selector.resume(ranges, usual, saved) fails :no_room_between_limits(0)
+}
+
+test "it's refused if it's cut short anywhere, added to, or has any bit changed" {
+  saved = calibrated().selector.save()
+  expect Selector.resume(two_ranges(), usual, saved + [0]) fails :unreadable
+  for at in 0..saved.size {
+    expect Selector.resume(two_ranges(), usual, saved[..at]) fails :unreadable
+    for bit in 0..8 {
+      var damaged = copy saved
+      damaged[at] ^= 1 << bit
+      expect Selector.resume(two_ranges(), usual, damaged) fails :unreadable
+    }
+  }
 }
 
 const levels = [2.5, 0.008, 0.0234, 0.24, -2.0, 25.0, 0.0]
