@@ -460,11 +460,22 @@ fn Setup.sent_from(self, current: Int, signal: Int) -> Set<Int> {
   sent
 }
 
+// Whether any reading fits a range, though its signal could clip at the bottom there.
+fn Setup.can_narrow_to_bottom(self, target: Int) -> Bool {
+  bottom = @ranges[target].extremes(@ranges[target].low).1
+  for index in target + 1..@ranges.size {
+    raw = @fitting_raws(index, target).first() else continue
+    if raw == @ranges[index].low or @ranges[index].extremes(raw).0 < bottom { return true }
+  }
+
+  false
+}
+
 // Returns the finest range that a steady signal could clip at the bottom of, and then come back to.
 // It tries the greatest signal behind every reading of every range.
 fn Setup.never_at_rest(self) -> Int? {
   for start, trap in @ranges {
-    if @widened(start, [trap.low]) is none { continue }
+    if @widened(start, [trap.low]) is none or not @can_narrow_to_bottom(start) { continue }
     for range in @ranges {
       for raw in range.low..range.high {
         signal = range.extremes(raw).1
