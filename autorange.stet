@@ -175,6 +175,17 @@ pub fn Selector.save(self) -> List<u8> {
 // zeros and tolerances that the other was given, and not the ones that it learned.
 pub fn Selector.resume(take ranges: List<Range>, settings: Settings, saved: [u8]) -> Selector
     fails BadRanges | BadSave {
+  // It starts as a new one does, apart from what has been learned.
+  claim if succeeds {
+    identical(result.ranges, old ranges) and identical(result.settings, settings)
+  }
+
+  claim if succeeds {
+    result.switches().is_empty()
+      and result.timeline.now is none
+      and result.requested == (old ranges).size - 1
+  }
+
   var selector = Selector.new(ranges, settings)
   Learned { knowledge, repeats } = Learned.decode(saved, selector.ranges)
   selector.learner = Learner.resume(knowledge, selector.ranges) else fail BadSave.unreadable
@@ -532,6 +543,21 @@ fn next_range(ranges: [Range], current: Size, raw: Int, settings: Settings) -> S
   }
 
   wider else finest_with_room(ranges, raw, current, settings.outlook()) else current
+}
+
+// Nothing that a selector has learned is lost or changed by saving it and resuming.
+pub proof fn resuming_loses_nothing(selector: Selector, settings: Settings) {
+  claim if selector.save() returns saved
+      and Selector.resume(selector.ranges, settings, saved) returns resumed {
+    identical(resumed.calibrations(), selector.calibrations())
+      and identical(resumed.learner.knowledge(), selector.learner.knowledge())
+      and identical(resumed.repeats, selector.repeats)
+  }
+
+  saving.reads_back(
+    Learned { knowledge: selector.learner.knowledge(), repeats: selector.repeats },
+    selector.ranges,
+  )
 }
 
 // The claims above are written in terms of these definitions, which are never compiled.

@@ -69,6 +69,12 @@ pub fn Learner.resume(take knowledge: Knowledge, ranges: [Range]) -> Learner? {
     learner.is_sound(ranges) and identical(learner.knowledge(), old knowledge)
   }
 
+  claim every learner: Learner {
+    if learner.is_sound(ranges) and identical(learner.knowledge(), old knowledge) {
+      result is not none
+    }
+  }
+
   Knowledge { calibrations, errors, groups, signals, strays, matches } = take knowledge
   if calibrations.size != ranges.size
       or errors.means.size != 2 * ranges.size

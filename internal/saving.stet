@@ -42,6 +42,14 @@ pub fn Learned.decode(saved: [u8], ranges: [Range]) -> Learned fails BadSave {
   contents.learned
 }
 
+pub proof fn reads_back(learned: Learned, ranges: [Range]) {
+  claim if learned.encode(ranges) returns saved and Learned.decode(saved, ranges) returns decoded {
+    identical(decoded, learned)
+  }
+
+  maps_go_by_entries()
+}
+
 fn describe(ranges: [Range]) -> List<Description> {
   ranges.map(range => {
     Range { scale, zero, scale_tolerance, zero_tolerance, .. } = range

@@ -324,7 +324,8 @@ pub spec fn is_valid(observation: Observation, ranges: [Range]) -> Bool {
     and ranges[observation.range].low_limit < observation.raw < ranges[observation.range].high_limit
 }
 
-// Whether the last readings are a usable run on one range, and then a usable run on another.
+// Whether the last readings are a usable run on one range, and then a usable run on another, after
+// a wait of under 30 times the shorter run.
 pub spec fn ends_with_usable_runs(
   readings: [Observation],
   length: Int,
@@ -338,6 +339,15 @@ pub spec fn ends_with_usable_runs(
     and 0 < length <= switch
     and is_usable_on(readings[switch - length..switch], before, ranges, is_smooth)
     and is_usable_on(readings[switch..], after, ranges, is_smooth)
+    and micros_between(readings[switch - 1], readings[switch])
+      < 30 * min(
+        micros_between(readings[switch - length], readings[switch - 1]),
+        micros_between(readings[switch], readings[readings.size - 1]),
+      )
+}
+
+spec fn micros_between(first: Observation, last: Observation) -> Int {
+  last.at.micros() - first.at.micros()
 }
 
 spec fn is_usable_on(run: [Observation], range: Int, ranges: [Range], is_smooth: Bool) -> Bool {
