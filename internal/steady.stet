@@ -3,6 +3,7 @@
 
 part straight
 
+import ./estimate { outlier_limit }
 import ./headroom { Observation }
 import ./ranges { Range }
 
@@ -207,7 +208,7 @@ fn compare(
   drift_variance = gap * gap * slope_variance
   is_drift_doubtful = is_noisy
     and drift_variance > mean_variance
-    and slope.abs() <= drift_limit * slope_variance.sqrt()
+    and slope.abs() <= drift_limit(before.size) * slope_variance.sqrt()
 
   Comparison {
     before: Level { range: before[0].range, raw: old_run.mean_raw + old_shift },
@@ -221,8 +222,9 @@ fn compare(
   }
 }
 
-// A drift of up to this many standard deviations may be noise, since a short run can look quiet.
-const drift_limit = 6.0
+// A drift of up to this many standard deviations may be noise. The shorter a run is, the quieter it
+// can happen to look.
+fn drift_limit(run_length: Size) -> F64 { outlier_limit + 12.0 / F64(max(run_length - 2, 1)) }
 
 fn change_in_slope(before: Summary, after: Summary) -> F64 {
   after.weighted_slope / after.slope_weight - before.weighted_slope / before.slope_weight

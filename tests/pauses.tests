@@ -94,3 +94,12 @@ test "a mismatch is learned across the longest wait that the README allows, and 
 
   expect meter.apart().is_near(apart, 0.0005)
 }
+
+test "short runs that happen to look quiet don't make their noise pass for a drift" {
+  for seed in 0..300 {
+    settings = Settings { ..usual, steady_readings: 4 }
+    var meter = Meter.new(two_ranges(85ms), settings, noise: 0.7, seed: u32(seed))
+    _ = meter.hold(2.5, 200)
+    expect meter.range == 0 and meter.apart() <= 0.001
+  }
+}
