@@ -1,5 +1,11 @@
 # Notes
 
+## Open questions
+- **May anything but its check confirm a stray?** The ticket says that only the check should, and also that a real change
+  must be followed as quickly as before. A change of zero isn't the same share of each signal, and a change of scale may
+  go on only at smaller signals, so the check alone might never follow those. So a stray is believed in three more
+  cases, which are listed below. Each still takes a second comparison of the same two ranges that agrees with it.
+
 ## Rules that must always hold
 1. A clipped or unsettled reading is never marked valid.
 2. A clipped or unsettled reading is never used for calibration.
@@ -144,7 +150,7 @@
   pairs, a step of up to about 0.35% no longer contradicts a pair that has had none, with the default tolerances.
 - A drift of under about a count of the finer range in a run can go unseen. If settling takes many readings, what it
   adds up to in that time is learned as a mismatch.
-- A comparison that's under way when I save isn't kept, since its readings aren't.
+- No comparison spans a restart, despite rule 17, since readings aren't saved.
 - A valid value can move by a small step when a comparison is learned, which is `steady_readings` into the new range.
 - Two ranges stay exactly as described while they differ by no more than rounding, which is half a count of each,
   or than a bend could explain.
