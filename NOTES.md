@@ -1,10 +1,10 @@
 # Notes
 
 ## Open questions
-- **May anything but its check confirm a stray?** The ticket says that only the check should, and also that a real change
-  must be followed as quickly as before. A change of zero isn't the same share of each signal, and a change of scale may
-  go on only at smaller signals, so the check alone might never follow those. So a stray is believed in three more
-  cases, which are listed below. Each still takes a second comparison of the same two ranges that agrees with it.
+- **May anything but its check confirm a stray?** The ticket says that only the check should, and also that a real
+  change must be followed as quickly as before. A change of zero isn't the same share of each signal, and a change of
+  scale may go on only at smaller signals, so the check alone might never follow those. So a stray is believed in three
+  more cases, which are listed below. Each still takes a second comparison of the same two ranges that agrees with it.
 
 ## Rules that must always hold
 1. A clipped or unsettled reading is never marked valid.
@@ -138,9 +138,9 @@
 - Telling an error in scale from one in zero takes comparisons at clearly different signals. Two signals count as the
   same if they're within 16 standard deviations of a comparison, which is about 6 counts of the wider range when it's
   quiet.
-- A comparison that contradicts what has been learned is ignored as a stray one, and makes nothing less certain. The next
-  one of those two ranges, at a signal that's at least half as large, checks it. If that's out by the same share of its
-  signal, to within a quarter or their noise, it's believed. Otherwise the first is forgotten.
+- A comparison that contradicts what has been learned is ignored as a stray one, and makes nothing less certain. The
+  next one of those two ranges, at a signal that's at least half as large, checks it. If that's out by the same share of
+  its signal, to within a quarter or their noise, it's believed. Otherwise the first is forgotten.
 - So that a real change is still followed, a stray is also believed in three other cases. A smaller comparison before
   the check is clearly out by the same share. Or the two have the same step, which the zeros could explain. Or the check
   only disagrees by what the zeros could explain, and the next comparison within a quarter of the stray's signal agrees.
