@@ -1,12 +1,7 @@
+import ./tests/fixtures { comparisons_of, hold_at, ranges_of }
+
 // These reach about 1,000, 10,000 and 100,000 units on each side of zero.
-fn decades() -> List<Range> {
-  [1.0, 10.0, 100.0].map(scale => Range {
-    scale,
-    low_limit: -1000,
-    high_limit: 1000,
-    settling: 5ms,
-  })
-}
+fn decades() -> List<Range> { ranges_of([1.0, 10.0, 100.0], 5ms, -1000, 1000) }
 
 // A light sensor, which reads 0 in the dark on every range.
 fn one_sided() -> List<Range> { decades().map(range => Range { ..range, low_limit: 0 }) }
@@ -153,43 +148,38 @@ test "a signal that clips at both ends is sent to a range that helps with both" 
   expect selector.requested == two_sided
 }
 
-// Passes in the same reading once a millisecond, from one time up to and including another.
-fn Selector.hold_at(edit self, raw: Int, from_ms: Int, to_ms: Int) {
-  for ms in from_ms..=to_ms { _ = @read(raw, ms * 1ms) }
-}
-
 test "it narrows to the finest range that fits, once the headroom has lasted" {
   (raw, finest) = each((5, 0), (-5, 0), (50, 1), (-50, 1))
   var selector = settled_on(2)
-  selector.hold_at(raw, 0, 99)
+  hold_at(edit selector, raw, 0, 99)
   expect selector.requested is none
-  selector.hold_at(raw, 100, 100)
+  hold_at(edit selector, raw, 100, 100)
   expect selector.requested == finest
 }
 
 test "a signal that would only just fit stays where it is" {
   var selector = settled_on(1)
-  selector.hold_at(95, 0, 500)
+  hold_at(edit selector, 95, 0, 500)
   expect selector.requested is none
 }
 
 test "one peak starts the wait again" {
   var selector = settled_on(2)
-  selector.hold_at(5, 0, 90)
-  selector.hold_at(each(500, -500, 1000, -1000), 91, 91)
-  selector.hold_at(5, 92, 191)
+  hold_at(edit selector, 5, 0, 90)
+  hold_at(edit selector, each(500, -500, 1000, -1000), 91, 91)
+  hold_at(edit selector, 5, 92, 191)
   expect selector.requested is none
-  selector.hold_at(5, 192, 192)
+  hold_at(edit selector, 5, 192, 192)
   expect selector.requested == 0
 }
 
 test "a peak changes or withdraws a request that hasn't been acted on" {
   var selector = settled_on(2)
-  selector.hold_at(5, 0, 100)
+  hold_at(edit selector, 5, 0, 100)
   expect selector.requested == 0
-  selector.hold_at(50, 101, 101)
+  hold_at(edit selector, 50, 101, 101)
   expect selector.requested == 1
-  selector.hold_at(500, 102, 102)
+  hold_at(edit selector, 500, 102, 102)
   expect selector.requested is none
 }
 
@@ -203,9 +193,9 @@ test "one quiet reading after a long silence isn't sustained headroom" {
 test "time spent settling doesn't count as headroom" {
   var selector = settled_on(0)
   selector.switched(2, 0s)
-  selector.hold_at(5, 0, 104)
+  hold_at(edit selector, 5, 0, 104)
   expect selector.requested is none
-  selector.hold_at(5, 105, 105)
+  hold_at(edit selector, 5, 105, 105)
   expect selector.requested == 0
 }
 
@@ -213,7 +203,7 @@ test "a one-sided sensor narrows on a signal that's too faint to register" {
   low_limit = each(0, -1)
   zero = each(0.0, 0.3)
   var selector = settled_on(2, one_sided().map(range => Range { ..range, low_limit, zero }))
-  selector.hold_at(each(0, 1), 0, 100)
+  hold_at(edit selector, each(0, 1), 0, 100)
   expect selector.requested == 0
 }
 
@@ -221,7 +211,7 @@ test "a one-sided sensor may narrow to a bottom that it can't tell from its own,
   var ranges = [1.0, 16.0].map(scale => Range { ..one_sided()[0], scale })
   ranges[0].low_limit = 40
   var selector = settled_on(1, ranges)
-  selector.hold_at(2, 0, 100)
+  hold_at(edit selector, 2, 0, 100)
   expect selector.requested == 0
   selector.switched(0, 100ms)
   expect selector.read(40, 200ms).status == :clipped and selector.requested is none
@@ -231,45 +221,45 @@ test "it doesn't narrow to a range that can't measure a negative signal" {
   var ranges = decades()
   ranges[0].low_limit = 0
   var selector = settled_on(2, ranges)
-  selector.hold_at(-5, 0, 100)
+  hold_at(edit selector, -5, 0, 100)
   expect selector.requested == 1
 }
 
 // Reads a steady signal on the middle range, and switches to the narrowest at 20ms.
 fn after_steady_switch() -> Selector {
   var selector = settled_on(1)
-  selector.hold_at(80, 0, 19)
+  hold_at(edit selector, 80, 0, 19)
   selector.switched(0, 20ms)
   selector
 }
 
 test "values join up once steady readings have been compared across a switch" {
   var selector = after_steady_switch()
-  selector.hold_at(830, 20, 30)
+  hold_at(edit selector, 830, 20, 30)
   expect selector.read(830, 31ms).value == 830.0
   narrow = selector.read(830, 32ms).value
   selector.switched(1, 32ms)
   expect selector.read(80, 40ms).value.is_near(narrow, 1.0) and 800.0 < narrow < 830.0
-  expect selector.calibrations().map(calibration => calibration.comparisons) == [1, 1, 0]
+  expect comparisons_of(selector) == [1, 1, 0]
 }
 
 test "what's read while settling makes no difference to what's learned" {
   var quiet = after_steady_switch(), ringing = after_steady_switch()
-  quiet.hold_at(830, 25, 40)
-  ringing.hold_at(each(-1000, 0, 826, 1000), 20, 24)
-  ringing.hold_at(830, 25, 40)
+  hold_at(edit quiet, 830, 25, 40)
+  hold_at(edit ringing, each(-1000, 0, 826, 1000), 20, 24)
+  hold_at(edit ringing, 830, 25, 40)
   expect quiet.calibrations()[0].comparisons == 1
   expect ringing.calibrations() == quiet.calibrations()
 }
 
 test "readings that are steady only because they're clipped teach nothing" {
   var selector = settled_on(0)
-  selector.hold_at(998, 0, 19)
-  selector.hold_at(1000, 20, each(20, 39))
+  hold_at(edit selector, 998, 0, 19)
+  hold_at(edit selector, 1000, 20, each(20, 39))
   selector.switched(1, 40ms)
-  selector.hold_at(102, 40, 79)
+  hold_at(edit selector, 102, 40, 79)
   selector.switched(0, 80ms)
-  selector.hold_at(1000, 80, 119)
+  hold_at(edit selector, 1000, 80, 119)
   expect selector.calibrations() == settled_on(0).calibrations()
 }
 

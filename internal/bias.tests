@@ -1,15 +1,9 @@
+import ../tests/fixtures { ranges_of }
 import ./learning { Learner }
 import ./steady { Level }
 
 // From the widest range, readings of up to 25 fit the first, 283 the second and 2,858 the third.
-fn four_ranges() -> List<Range> {
-  [1.0, 10.0, 100.0, 1000.0].map(scale => Range {
-    scale,
-    low_limit: -32_768,
-    high_limit: 32_767,
-    settling: 0s,
-  })
-}
+fn four_ranges() -> List<Range> { ranges_of([1.0, 10.0, 100.0, 1000.0], 0s) }
 
 // The level is in counts of the widest range, whose own reading is out by `error`.
 fn from_widest(to: Size, level: F64, error: F64 = 0.0) -> Comparison {

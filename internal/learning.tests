@@ -1,13 +1,7 @@
 import random
+import ../tests/fixtures { ranges_of }
 
-fn three_ranges() -> List<Range> {
-  [1.0, 10.0, 100.0].map(scale => Range {
-    scale,
-    low_limit: -32_768,
-    high_limit: 32_767,
-    settling: 0s,
-  })
-}
+const decades = ranges_of([1.0, 10.0, 100.0], 0s)
 
 // How the hardware really behaves. Only the narrowest range is as described.
 const truth = [
@@ -58,9 +52,9 @@ fn trained(ranges: [Range]) -> Learner {
 }
 
 test "one comparison closes the seam at its own level" {
-  var learner = Learner.new(three_ranges())
+  var learner = Learner.new(decades)
   expect learner.seam(0, 25_000.0) > 20.0
-  learner.learn(narrowing(0, 25_000.0), three_ranges())
+  learner.learn(narrowing(0, 25_000.0), decades)
 
   // The filter's step is linear, which leaves about the square of the 1% error: 0.25 of 2,500
   // counts.
@@ -69,11 +63,11 @@ test "one comparison closes the seam at its own level" {
 }
 
 test "comparisons at several levels close the seams everywhere" {
-  expect trained(three_ranges()).seam(each(0, 1), each(-30_000.0, 0.0, 9000.0)) < 0.1
+  expect trained(decades).seam(each(0, 1), each(-30_000.0, 0.0, 9000.0)) < 0.1
 }
 
 test "a range with no tolerance stays put, and the others find their true values" {
-  var ranges = three_ranges()
+  var ranges = decades
   ranges[0] = Range { ..ranges[0], scale_tolerance: 0.0, zero_tolerance: 0.0 }
   learned = trained(ranges).calibrations
   expect learned[0].scale == 1.0 and learned[0].zero == 0.0
@@ -83,11 +77,11 @@ test "a range with no tolerance stays put, and the others find their true values
 }
 
 test "a wide range's error in zero isn't passed on to a narrow one" {
-  expect trained(three_ranges()).calibrations[0].zero.abs() < 0.2
+  expect trained(decades).calibrations[0].zero.abs() < 0.2
 }
 
 test "a difference is shared in proportion to the squares of the tolerances" {
-  var ranges = three_ranges()[..2].map(range => Range { ..range, zero_tolerance: 0.0 })
+  var ranges = decades[..2].map(range => Range { ..range, zero_tolerance: 0.0 })
   (tolerance, narrow_share) = each((0.02, 0.5), (0.01, 0.2), (0.04, 0.8), (0.0, 0.0))
   ranges[0].scale_tolerance = tolerance
   var learner = Learner.new(ranges)
@@ -98,7 +92,7 @@ test "a difference is shared in proportion to the squares of the tolerances" {
 }
 
 test "a difference in zeros is shared by their tolerances in common units" {
-  var ranges = three_ranges()
+  var ranges = decades
   (tolerance, narrow_share) = each((20.0, 0.5), (10.0, 0.2), (2.0, 1.0 / 101.0), (0.0, 0.0))
   ranges[0].zero_tolerance = tolerance
   var learner = Learner.new(ranges)
@@ -109,7 +103,7 @@ test "a difference in zeros is shared by their tolerances in common units" {
 }
 
 test "a large mismatch is learned in a few comparisons" {
-  var ranges = three_ranges()
+  var ranges = decades
   ranges[0].scale_tolerance = 0.0
   ranges[1].scale_tolerance = 0.7
   gain = each(0.4, 0.7, 1.3, 1.6)
@@ -120,30 +114,28 @@ test "a large mismatch is learned in a few comparisons" {
 }
 
 test "a difference that the tolerances can't explain is never learned" {
-  var learner = Learner.new(three_ranges())
+  var learner = Learner.new(decades)
   change = each(0.9, 1.05, -1.0)
-  for _ in 0..100 {
-    learner.learn(narrowing(0, 25_000.0, change), three_ranges())
-  }
+  for _ in 0..100 { learner.learn(narrowing(0, 25_000.0, change), decades) }
 
-  fresh = Learner.new(three_ranges())
+  fresh = Learner.new(decades)
   expect learner.calibrations == fresh.calibrations and learner.errors == fresh.errors
   expect learner.groups == fresh.groups and learner.signals == fresh.signals
 }
 
 test "a stray comparison is ignored, but a lasting change is followed" {
-  var learner = trained(three_ranges())
+  var learner = trained(decades)
   before = learner.calibrations
   changed = narrowing(0, 25_000.0, change: 1.01)
-  learner.learn(changed, three_ranges())
+  learner.learn(changed, decades)
   expect learner.calibrations == before
 
-  for _ in 0..5 { learner.learn(changed, three_ranges()) }
+  for _ in 0..5 { learner.learn(changed, decades) }
   expect learner.value(changed.before).is_near(learner.value(changed.after), 1.0)
 }
 
 test "years of noisy comparisons don't make the ranges wander together" {
-  ranges = three_ranges()
+  ranges = decades
   var learner = trained(ranges), rng = random.new(1)
   start = learner.calibrations
   for _ in 0..50_000 {
@@ -160,7 +152,7 @@ test "years of noisy comparisons don't make the ranges wander together" {
 
 test "a range that reaches its tolerance leaves the rest of the correction to the others" {
   // The widest range is 3.8% from both of the others, so it can't do most of the moving.
-  ranges = three_ranges()
+  ranges = decades
   var learner = Learner.new(ranges)
   comparisons = [(0, 25_000.0, 2500.0), (1, 25_000.0, 2595.0)].map(
     ((to, narrow, wide)) => Comparison {
@@ -189,11 +181,8 @@ test "no comparisons give a calibration that isn't a number or is out of toleran
 ) {
   tolerance = [0.0, 1e-300, 0.02, 1.0 - F64.epsilon()][tolerance_choice]
   scales = [[1e-30, 2e-30, 3e-30], [1e-30, 1.0, 1e30], [1e28, 1e29, 1e30], [1.0, 2.0, 4.0]]
-  ranges = scales[scale_choice].map(scale => Range {
-    ..three_ranges()[0],
-    scale,
-    scale_tolerance: tolerance,
-  })
+  ranges =
+    scales[scale_choice].map(scale => Range { ..decades[0], scale, scale_tolerance: tolerance })
 
   var learner = Learner.new(ranges)
   for trial in trials {
@@ -228,7 +217,7 @@ fn meet_in_between(changes: [(F64, F64)]) -> Bool {
 // The choices are each range's two tolerances.
 fn ranges_with(scales: [F64], choices: [(Extreme, Extreme)]) -> List<Range> {
   List.filled_by(scales.size, i => Range {
-    ..three_ranges()[0],
+    ..decades[0],
     scale: scales[i],
     scale_tolerance: [0.02, 0.005, 0.1, 0.0][choices[i].0],
     zero_tolerance: [2.0, 0.5, 20.0, 0.0][choices[i].1],
@@ -302,7 +291,7 @@ test "nor do they when there are several groups, which then join" (
 }
 
 test "a difference of exactly half a count of each range leaves them as described" {
-  var ranges = [0.0001, 0.0001 * 3.0].map(scale => Range { ..three_ranges()[0], scale })
+  var ranges = [0.0001, 0.0001 * 3.0].map(scale => Range { ..decades[0], scale })
   ranges[1].zero = 17.0
   var learner = Learner.new(ranges)
   learner.learn(Comparison { ..between(0, 0.0, 17.0 - 2.0 / 3.0), variance: 2e-8 }, ranges)
@@ -318,7 +307,7 @@ test "so it does at any level, and wherever the zeros are" (
   is_above: Bool,
 ) {
   ranges = List.filled_by(2, i => Range {
-    ..three_ranges()[0],
+    ..decades[0],
     scale: 0.0001 * F64(ratio).powi(i),
     zero: F64(zeros[i]),
   })
@@ -341,7 +330,7 @@ test "a large comparison is never ignored twice running, whatever the small ones
   repeats: u8,
   is_negative: Bool,
 ) {
-  ranges = three_ranges()
+  ranges = decades
   large = narrowing(0, if is_negative { -25_000.0 } else { 25_000.0 })
   var learner = Learner.new(ranges), was_believed = true
   for _ in 0..4 {
@@ -362,30 +351,30 @@ test "a large comparison is never ignored twice running, whatever the small ones
 }
 
 test "a second stray comparison is ignored too, if it disagrees or a good one came between" {
-  var learner = trained(three_ranges())
-  learner.learn(narrowing(0, 25_000.0, change: 1.025), three_ranges())
+  var learner = trained(decades)
+  learner.learn(narrowing(0, 25_000.0, change: 1.025), decades)
   (is_checked, change) = each((true, 1.025), (false, 0.975), (false, 1.015))
   if is_checked {
-    learner.learn(narrowing(0, each(25_000.0, -13_000.0)), three_ranges())
+    learner.learn(narrowing(0, each(25_000.0, -13_000.0)), decades)
   }
 
   before = learner.calibrations
-  learner.learn(narrowing(0, 25_000.0, change), three_ranges())
+  learner.learn(narrowing(0, 25_000.0, change), decades)
   expect learner.calibrations == before
 }
 
 test "it's believed if it agrees, at any signal that's large enough to check the first" {
-  var learner = trained(three_ranges())
-  learner.learn(narrowing(0, 25_000.0, change: 1.025), three_ranges())
-  learner.learn(narrowing(0, 1000.0), three_ranges())
+  var learner = trained(decades)
+  learner.learn(narrowing(0, 25_000.0, change: 1.025), decades)
+  learner.learn(narrowing(0, 1000.0), decades)
   changed = narrowing(0, each(30_000.0, 13_000.0, -25_000.0), change: 1.025)
-  learner.learn(changed, three_ranges())
+  learner.learn(changed, decades)
   expect learner.step(changed).abs() <= 30.0
 }
 
 test "knowledge that no learner of these ranges could have is refused" {
-  var knowledge = Learner.new(three_ranges()).knowledge()
-  expect Learner.resume(knowledge, three_ranges()) is not none
+  var knowledge = Learner.new(decades).knowledge()
+  expect Learner.resume(knowledge, decades) is not none
   match each(0..5) {
     0 => knowledge.errors = Estimate.new(4)
     1 => knowledge.matches = Matches.new(2)
@@ -394,5 +383,5 @@ test "knowledge that no learner of these ranges could have is refused" {
     else => knowledge.calibrations[0] = Calibration { scale: 1.03, zero: 0.0, comparisons: 1 }
   }
 
-  expect Learner.resume(knowledge, three_ranges()) is none
+  expect Learner.resume(knowledge, decades) is none
 }

@@ -1,6 +1,6 @@
-fn two_ranges() -> List<Range> {
-  [1.0, 10.0].map(scale => Range { scale, low_limit: -32_768, high_limit: 32_767, settling: 0s })
-}
+import ../tests/fixtures { ranges_of }
+
+const ten_to_one = ranges_of([1.0, 10.0], 0s)
 
 // The wider range's reading is too high by `error`, in its own counts.
 fn at(signal: F64, error: F64 = 0.0) -> Comparison {
@@ -11,14 +11,14 @@ fn at(signal: F64, error: F64 = 0.0) -> Comparison {
   }
 }
 
-type Pair { repeats: Repeats = Repeats.new(), learner: Learner = Learner.new(two_ranges()) }
+type Pair { repeats: Repeats = Repeats.new(), learner: Learner = Learner.new(ten_to_one) }
 
 // Passes in a comparison a number of times, and returns how many of them were admitted.
 fn Pair.offer(edit self, comparison: Comparison, times: Int = 1) -> Int {
   var admitted = 0
   for _ in 0..times {
-    if not @repeats.admit(comparison, @learner, two_ranges()) { continue }
-    @learner.learn(comparison, two_ranges())
+    if not @repeats.admit(comparison, @learner, ten_to_one) { continue }
+    @learner.learn(comparison, ten_to_one)
     admitted += 1
   }
 

@@ -1,8 +1,7 @@
 import random
+import ../tests/fixtures { ranges_of }
 
-fn two_ranges() -> List<Range> {
-  [1.0, 10.0].map(scale => Range { scale, low_limit: -1000, high_limit: 1000, settling: 0s })
-}
+const ten_to_one = ranges_of([1.0, 10.0], 0s, -1000, 1000)
 
 // Passes in readings at an even pace, and returns the comparisons that they led to.
 fn Watcher.feed(
@@ -15,7 +14,7 @@ fn Watcher.feed(
   var found = List<Comparison>()
   for i, raw in raws {
     observation = Observation { raw, at: from + i * step, range, is_settled: true }
-    if @add(observation, two_ranges()) is some(comparison) { found.push(comparison) }
+    if @add(observation, ten_to_one) is some(comparison) { found.push(comparison) }
   }
 
   found
@@ -58,7 +57,7 @@ test "both runs have to be long enough and steady" {
 }
 
 test "a run may span exactly as much as its own range's noise" {
-  var ranges = two_ranges(), watcher = Watcher.new(2), is_compared = false
+  var ranges = ten_to_one, watcher = Watcher.new(2), is_compared = false
   ranges[1].noise = 3.0
   (wide_span, narrow_span) = (each(3, 4), each(8, 9))
   for i, (range, raw) in [(1, 50), (1, 50 + wide_span), (0, 500), (0, 500 + narrow_span)] {
@@ -121,7 +120,7 @@ test "on average a drift leaves no difference, however little of it the wider ra
   is_noise_in_signal: Bool,
   is_narrowing: Bool,
 ) {
-  var ranges = two_ranges(), rng = random.new(1), total = 0.0, weight = 0.0
+  var ranges = ten_to_one, rng = random.new(1), total = 0.0, weight = 0.0
   ranges[1].scale = F64(ratio)
   order: [Size; 2] = if is_narrowing { [1, 0] } else { [0, 1] }
   for _ in 0..1000 {
@@ -168,7 +167,7 @@ test "a steady run is compared even if it isn't straight" {
   run = [0, 8, 0, 8]
   expect not is_straight(
     List.filled_by(4, i => Observation { raw: run[i], at: i * 1ms, range: 0, is_settled: true }),
-    two_ranges()[0],
+    ten_to_one[0],
   )
 
   expect smoothly(0, run, [0, 10, 20, 30]) is not none
@@ -184,7 +183,7 @@ test "a line goes by the readings' times, and not by their order" {
     is_settled: true,
   })
 
-  expect is_straight(run, Range { ..two_ranges()[0], noise: 0.0 }) == is_line
+  expect is_straight(run, Range { ..ten_to_one[0], noise: 0.0 }) == is_line
 }
 
 test "a run that takes no time isn't compared, even if it's steady" {

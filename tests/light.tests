@@ -2,12 +2,7 @@
 
 import autorange { Range, Reading, Selector, Settings }
 import random
-
-fn dark_offset(scales: [F64], zero: F64 = 16.0) -> List<Range> {
-  scales.map(scale => Range { scale, zero, low_limit: 0, high_limit: 65_535, settling: 2ms })
-}
-
-fn four_ranges() -> List<Range> { dark_offset([1.0, 25.0, 400.0, 10_000.0]) }
+import ./fixtures { dark_offset }
 
 // The hardware is exactly as described.
 type Sensor {
@@ -47,13 +42,13 @@ fn Sensor.hold(edit self, light: F64, readings: Int) -> Reading {
 
 test "a faint signal reaches the finest range, if it's said never to be negative" {
   (is_never_negative, range, value) = each((true, 0, 4000.0), (false, 3, 0.0))
-  var sensor = Sensor.new(four_ranges(), is_never_negative)
+  var sensor = Sensor.new(dark_offset(), is_never_negative)
   _ = sensor.hold(100_000_000.0, 30)
   expect sensor.hold(4000.0, 30) == Reading { value, status: :valid, range: Size(range) }
 }
 
 fn settled_on(range: Size, is_never_negative: Bool = true) -> Sensor {
-  var sensor = Sensor.new(four_ranges(), is_never_negative)
+  var sensor = Sensor.new(dark_offset(), is_never_negative)
   sensor.switch_to(range)
   sensor.ms += 2
   sensor

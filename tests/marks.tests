@@ -2,17 +2,7 @@
 
 import autorange { Range, Selector, Settings, Share, Status }
 import random
-
-fn signed(scales: [F64], low_limit: Int = -32_768, high_limit: Int = 32_767) -> List<Range> {
-  scales.map(scale => Range { scale, low_limit, high_limit, settling: 2ms })
-}
-
-fn two_ranges() -> List<Range> { signed([0.0001, 0.001]) }
-fn three_ranges() -> List<Range> { signed([0.0001, 0.001, 0.01]) }
-
-fn dark_offset() -> List<Range> {
-  signed([1.0, 25.0, 400.0, 10_000.0], 0, 65_535).map(range => Range { ..range, zero: 16.0 })
-}
+import ./fixtures { dark_offset, ranges_of, three_ranges, two_ranges }
 
 const early = Settings { hold: 10ms, widen_at: 0.8 }
 
@@ -49,7 +39,7 @@ test "one that's settling doesn't, and nor does one on the widest range" {
 test "a reading that's exactly on a mark has reached it, whatever floats make of the share" {
   (percent, sign) = (each(30..100), each(1, -1))
   settings = Settings { ..early, widen_at: F64(percent) / 100.0 }
-  var probe = Probe.new(0, signed([1.0, 2.0], -100, 100), settings)
+  var probe = Probe.new(0, ranges_of([1.0, 2.0], low_limit: -100, high_limit: 100), settings)
   expect probe.give(sign * (percent - 1)) == (:valid, none)
   expect probe.give(sign * percent) == (:valid, 1)
 }
@@ -113,12 +103,12 @@ test "a mark that doesn't count doesn't stop narrowing" {
   var probe = Probe.new(3, dark_offset(), Settings { ..early, is_never_negative: true })
   expect probe.hold(each(0, 3, 16)) == 0
 
-  probe = Probe.new(1, signed([1.0, 10.0], 0, 4095))
+  probe = Probe.new(1, ranges_of([1.0, 10.0], low_limit: 0, high_limit: 4095))
   expect probe.hold(each(0, 1)) == 0
 }
 
 test "a one-sided range doesn't narrow to a mark that a third range makes count" {
-  var ranges = signed([1.0, 2.0, 20.0], 0, 4095)
+  var ranges = ranges_of([1.0, 2.0, 20.0], low_limit: 0, high_limit: 4095)
   ranges[0].zero = 10.0
   ranges[2].low_limit = -4095
   ranges[1].zero = 2.0
@@ -128,14 +118,14 @@ test "a one-sided range doesn't narrow to a mark that a third range makes count"
 }
 
 test "a list is refused if the marks leave a range that could never be used" {
-  ranges = signed([1.0, 200.0], -1000, 1000)
+  ranges = ranges_of([1.0, 200.0], low_limit: -1000, high_limit: 1000)
   expect Selector.new(ranges, early) succeeds
   expect Selector.new(ranges, Settings { ..early, widen_at: 0.5 }) fails :never_selected(0)
 }
 
 // Only readings of 2 or less fit the first range, and the second's bottom mark is at 1 or 2.5.
 test "so is one where each reading that fits is sent wider by its own range's mark" {
-  var ranges = signed([1.0, 100.0, 1000.0], -5000, 100)
+  var ranges = ranges_of([1.0, 100.0, 1000.0], low_limit: -5000, high_limit: 100)
   ranges[1] = Range { ..ranges[1], zero: 5.0, low_limit: 0 }
   expect Selector.new(ranges, early) succeeds
   expect Selector.new(ranges, Settings { ..early, widen_at: 0.5 }) fails :never_selected(0)
@@ -149,7 +139,7 @@ test "hardware that's within its tolerances is never sent back to a mark" (
   seed: u32,
 ) {
   var rng = random.new(seed)
-  ranges = signed([1.0, 3.0, 30.0], -2048, 2047)
+  ranges = ranges_of([1.0, 3.0, 30.0], low_limit: -2048, high_limit: 2047)
   errors = ranges.map(_ => if rng.chance(0.5) { 1.0 } else { -1.0 })
   share = F64(percent) / 100.0
   settings = Settings { ..early, widen_at: share, headroom: if has_headroom { 0.1 } else { 0.0 } }

@@ -2,12 +2,7 @@
 
 import autorange { Range, Reading, Selector, Settings }
 import random
-
-fn ranges_of(scales: [F64]) -> List<Range> {
-  scales.map(scale => Range { scale, low_limit: -32_768, high_limit: 32_767, settling: 2ms })
-}
-
-fn two_ranges() -> List<Range> { ranges_of([0.0001, 0.001]) }
+import ./fixtures { ranges_of, three_ranges, two_ranges }
 
 type Meter {
   described: List<Range>,
@@ -123,7 +118,7 @@ test "two ranges with equal tolerances meet half way, and stay there" {
 }
 
 test "a perfect meter with three ranges keeps reading true" {
-  var meter = Meter.new(ranges_of([0.0001, 0.001, 0.01]))
+  var meter = Meter.new(three_ranges())
   for cycles in [1000, 10_000] { expect 199.9 <= meter.run_to(cycles, varying) <= 200.1 }
 }
 
@@ -142,7 +137,7 @@ test "a range with no tolerance never moves, and the other's drift is followed" 
 }
 
 test "two ranges don't drift from a third that's seldom used" {
-  var ranges = ranges_of([0.0001, 0.001, 0.01])
+  var ranges = three_ranges()
   ranges[2].scale_tolerance = each(0.0, 0.02)
   var meter = Meter.new(ranges, noise: 0.7)
   _ = meter.run_to(1, varying)
@@ -240,7 +235,7 @@ test "it comes back from its tolerances across a link that's weak or stale" (
   tolerance: LinkedTolerance,
   is_upward: Bool,
 ) {
-  var ranges = ranges_of([0.0001, 0.001, 0.01])
+  var ranges = three_ranges()
   ranges[0].scale_tolerance = 0.005
   ranges[2].scale_tolerance = [0.0, 0.002, 0.02, 0.1][tolerance]
   ranges[2].noise = 2000.0
@@ -262,7 +257,7 @@ test "it comes back from its tolerances across a link that's weak or stale" (
 // The first comparison of the two finest trusts the link, so the drift is put on the wrong range
 // until the tolerances correct that. Giving all of that correction back would leave half the drift.
 test "a link that was stale from the start misleads only until it's compared again" {
-  var ranges = ranges_of([0.0001, 0.001, 0.01])
+  var ranges = three_ranges()
   ranges[0].scale_tolerance = each(0.02, 0.005)
   ranges[2].scale_tolerance = 0.0
   var meter = Meter.new(ranges)
@@ -301,7 +296,7 @@ test "noise doesn't add up to a mismatch, wherever the signal rests" (
 }
 
 test "noise doesn't add up to a mismatch, when every pair of ranges is compared at one level" {
-  var meter = Meter.new(ranges_of([0.0001, 0.001, 0.01]), noise: 0.7)
+  var meter = Meter.new(three_ranges(), noise: 0.7)
   for _ in 0..100_000 {
     meter.switch_to(Size(meter.rng.below(3)))
     _ = meter.hold(0.5, 10)

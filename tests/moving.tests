@@ -2,7 +2,8 @@
 
 import autorange { Range, Selector, Settings }
 import random
-import ./voltmeter { Meter, ranges_of, sine, two_ranges }
+import ./fixtures { ranges_of, three_ranges, two_ranges }
+import ./voltmeter { Meter, sine }
 
 const early = Settings { hold: 10ms, widen_at: 0.8 }
 const following = Settings { ..early, is_smooth: true }
@@ -87,7 +88,7 @@ fn triangle(cycles: F64) -> F64 { 1.0 - (1.0 - 2.0 * (cycles - cycles.floor())).
 fn sweeping(seconds: F64) -> F64 { 0.5 * 400.0.pow(triangle(seconds / 20.0)) }
 
 fn swept(settings: Settings, seed: u32) -> Meter {
-  var meter = Meter.new(ranges_of([0.0001, 0.001, 0.01]), settings, noise: 0.7, seed: seed)
+  var meter = Meter.new(three_ranges(), settings, noise: 0.7, seed: seed)
   meter.true_scales = [0.0001, 0.001012, 0.00989]
   _ = meter.run_to(39_999, sweeping)
   meter

@@ -1,7 +1,8 @@
 // Runs a logger that sleeps between its readings.
 
 import autorange { Settings }
-import ./voltmeter { Meter, sine, two_ranges }
+import ./fixtures { two_ranges }
+import ./voltmeter { Meter, sine }
 
 const usual = Settings { hold: 10ms }
 const minute_ms = 60_000

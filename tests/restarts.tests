@@ -3,7 +3,8 @@
 import autorange { Range, Selector, Settings }
 import io
 import system { FakeDisk }
-import ./voltmeter { Meter, ranges_of, two_ranges }
+import ./fixtures { ranges_of, three_ranges, two_ranges }
+import ./voltmeter { Meter }
 
 const usual = Settings { hold: 10ms }
 
@@ -60,7 +61,7 @@ test "a run that starts from a file reads as the last one did"
 test "it's refused if the ranges differ in number, scales, zeros or tolerances" {
   var ranges = two_ranges()
   match each(0..6) {
-    0 => ranges = ranges_of([0.0001, 0.001, 0.01])
+    0 => ranges = three_ranges()
     1 => ranges = ranges_of([0.0001])
     2 => ranges[1].scale = 0.002
     3 => ranges[0].zero = 0.5
@@ -124,7 +125,7 @@ test "restarts never change what has been learned, or what is learned next" (
   is_smooth: Bool,
   is_tight: Bool,
 ) {
-  var ranges = ranges_of([0.0001, 0.001, 0.01])
+  var ranges = three_ranges()
   if is_tight { ranges[0].scale_tolerance = 0.002 }
   var unbroken =
     Meter.new(ranges, Settings { ..usual, is_smooth }, if is_noisy { 0.7 } else { 0.0 })

@@ -1,13 +1,7 @@
 // Changes the settings of a selector that's running.
 
 import autorange { Range, Reading, Selector, Settings }
-
-fn signed(scales: [F64], low_limit: Int = -32_768, high_limit: Int = 32_767) -> List<Range> {
-  scales.map(scale => Range { scale, low_limit, high_limit, settling: 2ms })
-}
-
-fn two_ranges() -> List<Range> { signed([0.0001, 0.001]) }
-fn three_ranges() -> List<Range> { signed([0.0001, 0.001, 0.01]) }
+import ./fixtures { comparisons_of, hold_at, ranges_of, three_ranges, two_ranges }
 
 const usual = Settings { hold: 10ms }
 
@@ -22,18 +16,9 @@ fn started_on(
   selector
 }
 
-// Passes in the same reading once a millisecond, from one time up to and including another.
-fn Selector.hold_at(edit self, raw: Int, from_ms: Int, to_ms: Int) {
-  for ms in from_ms..=to_ms { _ = @read(raw, ms * 1ms) }
-}
-
-fn Selector.comparisons(self) -> List<Size> {
-  @calibrations().map(calibration => calibration.comparisons)
-}
-
 test "the time already waited counts toward a shorter hold" {
   var selector = started_on(1, Settings { hold: 1s })
-  selector.hold_at(1000, 0, 50)
+  hold_at(edit selector, 1000, 0, 50)
   expect selector.requested is none
   selector.change_settings(Settings { ..selector.settings, hold: 10ms })
   expect selector.settings == usual and selector.requested is none
@@ -42,38 +27,38 @@ test "the time already waited counts toward a shorter hold" {
 
 test "a longer hold withdraws a request to narrow, until the wait has lasted that long" {
   var selector = started_on(1)
-  selector.hold_at(1000, 0, 22)
+  hold_at(edit selector, 1000, 0, 22)
   selector.change_settings(Settings { hold: 20ms })
   expect selector.requested == 0
   selector.change_settings(Settings { hold: 21ms })
   expect selector.requested is none
-  selector.hold_at(1000, 23, 23)
+  hold_at(edit selector, 1000, 23, 23)
   expect selector.requested == 0
 }
 
 test "a longer hold reaches back to a peak that the shorter one had let go" {
   var selector = started_on(1)
-  selector.hold_at(30_000, 0, 9)
-  selector.hold_at(1000, 10, 30)
+  hold_at(edit selector, 30_000, 0, 9)
+  hold_at(edit selector, 1000, 10, 30)
   expect selector.requested == 0
   selector.change_settings(Settings { hold: 100ms })
-  selector.hold_at(1000, 31, 109)
+  hold_at(edit selector, 1000, 31, 109)
   expect selector.requested is none
-  selector.hold_at(1000, 110, 110)
+  hold_at(edit selector, 1000, 110, 110)
   expect selector.requested == 0
 }
 
 // A reading of 2,800 only has room with the usual settings.
 test "a peak that the new settings have no room for isn't narrowed on" {
   var selector = started_on(1)
-  selector.hold_at(2800, 0, 20)
+  hold_at(edit selector, 2800, 0, 20)
   expect selector.requested == 0
   selector.change_settings(
     each(Settings { ..usual, headroom: 0.5 }, Settings { ..usual, widen_at: 0.8 })
   )
   for ms in 21..=31 {
     expect selector.requested is none
-    selector.hold_at(1000, ms, ms)
+    hold_at(edit selector, 1000, ms, ms)
   }
 
   expect selector.requested == 0
@@ -83,11 +68,11 @@ test "nor is one under the bottom, once the signal may be negative" {
   var ranges = two_ranges()
   ranges[0].low_limit = -1000
   var selector = started_on(1, Settings { ..usual, is_never_negative: true }, ranges)
-  selector.hold_at(-500, 0, 20)
+  hold_at(edit selector, -500, 0, 20)
   expect selector.requested == 0
   selector.change_settings(usual)
   expect selector.requested is none
-  selector.hold_at(0, 21, 30)
+  hold_at(edit selector, 0, 21, 30)
   expect selector.requested is none
 }
 
@@ -99,9 +84,9 @@ test "the settings that have no say in narrowing leave the wait and its request 
   )
 
   var selector = started_on(1)
-  selector.hold_at(1000, 0, 11)
+  hold_at(edit selector, 1000, 0, 11)
   selector.change_settings(changed)
-  selector.hold_at(1000, 12, 12)
+  hold_at(edit selector, 1000, 12, 12)
   expect selector.requested == 0
   selector.change_settings(usual)
   expect selector.requested == 0
@@ -119,13 +104,13 @@ test "a share applies from the next reading, and its request outlasts it" {
 
 test "a clip still replaces a mark's request, and then that stands whatever the settings" {
   var selector = started_on(0, Settings { ..usual, widen_at: 0.8 }, three_ranges())
-  selector.hold_at(27_000, 5, 5)
+  hold_at(edit selector, 27_000, 5, 5)
   selector.change_settings(Settings { ..usual, widening: :widest })
   expect selector.requested == 1
-  selector.hold_at(32_767, 6, 6)
+  hold_at(edit selector, 32_767, 6, 6)
   expect selector.requested == 2
   selector.change_settings(usual)
-  selector.hold_at(32_767, 7, 7)
+  hold_at(edit selector, 32_767, 7, 7)
   expect selector.requested == 2
 }
 
@@ -150,9 +135,9 @@ test "buffered readings keep their ranges and their settling times" {
 // It has had four of the eight readings that it needs on the second range, by 25ms.
 fn halfway_through_a_comparison() -> Selector {
   var selector = started_on(0)
-  selector.hold_at(20_000, 0, 19)
+  hold_at(edit selector, 20_000, 0, 19)
   selector.switched(1, 20ms)
-  selector.hold_at(2020, 20, 25)
+  hold_at(edit selector, 2020, 20, 25)
   selector
 }
 
@@ -164,9 +149,9 @@ test "a comparison that's under way goes on, and what it taught outlasts the nex
       Settings { hold: 1s, headroom: 0.2, is_never_negative: true, widen_at: 0.9 },
     )
   )
-  changed.hold_at(2020, 26, 29)
-  unchanged.hold_at(2020, 26, 29)
-  expect changed.comparisons() == [1, 1] and changed.calibrations() == unchanged.calibrations()
+  hold_at(edit changed, 2020, 26, 29)
+  hold_at(edit unchanged, 2020, 26, 29)
+  expect comparisons_of(changed) == [1, 1] and changed.calibrations() == unchanged.calibrations()
   changed.change_settings(Settings { ..changed.settings, is_smooth: true, steady_readings: 16 })
   expect changed.calibrations() == unchanged.calibrations()
 }
@@ -176,21 +161,21 @@ test "it's dropped if the kind or the length of a run changes, and the next one 
   selector.change_settings(
     each(Settings { ..usual, is_smooth: true }, Settings { ..usual, steady_readings: 4 })
   )
-  selector.hold_at(2020, 26, 30)
-  expect selector.read(2020, 31ms).value.is_near(2.02, 1e-12) and selector.comparisons() == [0, 0]
+  hold_at(edit selector, 2020, 26, 30)
+  expect selector.read(2020, 31ms).value.is_near(2.02, 1e-12) and comparisons_of(selector) == [0, 0]
 
-  selector.hold_at(2020, 32, 39)
+  hold_at(edit selector, 2020, 32, 39)
   selector.switched(0, 40ms)
   last_ms = 41 + selector.settings.steady_readings
-  selector.hold_at(20_000, 40, last_ms - 1)
-  expect selector.comparisons() == [0, 0]
-  selector.hold_at(20_000, last_ms, last_ms)
-  expect selector.comparisons() == [1, 1]
+  hold_at(edit selector, 20_000, 40, last_ms - 1)
+  expect comparisons_of(selector) == [0, 0]
+  hold_at(edit selector, 20_000, last_ms, last_ms)
+  expect comparisons_of(selector) == [1, 1]
 }
 
 test "settings that leave a range that could never be used are refused, all together" {
   early = Settings { ..usual, widen_at: 0.8 }
-  var selector = started_on(0, early, signed([1.0, 200.0], -1000, 1000))
+  var selector = started_on(0, early, ranges_of([1.0, 200.0], low_limit: -1000, high_limit: 1000))
   expect selector.change_settings(Settings { hold: 20ms, widen_at: 0.5 }) fails :never_selected(0)
   expect selector.settings == early
   expect selector.read(600, 5ms).status == :valid and selector.requested is none
@@ -198,7 +183,7 @@ test "settings that leave a range that could never be used are refused, all toge
 }
 
 test "so are ones with which darkness would end on too fine a range" {
-  var ranges = signed([1.0, 16.0], 0, 65_535)
+  var ranges = ranges_of([1.0, 16.0], low_limit: 0, high_limit: 65_535)
   ranges[0].low_limit = 40
   var selector = started_on(1, usual, ranges)
   dark = Settings { ..usual, is_never_negative: true }

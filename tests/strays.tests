@@ -1,7 +1,8 @@
 // Gives a voltmeter signals that step during a switch, and hardware that really changes.
 
 import autorange { Settings }
-import ./voltmeter { Meter, ranges_of, two_ranges }
+import ./fixtures { ranges_of, two_ranges }
+import ./voltmeter { Meter }
 
 fn after_five_cycles() -> Meter {
   var meter = Meter.new(two_ranges(), Settings { hold: 10ms })

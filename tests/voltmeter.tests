@@ -3,12 +3,7 @@
 import autorange { Range, Reading, Selector, Settings }
 import math { tau }
 import random
-
-pub fn ranges_of(scales: [F64], settling: Duration = 2ms) -> List<Range> {
-  scales.map(scale => Range { scale, low_limit: -32_768, high_limit: 32_767, settling })
-}
-
-pub fn two_ranges(settling: Duration = 2ms) -> List<Range> { ranges_of([0.0001, 0.001], settling) }
+import ./fixtures { comparisons_of }
 
 pub data Meter {
   selector: Selector,
@@ -80,9 +75,7 @@ pub fn Meter.apart(self) -> F64 {
   errors[errors.size - 1] - errors[0]
 }
 
-pub fn Meter.comparisons(self) -> List<Size> {
-  @selector.calibrations().map(calibration => calibration.comparisons)
-}
+pub fn Meter.comparisons(self) -> List<Size> { comparisons_of(@selector) }
 
 // Runs on to a time, and returns the furthest that the scales were apart on the way.
 pub fn Meter.furthest_apart(edit self, last_ms: Int, signal: fn(F64) -> F64) -> F64 {

@@ -1,7 +1,8 @@
 // Runs a voltmeter on slow waves and drifts, without the smooth setting.
 
 import autorange { Settings }
-import ./voltmeter { Meter, sine, two_ranges }
+import ./fixtures { two_ranges }
+import ./voltmeter { Meter, sine }
 
 test "a slow sine wave isn't learned as a mismatch" {
   (settling, settings, middle, peak, period_ms) = each(
