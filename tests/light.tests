@@ -1,54 +1,23 @@
 // Runs a light sensor that reads above its low limit in the dark.
 
-import autorange { Range, Reading, Selector, Settings }
+import autorange { Range, Reading, Settings }
 import random
 import ./fixtures { dark_offset }
+import ./voltmeter { Meter }
 
-// The hardware is exactly as described.
-type Sensor {
-  ranges: List<Range>,
-  selector: Selector,
-  // The standard deviation of a reading before it's rounded, in counts.
-  noise: F64 = 0.0,
-  rng: random.Rng = random.new(1),
-  range: Size = 0,
-  ms: Int = 0,
-}
-
-fn Sensor.new(ranges: [Range], is_never_negative: Bool) -> Sensor {
-  settings = Settings { hold: 10ms, is_never_negative }
-  Sensor { ranges: copy ranges, selector: Selector.new(copy ranges, settings) }
-}
-
-fn Sensor.switch_to(edit self, range: Size) {
-  @range = range
-  @selector.switched(range, @ms * 1ms)
-}
-
-fn Sensor.give(edit self, raw: Int) -> Reading {
-  reading = @selector.read(raw, @ms * 1ms)
-  @ms += 1
-  reading
-}
-
-// Takes a number of readings, obeying any request before each, and returns the last.
-fn Sensor.hold(edit self, light: F64, readings: Int) -> Reading {
-  if readings > 1 { _ = @hold(light, readings - 1) }
-  if @selector.requested is some(range) { @switch_to(range) }
-  Range { scale, zero, low_limit, high_limit, .. } = @ranges[@range]
-  counts = light / scale + zero + @noise * @rng.normal()
-  @give(counts.round().to_int_clamped(low_limit, high_limit))
+fn sensor_with(ranges: [Range], is_never_negative: Bool) -> Meter {
+  Meter.new(ranges, Settings { hold: 10ms, is_never_negative })
 }
 
 test "a faint signal reaches the finest range, if it's said never to be negative" {
   (is_never_negative, range, value) = each((true, 0, 4000.0), (false, 3, 0.0))
-  var sensor = Sensor.new(dark_offset(), is_never_negative)
+  var sensor = sensor_with(dark_offset(), is_never_negative)
   _ = sensor.hold(100_000_000.0, 30)
   expect sensor.hold(4000.0, 30) == Reading { value, status: :valid, range: Size(range) }
 }
 
-fn settled_on(range: Size, is_never_negative: Bool = true) -> Sensor {
-  var sensor = Sensor.new(dark_offset(), is_never_negative)
+fn settled_on(range: Size, is_never_negative: Bool = true) -> Meter {
+  var sensor = sensor_with(dark_offset(), is_never_negative)
   sensor.switch_to(range)
   sensor.ms += 2
   sensor
@@ -83,7 +52,7 @@ test "a range that doesn't reach down to zero is treated the same either way" {
     Range { scale: 16.0, zero: 16.0, low_limit: 0, high_limit: 4095, settling: 2ms },
   ]
 
-  var sensor = Sensor.new(ranges, is_never_negative: each(false, true))
+  var sensor = sensor_with(ranges, is_never_negative: each(false, true))
   for (value, range) in [(32.0, 1), (160.0, 0), (32.0, 1)] {
     expect sensor.hold(value, 200) == Reading { value, status: :valid, range: Size(range) }
   }
@@ -91,15 +60,15 @@ test "a range that doesn't reach down to zero is treated the same either way" {
 
 test "a range that only its bottom kept out of reach is accepted with the setting" {
   ranges = dark_offset([1.0, 10_000.0])
-  expect Sensor.new(ranges, is_never_negative: false) fails :never_selected(0)
-  var sensor = Sensor.new(ranges, is_never_negative: true)
+  expect sensor_with(ranges, is_never_negative: false) fails :never_selected(0)
+  var sensor = sensor_with(ranges, is_never_negative: true)
   expect sensor.hold(4000.0, 30).range == 0
 }
 
 // A dark reading could be a signal of 3 counts, which is 90,000. Only one of 14 or less would fit.
 test "one that even the dark wouldn't fit is still refused" {
   ranges = dark_offset([1.0, 30_000.0])
-  expect Sensor.new(ranges, is_never_negative: each(false, true)) fails :never_selected(0)
+  expect sensor_with(ranges, is_never_negative: each(false, true)) fails :never_selected(0)
 }
 
 // The middle range reads nothing under 4,000.
@@ -110,12 +79,12 @@ fn with_a_gap(widest_scale: F64) -> List<Range> {
 }
 
 test "a list is refused if darkness can't get past a middle range" {
-  expect Sensor.new(with_a_gap(30_000.0), is_never_negative: true) fails :missed_in_the_dark(0)
-  expect Sensor.new(with_a_gap(30_000.0), is_never_negative: false) succeeds
+  expect sensor_with(with_a_gap(30_000.0), is_never_negative: true) fails :missed_in_the_dark(0)
+  expect sensor_with(with_a_gap(30_000.0), is_never_negative: false) succeeds
 }
 
 test "it's accepted if darkness can skip that range" {
-  var sensor = Sensor.new(with_a_gap(10_000.0), is_never_negative: true)
+  var sensor = sensor_with(with_a_gap(10_000.0), is_never_negative: true)
   sensor.switch_to(Size(each(0..3)))
   expect sensor.hold(0.0, 50) == Reading { value: 0.0, status: :valid, range: 0 }
 }
@@ -123,7 +92,7 @@ test "it's accepted if darkness can skip that range" {
 test "a list is refused if darkness would end on a finer range, which clips it" {
   var ranges = dark_offset([1.0, 16.0], zero: 0.0)
   ranges[0].low_limit = 40
-  expect Sensor.new(ranges, is_never_negative: true) fails :missed_in_the_dark(1)
+  expect sensor_with(ranges, is_never_negative: true) fails :missed_in_the_dark(1)
 }
 
 type Ratios = List<u16> where 1 <= it.size <= 4
@@ -136,7 +105,7 @@ test "a list is either refused, or takes a faint signal to its finest range" (
 ) {
   var scales: List<F64> = [1.0]
   for i, ratio in ratios { scales.push(scales[i] * (300.0 + F64(ratio) / 2.0)) }
-  var sensor = Sensor.new(dark_offset(scales, F64(offset) / 10.0), true) catch :never_selected(_) {
+  var sensor = sensor_with(dark_offset(scales, F64(offset) / 10.0), true) catch :never_selected(_) {
     expect ratios.any(ratio => ratio > 25_000)
     return
   }
@@ -145,7 +114,7 @@ test "a list is either refused, or takes a faint signal to its finest range" (
 }
 
 test "noise in the dark doesn't move it off that range" (offset: u8, light: u8, seed: u32) {
-  var sensor = Sensor.new(dark_offset([1.0, 25.0, 400.0], F64(offset) / 10.0), true)
+  var sensor = sensor_with(dark_offset([1.0, 25.0, 400.0], F64(offset) / 10.0), true)
   sensor.noise = 3.0
   sensor.rng = random.new(seed)
   _ = sensor.hold(F64(light), 20)
@@ -162,8 +131,8 @@ fn mixed_bottoms(low_limit: Int) -> List<Range> {
 }
 
 test "a list is refused if darkness would go round its ranges forever" {
-  expect Sensor.new(mixed_bottoms(40), is_never_negative: true) fails :never_at_rest(0)
-  var selector = Sensor.new(mixed_bottoms(40), is_never_negative: false).selector
+  expect sensor_with(mixed_bottoms(40), is_never_negative: true) fails :never_at_rest(0)
+  var selector = sensor_with(mixed_bottoms(40), is_never_negative: false).selector
   expect selector.change_settings(Settings {
     ..selector.settings,
     is_never_negative: true,
@@ -171,7 +140,7 @@ test "a list is refused if darkness would go round its ranges forever" {
 }
 
 test "it's accepted once its finest range reaches down to zero" {
-  var sensor = Sensor.new(mixed_bottoms(0), is_never_negative: true)
+  var sensor = sensor_with(mixed_bottoms(0), is_never_negative: true)
   _ = sensor.hold(32.0, 50)
   for _ in 0..200 {
     expect sensor.hold(32.0, 1) == Reading { value: 32.0, status: :valid, range: 0 }

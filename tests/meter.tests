@@ -1,81 +1,23 @@
 // Runs a simulated voltmeter through thousands of range changes, to see where the learning ends up.
 
-import autorange { Range, Reading, Selector, Settings }
+import autorange { Range }
 import random
 import ./fixtures { ranges_of, three_ranges, two_ranges }
-
-type Meter {
-  described: List<Range>,
-  selector: Selector,
-  true_scales: List<F64>,
-  // The standard deviation of a reading before it's rounded, in counts.
-  noise: F64,
-  // The same for noise that's in the signal, in volts. A wide range may hardly see it.
-  signal_noise: F64 = 0.0,
-  // How many counts the converter strays from a straight line, in waves of about 30 counts.
-  nonlinearity: F64 = 0.0,
-  // Whether the second range reads a count high from 5 to 12 counts, and a count low from 20 to 26.
-  has_kinks: Bool = false,
-  rng: random.Rng,
-  range: Size = 0,
-  ms: Int = 0,
-  cycle: Int = 0,
-}
-
-// The hardware starts out exactly as described.
-fn Meter.new(described: [Range], noise: F64 = 0.0, seed: u32 = 1) -> Meter {
-  Meter {
-    described: copy described,
-    selector: Selector.new(copy described, Settings { hold: 10ms }),
-    true_scales: described.map(range => range.scale),
-    noise,
-    rng: random.new(seed),
-  }
-}
-
-fn Meter.switch_to(edit self, range: Size) {
-  @range = range
-  @selector.switched(range, @ms * 1ms)
-}
-
-fn Meter.read(edit self, volts: F64) -> Reading {
-  if @selector.requested is some(range) { @switch_to(range) }
-  Range { zero, low_limit, high_limit, .. } = @described[@range]
-  signal = if @signal_noise > 0.0 { volts + @signal_noise * @rng.normal() } else { volts }
-  ideal = signal / @true_scales[@range]
-  kink = if @has_kinks and @range == 1 { kink_at(ideal) } else { 0.0 }
-  counts = ideal + kink + @nonlinearity * (0.2 * ideal).sin() + @noise * @rng.normal()
-  raw = (counts.round() + zero).to_int_clamped(low_limit, high_limit)
-  reading = @selector.read(raw, @ms * 1ms)
-  @ms += 1
-  reading
-}
-
-fn kink_at(counts: F64) -> F64 {
-  if 5.0 <= counts <= 12.0 { 1.0 } else if 20.0 <= counts <= 26.0 { -1.0 } else { 0.0 }
-}
-
-// Takes a number of readings, and returns the last.
-fn Meter.hold(edit self, volts: F64, readings: Int) -> Reading {
-  for _ in 1..readings { _ = @read(volts) }
-  @read(volts)
-}
+import ./voltmeter { Meter }
 
 // Goes on until this many cycles have run in all, and returns the last one's high value. A cycle
 // starts at 20,000 counts of the widest range, and steps down a range at a time to its low level.
-fn Meter.run_to(edit self, cycles: Int, low_level: fn(Int) -> F64) -> F64 {
+fn Meter.run_to_cycle(edit self, cycles: Int, low_level: fn(Int) -> F64) -> F64 {
   widest = @described.size - 1
   var high_value = 0.0
-  while @cycle < cycles {
+  while @cycles < cycles {
     // Each step up takes three readings, and so does a late step down from the last cycle.
-    high = @hold(20_000.0 * @described[widest].scale, max(10, 3 * widest + 4))
-    expect high.status == :valid
-    high_value = high.value
+    high_value = @measure(20_000.0 * @described[widest].scale, max(10, 3 * widest + 4))
     for range in reverse 0..widest {
-      _ = @hold(low_level(@cycle) * (@described[range].scale / @described[0].scale), 30)
+      _ = @hold(low_level(@cycles) * (@described[range].scale / @described[0].scale), 30)
     }
 
-    @cycle += 1
+    @cycles += 1
   }
 
   high_value
@@ -91,27 +33,27 @@ fn Meter.scale_change(self, range: Size) -> F64 {
 test "a perfect meter keeps reading true" {
   var meter = Meter.new(two_ranges())
   for cycles in [100, 1000, 10_000] {
-    expect 19.99 <= meter.run_to(cycles, varying) <= 20.01
+    expect 19.99 <= meter.run_to_cycle(cycles, varying) <= 20.01
     for range in 0..2 { expect meter.scale_change(range).abs() <= 0.0005 }
   }
 }
 
 test "a perfect meter with noise keeps its scales" {
   var meter = Meter.new(two_ranges(), noise: 0.7)
-  _ = meter.run_to(10_000, varying)
+  _ = meter.run_to_cycle(10_000, varying)
   for range in 0..2 { expect meter.scale_change(range).abs() <= 0.0005 }
 }
 
 test "a perfect meter that's always compared at 1.5 V keeps reading true" {
   var meter = Meter.new(two_ranges(), noise: 0.7)
-  expect 19.98 <= meter.run_to(10_000, _cycle => 1.5) <= 20.02
+  expect 19.98 <= meter.run_to_cycle(10_000, _cycle => 1.5) <= 20.02
 }
 
 test "two ranges with equal tolerances meet half way, and stay there" {
   var meter = Meter.new(two_ranges())
   meter.true_scales[1] = 0.00101
   for cycles in [100, 1000, 10_000] {
-    expect 19.89 <= meter.run_to(cycles, varying) <= 19.91
+    expect 19.89 <= meter.run_to_cycle(cycles, varying) <= 19.91
     expect meter.scale_change(0).is_near(-0.005, 0.0005)
     expect meter.scale_change(1).is_near(0.005, 0.0005)
   }
@@ -119,7 +61,7 @@ test "two ranges with equal tolerances meet half way, and stay there" {
 
 test "a perfect meter with three ranges keeps reading true" {
   var meter = Meter.new(three_ranges())
-  for cycles in [1000, 10_000] { expect 199.9 <= meter.run_to(cycles, varying) <= 200.1 }
+  for cycles in [1000, 10_000] { expect 199.9 <= meter.run_to_cycle(cycles, varying) <= 200.1 }
 }
 
 test "a range with no tolerance never moves, and the other's drift is followed" {
@@ -129,7 +71,7 @@ test "a range with no tolerance never moves, and the other's drift is followed" 
   meter.true_scales[1] = 0.00101
   for cycles in 1..=10_010 {
     if cycles == 10_001 { meter.true_scales[1] = 0.001005 }
-    high_value = meter.run_to(cycles, varying)
+    high_value = meter.run_to_cycle(cycles, varying)
     if cycles is 10_000 | 10_010 { expect 19.99 <= high_value <= 20.01 }
     narrow = meter.selector.calibrations()[0]
     expect narrow.scale == 0.0001 and narrow.zero == 0.0
@@ -140,7 +82,7 @@ test "two ranges don't drift from a third that's seldom used" {
   var ranges = three_ranges()
   ranges[2].scale_tolerance = each(0.0, 0.02)
   var meter = Meter.new(ranges, noise: 0.7)
-  _ = meter.run_to(1, varying)
+  _ = meter.run_to_cycle(1, varying)
   for cycle in 0..50_000 {
     _ = meter.hold(20.0, 10)
     _ = meter.hold(varying(cycle), 30)
@@ -177,9 +119,9 @@ test "the ranges meet in between, whatever their number and tolerances" (
   is_noisy: Bool,
 ) {
   ranges = any_ranges(count, seed)
-  var meter = Meter.new(ranges, if is_noisy { 0.7 } else { 0.0 }, seed)
+  var meter = Meter.new(ranges, noise: if is_noisy { 0.7 } else { 0.0 }, seed: seed)
   for edit scale in meter.true_scales { scale *= 1.0 + 0.001 * (2.0 * meter.rng.float() - 1.0) }
-  _ = meter.run_to(200, cycle => varying(37 * cycle))
+  _ = meter.run_to_cycle(200, cycle => varying(37 * cycle))
 
   learned = meter.selector.calibrations()
   expect is_balanced(List.filled_by(count, i => (meter.scale_change(i), ranges[i].scale_tolerance)))
@@ -200,16 +142,16 @@ test "a meter that drifts to the edge of its tolerances and back reads true agai
   ranges[0].scale_tolerance = 0.005
   var meter = Meter.new(ranges)
   meter.true_scales = [0.0001 * 0.995, 0.001 * 1.02]
-  expect 19.99 <= meter.run_to(100, varying) <= 20.01
+  expect 19.99 <= meter.run_to_cycle(100, varying) <= 20.01
   meter.true_scales = [0.0001, 0.001]
-  expect 19.99 <= meter.run_to(400, varying) <= 20.01
+  expect 19.99 <= meter.run_to_cycle(400, varying) <= 20.01
 }
 
 // The widest of three ranges is compared just once. The more that its readings scatter, in volts,
 // the less that says.
 fn Meter.link_widest(edit self, scatter: F64) {
   @switch_to(2)
-  for i in 0..10 { _ = @read(20.0 + scatter * [1.0, -1.0, -1.0, 1.0][i % 4]) }
+  for i in 0..10 { _ = @hold(20.0 + scatter * [1.0, -1.0, -1.0, 1.0][i % 4], 1) }
   @switch_to(1)
   _ = @hold(20.0, 10)
 }
@@ -268,13 +210,15 @@ test "a link that was stale from the start misleads only until it's compared aga
   expect meter.scale_change(0).is_near(meter.scale_change(1), 0.0005)
   expect meter.scale_change(0).abs() <= drift / 6.0
 
-  _ = meter.run_to(20, cycle => varying(37 * cycle))
+  _ = meter.run_to_cycle(20, cycle => varying(37 * cycle))
   for range in 0..2 { expect meter.scale_change(range).abs() <= 0.0005 }
 }
 
 test "a perfect meter that rests at 0 V between measurements keeps reading true" {
   var meter = Meter.new(two_ranges(), noise: 0.7)
-  for cycles in [1000, 10_000] { expect 19.98 <= meter.run_to(cycles, _cycle => 0.0) <= 20.02 }
+  for cycles in [1000, 10_000] {
+    expect 19.98 <= meter.run_to_cycle(cycles, _cycle => 0.0) <= 20.02
+  }
 }
 
 // These are in counts of the second range.
@@ -291,7 +235,7 @@ test "noise doesn't add up to a mismatch, wherever the signal rests" (
 ) {
   ranges = ranges_of(List.filled_by(count, i => 0.0001 * F64(ratio).powi(i)))
   var meter = Meter.new(ranges, noise: 0.7, seed: seed)
-  _ = meter.run_to(1000, _cycle => resting_levels[level] * ranges[1].scale)
+  _ = meter.run_to_cycle(1000, _cycle => resting_levels[level] * ranges[1].scale)
   for range in 0..count { expect meter.scale_change(range).abs() <= 0.0005 }
 }
 
@@ -311,7 +255,7 @@ test "a perfect meter keeps its scales when noise decides which range comes next
   (count, ratio, level) = each((4, 14.0, 7.0), (5, 7.0, 7.0), (5, 9.0, 0.4), (5, 14.0, 7.0))
   ranges = ranges_of(List.filled_by(count, i => 0.0001 * ratio.powi(i)))
   var meter = Meter.new(ranges, noise: 0.7, seed: 0)
-  _ = meter.run_to(1000, _cycle => level * ranges[1].scale)
+  _ = meter.run_to_cycle(1000, _cycle => level * ranges[1].scale)
   volts = level * ranges[count - 1].scale
   for i, learned in meter.selector.calibrations() {
     value = (volts / ranges[i].scale - learned.zero) * learned.scale
@@ -339,14 +283,14 @@ test "noise doesn't part the scales far, when the signal rests at the edge of an
   // This is the largest reading that fits the range that's so many steps finer.
   edge = 32_764.0 * 0.98 / (1.02 * 1.1) / F64(ratio).powi(steps) - 3.0
   var meter = Meter.new(ranges, noise: 0.7, seed: seed)
-  _ = meter.run_to(500, _cycle => (edge + F64(offset) / 10.0) * ranges[1].scale)
+  _ = meter.run_to_cycle(500, _cycle => (edge + F64(offset) / 10.0) * ranges[1].scale)
   for range in 0..count { expect meter.scale_change(range).abs() <= 0.005 }
 }
 
 test "a perfect meter that's only compared at two quiet levels keeps reading true" {
   var meter = Meter.new(two_ranges())
   for cycles in [100, 1000] {
-    expect 19.99 <= meter.run_to(cycles, cycle => [0.1234, 0.1306][cycle % 2]) <= 20.01
+    expect 19.99 <= meter.run_to_cycle(cycles, cycle => [0.1234, 0.1306][cycle % 2]) <= 20.01
   }
 }
 
@@ -381,7 +325,7 @@ test "rounding alone never changes a calibration, at any quiet levels" (
 test "a mismatch that's smaller than the rounding is still learned once it shows" {
   var meter = Meter.new(two_ranges(), noise: each(0.0, 0.7))
   meter.true_scales[1] = 0.001 * 1.0002
-  _ = meter.run_to(2000, varying)
+  _ = meter.run_to_cycle(2000, varying)
   expect (meter.scale_change(1) - meter.scale_change(0)).is_near(0.0002, 0.00005)
 }
 
@@ -402,7 +346,10 @@ test "it makes no difference where each range has its zero" (
   var meters = [centered, shifted].map(ranges => Meter.new(ranges, noise: 0.7, seed: seed))
   for edit meter in meters {
     for edit scale in meter.true_scales { scale *= 1.0 + 0.01 * (2.0 * meter.rng.float() - 1.0) }
-    _ = meter.run_to(60, cycle => resting_levels[cycle % resting_levels.size] * centered[1].scale)
+    _ = meter.run_to_cycle(
+      60,
+      cycle => resting_levels[cycle % resting_levels.size] * centered[1].scale,
+    )
   }
 
   for i, expected in meters[0].selector.calibrations() {
@@ -422,7 +369,7 @@ test "a perfect meter that's slow to settle keeps reading true when it narrows o
   for _ in 0..100 {
     _ = meter.hold(1.9, 110)
     start = 0.18 + 0.001 * meter.rng.float()
-    for ms in 0..300 { _ = meter.read(start - 0.000_09 * F64(ms)) }
+    for ms in 0..300 { _ = meter.hold(start - 0.000_09 * F64(ms), 1) }
   }
 
   expect meter.selector.calibrations()[0].comparisons > 0
@@ -433,15 +380,15 @@ test "a perfect meter that's slow to settle keeps reading true when it narrows o
 test "a perfect meter with a little noise keeps reading true at two small levels" {
   var meter = Meter.new(two_ranges())
   meter.signal_noise = 0.00005
-  expect 19.99 <= meter.run_to(2000, cycle => [0.1234, 0.1306][cycle % 2]) <= 20.01
+  expect 19.99 <= meter.run_to_cycle(2000, cycle => [0.1234, 0.1306][cycle % 2]) <= 20.01
 }
 
 test "a large comparison now and then puts right what small ones got wrong" {
   var meter = Meter.new(two_ranges())
   meter.true_scales[1] = 0.00099
   for round in 1..=10 {
-    _ = meter.run_to(200 * round - 1, cycle => [0.0103, 0.0402][cycle % 2])
-    _ = meter.run_to(200 * round, _cycle => 2.5)
+    _ = meter.run_to_cycle(200 * round - 1, cycle => [0.0103, 0.0402][cycle % 2])
+    _ = meter.run_to_cycle(200 * round, _cycle => 2.5)
   }
 
   expect (meter.scale_change(1) - meter.scale_change(0)).is_near(-0.01, 0.0005)
@@ -450,7 +397,12 @@ test "a large comparison now and then puts right what small ones got wrong" {
 test "it does so on a converter that's a fifth of a count from linear" {
   var meter = Meter.new(two_ranges(), noise: 0.7)
   meter.nonlinearity = 0.2
-  _ = meter.run_to(2000, cycle => if cycle % 200 == 199 { 2.5 } else { [0.008, 0.023][cycle % 2] })
+  _ = meter.run_to_cycle(2000, cycle => if cycle % 200 == 199 {
+    2.5
+  } else {
+    [0.008, 0.023][cycle % 2]
+  })
+
   expect 19.99 <= meter.hold(20.0, 10).value <= 20.01
 }
 
@@ -479,7 +431,11 @@ test "large comparisons find the scales, however many small ones come between th
 
   for edit scale in meter.true_scales { scale *= 1.0 + 0.015 * (2.0 * meter.rng.float() - 1.0) }
   levels = meter.small_levels(count)
-  _ = meter.run_to(1000, cycle => if cycle % 200 == 150 { 2.5 } else { levels[cycle % count] })
+  _ = meter.run_to_cycle(1000, cycle => if cycle % 200 == 150 {
+    2.5
+  } else {
+    levels[cycle % count]
+  })
 
   learned = meter.selector.calibrations()
   errors = List.filled_by(2, i => learned[i].scale / meter.true_scales[i])
@@ -491,17 +447,17 @@ test "few perfect meters move at all, when there's too little noise to vary the 
   (noise, signal_noise) = each((0.0, 0.00005), (0.0, 0.0001), (0.15, 0.0), (0.3, 0.0))
   var moved = 0
   for seed in 0..50 {
-    var meter = Meter.new(two_ranges(), noise, u32(seed))
+    var meter = Meter.new(two_ranges(), noise: noise, seed: u32(seed))
     meter.signal_noise = signal_noise
     levels = meter.small_levels(2)
-    _ = meter.run_to(500, cycle => levels[cycle % 2])
+    _ = meter.run_to_cycle(500, cycle => levels[cycle % 2])
     if meter.scale_change(1) != 0.0 { moved += 1 }
   }
 
   expect moved <= 5
 }
 
-// `run_to` counts cycles from 0, so the first is at 8 mV.
+// `run_to_cycle` counts cycles from 0, so the first is at 8 mV.
 fn small_level(cycle: Int) -> F64 { [0.008, 0.023][cycle % 2] }
 
 fn calibrated_then_small(cycle: Int) -> F64 {
@@ -512,7 +468,7 @@ test "a calibrated meter keeps reading true when it rests where it's a count fro
   var meter = Meter.new(two_ranges(), noise: each(0.0, 0.7))
   meter.has_kinks = true
   for cycles in 1..=2000 {
-    expect 19.97 <= meter.run_to(cycles, calibrated_then_small) <= 20.03
+    expect 19.97 <= meter.run_to_cycle(cycles, calibrated_then_small) <= 20.03
   }
 }
 
@@ -520,7 +476,8 @@ test "so does one whose ranges are both a count from linear, between its large c
   var meter = Meter.new(two_ranges(), noise: 0.7)
   meter.nonlinearity = 1.0
   for cycles in 1..=2000 {
-    high = meter.run_to(cycles, cycle => if cycle % 200 == 0 { 2.5 } else { small_level(cycle) })
+    high =
+      meter.run_to_cycle(cycles, cycle => if cycle % 200 == 0 { 2.5 } else { small_level(cycle) })
     expect 19.97 <= high <= 20.03
   }
 }
@@ -530,16 +487,18 @@ test "ranges that have met half way stay there while the meter rests" {
   meter.has_kinks = true
   meter.true_scales[1] = 0.00099
   for cycles in 7..=2000 {
-    expect 20.07 <= meter.run_to(cycles, calibrated_then_small) <= 20.13
+    expect 20.07 <= meter.run_to_cycle(cycles, calibrated_then_small) <= 20.13
   }
 }
 
 test "a drift after a long rest is followed at a level that's smaller than the calibration's" {
   var meter = Meter.new(two_ranges(), noise: 0.7)
   meter.has_kinks = true
-  _ = meter.run_to(500, calibrated_then_small)
+  _ = meter.run_to_cycle(500, calibrated_then_small)
   meter.true_scales[1] = 0.00099
-  for cycles in 511..=600 { expect 20.07 <= meter.run_to(cycles, _cycle => 1.0) <= 20.13 }
+  for cycles in 511..=600 {
+    expect 20.07 <= meter.run_to_cycle(cycles, _cycle => 1.0) <= 20.13
+  }
 }
 
 test "with only small comparisons, the scales part by no more than the README says" {

@@ -17,7 +17,7 @@ test "the noise that carries a reading past a mark doesn't add up to a mismatch"
   for _ in 0..100 {
     start = meter.ms
     meter.switch_to(0)
-    last = meter.run_to(start + 400, seconds => {
+    last = meter.run_to_ms(start + 400, seconds => {
       sign * 0.0001 * (26_212.0 + creep * (1000.0 * seconds - F64(start + 150)))
     })
 
@@ -32,7 +32,7 @@ test "a real mismatch is still learned where a noisy signal creeps past a mark" 
   var meter = Meter.new(two_ranges(), early, noise: 0.7, seed: seed)
   meter.true_scales[1] = 0.00099
   meter.switch_to(0)
-  _ = meter.run_to(1000, seconds => 2.62 + 0.005 * seconds)
+  _ = meter.run_to_ms(1000, seconds => 2.62 + 0.005 * seconds)
   expect meter.comparisons() == [1, 1] and meter.apart() <= 0.001
 }
 
@@ -48,7 +48,7 @@ fn mismatched(settings: Settings, settling: Duration = 2ms) -> Meter {
 
 test "a rising signal never clips, and the ranges are matched on its way" {
   var meter = mismatched(following)
-  last = meter.run_to(3000, rising)
+  last = meter.run_to_ms(3000, rising)
   expect meter.clipped == 0 and meter.comparisons() == [1, 1]
   expect last.status == :valid and 5.02 <= last.value <= 5.03
 }
@@ -56,7 +56,7 @@ test "a rising signal never clips, and the ranges are matched on its way" {
 test "that takes both settings" {
   (settings, clipped) = each((early, 0), (Settings { ..following, widen_at: none }, 1))
   var meter = mismatched(settings)
-  expect meter.run_to(3000, rising).value.is_near(5.051, 1e-9)
+  expect meter.run_to_ms(3000, rising).value.is_near(5.051, 1e-9)
   expect meter.clipped == clipped and meter.comparisons() == [0, 0]
 }
 
@@ -68,17 +68,17 @@ test "one reading that's off the line spoils the comparison" {
   }
 
   _ = meter.read(seconds => rising(seconds) + 20.0 * 0.00099)
-  expect meter.run_to(3000, rising).value.is_near(5.051, 1e-9)
+  expect meter.run_to_ms(3000, rising).value.is_near(5.051, 1e-9)
   expect meter.comparisons() == [0, 0]
 }
 
 test "with no share, a smooth signal is compared when it narrows or is switched by hand" {
   var meter = mismatched(Settings { ..following, widen_at: none })
-  _ = meter.run_to(100, rising)
+  _ = meter.run_to_ms(100, rising)
   meter.switch_to(1)
-  _ = meter.run_to(111, rising)
+  _ = meter.run_to_ms(111, rising)
   expect meter.comparisons() == [1, 1] and meter.apart() <= 0.001
-  expect meter.run_to(200, rising).range == 0 and meter.comparisons() == [2, 2]
+  expect meter.run_to_ms(200, rising).range == 0 and meter.comparisons() == [2, 2]
 }
 
 // Goes evenly from 0 to 1 and back in each cycle.
@@ -90,7 +90,7 @@ fn sweeping(seconds: F64) -> F64 { 0.5 * 400.0.pow(triangle(seconds / 20.0)) }
 fn swept(settings: Settings, seed: u32) -> Meter {
   var meter = Meter.new(three_ranges(), settings, noise: 0.7, seed: seed)
   meter.true_scales = [0.0001, 0.001012, 0.00989]
-  _ = meter.run_to(39_999, sweeping)
+  _ = meter.run_to_ms(39_999, sweeping)
   meter
 }
 
@@ -106,7 +106,7 @@ test "sweeps across three ranges match them all, without a clip" (seed: u32) {
 
 test "with neither setting, they clip and teach nothing" {
   var meter = swept(Settings { hold: 10ms }, 1)
-  _ = meter.run_to(60_000, sweeping)
+  _ = meter.run_to_ms(60_000, sweeping)
   expect meter.clipped == 6 and meter.apart().is_near(0.023, 0.0005)
 }
 
@@ -114,14 +114,14 @@ test "with neither setting, they clip and teach nothing" {
 test "a sine wave's bend doesn't add up to a mismatch" {
   period = each(1.5, 2.0, 2.5, 3.0, 4.0)
   var meter = Meter.new(two_ranges(20ms), following, noise: 0.7, seed: u32(each(0..4)))
-  _ = meter.run_to(15_000, seconds => sine(seconds, 3.0, period))
+  _ = meter.run_to_ms(15_000, seconds => sine(seconds, 3.0, period))
   expect meter.furthest_apart(150_000, seconds => sine(seconds, 3.0, period)) <= 0.001
 }
 
 test "a mismatch that's larger than the bend could explain is learned from it" (seed: u32) {
   var meter = Meter.new(two_ranges(20ms), following, noise: 0.7, seed: seed)
   meter.true_scales = [0.0001 * 1.01, 0.001 * 0.99]
-  _ = meter.run_to(5000, seconds => sine(seconds, 3.0, 2.0))
+  _ = meter.run_to_ms(5000, seconds => sine(seconds, 3.0, 2.0))
   expect meter.apart() <= 0.004
 }
 
@@ -129,7 +129,7 @@ test "a mismatch that's larger than the bend could explain is learned from it" (
 test "nor does a sweep that turns round while the new range settles" {
   peak = 2.625 + 0.01 * F64(each(0..12))
   var meter = mismatched(following, 20ms)
-  _ = meter.run_to(20_000, seconds => 2.0 + triangle(seconds / 2.0))
+  _ = meter.run_to_ms(20_000, seconds => 2.0 + triangle(seconds / 2.0))
   expect meter.apart() <= 0.001
   expect meter.furthest_apart(50_000, seconds => 2.0 + (peak - 2.0) * triangle(seconds / 0.5))
     <= 0.001
@@ -150,7 +150,7 @@ test "rounding alone never changes a calibration, on any quiet sweep" (
 
 test "a quiet sweep that repeats is only learned from once at each level" {
   var meter = mismatched(following, each(2ms, 20ms))
-  _ = meter.run_to(40_000, seconds => 2.0 + triangle(seconds / 1.9))
+  _ = meter.run_to_ms(40_000, seconds => 2.0 + triangle(seconds / 1.9))
   expect 2 <= meter.comparisons()[0] <= 4
 }
 
@@ -159,7 +159,7 @@ test "a signal that stands still is learned from much as it is without the setti
   for edit meter in meters {
     for volts in [2.5, 0.0103, -1.0] {
       meter.switch_to(1)
-      _ = meter.run_to(meter.ms + 100, _seconds => volts)
+      _ = meter.run_to_ms(meter.ms + 100, _seconds => volts)
     }
   }
 
@@ -205,10 +205,10 @@ test "a noisy one that crosses zero while a range settles doesn't add up to a mi
 // It may be the wider range's line that's wrong, and not the finer one's.
 test "a sweep that turns round just before the second run isn't taken for a mismatch" {
   var meter = mismatched(following, 100ms)
-  _ = meter.run_to(1000, rising)
+  _ = meter.run_to_ms(1000, rising)
   matched = meter.apart()
   peak = 2.69 + 0.005 * F64(each(0..8))
-  _ = meter.run_to(20_000, seconds => peak - 2.0 * (1.0 - triangle(seconds / 4.0)))
+  _ = meter.run_to_ms(20_000, seconds => peak - 2.0 * (1.0 - triangle(seconds / 4.0)))
   expect matched <= 0.001 and meter.apart() <= 0.003
 }
 
@@ -220,7 +220,7 @@ test "moving comparisons share a mismatch by the tolerances, and stay within the
   ranges[0].scale_tolerance = tolerance
   var meter = Meter.new(ranges, following, noise: 0.7)
   meter.true_scales[1] = 0.00099
-  _ = meter.run_to(60_000, to_and_fro)
+  _ = meter.run_to_ms(60_000, to_and_fro)
   learned = meter.selector.calibrations()
   expect (learned[0].scale / 0.0001 - 1.0).is_near(0.01 * share, 0.05 * share * 0.01)
   expect meter.apart() <= 0.001
@@ -229,12 +229,12 @@ test "moving comparisons share a mismatch by the tolerances, and stay within the
 test "a stray one is ignored, and a drift is followed" {
   var meter = mismatched(following)
   meter.noise = 0.7
-  _ = meter.run_to(20_000, to_and_fro)
+  _ = meter.run_to_ms(20_000, to_and_fro)
   learned = copy meter.selector.calibrations()
   meter.true_scales[1] = 0.001
-  _ = meter.run_to(21_000, to_and_fro)
+  _ = meter.run_to_ms(21_000, to_and_fro)
   expect meter.selector.calibrations() == learned
-  _ = meter.run_to(40_000, to_and_fro)
+  _ = meter.run_to_ms(40_000, to_and_fro)
   expect meter.apart() <= 0.001
 }
 
@@ -307,12 +307,12 @@ test "the noise at a mark isn't learned when the share changes before the compar
   for _ in 0..100 {
     meter.selector.change_settings(Settings { ..early, is_smooth })
     meter.switch_to(0)
-    _ = meter.run_to(meter.ms + 20, _seconds => 2.62)
+    _ = meter.run_to_ms(meter.ms + 20, _seconds => 2.62)
     while meter.selector.requested is none { _ = meter.read(_seconds => 2.6212) }
     for _ in 0..delay { _ = meter.read(_seconds => 2.6212) }
     meter.selector.change_settings(Settings { ..meter.selector.settings, widen_at: 0.5 })
     meter.selector.change_settings(Settings { ..changed, is_smooth })
-    expect meter.run_to(meter.ms + 10, _seconds => 2.6212).range == 1
+    expect meter.run_to_ms(meter.ms + 10, _seconds => 2.6212).range == 1
     expect meter.read(_seconds => 1000.0).status == :clipped
   }
 
@@ -329,13 +329,12 @@ test "nor is the noise at the edge of fitting a range, when the headroom changes
     _ = meter.read(_seconds => 5000.0)
     meter.switch_to(2)
     for flicker in [25, 26, 25, 26, 25, 26, 25, 26, 25, 25, 25 + meter.rng.below(2)] {
-      _ = meter.selector.read(flicker, meter.ms * 1ms)
-      meter.ms += 1
+      _ = meter.give(flicker)
     }
 
     meter.switch_to(meter.selector.requested else panic("the hold has passed"))
     meter.selector.change_settings(Settings { hold: 1s, headroom: 0.5 })
-    went_to.add(meter.run_to(meter.ms + 10, _seconds => 2.55).range)
+    went_to.add(meter.run_to_ms(meter.ms + 10, _seconds => 2.55).range)
   }
 
   expect went_to.size == 2 and meter.comparisons() == [0, 0, 0]
@@ -345,10 +344,10 @@ test "a share that comes after a switch has no say in its comparison" {
   var meters = [0, 1].map(_ => Meter.new(two_ranges(), Settings { hold: 1s }, noise: 0.7))
   for i, edit meter in meters {
     meter.switch_to(0)
-    _ = meter.run_to(20, _seconds => 2.6212)
+    _ = meter.run_to_ms(20, _seconds => 2.6212)
     meter.switch_to(1)
     if i == 1 { meter.selector.change_settings(early) }
-    _ = meter.run_to(40, _seconds => 2.6212)
+    _ = meter.run_to_ms(40, _seconds => 2.6212)
   }
 
   expect meters[1].comparisons() == [1, 1]

@@ -39,7 +39,7 @@ test "a logger learns if it obeys a request within a burst" (seed: u32) {
   meter.true_scales[1] = 0.00101
   for burst in 0..400 {
     meter.ms = burst * minute_ms
-    _ = meter.run_to(meter.ms + 31, _seconds => level_of(burst))
+    _ = meter.run_to_ms(meter.ms + 31, _seconds => level_of(burst))
   }
 
   expect meter.apart() <= 0.0005
@@ -90,7 +90,7 @@ test "a mismatch is learned across the longest wait that the README allows, and 
   meter.true_scales[1] = 0.001002
   for _ in 0..100 {
     meter.switch_to(1)
-    _ = meter.run_to(meter.ms + 500, _seconds => 2.5)
+    _ = meter.run_to_ms(meter.ms + 500, _seconds => 2.5)
   }
 
   expect meter.apart().is_near(apart, 0.0005)
@@ -100,7 +100,7 @@ test "short runs that happen to look quiet don't make their noise pass for a dri
   for seed in 0..300 {
     settings = Settings { ..usual, steady_readings: 4 }
     var meter = Meter.new(two_ranges(85ms), settings, noise: 0.7, seed: u32(seed))
-    _ = meter.hold(2.5, 200)
+    _ = meter.measure(2.5, 200)
     expect meter.range == 0 and meter.apart() <= 0.001
   }
 }

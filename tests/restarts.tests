@@ -8,18 +8,18 @@ import ./voltmeter { Meter }
 
 const usual = Settings { hold: 10ms }
 
-fn Meter.restart(edit self, ranges: [Range] = two_ranges()) {
-  @selector = Selector.resume(copy ranges, @selector.settings, @selector.save())
+fn Meter.restart(edit self) {
+  @selector = Selector.resume(@described, @selector.settings, @selector.save())
   @ms = 0
 }
 
 // The wider range reads a count high at 8 mV, and a count low at 23 mV.
 fn Meter.run_small_cycles(edit self) {
   for cycle in 0..400 {
-    expect 19.97 <= @hold(20.0, 10) <= 20.03
+    expect 19.97 <= @measure(20.0, 10) <= 20.03
     (volts, error) = [(0.008, 1.0), (0.023, -1.0)][cycle % 2]
     @true_zeros[1] = error
-    _ = @hold(volts, 30)
+    _ = @measure(volts, 30)
     @true_zeros[1] = 0.0
   }
 }
@@ -47,7 +47,7 @@ fn calibrated() -> Meter {
 test "a run that starts from a file reads as the last one did"
     with Fs, Disk, FileInfo, FileControl = FakeDisk.new() {
   var meter = calibrated()
-  before = meter.hold(20.0, 10)
+  before = meter.measure(20.0, 10)
   expect before.is_near(19.901, 0.0005)
   io.save("learned.bin", meter.selector.save())
 
@@ -55,7 +55,7 @@ test "a run that starts from a file reads as the last one did"
   expect meter.selector.requested == 1
   meter.ms = each(0, -1_000_000, 1_000_000)
   for _ in 0..5 { expect meter.read(_seconds => 20.0).status == :settling }
-  expect meter.hold(20.0, 1) == before
+  expect meter.measure(20.0, 1) == before
 }
 
 test "it's refused if the ranges differ in number, scales, zeros or tolerances" {
@@ -103,20 +103,20 @@ type Position = Int where 0 <= it < 3
 type Event = visit(Level) | stray(Level, i8) | drift(Position, i8)
 
 // Each visit begins with a clip, so that no comparison reaches back to the one before.
-fn Meter.undergo(edit self, event: Event, ranges: [Range]) {
+fn Meter.undergo(edit self, event: Event) {
   (level, step) = match event {
     :visit(level) => (level, 0.0)
     :stray(level, size) => (level, F64(size) / 10_000.0)
     :drift(range, size) => {
-      @true_scales[range] = ranges[range].scale * (1.0 + F64(size) / 10_000.0)
+      @true_scales[range] = @described[range].scale * (1.0 + F64(size) / 10_000.0)
       return
     }
   }
 
   @switch_to(2)
-  _ = @run_to(@ms + 2, _seconds => 1000.0)
-  _ = @hold(levels[level], 11)
-  _ = @run_to(@ms + 30, _seconds => levels[level] * (1.0 + step))
+  _ = @run_to_ms(@ms + 2, _seconds => 1000.0)
+  _ = @measure(levels[level], 11)
+  _ = @run_to_ms(@ms + 30, _seconds => levels[level] * (1.0 + step))
 }
 
 test "restarts never change what has been learned, or what is learned next" (
@@ -132,9 +132,9 @@ test "restarts never change what has been learned, or what is learned next" (
   var restarted = copy unbroken
   for _ in 0..3 {
     for (event, keeps_running) in events {
-      unbroken.undergo(event, ranges)
-      restarted.undergo(event, ranges)
-      if not keeps_running { restarted.restart(ranges) }
+      unbroken.undergo(event)
+      restarted.undergo(event)
+      if not keeps_running { restarted.restart() }
       expect restarted.selector.calibrations() == unbroken.selector.calibrations()
     }
   }

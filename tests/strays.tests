@@ -13,12 +13,12 @@ fn after_five_cycles() -> Meter {
 test "two strays that disagree are both ignored" {
   var meter = after_five_cycles()
   for stepped in [2.525, 2.475] {
-    _ = meter.hold(20.0, 10)
-    _ = meter.hold(2.5, 11)
-    _ = meter.hold(stepped, 19)
+    _ = meter.measure(20.0, 10)
+    _ = meter.measure(2.5, 11)
+    _ = meter.measure(stepped, 19)
   }
 
-  expect meter.hold(20.0, 10) == 20.0
+  expect meter.measure(20.0, 10) == 20.0
 }
 
 test "a real change is followed in two cycles" {
@@ -33,9 +33,9 @@ test "a real change is followed in two cycles" {
 fn Meter.compare(edit self, finer: Size, counts: F64, step: F64 = 0.0) {
   volts = counts * 0.0001 * 10.0.powi(finer)
   @switch_to(finer + 1)
-  _ = @hold(volts, 10)
+  _ = @measure(volts, 10)
   @switch_to(finer)
-  _ = @hold(volts * (1.0 + step), 10)
+  _ = @measure(volts * (1.0 + step), 10)
   _ = @read(_seconds => 1e9)
 }
 
@@ -55,7 +55,7 @@ test "a stray on one pair of ranges doesn't let in a lone one on another" {
   meter.compare(0, 25_000.0, step: 0.01)
   for _ in 0..1000 { meter.compare(0, 25_000.0) }
   meter.compare(1, 25_000.0, step: 0.008)
-  expect meter.hold(200.0, 10) == 200.0
+  expect meter.measure(200.0, 10) == 200.0
 }
 
 // No two of these steps agree, and each of these levels is large enough to check the others.

@@ -35,7 +35,7 @@ fn Crossing.meter(self, fine_slope: F64, wide_slope: F64, mismatch: F64 = 0.0) -
   bend = (wide_slope - fine_slope) / (middles[1] - middles[0])
   for range in order {
     meter.switch_to(range)
-    _ = meter.run_to(meter.ms + @gap_ms() - 1, seconds => {
+    _ = meter.run_to_ms(meter.ms + @gap_ms() - 1, seconds => {
       time = seconds - middles[0]
       2.5 + F64(@offset) * 0.000_01 + (fine_slope + bend * time / 2.0) * time
     })
