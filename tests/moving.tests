@@ -297,59 +297,3 @@ test "without the smooth setting, a peak that just reaches a mark isn't taken fo
   var meter = Meter.new(two_ranges(settling), early, noise: each(0.0, 0.7))
   expect meter.furthest_apart(60_000, seconds => sine(seconds, 2.6215, period)) == 0.0
 }
-
-// Each time that a mark asks for the wider range, the mode changes twice, a few readings later. A
-// clip then keeps the way back from being compared.
-test "the noise at a mark isn't learned when the share changes before the comparison is made" {
-  changed = each(Settings { hold: 1s }, Settings { hold: 1s, widen_at: 0.95 })
-  (is_smooth, delay) = (each(false, true), each(0, 1, 6))
-  var meter = Meter.new(ranges_of([0.0001, 0.0002]), early, noise: 1.0)
-  for _ in 0..100 {
-    meter.selector.change_settings(Settings { ..early, is_smooth })
-    meter.switch_to(0)
-    _ = meter.run_to_ms(meter.ms + 20, _seconds => 2.62)
-    while meter.selector.requested is none { _ = meter.read(_seconds => 2.6212) }
-    for _ in 0..delay { _ = meter.read(_seconds => 2.6212) }
-    meter.selector.change_settings(Settings { ..meter.selector.settings, widen_at: 0.5 })
-    meter.selector.change_settings(Settings { ..changed, is_smooth })
-    expect meter.run_to_ms(meter.ms + 10, _seconds => 2.6212).range == 1
-    expect meter.read(_seconds => 1000.0).status == :clipped
-  }
-
-  expect meter.comparisons() == [0, 0] and meter.apart() == 0.0
-}
-
-// From the widest range, readings of up to 25 fit the first with the usual headroom, and the rest
-// go to the second.
-test "nor is the noise at the edge of fitting a range, when the headroom changes" {
-  usual = Settings { hold: 2ms }
-  var meter = Meter.new(ranges_of([0.0001, 0.001, 0.1]), usual, noise: 0.7), went_to = Set<Size>()
-  for _ in 0..100 {
-    meter.selector.change_settings(usual)
-    _ = meter.read(_seconds => 5000.0)
-    meter.switch_to(2)
-    for flicker in [25, 26, 25, 26, 25, 26, 25, 26, 25, 25, 25 + meter.rng.below(2)] {
-      _ = meter.give(flicker)
-    }
-
-    meter.switch_to(meter.selector.requested else panic("the hold has passed"))
-    meter.selector.change_settings(Settings { hold: 1s, headroom: 0.5 })
-    went_to.add(meter.run_to_ms(meter.ms + 10, _seconds => 2.55).range)
-  }
-
-  expect went_to.size == 2 and meter.comparisons() == [0, 0, 0]
-}
-
-test "a share that comes after a switch has no say in its comparison" {
-  var meters = [0, 1].map(_ => Meter.new(two_ranges(), Settings { hold: 1s }, noise: 0.7))
-  for i, edit meter in meters {
-    meter.switch_to(0)
-    _ = meter.run_to_ms(20, _seconds => 2.6212)
-    meter.switch_to(1)
-    if i == 1 { meter.selector.change_settings(early) }
-    _ = meter.run_to_ms(40, _seconds => 2.6212)
-  }
-
-  expect meters[1].comparisons() == [1, 1]
-  expect meters[1].selector.calibrations() == meters[0].selector.calibrations()
-}

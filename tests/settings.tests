@@ -2,8 +2,10 @@
 
 import autorange { Range, Reading, Selector, Settings }
 import ./fixtures { comparisons_of, hold_at, ranges_of, three_ranges, two_ranges }
+import ./voltmeter { Meter }
 
 const usual = Settings { hold: 10ms }
+const early = Settings { ..usual, widen_at: 0.8 }
 
 // Returns a selector that was switched to a range at 0s.
 fn started_on(
@@ -174,7 +176,6 @@ test "it's dropped if the kind or the length of a run changes, and the next one 
 }
 
 test "settings that leave a range that could never be used are refused, all together" {
-  early = Settings { ..usual, widen_at: 0.8 }
   var selector = started_on(0, early, ranges_of([1.0, 200.0], low_limit: -1000, high_limit: 1000))
   expect selector.change_settings(Settings { hold: 20ms, widen_at: 0.5 }) fails :never_selected(0)
   expect selector.settings == early
@@ -198,4 +199,60 @@ test "the settings that are in force change nothing, however often they're given
     selector.change_settings(usual)
     expect selector.requested == if ms < 12 { none } else { 0 }
   }
+}
+
+// Each time that a mark asks for the wider range, the mode changes twice, a few readings later. A
+// clip then keeps the way back from being compared.
+test "the noise at a mark isn't learned when the share changes before the comparison is made" {
+  changed = each(Settings { hold: 1s }, Settings { hold: 1s, widen_at: 0.95 })
+  (is_smooth, delay) = (each(false, true), each(0, 1, 6))
+  var meter = Meter.new(ranges_of([0.0001, 0.0002]), early, noise: 1.0)
+  for _ in 0..100 {
+    meter.selector.change_settings(Settings { ..early, is_smooth })
+    meter.switch_to(0)
+    _ = meter.run_to_ms(meter.ms + 20, _seconds => 2.62)
+    while meter.selector.requested is none { _ = meter.read(_seconds => 2.6212) }
+    for _ in 0..delay { _ = meter.read(_seconds => 2.6212) }
+    meter.selector.change_settings(Settings { ..meter.selector.settings, widen_at: 0.5 })
+    meter.selector.change_settings(Settings { ..changed, is_smooth })
+    expect meter.run_to_ms(meter.ms + 10, _seconds => 2.6212).range == 1
+    expect meter.read(_seconds => 1000.0).status == :clipped
+  }
+
+  expect meter.comparisons() == [0, 0] and meter.apart() == 0.0
+}
+
+// From the widest range, readings of up to 25 fit the first with the usual headroom, and the rest
+// go to the second.
+test "nor is the noise at the edge of fitting a range, when the headroom changes" {
+  quick = Settings { hold: 2ms }
+  var meter = Meter.new(ranges_of([0.0001, 0.001, 0.1]), quick, noise: 0.7), went_to = Set<Size>()
+  for _ in 0..100 {
+    meter.selector.change_settings(quick)
+    _ = meter.read(_seconds => 5000.0)
+    meter.switch_to(2)
+    for flicker in [25, 26, 25, 26, 25, 26, 25, 26, 25, 25, 25 + meter.rng.below(2)] {
+      _ = meter.give(flicker)
+    }
+
+    meter.switch_to(meter.selector.requested else panic("the hold has passed"))
+    meter.selector.change_settings(Settings { hold: 1s, headroom: 0.5 })
+    went_to.add(meter.run_to_ms(meter.ms + 10, _seconds => 2.55).range)
+  }
+
+  expect went_to.size == 2 and meter.comparisons() == [0, 0, 0]
+}
+
+test "a share that comes after a switch has no say in its comparison" {
+  var meters = [0, 1].map(_ => Meter.new(two_ranges(), Settings { hold: 1s }, noise: 0.7))
+  for i, edit meter in meters {
+    meter.switch_to(0)
+    _ = meter.run_to_ms(20, _seconds => 2.6212)
+    meter.switch_to(1)
+    if i == 1 { meter.selector.change_settings(early) }
+    _ = meter.run_to_ms(40, _seconds => 2.6212)
+  }
+
+  expect meters[1].comparisons() == [1, 1]
+  expect meters[1].selector.calibrations() == meters[0].selector.calibrations()
 }
