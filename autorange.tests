@@ -148,7 +148,7 @@ test "a signal that clips at both ends is sent to a range that helps with both" 
   expect selector.requested == two_sided
 }
 
-test "it narrows to the finest range that fits, once the headroom has lasted" {
+test "a selector narrows to the finest range that fits, once the headroom has lasted" {
   (raw, finest) = each((5, 0), (-5, 0), (50, 1), (-50, 1))
   var selector = settled_on(2)
   hold_at(edit selector, raw, 0, 99)
@@ -163,7 +163,7 @@ test "a signal that would only just fit stays where it is" {
   expect selector.requested is none
 }
 
-test "one peak starts the wait again" {
+test "one peak starts the wait to narrow again" {
   var selector = settled_on(2)
   hold_at(edit selector, 5, 0, 90)
   hold_at(edit selector, each(500, -500, 1000, -1000), 91, 91)
@@ -217,7 +217,7 @@ test "a one-sided sensor may narrow to a bottom that it can't tell from its own,
   expect selector.read(40, 200ms).status == :clipped and selector.requested is none
 }
 
-test "it doesn't narrow to a range that can't measure a negative signal" {
+test "a negative signal isn't narrowed to a range that can't measure it" {
   var ranges = decades()
   ranges[0].low_limit = 0
   var selector = settled_on(2, ranges)

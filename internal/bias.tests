@@ -25,7 +25,7 @@ test "within half the noise of a range's edge, going to it or to the next one is
   expect not is_left_out(from_widest(to, sign * each(0.0, 21.0, 30.0)))
 }
 
-test "the edge may be all around zero, and narrower than the noise" {
+test "a comparison is biased at an edge that's all around zero, and narrower than the noise" {
   var ranges = four_ranges()
   ranges[0] = Range { ..ranges[0], low_limit: -4000, high_limit: 4000 }  // Only 0 fits.
   zero = each(0.0, 500.0)
@@ -33,7 +33,7 @@ test "the edge may be all around zero, and narrower than the noise" {
   expect is_left_out(from_widest(1, each(-2.0, 0.0, 2.0), error: zero), ranges)
 }
 
-test "with marks, the edge is where the signal would reach them" {
+test "with marks, the edge of fitting a range is where the signal would reach them" {
   (ranges, outlook) = (four_ranges(), Outlook { headroom: 0.1, widen_at: 0.5 })
   (level, is_edge) = each((140.0, true), (283.0, false))
   expect is_biased(from_widest(1, level), Learner.new(ranges).calibrations, ranges, outlook)

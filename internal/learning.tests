@@ -282,7 +282,7 @@ test "whatever is compared, the ranges that it links never shift together" (
 
 type Offset = Int where 0 <= it < 6
 
-test "nor do they when there are several groups, which then join" (
+test "linked ranges never shift together when there are several groups, which then join" (
   trials: List<(Trial, Offset)>,
   choices: [(Extreme, Extreme); 6],
 ) {
@@ -290,7 +290,7 @@ test "nor do they when there are several groups, which then join" (
   expect_never_to_shift(trials.map(((trial, offset)) => (trial, Size(offset))), ranges)
 }
 
-test "a difference of exactly half a count of each range leaves them as described" {
+test "ranges that differ by exactly half a count of each stay as described" {
   var ranges = [0.0001, 0.0001 * 3.0].map(scale => Range { ..decades[0], scale })
   ranges[1].zero = 17.0
   var learner = Learner.new(ranges)
@@ -300,7 +300,7 @@ test "a difference of exactly half a count of each range leaves them as describe
 
 type Ratio = Int where 2 <= it <= 16
 
-test "so it does at any level, and wherever the zeros are" (
+test "ranges half a count of each apart stay as described, at any level and with any zeros" (
   zeros: [i32; 2],
   signal: i32,
   ratio: Ratio,
@@ -350,7 +350,7 @@ test "a large comparison is never ignored twice running, whatever the small ones
   }
 }
 
-test "a second stray comparison is ignored too, if it disagrees or a good one came between" {
+test "a second stray comparison is ignored if it disagrees, or a good one came between" {
   var learner = trained(decades)
   learner.learn(narrowing(0, 25_000.0, change: 1.025), decades)
   (is_checked, change) = each((true, 1.025), (false, 0.975), (false, 1.015))
@@ -363,7 +363,7 @@ test "a second stray comparison is ignored too, if it disagrees or a good one ca
   expect learner.calibrations == before
 }
 
-test "it's believed if it agrees, at any signal that's large enough to check the first" {
+test "a second stray is believed if it agrees, at any signal large enough to check the first" {
   var learner = trained(decades)
   learner.learn(narrowing(0, 25_000.0, change: 1.025), decades)
   learner.learn(narrowing(0, 1000.0), decades)

@@ -3,7 +3,7 @@ type Step = readings(Choice) | change(Choice)
 
 fn outlook_of(choice: Int) -> Outlook { Outlook { headroom: F64(choice) / 4.0 } }
 
-test "it finds just the outlooks of the earlier run, and keeps no more than two runs need" (
+test "just the earlier run's settings are found, and no more are kept than two runs need" (
   steps: List<Step>,
   extra: Choice,
 ) {

@@ -31,7 +31,7 @@ test "noise in the dark keeps its sign, and only the top asks for a wider range"
   expect sensor.give(0).status == :clipped and sensor.selector.requested == 1
 }
 
-test "without the setting, the bottom does too" {
+test "without the never-negative setting, a clip at the bottom asks for a wider range" {
   var sensor = settled_on(0, is_never_negative: false)
   expect sensor.give(0).status == :clipped and sensor.selector.requested == 1
 }
@@ -46,7 +46,7 @@ test "readings that clip at the bottom count toward the hold time" {
   expect sensor.selector.requested == 0
 }
 
-test "a range that doesn't reach down to zero is treated the same either way" {
+test "the never-negative setting makes no difference to a range that doesn't reach down to zero" {
   ranges = [
     Range { scale: 1.0, low_limit: 40, high_limit: 4095, settling: 2ms },
     Range { scale: 16.0, zero: 16.0, low_limit: 0, high_limit: 4095, settling: 2ms },
@@ -58,7 +58,7 @@ test "a range that doesn't reach down to zero is treated the same either way" {
   }
 }
 
-test "a range that only its bottom kept out of reach is accepted with the setting" {
+test "a range that only its bottom kept out of reach is accepted if light is never negative" {
   ranges = dark_offset([1.0, 10_000.0])
   expect sensor_with(ranges, is_never_negative: false) fails :never_selected(0)
   var sensor = sensor_with(ranges, is_never_negative: true)
@@ -66,7 +66,7 @@ test "a range that only its bottom kept out of reach is accepted with the settin
 }
 
 // A dark reading could be a signal of 3 counts, which is 90,000. Only one of 14 or less would fit.
-test "one that even the dark wouldn't fit is still refused" {
+test "a range that even the dark wouldn't fit is refused, though light is never negative" {
   ranges = dark_offset([1.0, 30_000.0])
   expect sensor_with(ranges, is_never_negative: each(false, true)) fails :never_selected(0)
 }
@@ -83,7 +83,7 @@ test "a list is refused if darkness can't get past a middle range" {
   expect sensor_with(with_a_gap(30_000.0), is_never_negative: false) succeeds
 }
 
-test "it's accepted if darkness can skip that range" {
+test "a list is accepted if darkness can skip a middle range that can't read it" {
   var sensor = sensor_with(with_a_gap(10_000.0), is_never_negative: true)
   sensor.switch_to(Size(each(0..3)))
   expect sensor.hold(0.0, 50) == Reading { value: 0.0, status: :valid, range: 0 }
@@ -113,7 +113,11 @@ test "a list is either refused, or takes a faint signal to its finest range" (
   expect sensor.hold(F64(light) / 300.0, 100).range == 0
 }
 
-test "noise in the dark doesn't move it off that range" (offset: u8, light: u8, seed: u32) {
+test "noise in the dark doesn't move a sensor off its finest range" (
+  offset: u8,
+  light: u8,
+  seed: u32,
+) {
   var sensor = sensor_with(dark_offset([1.0, 25.0, 400.0], F64(offset) / 10.0), true)
   sensor.noise = 3.0
   sensor.rng = random.new(seed)
@@ -139,7 +143,7 @@ test "a list is refused if darkness would go round its ranges forever" {
   }) fails :never_at_rest(0)
 }
 
-test "it's accepted once its finest range reaches down to zero" {
+test "a list with mixed bottoms is accepted if its finest range reaches down to zero" {
   var sensor = sensor_with(mixed_bottoms(0), is_never_negative: true)
   _ = sensor.hold(32.0, 50)
   for _ in 0..200 {

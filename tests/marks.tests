@@ -28,7 +28,7 @@ test "a valid reading at or beyond a mark asks for a wider range" {
   expect probe.give(each(26_214, -26_215, 32_766)) == (:valid, 1)
 }
 
-test "one that's settling doesn't, and nor does one on the widest range" {
+test "a reading at a mark asks for nothing if it's settling, or is on the widest range" {
   var probe = Probe.new(0, two_ranges())
   probe.ms = 1
   expect probe.give(30_000) == (:settling, none)
@@ -52,7 +52,7 @@ test "a mark asks for the nearest range, until a clip asks for the widest" {
   expect probe.give(27_000) == (:valid, 2)
 }
 
-test "a reading that was still in the buffer asks for nothing" {
+test "a reading at a mark that was still in the buffer asks for nothing" {
   var probe = Probe.new(0, three_ranges(), Settings { ..early, widening: :widest })
   _ = probe.give(27_000)
   probe.selector.switched(1, 10ms)
@@ -124,7 +124,7 @@ test "a list is refused if the marks leave a range that could never be used" {
 }
 
 // Only readings of 2 or less fit the first range, and the second's bottom mark is at 1 or 2.5.
-test "so is one where each reading that fits is sent wider by its own range's mark" {
+test "a list is refused if each reading that fits a range is sent wider by its own range's mark" {
   var ranges = ranges_of([1.0, 100.0, 1000.0], low_limit: -5000, high_limit: 100)
   ranges[1] = Range { ..ranges[1], zero: 5.0, low_limit: 0 }
   expect Selector.new(ranges, early) succeeds

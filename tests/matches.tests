@@ -174,7 +174,7 @@ fn expect_moving_match_to_last(
   }
 }
 
-test "nor do small signals that move" (
+test "small signals that move never undo a match" (
   hardware: Hardware,
   pause: Choice,
   speed: u8,
@@ -183,19 +183,19 @@ test "nor do small signals that move" (
   expect_moving_match_to_last(hardware, pause, speed, is_large_moving)
 }
 
-test "nor does a small one whose runs happen to look quiet, across a long switch" {
+test "a small signal whose runs happen to look quiet doesn't undo a match, across a long switch" {
   hardware = Hardware { count: 2, ratio: 15, zero_tolerance: 1, noise: 2, seed: 9 }
   expect_moving_match_to_last(hardware, 2, 0, false)
 }
 
-test "they don't when they contradict each other so often that it passes for a drift" {
+test "small signals don't undo a match when their contradictions pass for a drift" {
   hardware = Hardware { count: 4, ratio: 3, zero_tolerance: 1, noise: 0, seed: 8 }
   expect_matches_to_last(hardware, 2, false, [true, true, false], 153)
 }
 
 // The wider range is a count out at the small signals, and may be a count out the other way at the
 // large ones.
-test "nor do they at either of two levels that were matched" (
+test "small signals undo neither of two levels that were matched" (
   noise: Choice,
   size: Choice,
   other: Choice,
@@ -268,7 +268,7 @@ test "a drift that only small signals show is followed, once the zeros can't exp
   expect rig.seam(0, 2400.0).abs() <= 1.0 and rig.seam(0, 25_000.0).abs() <= 16.0
 }
 
-test "so is one between two ranges that are only matched through a third" {
+test "a drift is followed between two ranges that are only matched through a third" {
   var rig = Rig.new(3, 10, 2.0, noise: each(0.0, 0.7))
   rig.compare(1, 2, 250_000.0, times: 5)
   rig.compare(0, 1, 25_000.0, times: 5)

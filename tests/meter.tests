@@ -171,7 +171,7 @@ fn Meter.run_drifted(edit self, drift: F64, cycles: Int) {
 type Steps = Int where 1 <= it <= 8
 type LinkedTolerance = Int where 0 <= it < 4
 
-test "it comes back from its tolerances across a link that's weak or stale" (
+test "a meter comes back from its tolerances across a link that's weak or stale" (
   scatter: u16,
   steps: Steps,
   tolerance: LinkedTolerance,
@@ -329,7 +329,7 @@ test "a mismatch that's smaller than the rounding is still learned once it shows
   expect (meter.scale_change(1) - meter.scale_change(0)).is_near(0.0002, 0.00005)
 }
 
-test "it makes no difference where each range has its zero" (
+test "where each range has its zero makes no difference to what's learned" (
   offsets: [i16; 5],
   count: RangeCount,
   ratio: Ratio,
@@ -394,7 +394,7 @@ test "a large comparison now and then puts right what small ones got wrong" {
   expect (meter.scale_change(1) - meter.scale_change(0)).is_near(-0.01, 0.0005)
 }
 
-test "it does so on a converter that's a fifth of a count from linear" {
+test "a large comparison puts small ones right on a converter a fifth of a count from linear" {
   var meter = Meter.new(two_ranges(), noise: 0.7)
   meter.nonlinearity = 0.2
   _ = meter.run_to_cycle(2000, cycle => if cycle % 200 == 199 {
@@ -472,7 +472,7 @@ test "a calibrated meter keeps reading true when it rests where it's a count fro
   }
 }
 
-test "so does one whose ranges are both a count from linear, between its large comparisons" {
+test "a meter whose ranges are both a count from linear reads true between large comparisons" {
   var meter = Meter.new(two_ranges(), noise: 0.7)
   meter.nonlinearity = 1.0
   for cycles in 1..=2000 {

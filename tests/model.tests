@@ -337,7 +337,7 @@ fn step_both(edit selector: Selector, edit model: Model, raws: [List<Int>], step
   }
 }
 
-test "it agrees with a plain version" (steps: List<Step>, starts_at_once: Bool) {
+test "the selector agrees with a plain version" (steps: List<Step>, starts_at_once: Bool) {
   ranges = [(1, 3), (10, 0), (100, 2)].map(((scale, settling_ms)) => PlainRange {
     scale,
     low: -1000,
@@ -510,7 +510,7 @@ fn Setup.checked_refusal(self) -> BadRanges? {
 }
 
 // Few drawn lists trap the darkness, so this tries all those of three shapes.
-test "it agrees on which lists could keep darkness off their finest range" {
+test "the plain version agrees on which lists could keep darkness off their finest range" {
   (widening, ratio): (Widening, Choice) = (each(:next, :widest), each(0, 2))
   var trapped = 0, restless = 0
   for number in 0..shapes.size.pow(3) {
@@ -529,7 +529,7 @@ test "it agrees on which lists could keep darkness off their finest range" {
   expect trapped > 0 and restless > 0
 }
 
-test "it agrees for any limits, zeros, tolerances and settings" (
+test "the plain version agrees for any limits, zeros, tolerances and settings" (
   drawn: DrawnSetup,
   offset: Pick,
   steps: List<Step>,
@@ -585,7 +585,7 @@ fn change_both(edit selector: Selector, edit model: Model, change: Change) {
 
 type Changes = List<(Change, List<Step>)> where it.size <= 8
 
-test "it agrees while the settings change" (drawn: DrawnSetup, changes: Changes) {
+test "the plain version agrees while the settings change" (drawn: DrawnSetup, changes: Changes) {
   setup = drawn.setup()
   if setup.refusal() is not none { return }
 
@@ -599,7 +599,7 @@ test "it agrees while the settings change" (drawn: DrawnSetup, changes: Changes)
 }
 
 // Drawn steps seldom leave a request standing across a change of just one setting.
-test "it agrees when one setting changes while any edge is held" {
+test "the plain version agrees when one setting changes while any edge is held" {
   change = each(
     Change { hold: 0 },
     Change { hold: 2 },

@@ -53,7 +53,7 @@ test "a rising signal never clips, and the ranges are matched on its way" {
   expect last.status == :valid and 5.02 <= last.value <= 5.03
 }
 
-test "that takes both settings" {
+test "a rising signal isn't matched with only one of widen_at and is_smooth" {
   (settings, clipped) = each((early, 0), (Settings { ..following, widen_at: none }, 1))
   var meter = mismatched(settings)
   expect meter.run_to_ms(3000, rising).value.is_near(5.051, 1e-9)
@@ -104,7 +104,7 @@ test "sweeps across three ranges match them all, without a clip" (seed: u32) {
   expect meter.clipped == 0
 }
 
-test "with neither setting, they clip and teach nothing" {
+test "without widen_at or is_smooth, sweeps clip and teach nothing" {
   var meter = swept(Settings { hold: 10ms }, 1)
   _ = meter.run_to_ms(60_000, sweeping)
   expect meter.clipped == 6 and meter.apart().is_near(0.023, 0.0005)
@@ -118,7 +118,7 @@ test "a sine wave's bend doesn't add up to a mismatch" {
   expect meter.furthest_apart(150_000, seconds => sine(seconds, 3.0, period)) <= 0.001
 }
 
-test "a mismatch that's larger than the bend could explain is learned from it" (seed: u32) {
+test "a mismatch that's larger than a sine wave's bend could explain is learned" (seed: u32) {
   var meter = Meter.new(two_ranges(20ms), following, noise: 0.7, seed: seed)
   meter.true_scales = [0.0001 * 1.01, 0.001 * 0.99]
   _ = meter.run_to_ms(5000, seconds => sine(seconds, 3.0, 2.0))
@@ -126,7 +126,7 @@ test "a mismatch that's larger than the bend could explain is learned from it" (
 }
 
 // The peaks are from just past the mark to well beyond it. The ranges have been matched already.
-test "nor does a sweep that turns round while the new range settles" {
+test "a sweep that turns round while the new range settles doesn't add up to a mismatch" {
   peak = 2.625 + 0.01 * F64(each(0..12))
   var meter = mismatched(following, 20ms)
   _ = meter.run_to_ms(20_000, seconds => 2.0 + triangle(seconds / 2.0))
@@ -154,7 +154,7 @@ test "a quiet sweep that repeats is only learned from once at each level" {
   expect 2 <= meter.comparisons()[0] <= 4
 }
 
-test "a signal that stands still is learned from much as it is without the setting" {
+test "a signal that stands still is learned from much the same with is_smooth as without" {
   var meters = [following, early].map(settings => mismatched(settings, 20ms))
   for edit meter in meters {
     for volts in [2.5, 0.0103, -1.0] {
@@ -190,13 +190,13 @@ test "a quiet sine wave changes no calibration, wherever in its cycle the switch
   expect meter.switch_by_hand(40, seconds => sine(seconds, 0.3 + F64(peak) / 50.0, period)) == 0.0
 }
 
-test "nor does one that looks as if it stands still on both sides of a switch" {
+test "a sine wave that looks still on both sides of a switch changes no calibration" {
   var meter = Meter.new(two_ranges(100ms), following)
   _ = meter.switch_by_hand(500, seconds => sine(seconds, 0.36, 4.59))
   expect meter.comparisons()[0] > 0 and meter.apart() == 0.0
 }
 
-test "a noisy one that crosses zero while a range settles doesn't add up to a mismatch" {
+test "a noisy sine wave that crosses zero while a range settles doesn't add up to a mismatch" {
   (settling, period) = each((20ms, 0.43), (50ms, 0.69), (100ms, 1.12))
   var meter = Meter.new(two_ranges(settling), following, noise: 0.7, seed: u32(each(0..3)))
   expect meter.switch_by_hand(200, seconds => sine(seconds, 1.5, period)) <= 0.001
@@ -226,7 +226,7 @@ test "moving comparisons share a mismatch by the tolerances, and stay within the
   expect meter.apart() <= 0.001
 }
 
-test "a stray one is ignored, and a drift is followed" {
+test "on a moving signal, a stray comparison is ignored, and a drift is followed" {
   var meter = mismatched(following)
   meter.noise = 0.7
   _ = meter.run_to_ms(20_000, to_and_fro)
@@ -238,7 +238,7 @@ test "a stray one is ignored, and a drift is followed" {
   expect meter.apart() <= 0.001
 }
 
-test "readings needn't come at an even pace" (seed: u32) {
+test "a moving signal is learned from when its readings come at an uneven pace" (seed: u32) {
   var meter = mismatched(following)
   meter.rng = random.new(seed)
   while meter.ms < 3000 {

@@ -26,7 +26,7 @@ test "a perfect logger that switches as it wakes keeps reading true" {
   }
 }
 
-test "so does one whose signal moves while it sleeps" {
+test "a perfect logger whose signal moves while it sleeps keeps reading true" {
   var meter = Meter.new(two_ranges(), Settings { ..usual, widen_at: 0.8 })
   for _ in 0..20 * 60 {
     meter.burst(minute_ms, seconds => 3.0 + sine(seconds, 1.0, 7200.0))
@@ -45,7 +45,7 @@ test "a logger learns if it obeys a request within a burst" (seed: u32) {
   expect meter.apart() <= 0.0005
 }
 
-test "so does one that reads slowly but evenly" (seed: u32) {
+test "a logger learns if it reads slowly but evenly" (seed: u32) {
   var meter = Meter.new(two_ranges(), Settings { hold: 10m }, noise: 0.7, seed: seed)
   meter.true_scales[1] = 0.00101
   for minute in 0..20 * 40 {

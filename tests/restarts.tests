@@ -58,7 +58,7 @@ test "a run that starts from a file reads as the last one did"
   expect meter.measure(20.0, 1) == before
 }
 
-test "it's refused if the ranges differ in number, scales, zeros or tolerances" {
+test "a save is refused if the ranges differ in number, scales, zeros or tolerances" {
   var ranges = two_ranges()
   match each(0..6) {
     0 => ranges = three_ranges()
@@ -72,7 +72,7 @@ test "it's refused if the ranges differ in number, scales, zeros or tolerances" 
   expect Selector.resume(ranges, usual, calibrated().selector.save()) fails :other_ranges
 }
 
-test "their limits and noise may differ, so long as a new selector would accept them" {
+test "a save resumes with other limits and noise, so long as a new selector would accept them" {
   saved = calibrated().selector.save()
   var ranges =
     two_ranges().map(range => Range { ..range, low_limit: -1, high_limit: 4095, noise: 3.0 })
@@ -81,7 +81,7 @@ test "their limits and noise may differ, so long as a new selector would accept 
   expect Selector.resume(ranges, usual, saved) fails :no_room_between_limits(0)
 }
 
-test "it's refused if it's cut short anywhere, added to, or has any bit changed" {
+test "a save is refused if it's cut short anywhere, added to, or has any bit changed" {
   saved = calibrated().selector.save()
   expect Selector.resume(two_ranges(), usual, saved + [0]) fails :unreadable
   for at in 0..saved.size {

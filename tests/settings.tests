@@ -66,7 +66,7 @@ test "a peak that the new settings have no room for isn't narrowed on" {
   expect selector.requested == 0
 }
 
-test "nor is one under the bottom, once the signal may be negative" {
+test "a peak under a range's bottom isn't narrowed on, once the signal may be negative" {
   var ranges = two_ranges()
   ranges[0].low_limit = -1000
   var selector = started_on(1, Settings { ..usual, is_never_negative: true }, ranges)
@@ -158,7 +158,7 @@ test "a comparison that's under way goes on, and what it taught outlasts the nex
   expect changed.calibrations() == unchanged.calibrations()
 }
 
-test "it's dropped if the kind or the length of a run changes, and the next one is made" {
+test "a comparison is dropped if the kind or length of a run changes, and the next one is made" {
   var selector = halfway_through_a_comparison()
   selector.change_settings(
     each(Settings { ..usual, is_smooth: true }, Settings { ..usual, steady_readings: 4 })
@@ -183,7 +183,7 @@ test "settings that leave a range that could never be used are refused, all toge
   expect selector.read(800, 6ms).status == :valid and selector.requested == 1
 }
 
-test "so are ones with which darkness would end on too fine a range" {
+test "settings with which darkness would end on too fine a range are refused" {
   var ranges = ranges_of([1.0, 16.0], low_limit: 0, high_limit: 65_535)
   ranges[0].low_limit = 40
   var selector = started_on(1, usual, ranges)
@@ -224,7 +224,7 @@ test "the noise at a mark isn't learned when the share changes before the compar
 
 // From the widest range, readings of up to 25 fit the first with the usual headroom, and the rest
 // go to the second.
-test "nor is the noise at the edge of fitting a range, when the headroom changes" {
+test "the noise at the edge of fitting a range isn't learned when the headroom changes" {
   quick = Settings { hold: 2ms }
   var meter = Meter.new(ranges_of([0.0001, 0.001, 0.1]), quick, noise: 0.7), went_to = Set<Size>()
   for _ in 0..100 {

@@ -106,7 +106,7 @@ test "a real change of scale is followed by its second comparison, whatever the 
   expect meter.seam(0, levels[1]) <= 1.0
 }
 
-test "so is a change in every range at once" {
+test "a real change of scale in every range at once is followed" {
   var meter = matched(4)
   for i, edit scale in meter.true_scales { scale *= [1.0, 1.008, 1.002, 0.995][i] }
   order: [Size; 3] = [2, 1, 0]
@@ -115,7 +115,7 @@ test "so is a change in every range at once" {
 }
 
 // Its steps aren't the same share of each signal, and there may be none at one of the levels.
-test "a real change of zero is followed too, with a change of scale or without" {
+test "a real change of zero is followed, with a change of scale or without" {
   var ranges = two_ranges()
   ranges[1].zero_tolerance = 10.0
   var meter = Meter.new(ranges, Settings { hold: 1h }, noise: each(0.0, 0.7))

@@ -68,7 +68,7 @@ test "a mismatch is still learned across any even, slow drift" (
   expect meter.apart() <= (6.0 + 0.19 * F64(crossing.gap_ms())) / 25_000.0
 }
 
-test "so is one that's larger than a bend could explain" {
+test "a mismatch that's larger than a bend between steady runs could explain is learned" {
   crossing = Crossing { settling_ms: 2, is_narrowing: each(true, false), offset: 0 }
   expect crossing.meter(0.0, each(-0.5, 0.5), mismatch: 0.02).apart() <= 0.0015
 }
