@@ -1,6 +1,6 @@
 // Gives raw readings to a selector that widens early.
 
-import autorange { Range, Selector, Settings, Share, Status }
+import autorange { Range, Reading, Selector, Settings, Share, Status }
 import random
 import ./fixtures { dark_offset, ranges_of, three_ranges, two_ranges }
 
@@ -34,6 +34,22 @@ test "a reading at a mark asks for nothing if it's settling, or is on the widest
   expect probe.give(30_000) == (:settling, none)
   probe = Probe.new(1, two_ranges())
   expect probe.give(30_000) == (:valid, none)
+}
+
+test "a list with only one range never asks for another" {
+  var selector = Selector.new(ranges_of([0.0001]), early)
+  expect selector.requested == 0
+  selector.switched(0, 0s)
+  expect selector.read(30_000, 2ms) == Reading { value: 3.0, status: :valid, range: 0 }
+  expect selector.requested is none
+  for (raw, at) in [(32_767, 3ms), (-32_768, 4ms)] {
+    expect selector.read(raw, at).status == :clipped and selector.requested is none
+  }
+
+  for at in [5ms, 1s] {
+    expect selector.read(0, at) == Reading { value: 0.0, status: :valid, range: 0 }
+    expect selector.requested is none
+  }
 }
 
 test "a reading that's exactly on a mark has reached it, whatever floats make of the share" {

@@ -1,7 +1,7 @@
 // Runs a logger that sleeps between its readings.
 
-import autorange { Settings }
-import ./fixtures { two_ranges }
+import autorange { Selector, Settings }
+import ./fixtures { comparisons_of, hold_at, two_ranges }
 import ./voltmeter { Meter, sine }
 
 const usual = Settings { hold: 10ms }
@@ -94,6 +94,17 @@ test "a mismatch is learned across the longest wait that the README allows, and 
   }
 
   expect meter.apart().is_near(apart, 0.0005)
+}
+
+test "runs of two readings are compared across a wait of 29 ms, and no longer" {
+  (settling, value, count) = each((28ms, "2.4875", 1), (29ms, "2.5000", 0))
+  var selector = Selector.new(two_ranges(settling), Settings { hold: 1h, steady_readings: 2 })
+  selector.switched(1, 0s)
+  hold_at(edit selector, 2475, 0, 49)
+  selector.switched(0, 50ms)
+  hold_at(edit selector, 25_000, 50, 98)
+  expect selector.read(25_000, 99ms).value.to_fixed(4) == value
+  expect comparisons_of(selector) == [count, count]
 }
 
 test "short runs that happen to look quiet don't make their noise pass for a drift" {

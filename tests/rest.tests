@@ -1,7 +1,9 @@
 // Holds a signal still on lists with all sorts of bottoms, and watches for the switching to end.
 
-import autorange { Range, Selector, Settings }
+import autorange { Range, Reading, Selector, Settings }
 import random
+import ./fixtures { ranges_of }
+import ./voltmeter { Meter }
 
 // Each is a zero and a low limit.
 const bottoms = [
@@ -96,4 +98,19 @@ test "a faint signal can go round where darkness comes to rest" {
 
   settings = Settings { hold: 1s, is_never_negative: true }
   expect Selector.new(ranges, settings) fails :never_at_rest(1)
+}
+
+// The README gives this among the limits.
+test "a signal that only the finer range can read stays clipped, unless the wider is one-sided" {
+  var ranges = ranges_of([1.0, 10.0], low_limit: 0, high_limit: 4095)
+  ranges[0].zero = 2048.0
+  ranges[1].zero = each(16.0, 0.0)
+  var meter = Meter.new(ranges)
+  last = meter.hold(-500.0, 5001)
+  expect meter.selector.requested is none
+  if ranges[1].zero == 0.0 {
+    expect last == Reading { value: -500.0, status: :valid, range: 0 }
+  } else {
+    expect last.status == :clipped and last.range == 1
+  }
 }

@@ -1,9 +1,9 @@
 // Stops a voltmeter, and starts a new run from what it had learned.
 
-import autorange { Range, Selector, Settings }
+import autorange { Calibration, Range, Selector, Settings }
 import io
 import system { FakeDisk }
-import ./fixtures { ranges_of, three_ranges, two_ranges }
+import ./fixtures { comparisons_of, hold_at, ranges_of, three_ranges, two_ranges }
 import ./voltmeter { Meter }
 
 const usual = Settings { hold: 10ms }
@@ -92,6 +92,44 @@ test "a save is refused if it's cut short anywhere, added to, or has any bit cha
       expect Selector.resume(two_ranges(), usual, damaged) fails :unreadable
     }
   }
+}
+
+test "a selector that's saved before any reading resumes as a new one" {
+  resumed = Selector.resume(two_ranges(), usual, Selector.new(two_ranges(), usual).save())
+  expect resumed.requested == 1
+  expect resumed.calibrations()
+    == two_ranges().map(range => Calibration { scale: range.scale, zero: 0.0, comparisons: 0 })
+}
+
+test "a refused save says why, unless the ranges themselves are refused" {
+  (ranges, saved, message): (List<Range>, List<u8>, Str) = each(
+    (
+      three_ranges(),
+      Selector.new(two_ranges(), usual).save(),
+      "what was saved is for ranges that differ in number, scales, zeros or tolerances",
+    ),
+    (two_ranges(), [], "what was saved is damaged, or isn't from a selector"),
+  )
+
+  var refusal = ""
+  _ = Selector.resume(ranges, usual, saved) catch e { refusal = "{e}" }
+  expect refusal == message
+  expect Selector.resume(two_ranges().reversed(), usual, saved) fails :not_wider_than_previous(1)
+}
+
+test "no comparison spans a restart" {
+  (restarts, value, count) = each((false, "2.4875", 1), (true, "2.5000", 0))
+  var selector = Selector.new(two_ranges(), usual)
+  selector.switched(1, 0s)
+  hold_at(edit selector, 2475, 0, 9)
+  if restarts {
+    selector = Selector.resume(two_ranges(), usual, selector.save())
+  }
+
+  selector.switched(0, 10ms)
+  hold_at(edit selector, 25_000, 10, 18)
+  expect selector.read(25_000, 19ms).value.to_fixed(4) == value
+  expect comparisons_of(selector) == [count, count]
 }
 
 const levels = [2.5, 0.008, 0.0234, 0.24, -2.0, 25.0, 0.0]
