@@ -9,11 +9,13 @@ pub module
 must only panic explicitly
 
 import ./internal/bias { is_biased, is_too_bent }
-import ./internal/headroom { Headroom, Observation, all_fit_from, has_fitted_since, would_fit }
+import ./internal/fit_history { FitHistory }
 import ./internal/learning { Learner }
-import ./internal/outlooks { Outlooks }
+import ./internal/narrowing {
+  NarrowingWait, Observation, all_fit_from, has_fitted_since, would_fit,
+}
 import ./internal/ranges as hardware {
-  Outlook, check_ranges, check_rest, finest_with_room, mark_slack,
+  FitSettings, check_ranges, check_rest, finest_with_room, mark_slack,
 }
 import ./internal/repeats { Repeats }
 import ./internal/saving { Learned }
@@ -68,12 +70,17 @@ pub data Settings {
   is_smooth: Bool = false,
 }
 
-fn Settings.outlook(self) -> Outlook {
+// The ones that decide whether a signal fits a range.
+fn Settings.fit(self) -> FitSettings {
   claim result.headroom == @headroom and result.is_never_negative == @is_never_negative
   claim identical(result.widen_at, @widen_at)
 
-  // A headroom of -0 becomes 0, so that outlooks which are equal are the same in every bit.
-  Outlook { headroom: @headroom.abs(), is_never_negative: @is_never_negative, widen_at: @widen_at }
+  // A headroom of -0 becomes 0, so that settings which are equal are the same in every bit.
+  FitSettings {
+    headroom: @headroom.abs(),
+    is_never_negative: @is_never_negative,
+    widen_at: @widen_at,
+  }
 }
 
 pub type Selector {
@@ -81,9 +88,9 @@ pub type Selector {
   // The settings in force. To change some of them, start from these.
   pub readonly settings: Settings,
   timeline: Timeline,
-  headroom: Headroom,
+  wait: NarrowingWait,
   watcher: Watcher,
-  outlooks: Outlooks,
+  fit_history: FitHistory,
   repeats: Repeats,
   learner: Learner,
   // The range that the hardware should be switched to, or none if it should stay where it is. A
@@ -107,31 +114,31 @@ pub type Selector {
   claim if @requested is some(range) { range < @ranges.size and @timeline.is_caught_up() }
   claim if @is_early { @widening_to() is not none }
   claim @watcher.holds_only_valid(@ranges)
-  claim @headroom.is_sound(@ranges, @settings.outlook())
-  claim @headroom.is_complete(@ranges, @settings.outlook())
-  claim every seen in @headroom.seen { @timeline.now is some(now) and seen.at <= now }
+  claim @wait.is_sound(@ranges, @settings.fit())
+  claim @wait.is_complete(@ranges, @settings.fit())
+  claim every seen in @wait.seen { @timeline.now is some(now) and seen.at <= now }
 
   // Calibrations stay within their tolerances, and a range that was never compared doesn't move.
   // Nor does any other, for as long as rounding explains every comparison.
   claim @learner.is_sound(@ranges)
 
   claim if @narrowing_to() is some(target) and @timeline.now is some(now) {
-    @headroom.allows(target, now, @settings.hold)
+    @wait.allows(target, now, @settings.hold)
   }
 
   // A narrower range is requested only if it has had room for the whole hold time.
   claim if @narrowing_to() is some(target) and @timeline.now is some(now) {
     any since: Duration {
       now.micros() - since.micros() >= @settings.hold.micros()
-        and has_fitted_since(@headroom.seen, @ranges, target, @settings.outlook(), since)
+        and has_fitted_since(@wait.seen, @ranges, target, @settings.fit(), since)
     }
   }
 
   // No recent reading would overflow it.
   claim if @narrowing_to() is some(target) and @timeline.now is some(now) {
-    every seen in @headroom.seen {
+    every seen in @wait.seen {
       if now.micros() - seen.at.micros() < @settings.hold.micros() {
-        would_fit(seen, @ranges, target, @settings.outlook())
+        would_fit(seen, @ranges, target, @settings.fit())
       }
     }
   }
@@ -154,9 +161,9 @@ pub fn Selector.new(take ranges: List<Range>, settings: Settings) -> Selector fa
   check_usable(ranges, settings)
   Selector {
     timeline: Timeline.new(ranges.size),
-    headroom: Headroom.new(ranges),
+    wait: NarrowingWait.new(ranges),
     watcher: Watcher.new(settings.steady_readings, settings.is_smooth),
-    outlooks: Outlooks.new(settings.outlook()),
+    fit_history: FitHistory.new(settings.fit()),
     repeats: Repeats.new(),
     learner: Learner.new(ranges),
     requested: ranges.size - 1,
@@ -219,10 +226,10 @@ pub fn Selector.change_settings(edit self, settings: Settings) fails BadRanges {
   claim identical(@timeline, old @timeline) and @is_early == old @is_early
   claim @requested == old @requested
     or (@requested is none and (old self).narrowing_to() is not none)
-  claim @headroom.seen == old @headroom.seen
+  claim @wait.seen == old @wait.seen
 
   // The time already waited counts, and only a longer hold can then withdraw a request.
-  claim if is_room_the_same { identical(@headroom, old @headroom) }
+  claim if is_room_the_same { identical(@wait, old @wait) }
   claim if is_room_the_same and settings.hold <= before.hold { @requested == old @requested }
 
   // Earlier readings are kept for a comparison unless the runs have changed.
@@ -238,19 +245,19 @@ pub fn Selector.change_settings(edit self, settings: Settings) fails BadRanges {
   if settings == @settings { return }
   check_usable(@ranges, settings)
 
-  if settings.outlook() != @settings.outlook() {
+  if settings.fit() != @settings.fit() {
     // The readings so far aren't kept, so there's no telling whether they'd still have had room.
-    @headroom.restart()
-    @outlooks.change(settings.outlook(), settings.steady_readings)
+    @wait.restart()
+    @fit_history.change(settings.fit(), settings.steady_readings)
   } else {
-    prove identical(settings.outlook(), before.outlook())
+    prove identical(settings.fit(), before.fit())
   }
 
   if @requested is some(target)
       and @timeline.in_force is some(switch)
       and target < switch.range
       and @timeline.now is some(now)
-      and not @headroom.allows(target, now, settings.hold) {
+      and not @wait.allows(target, now, settings.hold) {
     @requested = none
   }
 
@@ -275,11 +282,11 @@ pub fn Selector.switched(edit self, range: Int, at: Duration) fails Refusal {
   }
 
   claim if fails { identical(self, old self) }
-  claim if succeeds { @headroom.counted.is_empty() }
-  claim @headroom.seen == old @headroom.seen and @timeline.now == old @timeline.now
+  claim if succeeds { @wait.counted.is_empty() }
+  claim @wait.seen == old @wait.seen and @timeline.now == old @timeline.now
 
   @timeline.add_switch(range, at)
-  @headroom.restart()
+  @wait.restart()
   @requested = none
   @is_early = false
 }
@@ -334,22 +341,22 @@ pub fn Selector.read(edit self, raw: Int, at: Duration) -> Reading fails Refusal
 
   // No reading is left out of the recent peak.
   claim if succeeds {
-    @headroom.seen
-      == old @headroom.seen
+    @wait.seen
+      == old @wait.seen
         + [Observation { raw, at, range: result.range, is_settled: result.status != :settling }]
   }
 
   // Once a range has had room for the whole hold time, it or a finer one is requested. That time
   // counts every reading on the latest range, since the switch to it was reported.
   claim if succeeds and @switches().all(switch => switch.at <= at) {
-    @headroom.counted == old @headroom.counted + @headroom.seen[@headroom.seen.size - 1..]
+    @wait.counted == old @wait.counted + @wait.seen[@wait.seen.size - 1..]
   }
 
   claim if succeeds and @widening_to() is none {
     every target in 0..@ranges.size {
-      every first, reading in @headroom.counted {
+      every first, reading in @wait.counted {
         if at.micros() - reading.at.micros() >= @settings.hold.micros()
-            and all_fit_from(@headroom.counted, first, @ranges, target, @settings.outlook()) {
+            and all_fit_from(@wait.counted, first, @ranges, target, @settings.fit()) {
           @requested is some(narrower) and narrower <= target
         }
       }
@@ -412,20 +419,20 @@ pub fn Selector.read(edit self, raw: Int, at: Duration) -> Reading fails Refusal
     }
   }
 
-  outlook = @settings.outlook()
+  fit = @settings.fit()
   switch = @timeline.advance(at)
   status = status_of(raw, at, switch, @ranges[switch.range])
   observation = Observation { raw, at, range: switch.range, is_settled: status != :settling }
-  @headroom.record(observation, @ranges, outlook)
+  @wait.record(observation, @ranges, fit)
 
   // Until the readings catch up with the last switch, they're about a range that has been left.
   if not @timeline.is_caught_up() {
-    @headroom.restart()
+    @wait.restart()
   } else if @requested is some(standing) and standing > switch.range {
     // Changing a request that helps could undo what an earlier clip at the bottom asked for.
     if status == :clipped
         and (@is_early
-          or not @ranges[standing].relieves(@ranges[switch.range], raw, outlook.is_never_negative))
+          or not @ranges[standing].relieves(@ranges[switch.range], raw, fit.is_never_negative))
         and wider_range(@ranges, switch.range, raw, @settings) is some(wider) {
       @requested = wider
       @is_early = false
@@ -437,14 +444,14 @@ pub fn Selector.read(edit self, raw: Int, at: Duration) -> Reading fails Refusal
     @requested = wider
     @is_early = true
   } else {
-    @requested = @headroom.narrowest(at, @settings.hold)
+    @requested = @wait.narrowest(at, @settings.hold)
   }
 
   match status {
     :valid => {
-      @outlooks.count_reading()
+      @fit_history.count_reading()
       if @watcher.add(observation, @ranges) is some(comparison)
-          and not @outlooks.of_earlier_run(@settings.steady_readings)
+          and not @fit_history.of_earlier_run(@settings.steady_readings)
             .any(earlier => is_biased(comparison, @learner.calibrations, @ranges, earlier))
           and not is_too_bent(comparison, @learner, @ranges)
           and @repeats.admit(comparison, @learner, @ranges) {
@@ -502,9 +509,9 @@ fn early_range(ranges: [Range], current: Size, raw: Int, settings: Settings) -> 
 
 // Refuses a list that can't be used with these settings.
 fn check_usable(ranges: [Range], settings: Settings) fails BadRanges {
-  check_ranges(ranges, settings.outlook())
+  check_ranges(ranges, settings.fit())
   check_darkness(ranges, settings)
-  check_rest(ranges, settings.outlook(), (range, raw) => next_range(ranges, range, raw, settings))
+  check_rest(ranges, settings.fit(), (range, raw) => next_range(ranges, range, raw, settings))
 }
 
 // Refuses a list unless darkness leads from every range to the finest that reaches down to zero. A
@@ -542,7 +549,7 @@ fn next_range(ranges: [Range], current: Size, raw: Int, settings: Settings) -> S
     early_range(ranges, current, raw, settings)
   }
 
-  wider else finest_with_room(ranges, raw, current, settings.outlook()) else current
+  wider else finest_with_room(ranges, raw, current, settings.fit()) else current
 }
 
 // Nothing that a selector has learned is lost or changed by saving it and resuming.

@@ -8,7 +8,7 @@
 
 import ./estimate { outlier_limit }
 import ./learning { Calibration, Learner }
-import ./ranges { Outlook, Range, has_room, is_near_mark }
+import ./ranges { FitSettings, Range, has_room, is_near_mark }
 import ./steady { Comparison }
 
 // A difference that's too large to be noise is always worth learning, so it doesn't count.
@@ -16,7 +16,7 @@ pub fn is_biased(
   comparison: Comparison,
   calibrations: [Calibration],
   ranges: [Range],
-  outlook: Outlook,
+  fit: FitSettings,
 ) -> Bool {
   require comparison.before.range < ranges.size, comparison.after.range < ranges.size
   require calibrations.size == ranges.size
@@ -27,7 +27,7 @@ pub fn is_biased(
     step = calibrations[after.range].value(after.raw) - calibrations[before.range].value(before.raw)
 
     // A signal that's this slow at a mark may also be turning round there.
-    return is_near_mark(ranges, before.range, before.raw - comparison.travel, outlook)
+    return is_near_mark(ranges, before.range, before.raw - comparison.travel, fit)
       and step.abs()
         <= most_from_noise(comparison, ranges[after.range]) + 2.0 * comparison.ignored_bend
   }
@@ -42,7 +42,7 @@ pub fn is_biased(
   // The edge of the next range doesn't count. There's no other to go to, and a signal that falls
   // slowly is only ever compared there.
   for narrow in max(after.range - 1, 0)..min(after.range + 1, before.range - 1) {
-    if is_on_edge(level, before.range, narrow, ranges, outlook) { return true }
+    if is_on_edge(level, before.range, narrow, ranges, fit) { return true }
   }
 
   false
@@ -76,7 +76,7 @@ fn most_from_noise(comparison: Comparison, wide: Range) -> F64 {
 }
 
 // Whether the narrow range has room for some of the noisy readings of a level, and not for others.
-fn is_on_edge(level: F64, taken_on: Size, narrow: Size, ranges: [Range], outlook: Outlook) -> Bool {
+fn is_on_edge(level: F64, taken_on: Size, narrow: Size, ranges: [Range], fit: FitSettings) -> Bool {
   require narrow < taken_on < ranges.size
 
   wide = ranges[taken_on]
@@ -86,7 +86,7 @@ fn is_on_edge(level: F64, taken_on: Size, narrow: Size, ranges: [Range], outlook
   raws = [lowest, level, highest, min(max(wide.zero, lowest), highest)]
   fitting = raws.count(raw => {
     whole = raw.round().to_int_clamped(Int.min_value(), Int.max_value())
-    has_room(ranges, narrow, whole, taken_on, outlook)
+    has_room(ranges, narrow, whole, taken_on, fit)
   })
 
   0 < fitting < raws.size

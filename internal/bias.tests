@@ -16,7 +16,7 @@ fn from_widest(to: Size, level: F64, error: F64 = 0.0) -> Comparison {
 }
 
 fn is_left_out(comparison: Comparison, ranges: [Range] = four_ranges()) -> Bool {
-  is_biased(comparison, Learner.new(ranges).calibrations, ranges, Outlook { headroom: 0.1 })
+  is_biased(comparison, Learner.new(ranges).calibrations, ranges, FitSettings { headroom: 0.1 })
 }
 
 test "within half the noise of a range's edge, going to it or to the next one is biased" {
@@ -34,10 +34,9 @@ test "a comparison is biased at an edge that's all around zero, and narrower tha
 }
 
 test "with marks, the edge of fitting a range is where the signal would reach them" {
-  (ranges, outlook) = (four_ranges(), Outlook { headroom: 0.1, widen_at: 0.5 })
+  (ranges, fit) = (four_ranges(), FitSettings { headroom: 0.1, widen_at: 0.5 })
   (level, is_edge) = each((140.0, true), (283.0, false))
-  expect is_biased(from_widest(1, level), Learner.new(ranges).calibrations, ranges, outlook)
-    == is_edge
+  expect is_biased(from_widest(1, level), Learner.new(ranges).calibrations, ranges, fit) == is_edge
 }
 
 test "the edge of the next finer range is always learned from" {
@@ -60,8 +59,8 @@ fn is_left_out_widening(level: F64, error: F64 = 0.0, is_noisy: Bool = true) -> 
     is_noisy,
   }
 
-  outlook = Outlook { headroom: 0.1, widen_at: 0.5 }
-  is_biased(comparison, Learner.new(four_ranges()).calibrations, four_ranges(), outlook)
+  fit = FitSettings { headroom: 0.1, widen_at: 0.5 }
+  is_biased(comparison, Learner.new(four_ranges()).calibrations, four_ranges(), fit)
 }
 
 test "widening from within the noise of a mark is biased, unless it's quiet or shows more" {

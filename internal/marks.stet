@@ -37,41 +37,41 @@ fn is_short_of_marks(
   target: Size,
   raw: Int,
   taken_on: Size,
-  outlook: Outlook,
+  fit: FitSettings,
 ) -> Bool {
   require target < taken_on < ranges.size
 
-  share = outlook.widen_at else return true
+  share = fit.widen_at else return true
   (narrow, wide) = (ranges[target], ranges[taken_on])
   bottom = narrow.mark(narrow.low_limit, share)
   raw < wide.high_limit
-    and narrow.stays_under_mark(max(raw, wide.low_limit), wide, outlook)
-    and ((raw > wide.low_limit and narrow.stays_over(bottom, raw, wide, outlook.headroom))
-      or not bottom_mark_counts(ranges, target, outlook.is_never_negative))
+    and narrow.stays_under_mark(max(raw, wide.low_limit), wide, fit)
+    and ((raw > wide.low_limit and narrow.stays_over(bottom, raw, wide, fit.headroom))
+      or not bottom_mark_counts(ranges, target, fit.is_never_negative))
 }
 
-fn Range.stays_under_mark(self, raw: Count, taken_on: Range, outlook: Outlook) -> Bool {
-  share = outlook.widen_at else return true
-  @stays_under(@mark(@high_limit, share), raw, taken_on, outlook.headroom)
+fn Range.stays_under_mark(self, raw: Count, taken_on: Range, fit: FitSettings) -> Bool {
+  share = fit.widen_at else return true
+  @stays_under(@mark(@high_limit, share), raw, taken_on, fit.headroom)
 }
 
 // Whether a reading is at or beyond a bottom mark that counts.
-fn is_at_bottom_mark(ranges: [Range], index: Size, raw: Int, outlook: Outlook) -> Bool {
+fn is_at_bottom_mark(ranges: [Range], index: Size, raw: Int, fit: FitSettings) -> Bool {
   require index < ranges.size
 
-  share = outlook.widen_at else return false
+  share = fit.widen_at else return false
   ranges[index].limit_neared_by(raw, share) == ranges[index].low_limit
-    and bottom_mark_counts(ranges, index, outlook.is_never_negative)
+    and bottom_mark_counts(ranges, index, fit.is_never_negative)
 }
 
 // Whether a level is so near a mark that counts that noise decides which reading reaches it. The
 // range isn't the widest.
-pub fn is_near_mark(ranges: [Range], index: Size, level: F64, outlook: Outlook) -> Bool {
+pub fn is_near_mark(ranges: [Range], index: Size, level: F64, fit: FitSettings) -> Bool {
   require index < ranges.size
 
-  share = outlook.widen_at else return false
+  share = fit.widen_at else return false
   range = ranges[index]
   (level - range.mark(range.high_limit, share)).abs() <= range.noise
     or ((level - range.mark(range.low_limit, share)).abs() <= range.noise
-      and bottom_mark_counts(ranges, index, outlook.is_never_negative))
+      and bottom_mark_counts(ranges, index, fit.is_never_negative))
 }

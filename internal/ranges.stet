@@ -38,8 +38,12 @@ pub data Range {
   noise: Counts = 8.0,
 }
 
-// What's assumed of the signal in choosing a range. These are the settings of the same names.
-pub data Outlook { headroom: Fraction, is_never_negative: Bool = false, widen_at: Share? = none }
+// The settings that decide whether a signal fits a range. `Settings` says what each one means.
+pub data FitSettings {
+  headroom: Fraction,
+  is_never_negative: Bool = false,
+  widen_at: Share? = none,
+}
 
 // Why a list of ranges was refused. A number is a range's position in the list.
 pub type BadRanges =
@@ -68,7 +72,7 @@ pub BadRanges is Shown {
 }
 
 // Refuses a list unless it has usable ranges, in order from the narrowest to the widest.
-pub fn check_ranges(ranges: [Range], outlook: Outlook) fails BadRanges {
+pub fn check_ranges(ranges: [Range], fit: FitSettings) fails BadRanges {
   if ranges.is_empty() { fail :empty }
   for index, range in ranges {
     if range.high_limit - range.low_limit < 2 { fail :no_room_between_limits(index) }
@@ -77,16 +81,16 @@ pub fn check_ranges(ranges: [Range], outlook: Outlook) fails BadRanges {
     if not range.is_wider_than(previous) { fail :not_wider_than_previous(index) }
 
     // Otherwise the selector would stay on the wider range forever, with no sign of why.
-    if not is_reachable(ranges, index - 1, outlook) { fail :never_selected(index - 1) }
+    if not is_reachable(ranges, index - 1, fit) { fail :never_selected(index - 1) }
   }
 }
 
 // Returns the finest range that has room for a reading on a wider one.
-pub fn finest_with_room(ranges: [Range], raw: Int, taken_on: Size, outlook: Outlook) -> Size? {
+pub fn finest_with_room(ranges: [Range], raw: Int, taken_on: Size, fit: FitSettings) -> Size? {
   require taken_on < ranges.size
 
   for target in 0..taken_on {
-    if has_room(ranges, target, raw, taken_on, outlook) { return target }
+    if has_room(ranges, target, raw, taken_on, fit) { return target }
   }
 
   none
@@ -99,12 +103,12 @@ pub inline fn has_room(
   target: Size,
   raw: Int,
   taken_on: Size,
-  outlook: Outlook,
+  fit: FitSettings,
 ) -> Bool {
   require target < taken_on < ranges.size
 
-  ranges[target].has_room_for(raw, ranges[taken_on], outlook)
-    and (outlook.widen_at is none or is_short_of_marks(ranges, target, raw, taken_on, outlook))
+  ranges[target].has_room_for(raw, ranges[taken_on], fit)
+    and (fit.widen_at is none or is_short_of_marks(ranges, target, raw, taken_on, fit))
 }
 
 pub fn Range.clips(self, raw: Int) -> Bool { raw <= @low_limit or raw >= @high_limit }
@@ -176,8 +180,8 @@ pub fn Range.relieves(self, other: Range, raw: Int, is_never_negative: Bool) -> 
 // Whether the signal behind a reading on another range is sure to fit in this one, even if it grows
 // by the headroom. This goes by the worst case of both ranges' tolerances, and not by what has been
 // learned, so that a bad calibration can never cause clipping.
-internal fn Range.has_room_for(self, raw: Int, taken_on: Range, outlook: Outlook) -> Bool {
-  spec is_only_top_judged = outlook.is_never_negative and F64(@low_limit) <= @zero
+internal fn Range.has_room_for(self, raw: Int, taken_on: Range, fit: FitSettings) -> Bool {
+  spec is_only_top_judged = fit.is_never_negative and F64(@low_limit) <= @zero
 
   // The reading's value is inside this range, unless it's under the bottom of a one-sided sensor,
   // or is only noise there. `room_is_real` adds the headroom and the tolerances.
@@ -193,17 +197,17 @@ internal fn Range.has_room_for(self, raw: Int, taken_on: Range, outlook: Outlook
 
   // However faint a signal that's never negative, only the top can keep it off such a range.
   claim if is_only_top_judged and raw < taken_on.high_limit {
-    result == @has_room_above(max(raw, taken_on.low_limit), taken_on, outlook.headroom)
+    result == @has_room_above(max(raw, taken_on.low_limit), taken_on, fit.headroom)
   }
 
   if raw >= taken_on.high_limit { return false }
-  if not @has_room_above(max(raw, taken_on.low_limit), taken_on, outlook.headroom) { return false }
-  if @covers_bottom(outlook.is_never_negative) { return true }
+  if not @has_room_above(max(raw, taken_on.low_limit), taken_on, fit.headroom) { return false }
+  if @covers_bottom(fit.is_never_negative) { return true }
 
   // Without this, a faint signal would keep a one-sided sensor on a range that reads it as 0.
   if taken_on.shares_bottom_with(self) { return true }
 
-  raw > taken_on.low_limit and @stays_over(F64(@low_limit), raw, taken_on, outlook.headroom)
+  raw > taken_on.low_limit and @stays_over(F64(@low_limit), raw, taken_on, fit.headroom)
 }
 
 fn Range.has_room_above(self, raw: Count, taken_on: Range, headroom: Fraction) -> Bool {
@@ -227,28 +231,25 @@ fn Range.stays_over(
 
 // Whether a range has room for any reading on the next wider one. The highest reading that's under
 // its top is the furthest from its bottom, so only that one has to be tried.
-fn is_reachable(ranges: [Range], target: Size, outlook: Outlook) -> Bool {
+fn is_reachable(ranges: [Range], target: Size, fit: FitSettings) -> Bool {
   require target + 1 < ranges.size
 
   (narrow, wider) = (ranges[target], ranges[target + 1])
-  raw = highest_under_top(narrow, wider, outlook)
+  raw = highest_under_top(narrow, wider, fit)
 
   // If only noise under the wider range's zero fits, a faint signal would stay on that range.
-  if narrow.covers_bottom(outlook.is_never_negative) and F64(raw) + 0.5 <= wider.zero {
-    return false
-  }
+  if narrow.covers_bottom(fit.is_never_negative) and F64(raw) + 0.5 <= wider.zero { return false }
 
   // A reading that's at the wider range's own mark leads away from this one.
-  has_room(ranges, target, raw, target + 1, outlook)
-    and not is_at_bottom_mark(ranges, target + 1, raw, outlook)
+  has_room(ranges, target, raw, target + 1, fit)
+    and not is_at_bottom_mark(ranges, target + 1, raw, fit)
 }
 
 // Returns the highest reading on the wider range that's sure to be under the narrow one's top and
 // its mark, or the low limit if there's none.
-fn highest_under_top(narrow: Range, wider: Range, outlook: Outlook) -> Count {
+fn highest_under_top(narrow: Range, wider: Range, fit: FitSettings) -> Count {
   last_of(wider.low_limit, wider.high_limit, raw => {
-    narrow.has_room_above(raw, wider, outlook.headroom)
-      and narrow.stays_under_mark(raw, wider, outlook)
+    narrow.has_room_above(raw, wider, fit.headroom) and narrow.stays_under_mark(raw, wider, fit)
   })
 }
 

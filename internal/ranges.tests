@@ -1,5 +1,5 @@
-const usual = Outlook { headroom: 0.1 }
-const no_headroom = Outlook { headroom: 0.0 }
+const usual = FitSettings { headroom: 0.1 }
+const no_headroom = FitSettings { headroom: 0.0 }
 
 fn two_sided(scale: Scale) -> Range {
   Range { scale, low_limit: -1000, high_limit: 1000, settling: 0s }

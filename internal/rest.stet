@@ -12,11 +12,11 @@ fn Move.takes(self, signal: F64) -> Bool { @least < signal <= @greatest }
 
 // Refuses a list unless every steady signal comes to rest, on any hardware within its tolerances.
 // `next` gives the range that a reading leads to, if it's held on the one that it was taken on.
-pub fn check_rest(ranges: [Range], outlook: Outlook, next: fn(Size, Int) -> Size) fails BadRanges {
+pub fn check_rest(ranges: [Range], fit: FitSettings, next: fn(Size, Int) -> Size) fails BadRanges {
   var traps = List<Size>()
   for index, range in ranges {
     if ranges[index + 1..].any(wider => wider.shares_bottom_with(range))
-        and bottom_mark_counts(ranges, index, outlook.is_never_negative) {
+        and bottom_mark_counts(ranges, index, fit.is_never_negative) {
       traps.push(index)
     }
   }
@@ -25,7 +25,7 @@ pub fn check_rest(ranges: [Range], outlook: Outlook, next: fn(Size, Int) -> Size
   var moves = List<Move>()
   for from, range in ranges {
     var least = -F64.infinity()
-    for raw in ends_of_stretches(ranges, from, outlook) {
+    for raw in ends_of_stretches(ranges, from, fit) {
       greatest = if raw == range.high_limit {
         F64.infinity()
       } else {
@@ -33,7 +33,7 @@ pub fn check_rest(ranges: [Range], outlook: Outlook, next: fn(Size, Int) -> Size
       }
 
       to = next(from, raw)
-      if to != from and (greatest >= 0.0 or not outlook.is_never_negative) {
+      if to != from and (greatest >= 0.0 or not fit.is_never_negative) {
         moves.push(Move { from, to, least, greatest })
       }
 
@@ -56,13 +56,13 @@ pub fn check_rest(ranges: [Range], outlook: Outlook, next: fn(Size, Int) -> Size
 
 // Splits a range's readings into stretches that each lead to one range, and returns their last
 // readings in order.
-fn ends_of_stretches(ranges: [Range], index: Size, outlook: Outlook) -> List<Count> {
+fn ends_of_stretches(ranges: [Range], index: Size, fit: FitSettings) -> List<Count> {
   require index < ranges.size
 
   range = ranges[index]
   Range { low_limit, high_limit, .. } = range
   var ends: List<Count> = [low_limit, max(high_limit - 1, low_limit), high_limit]
-  if outlook.widen_at is some(share) {
+  if fit.widen_at is some(share) {
     ends.push(last_of(low_limit, high_limit, raw => range.limit_neared_by(raw, share) == low_limit))
     ends.push(
       last_of(low_limit, high_limit, raw => range.limit_neared_by(raw, share) != high_limit)
@@ -70,9 +70,9 @@ fn ends_of_stretches(ranges: [Range], index: Size, outlook: Outlook) -> List<Cou
   }
 
   for target in 0..index {
-    top = highest_under_top(ranges[target], range, outlook)
+    top = highest_under_top(ranges[target], range, fit)
     ends.push(top)
-    ends.push(last_of(low_limit, top, raw => not has_room(ranges, target, raw, index, outlook)))
+    ends.push(last_of(low_limit, top, raw => not has_room(ranges, target, raw, index, fit)))
   }
 
   ends.sort()

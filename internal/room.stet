@@ -34,7 +34,7 @@ internal proof fn room_is_real(
   target: Size,
   raw: Count,
   taken_on: Size,
-  outlook: Outlook,
+  fit: FitSettings,
   on_narrow: Deviation,
   on_wide: Deviation,
   growth: F64,
@@ -45,12 +45,12 @@ internal proof fn room_is_real(
   spec wide = ranges[taken_on]
 
   require narrow.is_modest(), wide.is_modest(), raw >= wide.low_limit
-  require narrow.allows(on_narrow), wide.allows(on_wide), growth.abs() <= outlook.headroom
-  require has_room(ranges, target, raw, taken_on, outlook)
+  require narrow.allows(on_narrow), wide.allows(on_wide), growth.abs() <= fit.headroom
+  require has_room(ranges, target, raw, taken_on, fit)
 
   spec grown = wide.true_signal(F64(raw), on_wide) * (1.0 + growth)
   spec slack = float_slack(wide.scale, narrow.scale)
-  spec is_only_top_judged = outlook.is_never_negative and F64(narrow.low_limit) <= narrow.zero
+  spec is_only_top_judged = fit.is_never_negative and F64(narrow.low_limit) <= narrow.zero
 
   claim grown < narrow.true_signal(F64(narrow.high_limit), on_narrow) + slack
 
@@ -61,22 +61,22 @@ internal proof fn room_is_real(
   }
 
   // Nor does it reach a mark that would send it wider again.
-  claim if outlook.widen_at is some(share) {
+  claim if fit.widen_at is some(share) {
     top = narrow.zero + share * (F64(narrow.high_limit) - narrow.zero)
     grown < narrow.true_signal(top, on_narrow) + slack
   }
 
-  claim if outlook.widen_at is some(share)
+  claim if fit.widen_at is some(share)
       and not is_only_top_judged
       and ranges[target + 1..].any(wider => wider.reaches_below(narrow)) {
     bottom = narrow.zero + share * (F64(narrow.low_limit) - narrow.zero)
     raw > wide.low_limit and grown > narrow.true_signal(bottom, on_narrow) - slack
   }
 
-  headroom = outlook.headroom
+  headroom = fit.headroom
   is_really_inside(narrow, F64(narrow.high_limit), wide, raw, headroom, on_narrow, on_wide, growth)
   is_really_inside(narrow, F64(narrow.low_limit), wide, raw, headroom, on_narrow, on_wide, growth)
-  if outlook.widen_at is some(share) {
+  if fit.widen_at is some(share) {
     (top, bottom) = (narrow.mark(narrow.high_limit, share), narrow.mark(narrow.low_limit, share))
     is_really_inside(narrow, top, wide, raw, headroom, on_narrow, on_wide, growth)
     is_really_inside(narrow, bottom, wide, raw, headroom, on_narrow, on_wide, growth)

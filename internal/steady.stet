@@ -4,7 +4,7 @@
 part straight
 
 import ./estimate { outlier_limit }
-import ./headroom { Observation }
+import ./narrowing { Observation }
 import ./ranges { Range }
 
 // It takes two readings to tell whether a signal is moving.

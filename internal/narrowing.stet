@@ -1,21 +1,23 @@
 // Decides when it's safe to narrow. For each range it keeps the time since which every reading
 // would have fitted there, which covers the recent peak without storing any readings.
 
-import ./ranges { Outlook, Range, has_room }
+import ./ranges { FitSettings, Range, has_room }
 
 // A raw reading, with the circumstances that it was taken in.
 pub data Observation { raw: Int, at: Duration, range: Size, is_settled: Bool }
 
-pub type Headroom {
+pub type NarrowingWait {
   fits_since: List<Duration?>,
   pub readonly seen: ProofOnly<List<Observation>> = proof_only([]),
   // The readings since the hold time last started again.
   pub readonly counted: ProofOnly<List<Observation>> = proof_only([]),
 }
 
-pub fn Headroom.new(ranges: [Range]) -> Headroom { Headroom { fits_since: ranges.map(_ => none) } }
+pub fn NarrowingWait.new(ranges: [Range]) -> NarrowingWait {
+  NarrowingWait { fits_since: ranges.map(_ => none) }
+}
 
-pub fn Headroom.restart(edit self) {
+pub fn NarrowingWait.restart(edit self) {
   claim @counted.is_empty() and @seen == old @seen
   claim every start in @fits_since { start is none }
 
@@ -23,22 +25,23 @@ pub fn Headroom.restart(edit self) {
   @counted = proof_only([])
 }
 
-pub fn Headroom.record(edit self, observation: Observation, ranges: [Range], outlook: Outlook) {
+pub fn NarrowingWait.record(
+  edit self,
+  observation: Observation,
+  ranges: [Range],
+  fit: FitSettings,
+) {
   require observation.range < ranges.size
-  proved require @is_sound(ranges, outlook)
-  proved require @is_complete(ranges, outlook)
+  proved require @is_sound(ranges, fit)
+  proved require @is_complete(ranges, fit)
   proved require every earlier in @seen { earlier.at <= observation.at }
 
   claim @seen == old @seen + [observation] and @counted == old @counted + [observation]
-  claim @is_sound(ranges, outlook)
-  claim @is_complete(ranges, outlook)
+  claim @is_sound(ranges, fit)
+  claim @is_complete(ranges, fit)
 
   for target, edit since in @fits_since {
-    since = if fits(observation, ranges, target, outlook) {
-      since else observation.at
-    } else {
-      none
-    }
+    since = if fits(observation, ranges, target, fit) { since else observation.at } else { none }
   }
 
   @seen = proof_only(@seen + [observation])
@@ -46,12 +49,12 @@ pub fn Headroom.record(edit self, observation: Observation, ranges: [Range], out
 }
 
 // Returns the narrowest range that has had room for every reading over the whole hold time.
-pub fn Headroom.narrowest(self, now: Duration, hold: Duration) -> Size? {
+pub fn NarrowingWait.narrowest(self, now: Duration, hold: Duration) -> Size? {
   @fits_since.find_where(start => has_lasted(start, now, hold))
 }
 
 // Whether one range has had room for every reading over the whole hold time.
-pub fn Headroom.allows(self, target: Size, now: Duration, hold: Duration) -> Bool {
+pub fn NarrowingWait.allows(self, target: Size, now: Duration, hold: Duration) -> Bool {
   target < @fits_since.size and has_lasted(@fits_since[target], now, hold)
 }
 
@@ -59,25 +62,25 @@ fn has_lasted(start: Duration?, now: Duration, hold: Duration) -> Bool {
   start is some(since) and now - since >= hold
 }
 
-fn fits(observation: Observation, ranges: [Range], target: Size, outlook: Outlook) -> Bool {
+fn fits(observation: Observation, ranges: [Range], target: Size, fit: FitSettings) -> Bool {
   require observation.range < ranges.size
 
   observation.is_settled
     and target < observation.range
-    and has_room(ranges, target, observation.raw, observation.range, outlook)
+    and has_room(ranges, target, observation.raw, observation.range, fit)
 }
 
-pub spec fn Headroom.is_sound(self, ranges: [Range], outlook: Outlook) -> Bool {
+pub spec fn NarrowingWait.is_sound(self, ranges: [Range], fit: FitSettings) -> Bool {
   every target, start in @fits_since {
-    if start is some(since) { has_fitted_since(@seen, ranges, target, outlook, since) }
+    if start is some(since) { has_fitted_since(@seen, ranges, target, fit, since) }
   }
 }
 
 // Whether no run of readings that fit has been overlooked.
-pub spec fn Headroom.is_complete(self, ranges: [Range], outlook: Outlook) -> Bool {
+pub spec fn NarrowingWait.is_complete(self, ranges: [Range], fit: FitSettings) -> Bool {
   @fits_since.size == ranges.size and every target, start in @fits_since {
     every first in 0..@counted.size {
-      if all_fit_from(@counted, first, ranges, target, outlook) {
+      if all_fit_from(@counted, first, ranges, target, fit) {
         start is some(since) and since <= @counted[first].at
       }
     }
@@ -89,9 +92,9 @@ pub spec fn all_fit_from(
   first: Int,
   ranges: [Range],
   target: Int,
-  outlook: Outlook,
+  fit: FitSettings,
 ) -> Bool {
-  every i in max(first, 0)..readings.size { would_fit(readings[i], ranges, target, outlook) }
+  every i in max(first, 0)..readings.size { would_fit(readings[i], ranges, target, fit) }
 }
 
 // Whether a reading at this time, and every one that was taken later, was settled and would have
@@ -100,19 +103,17 @@ pub spec fn has_fitted_since(
   seen: [Observation],
   ranges: [Range],
   target: Int,
-  outlook: Outlook,
+  fit: FitSettings,
   since: Duration,
 ) -> Bool {
-  (any first in seen {
-    first.at == since and would_fit(first, ranges, target, outlook)
-  })
+  (any first in seen { first.at == since and would_fit(first, ranges, target, fit) })
     and every later in seen {
-      if later.at > since { would_fit(later, ranges, target, outlook) }
+      if later.at > since { would_fit(later, ranges, target, fit) }
     }
 }
 
-pub spec fn would_fit(seen: Observation, ranges: [Range], target: Int, outlook: Outlook) -> Bool {
+pub spec fn would_fit(seen: Observation, ranges: [Range], target: Int, fit: FitSettings) -> Bool {
   seen.is_settled
     and 0 <= target < seen.range < ranges.size
-    and has_room(ranges, target, seen.raw, seen.range, outlook)
+    and has_room(ranges, target, seen.raw, seen.range, fit)
 }
