@@ -293,12 +293,19 @@ pub fn Selector.switched(edit self, range: Int, at: Duration) fails Refusal {
 
 // Takes a raw reading and the time when it was taken. Readings have to come in order of time.
 pub fn Selector.read(edit self, raw: Int, at: Duration) -> Reading fails Refusal {
+  spec is_on_latest_range = (old self).switches().all(switch => switch.at <= at)
+  spec earlier_request = (old self).widening_to()
+
+  // Order: it's refused only for its time, and then changes nothing.
   claim succeeds == (old @timeline.is_current(at) and any switch in @switches() { switch.at <= at })
-  claim if fails { identical(self, old self) }
-  claim if succeeds { @timeline.now == at }
+  claim if succeeds { @timeline.now == at } else { identical(self, old self) }
   claim @switches() == (old self).switches()
 
-  // It's scaled by the range in force, and is valid exactly when it's settled and within limits.
+  // Order: nothing is requested until the readings reach the latest range.
+  claim if succeeds and not is_on_latest_range { @requested is none }
+
+  // The result: it's scaled by the range in force, and is valid exactly when it's settled and
+  // within limits.
   claim if succeeds {
     @timeline.in_force is some(switch)
       and is_in_force(switch, @switches(), at)
@@ -311,47 +318,51 @@ pub fn Selector.read(edit self, raw: Int, at: Duration) -> Reading fails Refusal
         == status_by_rule(@ranges[switch.range], raw, at.micros() - switch.at.micros())
   }
 
-  // A reading that isn't valid changes no calibration, and isn't kept for a later comparison.
-  claim if succeeds and result.status != :valid {
-    identical(@learner, old @learner)
-      and identical(@repeats, old @repeats)
-      and (@watcher.held() == old @watcher.held() or @watcher.held().is_empty())
-  }
-
-  // A clipped reading ends a steady run, and a settling one is passed over.
+  // Widening: the whole rule is here.
   claim if succeeds {
-    @watcher.unbroken == match result.status {
-      :valid =>
-        old @watcher.unbroken + [Observation { raw, at, range: result.range, is_settled: true }]
-      :clipped => []
-      :settling => old @watcher.unbroken
+    if is_on_latest_range
+        and result.status == :clipped
+        and any index in 0..@ranges.size { helps(@ranges, index, result.range, raw, @settings) } {
+      // An earlier clip's request stands if it helps with this one. Otherwise it's for the first
+      // range that helps, or the last if the settings say so.
+      if earlier_request is some(earlier)
+          and not old @is_early
+          and helps(@ranges, earlier, result.range, raw, @settings) {
+        not @is_early and @requested == earlier
+      } else {
+        not @is_early
+          and @requested is some(wider)
+          and is_preferred(@ranges, wider, result.range, raw, @settings)
+      }
+    } else if is_on_latest_range
+        and result.status == :valid
+        and earlier_request is none
+        and any index in 0..@ranges.size {
+          helps_early(@ranges, index, result.range, raw, @settings)
+        } {
+      // A reading at a mark asks for the nearest range that would help at that end.
+      @is_early
+        and @requested is some(wider)
+        and is_nearest_early(@ranges, wider, result.range, raw, @settings)
+    } else {
+      // No other reading makes or changes such a request. Nothing helps with noise in the dark.
+      @widening_to() == earlier_request and @is_early == old @is_early
     }
   }
 
-  // Only a comparison changes a calibration: this reading completes a steady run, just after one on
-  // another range. If the signal is smooth, either may be a straight run instead.
-  claim if succeeds and not identical(@learner, old @learner) {
-    @learner.compared.last() is some(comparison)
-      and identical(@learner.compared, old @learner.compared + [comparison])
-      and ends_with_usable_runs(
-        @watcher.unbroken, @settings.steady_readings, comparison.before.range,
-        comparison.after.range, @ranges, @settings.is_smooth,
-      )
-  }
-
-  // No reading is left out of the recent peak.
+  // Narrowing: no reading is left out of the recent peak, which the claims on `Selector` go by.
+  // Each one on the latest range also counts toward the hold time.
   claim if succeeds {
     @wait.seen
       == old @wait.seen
         + [Observation { raw, at, range: result.range, is_settled: result.status != :settling }]
   }
 
-  // Once a range has had room for the whole hold time, it or a finer one is requested. That time
-  // counts every reading on the latest range, since the switch to it was reported.
-  claim if succeeds and @switches().all(switch => switch.at <= at) {
+  claim if succeeds and is_on_latest_range {
     @wait.counted == old @wait.counted + @wait.seen[@wait.seen.size - 1..]
   }
 
+  // Narrowing: once a range has had room for the whole hold time, it or a finer one is requested.
   claim if succeeds and @widening_to() is none {
     every target in 0..@ranges.size {
       every first, reading in @wait.counted {
@@ -363,60 +374,32 @@ pub fn Selector.read(edit self, raw: Int, at: Duration) -> Reading fails Refusal
     }
   }
 
-  // Clipping on the latest range leads to a request for a wider one, if there's one that would
-  // help. At the top, any wider range would.
-  claim if succeeds and result.status == :clipped and @switches().all(switch => switch.at <= at) {
-    if @ranges[result.range + 1..].any(
-      wider => raw >= @ranges[result.range].high_limit
-        or (wider.reaches_below(@ranges[result.range])
-          and not is_dark_at_bottom(@ranges[result.range], @settings))
-    ) {
-      @requested is some(wider) and wider > result.range
+  // Learning: a reading that isn't valid changes nothing that has been learned, and isn't kept for
+  // a later comparison. A clipped one ends a steady run, and a settling one is passed over.
+  claim if succeeds and result.status != :valid {
+    identical(@learner, old @learner)
+      and identical(@repeats, old @repeats)
+      and (@watcher.held() == old @watcher.held() or @watcher.held().is_empty())
+  }
+
+  claim if succeeds {
+    @watcher.unbroken == match result.status {
+      :valid =>
+        old @watcher.unbroken + [Observation { raw, at, range: result.range, is_settled: true }]
+      :clipped => []
+      :settling => old @watcher.unbroken
     }
   }
 
-  // Noise in the dark never asks for a wider range, or changes a request for one.
-  claim if succeeds
-      and is_dark_at_bottom(@ranges[result.range], @settings)
-      and raw < @ranges[result.range].high_limit
-      and not is_at_top_mark(@ranges[result.range], raw, @settings) {
-    @widening_to() == (old self).widening_to()
-  }
-
-  // A valid reading at a mark asks for the nearest range that would help at that end, unless a
-  // wider one is requested already. No other reading that isn't clipped changes such a request.
-  claim if succeeds and result.status != :clipped {
-    if result.status == :valid
-        and @switches().all(switch => switch.at <= at)
-        and (old self).widening_to() is none
-        and any index in 0..@ranges.size {
-          helps_early(@ranges, index, result.range, raw, @settings)
-        } {
-      @is_early
-        and @requested is some(wider)
-        and is_nearest_early(@ranges, wider, result.range, raw, @settings)
-    } else {
-      @widening_to() == (old self).widening_to() and @is_early == old @is_early
-    }
-  }
-
-  // Nothing is requested until the readings reach the latest range.
-  claim if succeeds and @switches().any(switch => switch.at > at) { @requested is none }
-
-  // A clip's request to widen stands, unless it wouldn't help with this clip and another range
-  // would. A new one is for the first range that helps, or the last if the settings say so.
-  claim if succeeds and result.status == :clipped and @switches().all(switch => switch.at <= at) {
-    if (old self).widening_to() is some(standing)
-        and not old @is_early
-        and helps(@ranges, standing, result.range, raw, @settings) {
-      @requested == standing and not @is_early
-    } else if any index in 0..@ranges.size { helps(@ranges, index, result.range, raw, @settings) } {
-      not @is_early
-        and @requested is some(wider)
-        and is_preferred(@ranges, wider, result.range, raw, @settings)
-    } else {
-      @widening_to() == (old self).widening_to() and @is_early == old @is_early
-    }
+  // Learning: only a comparison changes a calibration. This reading then completes a steady run,
+  // just after one on another range. If the signal is smooth, either may be a straight run instead.
+  claim if succeeds and not identical(@learner, old @learner) {
+    @learner.compared.last() is some(comparison)
+      and identical(@learner.compared, old @learner.compared + [comparison])
+      and ends_with_usable_runs(
+        @watcher.unbroken, @settings.steady_readings, comparison.before.range,
+        comparison.after.range, @ranges, @settings.is_smooth,
+      )
   }
 
   fit = @settings.fit()
