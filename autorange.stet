@@ -15,7 +15,8 @@ import ./internal/narrowing {
   NarrowingWait, Observation, all_fit_from, has_fitted_since, would_fit,
 }
 import ./internal/ranges as hardware {
-  FitSettings, check_ranges, check_rest, finest_with_room, mark_slack,
+  FitSettings, check_usable, helps, helps_early, is_nearest_early, is_preferred, range_for_clip,
+  range_for_mark,
 }
 import ./internal/repeats { Repeats }
 import ./internal/saving { Learned }
@@ -30,6 +31,7 @@ pub type SettlingTime = hardware.SettlingTime
 pub type Fraction = hardware.Fraction
 pub type Counts = hardware.Counts
 pub type Share = hardware.Share
+pub type Widening = hardware.Widening
 pub type RunLength = steady.RunLength
 pub type Calibration = learning.Calibration
 pub type BadRanges = hardware.BadRanges
@@ -42,10 +44,6 @@ pub type Status = valid | settling | clipped
 
 // The value is in common units. It only measures the signal if the status is `valid`.
 pub data Reading { value: F64, status: Status, range: Size }
-
-// Where to go upon clipping. `next` keeps the most detail, and `widest` gets a valid reading
-// soonest after a large step.
-pub type Widening = next | widest
 
 pub type Hold = Duration where it > 0s
 
@@ -153,12 +151,12 @@ pub fn Selector.new(take ranges: List<Range>, settings: Settings) -> Selector fa
     result.switches().is_empty() and result.requested == (old ranges).size - 1
   }
 
-  claim succeeds == (check_usable(old ranges, settings) succeeds)
+  claim succeeds == (check_usable(old ranges, settings.fit(), settings.widening) succeeds)
   claim if fails reason {
-    check_usable(old ranges, settings) fails same and same == reason
+    check_usable(old ranges, settings.fit(), settings.widening) fails same and same == reason
   }
 
-  check_usable(ranges, settings)
+  check_usable(ranges, settings.fit(), settings.widening)
   Selector {
     timeline: Timeline.new(ranges.size),
     wait: NarrowingWait.new(ranges),
@@ -212,11 +210,11 @@ pub fn Selector.change_settings(edit self, settings: Settings) fails BadRanges {
   claim if settings == before {
     succeeds
   } else {
-    succeeds == (check_usable(@ranges, settings) succeeds)
+    succeeds == (check_usable(@ranges, settings.fit(), settings.widening) succeeds)
   }
 
   claim if fails reason {
-    check_usable(@ranges, settings) fails same and same == reason
+    check_usable(@ranges, settings.fit(), settings.widening) fails same and same == reason
   }
 
   claim if fails or settings == before { identical(self, old self) }
@@ -243,7 +241,7 @@ pub fn Selector.change_settings(edit self, settings: Settings) fails BadRanges {
   }
 
   if settings == @settings { return }
-  check_usable(@ranges, settings)
+  check_usable(@ranges, settings.fit(), settings.widening)
 
   if settings.fit() != @settings.fit() {
     // The readings so far aren't kept, so there's no telling whether they'd still have had room.
@@ -320,30 +318,30 @@ pub fn Selector.read(edit self, raw: Int, at: Duration) -> Reading fails Refusal
 
   // Widening: the whole rule is here.
   claim if succeeds {
-    if is_on_latest_range
-        and result.status == :clipped
-        and any index in 0..@ranges.size { helps(@ranges, index, result.range, raw, @settings) } {
+    if is_on_latest_range and result.status == :clipped and any index in 0..@ranges.size {
+      helps(@ranges, index, result.range, raw, @settings.fit())
+    } {
       // An earlier clip's request stands if it helps with this one. Otherwise it's for the first
       // range that helps, or the last if the settings say so.
       if earlier_request is some(earlier)
           and not old @is_early
-          and helps(@ranges, earlier, result.range, raw, @settings) {
+          and helps(@ranges, earlier, result.range, raw, @settings.fit()) {
         not @is_early and @requested == earlier
       } else {
         not @is_early
           and @requested is some(wider)
-          and is_preferred(@ranges, wider, result.range, raw, @settings)
+          and is_preferred(@ranges, wider, result.range, raw, @settings.fit(), @settings.widening)
       }
     } else if is_on_latest_range
         and result.status == :valid
         and earlier_request is none
         and any index in 0..@ranges.size {
-          helps_early(@ranges, index, result.range, raw, @settings)
+          helps_early(@ranges, index, result.range, raw, @settings.fit())
         } {
       // A reading at a mark asks for the nearest range that would help at that end.
       @is_early
         and @requested is some(wider)
-        and is_nearest_early(@ranges, wider, result.range, raw, @settings)
+        and is_nearest_early(@ranges, wider, result.range, raw, @settings.fit())
     } else {
       // No other reading makes or changes such a request. Nothing helps with noise in the dark.
       @widening_to() == earlier_request and @is_early == old @is_early
@@ -402,32 +400,16 @@ pub fn Selector.read(edit self, raw: Int, at: Duration) -> Reading fails Refusal
       )
   }
 
-  fit = @settings.fit()
   switch = @timeline.advance(at)
   status = status_of(raw, at, switch, @ranges[switch.range])
   observation = Observation { raw, at, range: switch.range, is_settled: status != :settling }
-  @wait.record(observation, @ranges, fit)
+  @wait.record(observation, @ranges, @settings.fit())
 
   // Until the readings catch up with the last switch, they're about a range that has been left.
-  if not @timeline.is_caught_up() {
-    @wait.restart()
-  } else if @requested is some(standing) and standing > switch.range {
-    // Changing a request that helps could undo what an earlier clip at the bottom asked for.
-    if status == :clipped
-        and (@is_early
-          or not @ranges[standing].relieves(@ranges[switch.range], raw, fit.is_never_negative))
-        and wider_range(@ranges, switch.range, raw, @settings) is some(wider) {
-      @requested = wider
-      @is_early = false
-    }
-  } else if status == :clipped
-      and wider_range(@ranges, switch.range, raw, @settings) is some(wider) {
-    @requested = wider
-  } else if status == :valid and early_range(@ranges, switch.range, raw, @settings) is some(wider) {
-    @requested = wider
-    @is_early = true
+  if @timeline.is_caught_up() {
+    update_request(edit @requested, edit @is_early, observation, status, @wait, @ranges, @settings)
   } else {
-    @requested = @wait.narrowest(at, @settings.hold)
+    @wait.restart()
   }
 
   match status {
@@ -452,87 +434,48 @@ pub fn Selector.read(edit self, raw: Int, at: Duration) -> Reading fails Refusal
 // What has been learned about each range. A range's values are (raw - zero) * scale.
 pub fn Selector.calibrations(self) -> [Calibration] { @learner.calibrations }
 
+// Brings the request up to date with a reading on the latest range. Widening comes before
+// narrowing. This runs at each reading, so it's inlined.
+inline fn update_request(
+  edit requested: Size?,
+  edit is_early: Bool,
+  observation: Observation,
+  status: Status,
+  wait: NarrowingWait,
+  ranges: [Range],
+  settings: Settings,
+) {
+  require observation.range < ranges.size
+  proved require if requested is some(standing) { standing < ranges.size }
+  proved require if status == :valid { not ranges[observation.range].clips(observation.raw) }
+
+  Observation { raw, at, range, .. } = observation
+  is_widening = requested is some(standing) and standing > range
+  match status {
+    :clipped => {
+      earlier = if is_widening and not is_early { requested } else { none }
+      if range_for_clip(ranges, range, raw, earlier, settings.fit(), settings.widening)
+          is some(wider) {
+        requested = wider
+        is_early = false
+        return
+      }
+    }
+    :valid => if not is_widening
+        and range_for_mark(ranges, range, raw, settings.fit()) is some(wider) {
+      requested = wider
+      is_early = true
+      return
+    }
+    :settling => {}
+  }
+
+  if not is_widening { requested = wait.narrowest(at, settings.hold) }
+}
+
 fn status_of(raw: Int, at: Duration, switch: Switch, range: Range) -> Status {
   if not switch.has_settled(range.settling, at) { return :settling }
   if range.clips(raw) { :clipped } else { :valid }
-}
-
-// Returns the range to go to after a clipped reading, or none if no wider one would help.
-fn wider_range(ranges: [Range], current: Size, raw: Int, settings: Settings) -> Size? {
-  require current < ranges.size
-
-  claim if result is some(wider) { is_preferred(ranges, wider, current, raw, settings) }
-  claim if result is none {
-    every index in 0..ranges.size { not helps(ranges, index, current, raw, settings) }
-  }
-
-  wider = ranges[current + 1..]
-  Settings { widening, is_never_negative, .. } = settings
-  found = match widening {
-    :next => wider.find_where(range => range.relieves(ranges[current], raw, is_never_negative))
-    :widest =>
-      wider.find_last_where(range => range.relieves(ranges[current], raw, is_never_negative))
-  }
-
-  current + 1 + try found
-}
-
-// Returns the range to go to after a valid reading, or none if it's at no mark that counts.
-fn early_range(ranges: [Range], current: Size, raw: Int, settings: Settings) -> Size? {
-  require current < ranges.size, not ranges[current].clips(raw)
-
-  claim if result is some(wider) { is_nearest_early(ranges, wider, current, raw, settings) }
-  claim if result is none {
-    every index in 0..ranges.size { not helps_early(ranges, index, current, raw, settings) }
-  }
-
-  limit = try ranges[current].limit_neared_by(raw, try settings.widen_at)
-  wider_range(ranges, current, limit, Settings { ..settings, widening: :next })
-}
-
-// Refuses a list that can't be used with these settings.
-fn check_usable(ranges: [Range], settings: Settings) fails BadRanges {
-  check_ranges(ranges, settings.fit())
-  check_darkness(ranges, settings)
-  check_rest(ranges, settings.fit(), (range, raw) => next_range(ranges, range, raw, settings))
-}
-
-// Refuses a list unless darkness leads from every range to the finest that reaches down to zero. A
-// range that doesn't reach that far could otherwise hold it up, or keep sending it back.
-fn check_darkness(ranges: [Range], settings: Settings) fails BadRanges {
-  finest = ranges.find_where(range => range.covers_bottom(settings.is_never_negative)) else return
-  next = List.filled_by(
-    ranges.size,
-    index => next_range(ranges, index, dark_reading(ranges[index]), settings),
-  )
-  for start in 0..ranges.size {
-    var range = start
-    for _ in 0..ranges.size {
-      if range != finest { range = next[range] }
-    }
-
-    if range != finest { fail :missed_in_the_dark(finest) }
-  }
-}
-
-fn dark_reading(range: Range) -> Int {
-  (range.zero + 0.5).floor().to_int_clamped(Int.min_value(), Int.max_value())
-}
-
-// Returns the range that a steady reading leads to, which is the current one if nothing is
-// requested.
-fn next_range(ranges: [Range], current: Size, raw: Int, settings: Settings) -> Size {
-  require current < ranges.size
-
-  claim result < ranges.size
-
-  wider = if ranges[current].clips(raw) {
-    wider_range(ranges, current, raw, settings)
-  } else {
-    early_range(ranges, current, raw, settings)
-  }
-
-  wider else finest_with_room(ranges, raw, current, settings.fit()) else current
 }
 
 // Nothing that a selector has learned is lost or changed by saving it and resuming.
@@ -568,69 +511,6 @@ spec fn Selector.widening_to(self) -> Size? {
   } else {
     none
   }
-}
-
-// Whether a reading at a range's bottom can only be noise.
-spec fn is_dark_at_bottom(range: Range, settings: Settings) -> Bool {
-  settings.is_never_negative and F64(range.low_limit) <= range.zero
-}
-
-// Whether a range is wider than the one that clipped, at the end where it clipped.
-spec fn helps(ranges: [Range], index: Int, current: Int, raw: Int, settings: Settings) -> Bool {
-  0 <= current < index < ranges.size
-    and (raw >= ranges[current].high_limit
-      or (ranges[index].reaches_below(ranges[current])
-        and not is_dark_at_bottom(ranges[current], settings)))
-}
-
-spec fn is_preferred(
-  ranges: [Range],
-  index: Int,
-  current: Int,
-  raw: Int,
-  settings: Settings,
-) -> Bool {
-  helps(ranges, index, current, raw, settings) and every other in 0..ranges.size {
-    if helps(ranges, other, current, raw, settings) {
-      if settings.widening == :next { index <= other } else { index >= other }
-    }
-  }
-}
-
-spec fn is_at_top_mark(range: Range, raw: Int, settings: Settings) -> Bool {
-  settings.widen_at is some(share)
-    and F64(raw) >= range.zero + share * (F64(range.high_limit) - range.zero) - mark_slack
-}
-
-spec fn is_at_bottom_mark(range: Range, raw: Int, settings: Settings) -> Bool {
-  settings.widen_at is some(share)
-    and F64(raw) <= range.zero + share * (F64(range.low_limit) - range.zero) + mark_slack
-}
-
-// Whether a range would help with a clip at the end whose mark a reading has reached.
-spec fn helps_early(
-  ranges: [Range],
-  index: Int,
-  current: Int,
-  raw: Int,
-  settings: Settings,
-) -> Bool {
-  0 <= current < index < ranges.size
-    and (is_at_top_mark(ranges[current], raw, settings)
-      or (is_at_bottom_mark(ranges[current], raw, settings)
-        and ranges[index].reaches_below(ranges[current])
-        and not is_dark_at_bottom(ranges[current], settings)))
-}
-
-spec fn is_nearest_early(
-  ranges: [Range],
-  index: Int,
-  current: Int,
-  raw: Int,
-  settings: Settings,
-) -> Bool {
-  helps_early(ranges, index, current, raw, settings)
-    and every other in 0..index { not helps_early(ranges, other, current, raw, settings) }
 }
 
 spec fn status_by_rule(range: Range, raw: Int, micros_since_switch: Int) -> Status {

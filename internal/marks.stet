@@ -6,7 +6,7 @@ part of ranges
 pub type Share = F64 where 0.0 < it < 1.0
 
 // A reading that's this many counts short of a mark is on it. Floats make 0.55 of 100 more than 55.
-pub const mark_slack = 0.000_001
+const mark_slack = 0.000_001
 
 fn Range.mark(self, limit: Count, share: Share) -> Position {
   claim if F64(limit).abs() <= 5e9 and @zero.abs() <= 5e9 { result.abs() <= 5.1e9 }
@@ -15,7 +15,7 @@ fn Range.mark(self, limit: Count, share: Share) -> Position {
 }
 
 // Returns the limit whose mark a reading is at or beyond.
-pub fn Range.limit_neared_by(self, raw: Int, share: Share) -> Count? {
+fn Range.limit_neared_by(self, raw: Int, share: Share) -> Count? {
   if F64(raw) >= @mark(@high_limit, share) - mark_slack { return @high_limit }
   if F64(raw) <= @mark(@low_limit, share) + mark_slack { return @low_limit }
   none
@@ -56,7 +56,7 @@ fn Range.stays_under_mark(self, raw: Count, taken_on: Range, fit: FitSettings) -
 }
 
 // Whether a reading is at or beyond a bottom mark that counts.
-fn is_at_bottom_mark(ranges: [Range], index: Size, raw: Int, fit: FitSettings) -> Bool {
+fn is_sent_wider_at_bottom(ranges: [Range], index: Size, raw: Int, fit: FitSettings) -> Bool {
   require index < ranges.size
 
   share = fit.widen_at else return false

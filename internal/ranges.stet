@@ -1,6 +1,6 @@
 // Describes the hardware's ranges, and says what a raw reading means on one of them.
 
-part marks, rest, room
+part marks, refusing, room, widening
 
 // Up to this size, a float's rounding is far smaller than one count.
 const max_count = 1 << 48
@@ -45,48 +45,8 @@ pub data FitSettings {
   widen_at: Share? = none,
 }
 
-// Why a list of ranges was refused. A number is a range's position in the list.
-pub type BadRanges =
-  | empty
-  | no_room_between_limits(Size)
-  | not_wider_than_previous(Size)
-  | never_selected(Size)
-  | missed_in_the_dark(Size)
-  | never_at_rest(Size)
-
-pub BadRanges is Shown {
-  fn text(self) -> Text {
-    match self {
-      :empty => "there has to be at least one range"
-      :no_room_between_limits(index) => "range {index} has no readings between its limits"
-      :not_wider_than_previous(index) =>
-        "range {index} needs a larger scale and a higher top than the range before it"
-      :never_selected(index) =>
-        "no reading on range {index + 1} is sure to fit range {index}: check their tolerances"
-      :missed_in_the_dark(index) =>
-        "darkness could stay off range {index}, which is the finest that reaches down to zero"
-      :never_at_rest(index) =>
-        "a steady signal could keep being sent to range {index}, and clipping at its bottom"
-    }
-  }
-}
-
-// Refuses a list unless it has usable ranges, in order from the narrowest to the widest.
-pub fn check_ranges(ranges: [Range], fit: FitSettings) fails BadRanges {
-  if ranges.is_empty() { fail :empty }
-  for index, range in ranges {
-    if range.high_limit - range.low_limit < 2 { fail :no_room_between_limits(index) }
-    if index == 0 { continue }
-    previous = ranges[index - 1]
-    if not range.is_wider_than(previous) { fail :not_wider_than_previous(index) }
-
-    // Otherwise the selector would stay on the wider range forever, with no sign of why.
-    if not is_reachable(ranges, index - 1, fit) { fail :never_selected(index - 1) }
-  }
-}
-
 // Returns the finest range that has room for a reading on a wider one.
-pub fn finest_with_room(ranges: [Range], raw: Int, taken_on: Size, fit: FitSettings) -> Size? {
+fn finest_with_room(ranges: [Range], raw: Int, taken_on: Size, fit: FitSettings) -> Size? {
   require taken_on < ranges.size
 
   for target in 0..taken_on {
@@ -145,13 +105,13 @@ fn lowered(signal: F64, by: Fraction) -> F64 {
 fn Range.is_one_sided(self) -> Bool { F64(@low_limit) >= @zero - @zero_tolerance - 1.0 }
 
 // Whether the signal is never too low for this range, so that only noise reaches its bottom.
-pub fn Range.covers_bottom(self, is_never_negative: Bool) -> Bool {
+fn Range.covers_bottom(self, is_never_negative: Bool) -> Bool {
   is_never_negative and F64(@low_limit) <= @zero
 }
 
 // Whether this range can measure signals that are too low for the other. The ranges of a one-sided
 // sensor all end near zero, and there a difference that's within the tolerances doesn't count.
-pub fn Range.reaches_below(self, other: Range) -> Bool {
+fn Range.reaches_below(self, other: Range) -> Bool {
   spec is_lower =
     (F64(@low_limit) - @zero) * @scale < (F64(other.low_limit) - other.zero) * other.scale
 
@@ -170,11 +130,6 @@ pub fn Range.reaches_below(self, other: Range) -> Bool {
 // Whether this range is one-sided, and can't tell a narrower one's bottom from its own.
 fn Range.shares_bottom_with(self, narrower: Range) -> Bool {
   @is_one_sided() and not @reaches_below(narrower)
-}
-
-// Whether moving from the other range to this wider one could end the clipping of a reading.
-pub fn Range.relieves(self, other: Range, raw: Int, is_never_negative: Bool) -> Bool {
-  raw >= other.high_limit or (not other.covers_bottom(is_never_negative) and @reaches_below(other))
 }
 
 // Whether the signal behind a reading on another range is sure to fit in this one, even if it grows
@@ -227,46 +182,4 @@ fn Range.stays_over(
   headroom: Fraction,
 ) -> Bool {
   lowered(taken_on.least_signal(F64(raw)), headroom) > @greatest_signal(bottom)
-}
-
-// Whether a range has room for any reading on the next wider one. The highest reading that's under
-// its top is the furthest from its bottom, so only that one has to be tried.
-fn is_reachable(ranges: [Range], target: Size, fit: FitSettings) -> Bool {
-  require target + 1 < ranges.size
-
-  (narrow, wider) = (ranges[target], ranges[target + 1])
-  raw = highest_under_top(narrow, wider, fit)
-
-  // If only noise under the wider range's zero fits, a faint signal would stay on that range.
-  if narrow.covers_bottom(fit.is_never_negative) and F64(raw) + 0.5 <= wider.zero { return false }
-
-  // A reading that's at the wider range's own mark leads away from this one.
-  has_room(ranges, target, raw, target + 1, fit)
-    and not is_at_bottom_mark(ranges, target + 1, raw, fit)
-}
-
-// Returns the highest reading on the wider range that's sure to be under the narrow one's top and
-// its mark, or the low limit if there's none.
-fn highest_under_top(narrow: Range, wider: Range, fit: FitSettings) -> Count {
-  last_of(wider.low_limit, wider.high_limit, raw => {
-    narrow.has_room_above(raw, wider, fit.headroom) and narrow.stays_under_mark(raw, wider, fit)
-  })
-}
-
-// Returns the last reading between two others that passes a test, or `from` if none does. Those
-// that pass have to come first.
-fn last_of(from: Count, to: Count, passes: fn(Count) -> Bool) -> Count {
-  var low = from, high = to
-  while high - low > 1 {
-    decreases high - low
-
-    middle = low + (high - low) / 2
-    if passes(middle) { low = middle } else { high = middle }
-  }
-
-  low
-}
-
-fn Range.is_wider_than(self, other: Range) -> Bool {
-  @scale > other.scale and @nominal_value(@high_limit) > other.nominal_value(other.high_limit)
 }
