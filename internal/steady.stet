@@ -1,7 +1,7 @@
 // Watches for a steady run of valid readings on each side of a switch, and works out what the two
 // ranges read for the same signal. If the signal is smooth, a straight run will do too.
 
-part straight
+part line, straight
 
 import ./estimate { outlier_limit }
 import ./narrowing { Observation }
@@ -179,25 +179,34 @@ fn compare(
   if is_smooth
       and (is_steady(before, old_range) or is_straight(before, old_range))
       and (is_steady(after, new_range) or is_straight(after, new_range))
-      and Line.through(before) is some(old_line)
-      and Line.through(after) is some(new_line) {
+      and Line.to_follow(before) is some(old_line)
+      and Line.to_follow(after) is some(new_line) {
     return compare_lines(old_line, new_line, old_range, new_range, is_noisy)
   }
 
   if not is_steady(before, old_range) or not is_steady(after, new_range) { return none }
+  compare_steady(try Line.through(before), try Line.through(after), old_range, new_range, is_noisy)
+}
 
-  // A slow drift passes for steady, and it's usually what caused the switch. Left in, it would bias
-  // every comparison the same way, so one slope is fitted to both runs and taken out.
+// A slow drift passes for steady, and it's usually what caused the switch. Left in, it would bias
+// every comparison the same way, so one slope is fitted to both runs and taken out.
+fn compare_steady(
+  before: Line,
+  after: Line,
+  old_range: Range,
+  new_range: Range,
+  is_noisy: Bool,
+) -> Comparison {
   old_run = summarize(before, old_range)
   new_run = summarize(after, new_range)
   slope_weight = old_run.slope_weight + new_run.slope_weight
   slope = (old_run.weighted_slope + new_run.weighted_slope) / slope_weight
   slope_variance = (old_run.weighted_variance + new_run.weighted_variance) / slope_weight.powi(2)
-  gap = (after[0].at - before[0].at).float_seconds() + new_run.mean_seconds - old_run.mean_seconds
+  gap = before.seconds_to(after)
 
   // The wider range's level is the one that's adjusted. The finer one's says what the signal was,
   // so it's kept clear of the slope's noise.
-  is_narrowing = before[0].range > after[0].range
+  is_narrowing = before.range > after.range
   (old_shift, new_shift) = if is_narrowing {
     (slope * gap / old_range.scale, 0.0)
   } else {
@@ -208,11 +217,11 @@ fn compare(
   drift_variance = gap * gap * slope_variance
   is_drift_doubtful = is_noisy
     and drift_variance > mean_variance
-    and slope.abs() <= drift_limit(before.size) * slope_variance.sqrt()
+    and slope.abs() <= drift_limit(before.points.size) * slope_variance.sqrt()
 
   Comparison {
-    before: Level { range: before[0].range, raw: old_run.mean_raw + old_shift },
-    after: Level { range: after[0].range, raw: new_run.mean_raw + new_shift },
+    before: Level { range: before.range, raw: before.mean_raw + old_shift },
+    after: Level { range: after.range, raw: after.mean_raw + new_shift },
     variance: mean_variance + drift_variance,
     is_noisy,
     scatter: if is_narrowing { old_run.scatter } else { new_run.scatter },
@@ -250,10 +259,8 @@ fn is_steady(run: [Observation], range: Range) -> Bool {
 
 fn varies(run: [Observation]) -> Bool { run.any(observation => observation.raw != run[0].raw) }
 
-// A least-squares line through a run. Its time counts from the run's first reading.
+// How well a steady run shows its level and its slope.
 data Summary {
-  mean_raw: F64,
-  mean_seconds: F64,
   // The variance of the readings, in counts, and that of their mean, in common units.
   scatter: F64,
   mean_variance: F64,
@@ -266,32 +273,16 @@ data Summary {
   rounding_slope: F64,
 }
 
-// The variance, in counts, that comes from rounding to a whole number.
-const rounding_variance = 1.0 / 12.0
-
-fn summarize(run: [Observation], range: Range) -> Summary {
-  require run.size >= 2
-
-  origin = run[0].at
-  size = F64(run.size)
-  mean_raw = run.sum(observation => F64(observation.raw)) / size
-  mean_seconds = run.sum(observation => (observation.at - origin).float_seconds()) / size
-
-  var time_sizes = 0.0, time_squares = 0.0, count_squares = 0.0, products = 0.0
-  for observation in run {
-    time = (observation.at - origin).float_seconds() - mean_seconds
-    counts = F64(observation.raw) - mean_raw
-    time_sizes += time.abs()
-    time_squares += time * time
-    count_squares += counts * counts
-    products += time * counts
-  }
-
+fn summarize(line: Line, range: Range) -> Summary {
+  Line { points, time_squares, products, .. } = line
+  size = F64(points.size)
+  time_sizes = points.sum(point => point.seconds.abs())
+  count_squares = points.sum(point => point.counts * point.counts)
   scatter = count_squares / (size - 1.0)
 
   // Noise is measured from the line, or a comparison would count for less the more drift it found.
   // Any two readings are on a line, so there the drift can't be told from noise.
-  noise = if run.size > 2 {
+  noise = if points.size > 2 {
     max(count_squares - products * products / time_squares, 0.0) / (size - 2.0)
   } else {
     scatter
@@ -301,8 +292,6 @@ fn summarize(run: [Observation], range: Range) -> Summary {
   // wide range is at its quietest when it has missed the drift altogether.
   slope_weight = time_squares / (range.scale * range.scale)
   Summary {
-    mean_raw,
-    mean_seconds,
     scatter,
     // A quiet signal is rounded the same way every time, so averaging doesn't reduce that error.
     mean_variance: (noise / size + rounding_variance) * range.scale * range.scale,

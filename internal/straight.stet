@@ -5,56 +5,15 @@
 
 part of steady
 
-// A reading, measured from the mean time and the mean reading of its run.
-data Point { seconds: F64, counts: F64 }
-
-// The least-squares line through a run. Its slope is in counts for each second.
-data Line {
-  range: Size,
-  start: Duration,
-  mean_seconds: F64,
-  mean_raw: F64,
-  points: List<Point>,
-  time_squares: F64,
-  slope: F64,
-}
-
-// Returns none if no time passed during the run.
-fn Line.through(run: [Observation]) -> Line? {
-  first = try run.first()
-  size = F64(run.size)
-
-  // Counting from the first reading keeps floats from losing the small differences of large ones.
-  offsets = run.map(observation => Point {
-    seconds: (observation.at - first.at).float_seconds(),
-    counts: F64(observation.raw) - F64(first.raw),
-  })
-
-  mean_seconds = offsets.sum(point => point.seconds) / size
-  mean_counts = offsets.sum(point => point.counts) / size
-  points = offsets.map(point => Point {
-    seconds: point.seconds - mean_seconds,
-    counts: point.counts - mean_counts,
-  })
-
-  time_squares = points.sum(point => point.seconds * point.seconds)
-  if time_squares == 0.0 { return none }
-  Line {
-    range: first.range,
-    start: first.at,
-    mean_seconds,
-    mean_raw: F64(first.raw) + mean_counts,
-    slope: points.sum(point => point.seconds * point.counts) / time_squares,
-    points,
-    time_squares,
-  }
-}
+// A line that's followed magnifies the small differences of large readings. Counting from the first
+// one keeps floats from losing them.
+fn Line.to_follow(run: [Observation]) -> Line? { Line.through(run, origin: try run.first()?.raw) }
 
 fn Line.difference(self, point: Point) -> F64 { point.counts - @slope * point.seconds }
 
 // Whether a run's differences from its line span no more than its range's noise.
 fn is_straight(run: [Observation], range: Range) -> Bool {
-  line = Line.through(run) else return false
+  line = Line.to_follow(run) else return false
   var lowest = 0.0, highest = 0.0, furthest = 0.0
   for point in line.points {
     lowest = min(lowest, line.difference(point))
@@ -135,7 +94,7 @@ fn compare_lines(
   is_narrowing = before.range > after.range
   (finer, fine) = if is_narrowing { (after, new_range) } else { (before, old_range) }
   (wider, wide) = if is_narrowing { (before, old_range) } else { (after, new_range) }
-  gap = (wider.start - finer.start).float_seconds() + wider.mean_seconds - finer.mean_seconds
+  gap = finer.seconds_to(wider)
   (on_finer, on_wider) = (finer.project(gap / 2.0, fine), wider.project(-gap / 2.0, wide))
 
   movement = (on_finer.level.raw - finer.mean_raw) * fine.scale
