@@ -8,7 +8,7 @@ pub module
 
 must only panic explicitly
 
-import ./internal/bias { is_biased, is_too_bent }
+import ./internal/bias { is_biased }
 import ./internal/fit_history { FitHistory }
 import ./internal/learning { Learner }
 import ./internal/narrowing {
@@ -418,7 +418,7 @@ pub fn Selector.read(edit self, raw: Int, at: Duration) -> Reading fails Refusal
       if @watcher.add(observation, @ranges) is some(comparison)
           and not @fit_history.of_earlier_run(@settings.steady_readings)
             .any(earlier => is_biased(comparison, @learner.calibrations, @ranges, earlier))
-          and not is_too_bent(comparison, @learner, @ranges)
+          and not @learner.is_too_bent(comparison, @ranges)
           and @repeats.admit(comparison, @learner, @ranges) {
         @learner.learn(comparison, @ranges)
       }

@@ -1,15 +1,14 @@
-// Finds the comparisons that are biased, by a bend or by noise that decided a switch.
+// Finds the comparisons that are biased by noise that decided a switch.
 //
 // Near the edge of fitting a range, a noisy signal goes there when its readings happen to be low,
 // and to the next wider one when they happen to be high. Those errors never average away, and they
 // look just like a mismatch between the two. Likewise, a signal that creeps up to a mark leaves its
-// range on a reading that happens to be high. And a signal that repeats bends the same way each
-// time.
+// range on a reading that happens to be high.
 
+import ./comparison { Comparison }
 import ./estimate { outlier_limit }
-import ./learning { Calibration, Learner }
+import ./learning { Calibration }
 import ./ranges { FitSettings, Range, has_room, is_near_mark }
-import ./steady { Comparison }
 
 // A difference that's too large to be noise is always worth learning, so it doesn't count.
 pub fn is_biased(
@@ -27,15 +26,15 @@ pub fn is_biased(
     step = calibrations[after.range].value(after.raw) - calibrations[before.range].value(before.raw)
 
     // A signal that's this slow at a mark may also be turning round there.
-    return is_near_mark(ranges, before.range, before.raw - comparison.travel, fit)
+    return is_near_mark(ranges, before.range, comparison.first_raw(), fit)
       and step.abs()
-        <= most_from_noise(comparison, ranges[after.range]) + 2.0 * comparison.ignored_bend
+        <= most_from_noise(comparison, ranges[after.range]) + comparison.most_from_turning()
   }
 
   // The level is taken from the finer range, or this test would pick readings by their noise too.
   wide = ranges[before.range]
   level = calibrations[before.range].raw(calibrations[after.range].value(after.raw))
-  if (before.raw - level).abs() > wide.noise / 2.0 * (1.0 + comparison.leverage / wide.scale) {
+  if (before.raw - level).abs() > wide.noise / 2.0 * (1.0 + comparison.leverage() / wide.scale) {
     return false
   }
 
@@ -46,27 +45,6 @@ pub fn is_biased(
   }
 
   false
-}
-
-// Whether the signal may have bent by more than its noise, and the step may only be what's left of
-// that.
-pub fn is_too_bent(comparison: Comparison, learner: Learner, ranges: [Range]) -> Bool {
-  require comparison.before.range < ranges.size, comparison.after.range < ranges.size
-  require learner.calibrations.size == ranges.size
-
-  step = learner.step(comparison)
-  if not comparison.could_explain(step, ranges) { return false }
-  if comparison.is_ignored_bend_clear { return true }
-
-  // The bend is judged by the step that the finer range's line leaves. The wider one's slope has
-  // most of the noise, so going by that would keep just the comparisons where it's out one way. The
-  // step itself counts too, since after a late corner it's the allowance that's wrong.
-  deviation = comparison.variance.sqrt()
-  if max(step.abs(), (step - comparison.bend).abs()) > outlier_limit * deviation { return true }
-
-  // Any fast ramp could hide a bend. If it bears out the description it moves nothing, so it's
-  // kept.
-  comparison.hidden_bend > 2.0 * deviation and not learner.bears_out_description(comparison, ranges)
 }
 
 // The largest step that noise could make, in common units. Any that got past this would be the most

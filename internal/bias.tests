@@ -1,6 +1,6 @@
 import ../tests/fixtures { ranges_of }
+import ./comparison { Level }
 import ./learning { Learner }
-import ./steady { Level }
 
 // From the widest range, readings of up to 25 fit the first, 283 the second and 2,858 the third.
 fn four_ranges() -> List<Range> { ranges_of([1.0, 10.0, 100.0, 1000.0], 0s) }

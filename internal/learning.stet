@@ -4,10 +4,10 @@
 // tolerances. So a comparison moves whatever is least certain, a tolerance of 0 never moves, and a
 // range takes along the others that have already been matched to it.
 
+import ./comparison { Cause, Comparison, Level }
 import ./estimate { Change, Estimate, outlier_limit }
 import ./matches { Matches, Step }
-import ./ranges { Range, Scale }
-import ./steady { Comparison, Level }
+import ./ranges { Range }
 import ./strays { Sides, Strays }
 
 // The best estimate of a range's scale and zero, and how many comparisons have gone into it.
@@ -140,11 +140,10 @@ fn Learner.measure(edit self, step: Step, is_confirmed: Bool, held: [Step], rang
   Comparison { before, after, variance, .. } = comparison
   known_signal = @signal_near(signal, variance)
   weights = @weights(comparison, known_signal else signal, ranges)
-  is_borne_out = @bears_out_description(comparison, ranges)
+  is_borne_out =
+    @has_both_as_described(comparison, ranges) and @cause_of(comparison, ranges) != :mismatch
   surprise = if is_borne_out { 0.0 } else { @value(before) - @value(after) }
-
-  // Where a hidden bend could have made up for a mismatch, it's weak evidence that there's none.
-  doubt = if is_borne_out { variance + comparison.hidden_bend.powi(2) } else { variance }
+  doubt = if is_borne_out { comparison.variance_of_agreement() } else { variance }
 
   (group, joining) = (@groups[before.range], @groups[after.range])
   groups = @groups.map(other => if other == joining { group } else { other })
@@ -300,31 +299,34 @@ fn Learner.recalibrate(edit self, group: Size, ranges: [Range]) {
   }
 }
 
-// Whether both ranges are still as described, and differ by no more than rounding or a bend could
-// make them. Those can be the same every time, so they would otherwise add up to a mismatch. Nor
-// is it one if they only differ by the noise in a drift.
-pub fn Learner.bears_out_description(self, comparison: Comparison, ranges: [Range]) -> Bool {
+fn Learner.cause_of(self, comparison: Comparison, ranges: [Range]) -> Cause {
   require comparison.before.range < ranges.size, comparison.after.range < ranges.size
   require @calibrations.size == ranges.size
 
-  Comparison { before, after, .. } = comparison
-  for index in [before.range, after.range] {
+  comparison.cause_of(@value(comparison.before) - @value(comparison.after), ranges)
+}
+
+// Any fast ramp could hide a bend. That moves nothing on ranges that are as described, so it's
+// kept.
+pub fn Learner.is_too_bent(self, comparison: Comparison, ranges: [Range]) -> Bool {
+  require comparison.before.range < ranges.size, comparison.after.range < ranges.size
+  require @calibrations.size == ranges.size
+
+  cause = @cause_of(comparison, ranges)
+  cause == :clear_bend or (cause == :hidden_bend and not @has_both_as_described(comparison, ranges))
+}
+
+// Whether a comparison's two ranges are still exactly as described.
+fn Learner.has_both_as_described(self, comparison: Comparison, ranges: [Range]) -> Bool {
+  require comparison.before.range < ranges.size, comparison.after.range < ranges.size
+  require @calibrations.size == ranges.size
+
+  for index in [comparison.before.range, comparison.after.range] {
     (learned, range) = (@calibrations[index], ranges[index])
     if learned.scale != range.scale or learned.zero != range.zero { return false }
   }
 
-  difference = described_value(before, ranges) - described_value(after, ranges)
-  (first, second) = (ranges[before.range].scale, ranges[after.range].scale)
-  could_be_rounding(difference, first, second)
-    or comparison.could_explain(difference, ranges)
-    or comparison.could_be_still(difference, ranges)
-}
-
-// Levels are means of whole numbers, so a tie does happen, and floats mustn't decide it.
-fn could_be_rounding(difference: F64, first: Scale, second: Scale) -> Bool {
-  claim if difference.abs() <= 0.5 * first + 0.5 * second { result }
-
-  difference.abs() <= 0.5001 * (first + second)
+  true
 }
 
 // Signals that are within this many of a comparison's standard deviations count as the same one.

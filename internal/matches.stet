@@ -5,8 +5,8 @@
 // level. The filter would take that for a mismatch, and a count in 20 is 5% of the scale.
 
 import bytes { Bytes }
+import ./comparison { Comparison }
 import ./estimate { outlier_limit }
-import ./steady { Comparison }
 
 // A signal is small beside one that's ten times as large. This leaves room for errors in both.
 const small_share = 1.0 / 9.0
@@ -48,7 +48,7 @@ pub type Matches {
 }
   claim every _, found in @largest { found.step.comparison.is_among(@range_count) }
 
-pub Matches is Bytes
+pub Matches is Bytes { is_saved = true }
 
 pub fn Matches.new(range_count: Size) -> Matches { Matches { range_count } }
 
@@ -162,16 +162,10 @@ fn Matches.counts_between(self, pair: (Size, Size)) -> F64? {
 
 // The size of the signal, in counts of the wider range. One that's in doubt by many counts is worth
 // only as much as a smaller one.
-pub fn Step.counts(self) -> F64 {
-  // Lines magnify their noise, and a small signal's run may happen to look far quieter than a large
-  // one's. So they go by their leverage, a third of which is about 0.7 counts of noise's worth.
-  Comparison { variance, leverage, .. } = @comparison
-  deviation = if leverage > 0.0 { leverage / 3.0 } else { variance.sqrt() }
-  @signal.abs() / max(@wide_count, deviation / 3.0)
-}
+pub fn Step.counts(self) -> F64 { @signal.abs() / max(@wide_count, @comparison.doubt() / 3.0) }
 
 fn Step.nonlinearity(self) -> F64 {
-  level_error * (@fine_count + @wide_count + @comparison.leverage)
+  level_error * (@fine_count + @wide_count + @comparison.leverage())
 }
 
 // Whether it's within a limit, apart from so many standard deviations of noise.

@@ -5,10 +5,10 @@
 // of it that it took a better comparison for a stray one.
 
 import bytes { Bytes }
+import ./comparison { Comparison, Level }
 import ./estimate { outlier_limit }
 import ./learning { Learner }
 import ./ranges { Range }
-import ./steady { Comparison, Level }
 
 // If the signal goes round more levels than this, their rounding errors nearly cancel out.
 const max_visits = 64
@@ -62,7 +62,7 @@ pub fn Repeats.admit(edit self, comparison: Comparison, learner: Learner, ranges
   visit.mean_scatter += (comparison.scatter - visit.mean_scatter) / visit.runs
 
   // A large change shows at once, and a small one once it has added up to more than noise could.
-  rounding = 0.5 * fine_count + 0.5 * wide_count + 0.5 * comparison.leverage
+  rounding = 0.5 * fine_count + 0.5 * wide_count + 0.5 * comparison.leverage()
   total = visit.unexplained + learner.step(comparison)
   excess = total - min(max(total, -rounding), rounding)
 

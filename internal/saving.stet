@@ -24,7 +24,9 @@ data Description { scale: F64, zero: F64, scale_tolerance: F64, zero_tolerance: 
 
 pub data Learned { knowledge: Knowledge, repeats: Repeats }
 
-data Contents is Bytes { ranges: List<Description>, learned: Learned }
+data Contents { ranges: List<Description>, learned: Learned }
+
+Contents is Bytes { is_saved = true }
 
 // Without the checksum, a damaged float would read back as a wrong calibration.
 data Envelope is Bytes { contents: List<u8>, checksum: u32 }

@@ -3,78 +3,13 @@
 
 part line, straight
 
+import ./comparison { Comparison, Level, Lines, SteadyRuns }
 import ./estimate { outlier_limit }
 import ./narrowing { Observation }
 import ./ranges { Range }
 
 // It takes two readings to tell whether a signal is moving.
 pub type RunLength = Int where it >= 2
-
-// A range's reading of a signal, in counts. It's an average, so it needn't be whole.
-pub data Level { range: Size, raw: F64 }
-
-// What two ranges read for the same signal.
-pub data Comparison {
-  before: Level,
-  after: Level,
-  // The variance of the difference between their values, in common units.
-  variance: F64,
-  // It's noisy unless each range gave the same reading throughout.
-  is_noisy: Bool = false,
-  // The variance of the wider range's readings, in counts.
-  scatter: F64 = 0.0,
-  // How much an even bend would add to a difference between steady levels, which don't allow for
-  // one, and whether that bend is more than rounding or noise.
-  ignored_bend: F64 = 0.0,
-  is_ignored_bend_clear: Bool = false,
-  // How much taking out a drift raised the first level's value above the second's, if that drift
-  // may only be noise which a long gap has magnified.
-  doubtful_drift: F64? = none,
-  // The rest are 0 unless the levels are where two lines lead. This is how many counts the first
-  // line moved from the mean of its run.
-  travel: F64 = 0.0,
-  // How much allowing for a bend raised the wider range's value above the finer one's.
-  bend: F64 = 0.0,
-  // How much a bend that reverses between the runs could have added, without showing in the slopes.
-  hidden_bend: F64 = 0.0,
-  // If each reading may be a count out, steady levels may differ by a count of each range. Lines
-  // may differ by this much more. Like the bends, it's in common units.
-  leverage: F64 = 0.0,
-}
-
-pub fn Comparison.finer(self) -> Level {
-  if @before.range < @after.range { @before } else { @after }
-}
-
-pub fn Comparison.wider(self) -> Level {
-  if @before.range < @after.range { @after } else { @before }
-}
-
-// The two ranges, with the finer first.
-pub fn Comparison.pair(self) -> (Size, Size) { (@finer().range, @wider().range) }
-
-// Whether a step could be only rounding, and a bend or an error in the allowance for one. A sharp
-// corner between the runs can make either of those twice the size of an even bend.
-pub fn Comparison.could_explain(self, step: F64, ranges: [Range]) -> Bool {
-  require @before.range < ranges.size, @after.range < ranges.size
-
-  rounding = 0.5 * (ranges[@before.range].scale + ranges[@after.range].scale + @leverage)
-  bend = if @is_ignored_bend_clear { @ignored_bend } else { @bend.abs() }
-  step.abs() <= rounding + 2.0 * bend + @hidden_bend
-}
-
-// Whether the signal may have stood still, on ranges that agree to within 1.5 counts of each. The
-// difference is how far the first level's value is above the second's.
-pub fn Comparison.could_be_still(self, difference: F64, ranges: [Range]) -> Bool {
-  require @before.range < ranges.size, @after.range < ranges.size
-
-  drift = @doubtful_drift else return false
-  (difference - drift).abs() <= 1.5 * (ranges[@before.range].scale + ranges[@after.range].scale)
-}
-
-pub spec fn Comparison.is_among(self, range_count: Int) -> Bool {
-  @before.range < range_count and @after.range < range_count
-}
 
 pub type Watcher {
   pub readonly run_length: RunLength,
@@ -225,9 +160,11 @@ fn compare_steady(
     variance: mean_variance + drift_variance,
     is_noisy,
     scatter: if is_narrowing { old_run.scatter } else { new_run.scatter },
-    ignored_bend: (change_in_slope(old_run, new_run) * gap / 2.0).abs(),
-    is_ignored_bend_clear: show_a_bend(old_run, new_run),
-    doubtful_drift: if is_drift_doubtful { slope * gap } else { none },
+    kind: :steady(SteadyRuns {
+      ignored_bend: (change_in_slope(old_run, new_run) * gap / 2.0).abs(),
+      is_bend_clear: show_a_bend(old_run, new_run),
+      doubtful_drift: if is_drift_doubtful { slope * gap } else { none },
+    }),
   }
 }
 

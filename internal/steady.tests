@@ -153,7 +153,7 @@ fn smoothly(first: Size, before: [Int], after: [Int]) -> Comparison? {
 test "straight runs are compared where their lines meet, each in its own counts" {
   found = smoothly(0, [100, 120, 140], [55, 58, 61]) else panic("expected one")
   expect found.before.raw.is_near(320.0, 1e-9) and found.after.raw.is_near(28.0, 1e-9)
-  expect found.travel.is_near(200.0, 1e-9) and found.scatter <= 1e-9
+  expect found.kind is :lines(lines) and lines.travel.is_near(200.0, 1e-9) and found.scatter <= 1e-9
 }
 
 test "a straight run's differences from its line may span exactly the noise" {

@@ -57,7 +57,7 @@ fn Line.hidden_bend(self, gap: F64) -> F64 {
 // Where a run leads, and how much the errors in its readings matter there.
 data Projection {
   level: Level,
-  // These are in common units, and mean what they do in a Comparison.
+  // These are in common units, and mean what they do in a Comparison and its Lines.
   variance: F64,
   leverage: F64,
 }
@@ -106,9 +106,11 @@ fn compare_lines(
     variance: first.variance + second.variance,
     is_noisy,
     scatter: wider.scatter(wide),
-    travel: first.level.raw - before.mean_raw,
-    bend: finer.slope * gap * fine.scale - movement,
-    hidden_bend: finer.hidden_bend(gap) * fine.scale,
-    leverage: first.leverage + second.leverage,
+    kind: :lines(Lines {
+      travel: first.level.raw - before.mean_raw,
+      allowed_bend: finer.slope * gap * fine.scale - movement,
+      hidden_bend: finer.hidden_bend(gap) * fine.scale,
+      leverage: first.leverage + second.leverage,
+    }),
   }
 }
