@@ -9,6 +9,7 @@ pub module
 must only panic explicitly
 
 import ./internal/bias { is_biased }
+import ./internal/calibration
 import ./internal/fit_history { FitHistory }
 import ./internal/learning { Learner }
 import ./internal/narrowing {
@@ -33,7 +34,7 @@ pub type Counts = hardware.Counts
 pub type Share = hardware.Share
 pub type Widening = hardware.Widening
 pub type RunLength = steady.RunLength
-pub type Calibration = learning.Calibration
+pub type Calibration = calibration.Calibration
 pub type BadRanges = hardware.BadRanges
 pub type BadSave = saving.BadSave
 pub type Refusal = timeline.Refusal

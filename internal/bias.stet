@@ -5,9 +5,9 @@
 // look just like a mismatch between the two. Likewise, a signal that creeps up to a mark leaves its
 // range on a reading that happens to be high.
 
+import ./calibration { Calibration }
 import ./comparison { Comparison }
 import ./estimate { outlier_limit }
-import ./learning { Calibration }
 import ./ranges { FitSettings, Range, has_room, is_near_mark }
 
 // A difference that's too large to be noise is always worth learning, so it doesn't count.

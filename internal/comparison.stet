@@ -9,6 +9,12 @@ import ./ranges { Range, Scale }
 // A range's reading of a signal, in counts. It's an average, so it needn't be whole.
 pub data Level { range: Size, raw: F64 }
 
+pub fn Level.described_value(self, ranges: [Range]) -> F64 {
+  require @range < ranges.size
+
+  ranges[@range].described_value(@raw)
+}
+
 pub data Comparison {
   before: Level,
   after: Level,

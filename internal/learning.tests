@@ -225,7 +225,7 @@ fn ranges_with(scales: [F64], choices: [(Extreme, Extreme)]) -> List<Range> {
 }
 
 fn Learner.expect_to_meet_in_between(self, linked: [Size], ranges: [Range]) {
-  scales = linked.map(i => (@gain(i, ranges) - 1.0, F64(ranges[i].scale_tolerance)))
+  scales = linked.map(i => (@calibrations[i].gain(ranges[i]) - 1.0, F64(ranges[i].scale_tolerance)))
   zeros = linked.map(
     i => (@calibrations[i].zero * ranges[i].scale, ranges[i].zero_tolerance * ranges[i].scale)
   )
@@ -369,7 +369,7 @@ test "a second stray is believed if it agrees, at any signal large enough to che
   learner.learn(narrowing(0, 1000.0), decades)
   changed = narrowing(0, each(30_000.0, 13_000.0, -25_000.0), change: 1.025)
   learner.learn(changed, decades)
-  expect learner.step(changed).abs() <= 30.0
+  expect learner.mismatch_at(changed).abs() <= 30.0
 }
 
 test "knowledge that no learner of these ranges could have is refused" {

@@ -74,7 +74,7 @@ pub inline fn has_room(
 pub fn Range.clips(self, raw: Int) -> Bool { raw <= @low_limit or raw >= @high_limit }
 
 // The value of a reading by the user's description, before any calibration.
-pub fn Range.nominal_value(self, raw: Int) -> F64 { (F64(raw) - @zero) * @scale }
+internal fn Range.described_value(self, raw: F64) -> F64 { (raw - @zero) * @scale }
 
 // The greatest signal that could give this reading, whichever way the hardware rounds.
 fn Range.greatest_signal(self, raw: Position) -> F64 {
@@ -121,10 +121,10 @@ fn Range.reaches_below(self, other: Range) -> Bool {
   bottom = if @is_one_sided() {
     @greatest_signal(F64(@low_limit))
   } else {
-    @nominal_value(@low_limit)
+    @described_value(F64(@low_limit))
   }
 
-  bottom < other.nominal_value(other.low_limit)
+  bottom < other.described_value(F64(other.low_limit))
 }
 
 // Whether this range is one-sided, and can't tell a narrower one's bottom from its own.
@@ -142,12 +142,13 @@ internal fn Range.has_room_for(self, raw: Int, taken_on: Range, fit: FitSettings
   // or is only noise there. `room_is_real` adds the headroom and the tolerances.
   claim if result { raw < taken_on.high_limit }
   claim if result {
-    taken_on.nominal_value(max(raw, taken_on.low_limit)) < @nominal_value(@high_limit)
+    taken_on.described_value(F64(max(raw, taken_on.low_limit))) < @described_value(F64(@high_limit))
   }
 
   claim if result and F64(taken_on.low_limit) < taken_on.zero - taken_on.zero_tolerance - 1.0 {
     is_only_top_judged
-      or (raw > taken_on.low_limit and taken_on.nominal_value(raw) > @nominal_value(@low_limit))
+      or (raw > taken_on.low_limit
+        and taken_on.described_value(F64(raw)) > @described_value(F64(@low_limit)))
   }
 
   // However faint a signal that's never negative, only the top can keep it off such a range.

@@ -12,7 +12,7 @@ test "a reading at or beyond a limit is clipped" {
 
 test "a value is measured from the range's zero" {
   range = Range { scale: 0.5, zero: 2048.0, low_limit: 0, high_limit: 4095, settling: 0s }
-  expect range.nominal_value(2058) == 5.0 and range.nominal_value(2038) == -5.0
+  expect range.described_value(2058.0) == 5.0 and range.described_value(2038.0) == -5.0
 }
 
 test "a narrower range has room only if the headroom and both ranges' tolerances fit" {

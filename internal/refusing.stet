@@ -51,7 +51,8 @@ fn check_ranges(ranges: [Range], fit: FitSettings) fails BadRanges {
 }
 
 fn Range.is_wider_than(self, other: Range) -> Bool {
-  @scale > other.scale and @nominal_value(@high_limit) > other.nominal_value(other.high_limit)
+  @scale > other.scale
+    and @described_value(F64(@high_limit)) > other.described_value(F64(other.high_limit))
 }
 
 // Whether a range has room for any reading on the next wider one. The highest reading that's under

@@ -63,7 +63,7 @@ pub fn Repeats.admit(edit self, comparison: Comparison, learner: Learner, ranges
 
   // A large change shows at once, and a small one once it has added up to more than noise could.
   rounding = 0.5 * fine_count + 0.5 * wide_count + 0.5 * comparison.leverage()
-  total = visit.unexplained + learner.step(comparison)
+  total = visit.unexplained + learner.mismatch_at(comparison)
   excess = total - min(max(total, -rounding), rounding)
 
   // The filter may be unsure if it ignored the earlier comparison, or has met a stray one since.

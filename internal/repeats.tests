@@ -53,7 +53,7 @@ test "a change at a quiet level is followed until rounding explains what's left"
   _ = pair.offer(at(25_000.0), 100)
   changed = at(25_000.0, error * each(1.0, -1.0))
   _ = pair.offer(changed, times)
-  expect pair.learner.step(changed).abs() <= 5.5
+  expect pair.learner.mismatch_at(changed).abs() <= 5.5
 }
 
 test "a level counts again if its first comparison was weak or was ignored" {

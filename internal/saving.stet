@@ -2,7 +2,7 @@
 
 import bytes { Bytes }
 import crc
-import ./learning { Knowledge }
+import ./knowledge { Knowledge }
 import ./ranges { Range }
 import ./repeats { Repeats }
 

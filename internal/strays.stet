@@ -2,8 +2,8 @@
 // later one shows whether the hardware really changed, or the signal only stepped during a switch.
 
 import bytes { Bytes }
+import ./calibration { Calibration }
 import ./estimate { outlier_limit }
-import ./learning { Calibration }
 import ./matches { Step }
 
 // Its step is worked out from its levels each time, since the calibrations may have moved.
