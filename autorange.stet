@@ -8,7 +8,6 @@ pub module
 
 must only panic explicitly
 
-import ./internal/bias { is_biased }
 import ./internal/calibration
 import ./internal/fit_history { FitHistory }
 import ./internal/learning { Learner }
@@ -19,8 +18,7 @@ import ./internal/ranges as hardware {
   FitSettings, check_usable, helps, helps_early, is_nearest_early, is_preferred, range_for_clip,
   range_for_mark,
 }
-import ./internal/repeats { Repeats }
-import ./internal/saving { Learned }
+import ./internal/saving
 import ./internal/steady { Watcher, ends_with_usable_runs }
 import ./internal/timeline { Switch, Timeline, is_in_force }
 
@@ -90,7 +88,6 @@ pub type Selector {
   wait: NarrowingWait,
   watcher: Watcher,
   fit_history: FitHistory,
-  repeats: Repeats,
   learner: Learner,
   // The range that the hardware should be switched to, or none if it should stay where it is. A
   // new selector asks for the widest, since it knows nothing about the hardware or the signal. A
@@ -104,9 +101,7 @@ pub type Selector {
   claim every method except [read, change_settings] { identical(@watcher, old @watcher) }
 
   // Only a reading can change a calibration, or anything else that has been learned.
-  claim every method except [read] {
-    identical(@repeats, old @repeats) and identical(@learner, old @learner)
-  }
+  claim every method except [read] { identical(@learner, old @learner) }
   claim @watcher.run_length == @settings.steady_readings
   claim @watcher.is_smooth == @settings.is_smooth
   claim @timeline.range_count == @ranges.size
@@ -163,7 +158,6 @@ pub fn Selector.new(take ranges: List<Range>, settings: Settings) -> Selector fa
     wait: NarrowingWait.new(ranges),
     watcher: Watcher.new(settings.steady_readings, settings.is_smooth),
     fit_history: FitHistory.new(settings.fit()),
-    repeats: Repeats.new(),
     learner: Learner.new(ranges),
     requested: ranges.size - 1,
     ranges,
@@ -173,9 +167,7 @@ pub fn Selector.new(take ranges: List<Range>, settings: Settings) -> Selector fa
 
 // Returns all that has been learned, as bytes to keep for `Selector.resume`. The settings,
 // switches, readings and waits aren't in them.
-pub fn Selector.save(self) -> List<u8> {
-  Learned { knowledge: @learner.knowledge(), repeats: @repeats }.encode(@ranges)
-}
+pub fn Selector.save(self) -> List<u8> { saving.encode(@learner.knowledge(), @ranges) }
 
 // Makes a new selector that goes on learning from what another saved. The ranges need the scales,
 // zeros and tolerances that the other was given, and not the ones that it learned.
@@ -193,9 +185,8 @@ pub fn Selector.resume(take ranges: List<Range>, settings: Settings, saved: [u8]
   }
 
   var selector = Selector.new(ranges, settings)
-  Learned { knowledge, repeats } = Learned.decode(saved, selector.ranges)
+  knowledge = saving.decode(saved, selector.ranges)
   selector.learner = Learner.resume(knowledge, selector.ranges) else fail BadSave.unreadable
-  selector.repeats = repeats
   selector
 }
 
@@ -377,7 +368,6 @@ pub fn Selector.read(edit self, raw: Int, at: Duration) -> Reading fails Refusal
   // a later comparison. A clipped one ends a steady run, and a settling one is passed over.
   claim if succeeds and result.status != :valid {
     identical(@learner, old @learner)
-      and identical(@repeats, old @repeats)
       and (@watcher.held() == old @watcher.held() or @watcher.held().is_empty())
   }
 
@@ -392,7 +382,7 @@ pub fn Selector.read(edit self, raw: Int, at: Duration) -> Reading fails Refusal
 
   // Learning: only a comparison changes a calibration. This reading then completes a steady run,
   // just after one on another range. If the signal is smooth, either may be a straight run instead.
-  claim if succeeds and not identical(@learner, old @learner) {
+  claim if succeeds and not @learner.differs_only_in_repeats(old @learner) {
     @learner.compared.last() is some(comparison)
       and identical(@learner.compared, old @learner.compared + [comparison])
       and ends_with_usable_runs(
@@ -416,12 +406,9 @@ pub fn Selector.read(edit self, raw: Int, at: Duration) -> Reading fails Refusal
   match status {
     :valid => {
       @fit_history.count_reading()
-      if @watcher.add(observation, @ranges) is some(comparison)
-          and not @fit_history.of_earlier_run(@settings.steady_readings)
-            .any(earlier => is_biased(comparison, @learner.calibrations, @ranges, earlier))
-          and not @learner.is_too_bent(comparison, @ranges)
-          and @repeats.admit(comparison, @learner, @ranges) {
-        @learner.learn(comparison, @ranges)
+      if @watcher.add(observation, @ranges) is some(comparison) {
+        fits = @fit_history.of_earlier_run(@settings.steady_readings)
+        _ = @learner.consider(comparison, fits, @ranges)
       }
     }
     :clipped => @watcher.interrupt()
@@ -485,13 +472,9 @@ pub proof fn resuming_loses_nothing(selector: Selector, settings: Settings) {
       and Selector.resume(selector.ranges, settings, saved) returns resumed {
     identical(resumed.calibrations(), selector.calibrations())
       and identical(resumed.learner.knowledge(), selector.learner.knowledge())
-      and identical(resumed.repeats, selector.repeats)
   }
 
-  saving.reads_back(
-    Learned { knowledge: selector.learner.knowledge(), repeats: selector.repeats },
-    selector.ranges,
-  )
+  saving.reads_back(selector.learner.knowledge(), selector.ranges)
 }
 
 // The claims above are written in terms of these definitions, which are never compiled.

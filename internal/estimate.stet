@@ -76,7 +76,7 @@ const set_doubt = 1e-11
 // Changes some sums, as far as the limits allow, and moves the related unknowns along. This is no
 // measurement, so only a copy becomes certain of them.
 pub fn Estimate.apply(edit self, changes: [Change]) {
-  require every change in changes { change.weights.size == @means.size }
+  proved require every change in changes { change.weights.size == @means.size }
 
   claim @means.size == old @means.size
 
@@ -96,7 +96,8 @@ pub fn Estimate.apply(edit self, changes: [Change]) {
 // Gives up enough certainty that a measurement with this surprise won't be taken for a stray one.
 // It stays as certain as it was of the sums that are kept.
 pub fn Estimate.make_room_for(edit self, weights: [F64], surprise: F64, kept: [List<F64>] = []) {
-  require weights.size == @means.size, every sum in kept { sum.size == @means.size }
+  require weights.size == @means.size
+  proved require every sum in kept { sum.size == @means.size }
 
   claim @means.size == old @means.size
 

@@ -2,11 +2,24 @@
 
 part of learning
 
-// Passes a comparison to the filter. It's confirmed if it agrees with a stray one.
-fn Learner.measure(edit self, step: Step, is_confirmed: Bool, held: [Step], ranges: [Range]) {
+// Returns false if the filter finds the step to be a stray one. It's confirmed if it agrees with an
+// earlier stray, and borne out if it shows no mismatch between ranges that are as described.
+fn Learner.measure(
+  edit self,
+  step: Step,
+  is_confirmed: Bool,
+  is_borne_out: Bool,
+  held: [Step],
+  ranges: [Range],
+) -> Bool {
   proved require step.comparison.is_among(ranges.size) and @is_sound(ranges)
   proved require every matched in held { matched.comparison.is_among(ranges.size) }
   proved require @compared.last() is some(last) and identical(last, step.comparison)
+  proved require if is_within_rounding(step.comparison, ranges)
+      and @is_as_described(step.comparison.before.range, ranges)
+      and @is_as_described(step.comparison.after.range, ranges) {
+    is_borne_out
+  }
 
   claim @is_sound(ranges) and identical(@compared, old @compared)
 
@@ -14,9 +27,7 @@ fn Learner.measure(edit self, step: Step, is_confirmed: Bool, held: [Step], rang
   Comparison { before, after, variance, .. } = comparison
   known_signal = @signal_near(signal, variance)
   weights = weights_of(comparison, known_signal else signal, @calibrations, ranges)
-  is_borne_out =
-    @has_both_as_described(comparison, ranges) and @cause_of(comparison, ranges) != :mismatch
-  surprise = if is_borne_out { 0.0 } else { @value(before) - @value(after) }
+  surprise = if is_borne_out { 0.0 } else { @difference_in(comparison) }
   doubt = if is_borne_out { comparison.variance_of_agreement() } else { variance }
 
   (group, joining) = (@groups[before.range], @groups[after.range])
@@ -26,10 +37,7 @@ fn Learner.measure(edit self, step: Step, is_confirmed: Bool, held: [Step], rang
     @errors.make_room_for(weights, surprise, @untouched_by(comparison, ranges))
   }
 
-  if not @errors.measure(weights, surprise, doubt, is_linked) {
-    @strays.add(step)
-    return
-  }
+  if not @errors.measure(weights, surprise, doubt, is_linked) { return false }
 
   if known_signal is none { @signals[comparison.pair()] = signal }
 
@@ -47,6 +55,7 @@ fn Learner.measure(edit self, step: Step, is_confirmed: Bool, held: [Step], rang
 
   @calibrations[before.range].comparisons += 1
   @calibrations[after.range].comparisons += 1
+  true
 }
 
 // The weights of the matches that a change in two ranges casts no doubt on. They're of two others,

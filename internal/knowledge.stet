@@ -4,6 +4,7 @@ import ./calibration { Calibration }
 import ./estimate { Estimate }
 import ./matches { Matches }
 import ./ranges { Range }
+import ./repeats { Repeats }
 import ./strays { Strays }
 
 // All of a learner's fields that aren't only for proofs.
@@ -14,6 +15,8 @@ pub data Knowledge {
   signals: Map<(Size, Size), F64>,
   strays: Strays,
   matches: Matches,
+  // A file of the first format has these apart from the rest.
+  repeats: Repeats = Repeats.new(),
 }
 
 // Whether it keeps the rules that every learner of these ranges does.

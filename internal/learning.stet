@@ -1,13 +1,15 @@
-// Refines each range's scale and zero from comparisons between ranges.
+// Decides which comparisons to learn from, and refines each range's scale and zero with them.
 
 part filtering
 
+import ./bias { is_biased }
 import ./calibration { Calibration, is_within_tolerance }
-import ./comparison { Cause, Comparison, Level }
+import ./comparison { Comparison, Level }
 import ./estimate { Change, Estimate, outlier_limit }
 import ./knowledge { Knowledge }
 import ./matches { Matches, Step }
-import ./ranges { Range }
+import ./ranges { FitSettings, Range }
+import ./repeats { Repeats }
 import ./strays { Sides, Strays }
 import ./weights { weights_of }
 
@@ -21,9 +23,10 @@ pub type Learner {
   signals: Map<(Size, Size), F64> = Map(),
   strays: Strays = Strays.new(),
   matches: Matches,
+  repeats: Repeats = Repeats.new(),
   // The calibrations that an earlier run left, if there was one.
   inherited: ProofOnly<List<Calibration>> = proof_only([]),
-  // Every comparison of this run, whether or not it was learned from.
+  // Every comparison of this run that was news, whether or not it was learned from.
   pub readonly compared: ProofOnly<List<Comparison>> = proof_only([]),
 }
   claim @errors.means.size == 2 * @calibrations.size
@@ -42,9 +45,19 @@ pub fn Learner.new(ranges: [Range]) -> Learner {
 
 pub fn Learner.knowledge(self) -> Knowledge {
   // This names every field, so that a new one can't be left out by mistake.
-  Learner { calibrations, errors, groups, signals, strays, matches, inherited: _, compared: _ } =
-    self
-  Knowledge { calibrations, errors, groups, signals, strays, matches }
+  Learner {
+    calibrations,
+    errors,
+    groups,
+    signals,
+    strays,
+    matches,
+    repeats,
+    inherited: _,
+    compared: _,
+  } = self
+
+  Knowledge { calibrations, errors, groups, signals, strays, matches, repeats }
 }
 
 // Returns none if the knowledge breaks a rule that every learner of these ranges keeps.
@@ -60,7 +73,7 @@ pub fn Learner.resume(take knowledge: Knowledge, ranges: [Range]) -> Learner? {
   }
 
   if not knowledge.is_possible_for(ranges) { return none }
-  Knowledge { calibrations, errors, groups, signals, strays, matches } = take knowledge
+  Knowledge { calibrations, errors, groups, signals, strays, matches, repeats } = take knowledge
   Learner {
     inherited: proof_only(calibrations),
     calibrations,
@@ -69,49 +82,87 @@ pub fn Learner.resume(take knowledge: Knowledge, ranges: [Range]) -> Learner? {
     signals,
     strays,
     matches,
+    repeats,
   }
 }
 
-pub fn Learner.learn(edit self, comparison: Comparison, ranges: [Range]) {
+// What became of a comparison. It's learned unless one of the others applies first.
+pub type Verdict =
+  | biased        // Its own noise may have decided the switch.
+  | bent          // Its step may only be what's left of a bend.
+  | repeat        // It only repeats an earlier one's rounding.
+  | implausible   // The tolerances can't explain it.
+  | too_small     // Its signal is small beside a match, and its step may only be nonlinearity.
+  | stray         // It contradicts what has been learned, and no earlier stray agrees with it.
+  | undoes_match  // The tolerances leave no way to learn it and keep a much larger match.
+  | learned
+
+// Learns from a comparison, or says why not. No other function decides that. The fits are the
+// settings that its first run was passed in under.
+pub fn Learner.consider(
+  edit self,
+  comparison: Comparison,
+  fits: [FitSettings],
+  ranges: [Range],
+) -> Verdict {
   require comparison.before.range < ranges.size, comparison.after.range < ranges.size
   proved require @is_sound(ranges)
 
   claim @is_sound(ranges)
-  claim identical(@compared, old @compared + [comparison])
+  claim if result is :biased | :bent | :repeat {
+    @differs_only_in_repeats(old self)
+  } else {
+    identical(@compared, old @compared + [comparison])
+  }
 
-  @compared = proof_only(@compared + [comparison])
-  if not is_plausible(comparison, ranges) { return }
+  if fits.any(fit => is_biased(comparison, @calibrations, ranges, fit)) { return :biased }
+
+  // Ranges that are as described stay so until a comparison shows a mismatch. Any fast ramp could
+  // hide a bend, so where that moves nothing, it's still counted.
+  cause = comparison.cause_of(@difference_in(comparison), ranges)
+  is_borne_out = cause != :mismatch and @has_both_as_described(comparison, ranges)
+  if cause == :clear_bend or (cause == :hidden_bend and not is_borne_out) { return :bent }
+
+  // The filter may be unsure if it ignored the earlier comparison, or has met a stray one since.
   step = @step_of(comparison, ranges)
+  if @repeats.visit(step) == :same_rounding and @is_sure_of(step, ranges) { return :repeat }
+  @repeats.admit_last()
+  @compared = proof_only(@compared + [comparison])
+
+  if not is_plausible(comparison, ranges) { return :implausible }
+
+  // Even a step that's too small to learn can check a stray, or be a sign of drift.
   is_confirmed = @strays.check(step, @sides(comparison, ranges))
   @matches.watch(step)
-  if @matches.can_ignore(step) { return }
+  if @matches.can_ignore(step) { return :too_small }
 
   held = @matches.held_against(step)
     .map(matched => Step { ..matched, size: @mismatch_at(matched.comparison) })
-  if held.is_empty() { return @measure(step, is_confirmed, held, ranges) }
-
-  // The tolerances may keep a match from being held. A much smaller comparison is then dropped.
-  var trial = copy self
-  trial.measure(step, is_confirmed, held, ranges)
-  if held.all(matched => trial.keeps(matched) or 2.0 * step.counts() > matched.counts()) {
-    self = trial
+  fallback = if held.is_empty() { none } else { some(copy self) }
+  if not @measure(step, is_confirmed, is_borne_out, held, ranges) {
+    @strays.add(step)
+    return :stray
   }
+
+  if take fallback is some(earlier)
+      and not held.all(matched => @keeps(matched) or 2.0 * step.counts() > matched.counts()) {
+    self = earlier
+    return :undoes_match
+  }
+
+  :learned
 }
 
-// Whether the difference at a comparison's signal is already known about as well as it would show.
-pub fn Learner.is_sure_of(self, comparison: Comparison, ranges: [Range]) -> Bool {
-  require comparison.before.range < ranges.size, comparison.after.range < ranges.size
+// Whether the difference at a step's signal is already known about as well as it would show.
+fn Learner.is_sure_of(self, step: Step, ranges: [Range]) -> Bool {
+  require step.comparison.before.range < ranges.size, step.comparison.after.range < ranges.size
   require @calibrations.size == ranges.size
 
-  signal = comparison.finer().described_value(ranges)
-  weights = weights_of(
-    comparison,
-    @signal_near(signal, comparison.variance) else signal,
-    @calibrations,
-    ranges,
-  )
-  @errors.variance_of(weights) <= 2.0 * comparison.variance
-    and not @strays.would_be_checked_by(@step_of(comparison, ranges))
+  Step { comparison, signal, .. } = step
+  known_signal = @signal_near(signal, comparison.variance) else signal
+  @errors.variance_of(weights_of(comparison, known_signal, @calibrations, ranges))
+      <= 2.0 * comparison.variance
+    and not @strays.would_be_checked_by(step)
 }
 
 fn Learner.sides(self, comparison: Comparison, ranges: [Range]) -> Sides {
@@ -133,6 +184,13 @@ pub fn Learner.mismatch_at(self, comparison: Comparison) -> F64 {
   require comparison.before.range < @calibrations.size, comparison.after.range < @calibrations.size
 
   @value(comparison.wider()) - @value(comparison.finer())
+}
+
+// How far the first level's value is above the second's.
+fn Learner.difference_in(self, comparison: Comparison) -> F64 {
+  require comparison.before.range < @calibrations.size, comparison.after.range < @calibrations.size
+
+  @value(comparison.before) - @value(comparison.after)
 }
 
 fn Learner.step_of(self, comparison: Comparison, ranges: [Range]) -> Step {
@@ -163,23 +221,6 @@ fn Learner.keeps(self, step: Step) -> Bool {
 
   (@mismatch_at(step.comparison) - step.size).abs()
     <= 1e-6 * step.wide_count + 1e-13 * step.signal.abs()
-}
-
-fn Learner.cause_of(self, comparison: Comparison, ranges: [Range]) -> Cause {
-  require comparison.before.range < ranges.size, comparison.after.range < ranges.size
-  require @calibrations.size == ranges.size
-
-  comparison.cause_of(@value(comparison.before) - @value(comparison.after), ranges)
-}
-
-// Any fast ramp could hide a bend. That moves nothing on ranges that are as described, so it's
-// kept.
-pub fn Learner.is_too_bent(self, comparison: Comparison, ranges: [Range]) -> Bool {
-  require comparison.before.range < ranges.size, comparison.after.range < ranges.size
-  require @calibrations.size == ranges.size
-
-  cause = @cause_of(comparison, ranges)
-  cause == :clear_bend or (cause == :hidden_bend and not @has_both_as_described(comparison, ranges))
 }
 
 // Whether a comparison's two ranges are still exactly as described.
@@ -227,6 +268,10 @@ fn is_plausible(comparison: Comparison, ranges: [Range]) -> Bool {
   }
 
   difference.abs() <= allowed
+}
+
+pub spec fn Learner.differs_only_in_repeats(self, other: Learner) -> Bool {
+  identical(self, Learner { ..other, repeats: @repeats })
 }
 
 // The last part says that a range isn't linked to any other until it has been compared.

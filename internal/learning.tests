@@ -33,6 +33,12 @@ fn between(narrow: Size, narrow_raw: F64, wide_raw: F64) -> Comparison {
   }
 }
 
+// Passes in a comparison as if from a noisy range, so that it's never a repeat.
+fn Learner.learn(edit self, comparison: Comparison, ranges: [Range]) {
+  verdict = @consider(Comparison { ..comparison, scatter: 1.0 }, [], ranges)
+  expect verdict is not :biased | :bent | :repeat
+}
+
 // The step in value between a range and the next wider one, in the wider one's counts.
 fn Learner.seam(self, narrow: Size, signal: F64) -> F64 {
   (@value(level(narrow, signal)) - @value(level(narrow + 1, signal))).abs()

@@ -5,10 +5,9 @@
 // of it that it took a better comparison for a stray one.
 
 import bytes { Bytes }
-import ./comparison { Comparison, Level }
+import ./comparison { Level }
 import ./estimate { outlier_limit }
-import ./learning { Learner }
-import ./ranges { Range }
+import ./matches { Step }
 
 // If the signal goes round more levels than this, their rounding errors nearly cancel out.
 const max_visits = 64
@@ -39,13 +38,13 @@ pub Repeats is Bytes
 
 pub fn Repeats.new() -> Repeats { Repeats {} }
 
-// Records a comparison, and returns false if there's nothing to learn from it.
-pub fn Repeats.admit(edit self, comparison: Comparison, learner: Learner, ranges: [Range]) -> Bool {
-  require comparison.before.range < ranges.size, comparison.after.range < ranges.size
-  require learner.calibrations.size == ranges.size
+// Whether a comparison has anything to add to the earlier ones at its level.
+pub type Novelty = news | same_rounding
 
+// Records a step at its level.
+pub fn Repeats.visit(edit self, step: Step) -> Novelty {
+  Step { comparison, fine_count, wide_count, .. } = step
   (finer, wider) = (comparison.finer(), comparison.wider())
-  (fine_count, wide_count) = (ranges[finer.range].scale, ranges[wider.range].scale)
   index = @visits.find_last_where(visit => {
     visit.finer.range == finer.range
       and visit.wider_range == wider.range
@@ -53,7 +52,7 @@ pub fn Repeats.admit(edit self, comparison: Comparison, learner: Learner, ranges
   }) else {
     if @visits.size == max_visits { _ = @visits.remove(0) }
     @visits.push(Visit { finer, wider_range: wider.range, mean_scatter: comparison.scatter })
-    return true
+    return :news
   }
 
   // One run is too short to judge the noise by, and picking runs by their scatter would bias them.
@@ -63,14 +62,16 @@ pub fn Repeats.admit(edit self, comparison: Comparison, learner: Learner, ranges
 
   // A large change shows at once, and a small one once it has added up to more than noise could.
   rounding = 0.5 * fine_count + 0.5 * wide_count + 0.5 * comparison.leverage()
-  total = visit.unexplained + learner.mismatch_at(comparison)
-  excess = total - min(max(total, -rounding), rounding)
-
-  // The filter may be unsure if it ignored the earlier comparison, or has met a stray one since.
-  is_news = visit.mean_scatter > max_quiet_scatter
-    or excess.abs() > outlier_limit * comparison.variance.sqrt()
-    or not learner.is_sure_of(comparison, ranges)
-  visit.unexplained = if is_news { 0.0 } else { excess }
+  total = visit.unexplained + step.size
+  visit.unexplained = total - min(max(total, -rounding), rounding)
   @visits.push(visit)
-  is_news
+
+  is_news = visit.mean_scatter > max_quiet_scatter
+    or visit.unexplained.abs() > outlier_limit * comparison.variance.sqrt()
+  if is_news { :news } else { :same_rounding }
+}
+
+// Notes that the last step wasn't dropped as a repeat, so its level's differences add up afresh.
+pub fn Repeats.admit_last(edit self) {
+  if @visits.size > 0 { @visits[@visits.size - 1].unexplained = 0.0 }
 }

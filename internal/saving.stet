@@ -22,31 +22,41 @@ pub BadSave is Shown {
 // The part of a range that learning counts from.
 data Description { scale: F64, zero: F64, scale_tolerance: F64, zero_tolerance: F64 }
 
-pub data Learned { knowledge: Knowledge, repeats: Repeats }
+data Contents { ranges: List<Description>, knowledge: Knowledge }
 
-data Contents { ranges: List<Description>, learned: Learned }
+Contents is Bytes {
+  is_saved = true
+  version = 2
 
-Contents is Bytes { is_saved = true }
+  fn upgrade(take old: ContentsV1) -> Contents {
+    LearnedV1 { knowledge, repeats } = take old.learned
+    Contents { ranges: old.ranges, knowledge: Knowledge { ..knowledge, repeats } }
+  }
+}
+
+// These are only for reading a file of the first format.
+data ContentsV1 is Bytes { ranges: List<Description>, learned: LearnedV1 }
+data LearnedV1 { knowledge: Knowledge, repeats: Repeats }
 
 // Without the checksum, a damaged float would read back as a wrong calibration.
 data Envelope is Bytes { contents: List<u8>, checksum: u32 }
 
-pub fn Learned.encode(take self, ranges: [Range]) -> List<u8> {
-  contents = bytes.encode(Contents { ranges: describe(ranges), learned: self })
+pub fn encode(take knowledge: Knowledge, ranges: [Range]) -> List<u8> {
+  contents = bytes.encode(Contents { ranges: describe(ranges), knowledge })
   bytes.encode(Envelope { checksum: crc.crc32(0, contents), contents })
 }
 
-pub fn Learned.decode(saved: [u8], ranges: [Range]) -> Learned fails BadSave {
+pub fn decode(saved: [u8], ranges: [Range]) -> Knowledge fails BadSave {
   envelope = bytes.try_decode<Envelope>(saved) else fail :unreadable
   if crc.crc32(0, envelope.contents) != envelope.checksum { fail :unreadable }
   contents = bytes.try_decode<Contents>(envelope.contents) else fail :unreadable
   if contents.ranges != describe(ranges) { fail :other_ranges }
-  contents.learned
+  contents.knowledge
 }
 
-pub proof fn reads_back(learned: Learned, ranges: [Range]) {
-  claim if learned.encode(ranges) returns saved and Learned.decode(saved, ranges) returns decoded {
-    identical(decoded, learned)
+pub proof fn reads_back(knowledge: Knowledge, ranges: [Range]) {
+  claim if encode(knowledge, ranges) returns saved and decode(saved, ranges) returns decoded {
+    identical(decoded, knowledge)
   }
 
   maps_go_by_entries()
