@@ -48,7 +48,7 @@ fn SteadyRuns.cause_of(self, difference: F64, count_of_each: F64) -> Cause {
 
   // The signal may have stood still, if the runs agreed before the drift was taken out.
   drift = @doubtful_drift else return :mismatch
-  if (difference - drift).abs() <= 1.5 * count_of_each { :imprecision } else { :mismatch }
+  if (difference - drift).abs() <= level_error * count_of_each { :imprecision } else { :mismatch }
 }
 
 // The step is how far the wider range's value is above the finer one's.

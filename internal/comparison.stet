@@ -9,6 +9,9 @@ import ./ranges { Range, Scale }
 // A range's reading of a signal, in counts. It's an average, so it needn't be whole.
 pub data Level { range: Size, raw: F64 }
 
+// How far a level may be out, in counts: one from linear, and half of one from rounding.
+pub const level_error = 1.5
+
 pub fn Level.described_value(self, ranges: [Range]) -> F64 {
   require @range < ranges.size
 

@@ -145,7 +145,7 @@ pub fn Learner.consider(
   }
 
   if take fallback is some(earlier)
-      and not held.all(matched => @keeps(matched) or 2.0 * step.counts() > matched.counts()) {
+      and not held.all(matched => @keeps(matched) or matched.is_rivaled_by(step.counts())) {
     self = earlier
     return :undoes_match
   }

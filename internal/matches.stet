@@ -5,14 +5,15 @@
 // level. The filter would take that for a mismatch, and a count in 20 is 5% of the scale.
 
 import bytes { Bytes }
-import ./comparison { Comparison }
+import ./comparison { Comparison, level_error }
 import ./estimate { outlier_limit }
 
 // A signal is small beside one that's ten times as large. This leaves room for errors in both.
 const small_share = 1.0 / 9.0
 
-// How far a level may be out, in counts: one from linear, and half of one from rounding.
-const level_error = 1.5
+// Two comparisons are of a like size if the smaller is at least half as large. It then shows a
+// change of scale nearly as well, so it can check the larger one, or take its place.
+const like_size_ratio = 2.0
 
 // Under this many counts a match needs its zeros right, or their error is a large one in scale.
 const min_large_counts = 300.0
@@ -63,7 +64,7 @@ pub fn Matches.watch(edit self, step: Step) {
 // Like a stray comparison, a streak isn't checked by a much smaller signal.
 fn Matches.end_streak(edit self, step: Step) {
   pair = step.comparison.pair()
-  if @streaks.get(pair) is some(streak) and 2.0 * step.signal.abs() >= streak.signal {
+  if @streaks.get(pair) is some(streak) and step.can_check(streak.signal) {
     _ = @streaks.swap_remove(pair)
   }
 }
@@ -98,7 +99,7 @@ pub fn Matches.held_against(self, step: Step) -> List<Step> {
   own_counts = @counts_between(step.comparison.pair()) else 0.0
   @all().filter(matched => {
     (step.counts() <= small_share * matched.counts() and not is_drift)
-      or 2.0 * own_counts <= matched.counts()
+      or not matched.is_rivaled_by(own_counts)
   })
 }
 
@@ -163,6 +164,12 @@ fn Matches.counts_between(self, pair: (Size, Size)) -> F64? {
 // The size of the signal, in counts of the wider range. One that's in doubt by many counts is worth
 // only as much as a smaller one.
 pub fn Step.counts(self) -> F64 { @signal.abs() / max(@wide_count, @comparison.doubt() / 3.0) }
+
+// Whether its signal is large enough to show that a step at another was wrong.
+pub fn Step.can_check(self, signal: F64) -> Bool { like_size_ratio * @signal.abs() >= signal.abs() }
+
+// Whether a comparison of so many counts is too near this match's size to have to give way to it.
+pub fn Step.is_rivaled_by(self, counts: F64) -> Bool { like_size_ratio * counts > @counts() }
 
 fn Step.nonlinearity(self) -> F64 {
   level_error * (@fine_count + @wide_count + @comparison.leverage())

@@ -168,9 +168,16 @@ fn compare_steady(
   }
 }
 
-// A drift of up to this many standard deviations may be noise. The shorter a run is, the quieter it
-// can happen to look.
-fn drift_limit(run_length: Size) -> F64 { outlier_limit + 12.0 / F64(max(run_length - 2, 1)) }
+// This was chosen by simulation, and not derived. A limit of 6 standard deviations was enough for
+// runs of 8, which is 2 over `outlier_limit` with 6 readings to spare.
+const short_run_allowance = 2.0 * 6.0
+
+// A drift of up to this many standard deviations may be noise. A line takes up two of a run's
+// readings, and the fewer that are left to show its noise, the quieter it can happen to look.
+fn drift_limit(run_length: Size) -> F64 {
+  spare_readings = max(run_length - 2, 1)
+  outlier_limit + short_run_allowance / F64(spare_readings)
+}
 
 fn change_in_slope(before: Summary, after: Summary) -> F64 {
   after.weighted_slope / after.slope_weight - before.weighted_slope / before.slope_weight

@@ -67,7 +67,7 @@ fn Stray.is_at_level_of(self, step: Step) -> Bool {
 // A much smaller signal can't show that a stray was wrong. Many of them can make the filter sure of
 // a wrong scale, since no converter is linear to a small fraction of a count.
 fn Stray.is_checked_by(self, step: Step) -> Bool {
-  @is_at_level_of(step) or (not @needs_own_level and 2.0 * step.signal.abs() >= @signal.abs())
+  @is_at_level_of(step) or (not @needs_own_level and step.can_check(@signal))
 }
 
 // A change of scale makes the same share of each signal, and one of zero makes the same step.
