@@ -392,6 +392,9 @@ pub fn Selector.read(edit self, raw: Int, at: Duration) -> Reading fails Refusal
   }
 
   switch = @timeline.advance(at)
+
+  // The claims go by the switches, and the code by the timeline.
+  prove @timeline.is_caught_up() == is_on_latest_range
   status = status_of(raw, at, switch, @ranges[switch.range])
   observation = Observation { raw, at, range: switch.range, is_settled: status != :settling }
   @wait.record(observation, @ranges, @settings.fit())

@@ -40,8 +40,13 @@ pub fn NarrowingWait.record(
   claim @is_sound(ranges, fit)
   claim @is_complete(ranges, fit)
 
-  for target, edit since in @fits_since {
-    since = if fits(observation, ranges, target, fit) { since else observation.at } else { none }
+  // The finest range has nothing to narrow to, so it skips the arithmetic.
+  if observation.range == 0 {
+    for edit since in @fits_since { since = none }
+  } else {
+    for target, edit since in @fits_since {
+      since = if fits(observation, ranges, target, fit) { since else observation.at } else { none }
+    }
   }
 
   @seen = proof_only(@seen + [observation])
