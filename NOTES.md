@@ -19,7 +19,8 @@
     refused, or are already in force, change nothing at all, however often I give them.
 11. Saving and starting again never changes what has been learned, or what is learned next, however often I do it.
 
-The owner has accepted exceptions to rules 3, 5, 7 and 11, which README.md gives among its limits.
+README.md gives, among its limits, the cases that rules 3, 5, 7 and 11 don't cover. One is a bend that the readings
+don't show, which the owner has accepted.
 
 ## Other rules
 
@@ -30,11 +31,17 @@ The owner has accepted exceptions to rules 3, 5, 7 and 11, which README.md gives
 - Of two switches with the same time, the one that was reported last counts.
 - Every reported switch, even to the same range, starts the settling and hold times again and clears the request.
 - Nothing is requested until the readings have caught up with the last reported switch.
+- With `is_never_negative`, a reading at or under the low limit is still marked clipped. One between that and the zero
+  is valid and keeps its negative value, so that dark readings average correctly.
+- Nothing settles again after a change of settings.
 
 ### Choosing a range
 - A clip's request to widen only moves to another wider range if the signal then clips at the bottom, and the requested
   range wouldn't help with that. So a change of `widening` doesn't move it.
-- A request to narrow is changed or withdrawn by a later peak.
+- A request that a mark made gives way to a clip, which asks for the range that it would have asked for alone. A reading
+  within a millionth of a count of a mark is at it.
+- A request to narrow is changed or withdrawn by a later peak. A longer hold withdraws it until the wait has lasted that
+  long, and so does starting the wait again. A new selector's first request stands through any change of settings.
 - Narrowing goes straight to the finest range that has had room for the whole hold time. A pause between two readings
   that both fit counts toward that time.
 - Narrowing and the marks go by the description, and never by what was learned.
@@ -49,11 +56,15 @@ The owner has accepted exceptions to rules 3, 5, 7 and 11, which README.md gives
 - With `is_never_negative`, a list is refused unless each range that reaches down to zero has room for what the next
   wider one reads in the dark. Readings under that don't count, since a faint signal would be stuck.
 - The check for rule 6 allows for the tolerances and for rounding either way, as narrowing does. With
-  `is_never_negative`, negative signals don't count.
+  `is_never_negative`, negative signals don't count. A signal can only go round if a range has a raised low limit, a
+  wider one can't tell that bottom from its own, and a third reaches below it. The refusal names the first.
 - A scale is from 1e-30 to 1e30, and limits are within 2^48 of 0, so that floats neither overflow nor lose a count. A
   field that's outside its type's range panics where the caller builds it, and `Scale.of(x)` tests one first.
 
 ### Noise and rounding
+- A run lasts from its first reading to its last, and the wait is from the last valid reading before the switch to the
+  first one after it. So readings at an even pace are compared however slow that is, and a run that takes no time never
+  is.
 - Two ranges stay exactly as described while they differ by no more than rounding, which is half a count of each, or
   than a bend could explain.
 - A wait of several runs magnifies the noise in a drift. So they also stay as described if the drift could be noise, and
@@ -81,6 +92,8 @@ The owner has accepted exceptions to rules 3, 5, 7 and 11, which README.md gives
   or counted in `comparisons`. A larger one is learned whole. Noise alone loses about one comparison in 100 that way.
 - With `is_smooth`, runs are compared by their lines, even steady ones, since a signal is steadiest where it turns.
   Rounding and nonlinearity count for more there, by as much as following the lines magnifies them, and so does noise.
+  Rounding there is about a count of a ten times wider range with 2 ms of settling, 3 with 20 ms and 11 with 100 ms, at
+  a reading a millisecond. Raising `steady_readings` brings that down.
 - Lines allow for a bend as if it were even, and that may be out by twice the allowance. So if the bend is clearly more
   than noise, a step that this and rounding could explain isn't learned from, or counted in `comparisons`.
 - The same goes for a bend that could have reversed between the runs, and so left their slopes alike. That's put at 5.5%
